@@ -1,0 +1,93 @@
+// The mechanics of one triangle: how far a pose strains it, which rotation fits it best, and how it
+// pulls on its corners.
+
+import vectors { Vec2, vec2 }
+
+pub type Point = Vec2<F64>
+
+// The numbers of a triangle's three vertices, in either winding.
+pub type Triangle = [Int; 3]
+
+// A rotation, as its cosine and sine.
+pub type Rotation = Vec2<F64>
+
+pub const no_rotation: Rotation = vec2(1.0, 0.0)
+
+// A triangle as it is at rest. Its edges run from its first corner to the other two.
+pub data Element { corners: Triangle, first_edge: Point, second_edge: Point, stiffness: F64 }
+
+// The linear map from a triangle at rest to its pose, as the images of the two axes.
+pub data Deformation { x_axis: Point, y_axis: Point }
+
+pub fn Element.new(rest: [Point], corners: Triangle, stiffness: F64) -> Element {
+  (first_edge, second_edge) = edges(rest, corners)
+  Element { corners, first_edge, second_edge, stiffness }
+}
+
+fn edges(vertices: [Point], corners: Triangle) -> (Point, Point) {
+  origin = vertices[corners[0]]
+  (vertices[corners[1]] - origin, vertices[corners[2]] - origin)
+}
+
+// Twice the area at rest. It's negative if the corners run clockwise.
+fn Element.determinant(self) -> F64 { @first_edge.cross(@second_edge) }
+
+// The energy of a unit of strain. It includes the area so that cutting a shape into smaller
+// triangles doesn't make it stiffer.
+pub fn Element.weight(self) -> F64 { @stiffness * (@determinant().abs() / 2.0) }
+
+// Whether the corners are too near to a line to solve for. A triangle's couplings grow as its
+// length over its height, and their differences shrink as the inverse of that, so an F64 has no
+// digits left for them once that ratio nears 1e8.
+pub fn Element.is_flat(self) -> Bool {
+  longest_squared = max(
+    max(@first_edge.length_squared(), @second_edge.length_squared()),
+    (@second_edge - @first_edge).length_squared(),
+  )
+
+  @determinant().abs() <= 1e-7 * longest_squared
+}
+
+// How the deformation changes as each corner moves: the gradients of the barycentric coordinates.
+pub fn Element.gradients(self) -> [Point; 3] {
+  scale = 1.0 / @determinant()
+  second = @second_edge.perpendicular() * -scale
+  third = @first_edge.perpendicular() * scale
+  [-(second + third), second, third]
+}
+
+pub fn Element.deformation(self, posed: [Point]) -> Deformation {
+  (first, second) = edges(posed, @corners)
+
+  // Dividing last gives a triangle that hasn't moved exactly the identity, and so no strain at all.
+  Deformation {
+    x_axis: (first * @second_edge.y - second * @first_edge.y) / @determinant(),
+    y_axis: (second * @first_edge.x - first * @second_edge.x) / @determinant(),
+  }
+}
+
+// Whether the corners now wind the other way. A triangle that's squashed flat hasn't flipped.
+pub fn Element.is_flipped(self, posed: [Point]) -> Bool {
+  (first, second) = edges(posed, @corners)
+  if @determinant() > 0.0 { first.cross(second) < 0.0 } else { first.cross(second) > 0.0 }
+}
+
+pub fn Element.strain(self, posed: [Point]) -> F64 {
+  deformation = @deformation(posed)
+  deformation.minus(deformation.best_rotation()).size_squared().sqrt()
+}
+
+// The nearest rotation, which is never a reflection. For a mirror image or a point all rotations
+// are equally near, and this picks none.
+pub fn Deformation.best_rotation(self) -> Rotation {
+  (@x_axis - @y_axis.perpendicular()).normalize() else no_rotation
+}
+
+pub fn Deformation.minus(self, rotation: Rotation) -> Deformation {
+  Deformation { x_axis: @x_axis - rotation, y_axis: @y_axis - rotation.perpendicular() }
+}
+
+// The square of the Frobenius norm.
+pub fn Deformation.size_squared(self) -> F64 { @x_axis.length_squared() + @y_axis.length_squared() }
+
+pub fn Deformation.apply(self, vector: Point) -> Point { @x_axis * vector.x + @y_axis * vector.y }

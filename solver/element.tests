@@ -1,0 +1,53 @@
+const rest: List<Point> = [vec2(1.0, 1.0), vec2(4.0, 2.0), vec2(0.0, 3.0)]
+
+fn either_winding() -> Element { Element.new(rest, each([0, 1, 2], [0, 2, 1]), 2.0) }
+
+fn scaled(x: F64, y: F64) -> List<Point> { rest.map(point => point.times(vec2(x, y))) }
+
+test "a triangle at rest has no strain at all" {
+  element = either_winding()
+  expect element.strain(rest) == 0.0 and not element.is_flipped(rest)
+  expect element.weight() == 7.0
+}
+
+test "turning and moving a triangle doesn't strain it" (degrees: i16) {
+  angle = F64(degrees).to_radians()
+  turn = vec2(angle.cos(), angle.sin())
+  posed = rest.map(point => point.rotate(turn) + vec2(5.0, -7.0))
+  element = either_winding()
+  expect (element.deformation(posed).best_rotation() - turn).length() < 1e-14
+  expect element.strain(posed) < 1e-14 and not element.is_flipped(posed)
+}
+
+test "strain is how far the two stretches are from 1" {
+  element = either_winding()
+  expect element.strain(scaled(1.1, 1.0)).is_near(0.1, 1e-14)
+  expect element.strain(scaled(1.3, 0.6)).is_near(0.5, 1e-14)
+  expect element.strain(scaled(0.0, 0.0)).is_near(2.0.sqrt(), 1e-14)
+}
+
+test "a mirror image is flipped and strained, and a squashed triangle is only strained" {
+  element = either_winding()
+  expect element.is_flipped(scaled(-1.0, 1.0)) and element.strain(scaled(-1.0, 1.0)) == 2.0
+  expect not element.is_flipped(scaled(0.0, 1.0)) and element.strain(scaled(0.0, 1.0)) == 1.0
+}
+
+test "the gradients say how moving a corner deforms the triangle" {
+  element = either_winding()
+  corner = each(0..3)
+  var posed = copy rest
+  posed[element.corners[corner]].x += 1.0
+  change = element.deformation(posed).minus(no_rotation)
+  expect (vec2(change.x_axis.x, change.y_axis.x) - element.gradients()[corner]).length() < 1e-14
+}
+
+fn is_flat_at(height: F64) -> Bool {
+  Element.new([vec2(0.0, 0.0), vec2(1.0, height), vec2(2.0, 0.0)], [0, 1, 2], 1.0).is_flat()
+}
+
+test is_flat_at {
+  0.0   => true
+  1e-16 => true
+  1e-6  => false
+  -1e-6 => false
+}
