@@ -1,0 +1,48 @@
+import random
+import ./samples { Sample, distance }
+import ./textbook
+
+fn body_of(mesh: Sample, pins: [Int]) -> Body {
+  elements = List.filled_by(
+    mesh.triangles.size,
+    at => Element.new(mesh.vertices, mesh.triangles[at], mesh.stiffness[at]),
+  )
+
+  Body.new(mesh.vertices, elements, pins) else panic("the sample can be solved")
+}
+
+// This goes around Descent, which would hide a rise by dropping that iteration.
+test "plain iterations match the textbook's, and never raise the energy" (seed: u32) {
+  var rng = random.new(seed)
+  mesh = samples.ragged_bar(edit rng)
+  pins = mesh.random_pins(edit rng)
+  targets = mesh.random_targets(pins, edit rng)
+  body = body_of(mesh, pins)
+  var latest = Descent.new(body, mesh.vertices, targets, 0.0).latest
+  expect distance(latest.positions, textbook.iterate(mesh, pins, targets, mesh.vertices)) < 1e-9
+  for _ in 0..5 {
+    next = body.iterate(latest.positions, latest.best_rotations)
+    expect distance(next.positions, textbook.iterate(mesh, pins, targets, latest.positions)) < 1e-9
+    expect (next.energy - textbook.energy(mesh, next.positions)).abs() <= 1e-12 * next.energy
+    expect next.energy <= latest.energy * (1.0 + 1e-12)
+    latest = next
+  }
+}
+
+test "pins that move rigidly are fitted without any iteration" {
+  mesh = samples.bar(3, 1)
+  turn = each(vec2(-1.0, 0.0), vec2(0.6, 0.8), vec2(0.0, -1.0))
+  moved = mesh.vertices.map(point => point.rotate(turn) + vec2(9.0, 2.0))
+  expect distance(body_of(mesh, [1, 6]).rigid_fit([moved[1], moved[6]]), moved) < 1e-14
+}
+
+test "a descent settles where the textbook's method stays" {
+  mesh = samples.bar(4, 1)
+  pins = [0, 1, 9]
+  targets = [vec2(0.0, 0.0), vec2(0.0, 1.0), vec2(3.0, 3.0)]
+  body = body_of(mesh, pins)
+  var descent = Descent.new(body, body.rigid_fit(targets), targets, 1e-6)
+  while not descent.is_settled() { descent.step(body) }
+  posed = descent.positions()
+  expect distance(posed, textbook.iterate(mesh, pins, targets, posed)) < 1e-6
+}

@@ -1,0 +1,46 @@
+// Meshes for the tests.
+
+import random { Rng }
+import vectors { vec2 }
+import ./element { Point, Triangle }
+
+pub data Sample { vertices: List<Point>, triangles: List<Triangle>, stiffness: List<F64> }
+
+// A bar of unit squares. The vertex at (x, y) has the number x * (height + 1) + y.
+pub fn bar(length: Size, height: Size) -> Sample {
+  rows = height + 1
+  vertices = List.filled_by((length + 1) * rows, at => vec2(F64(at / rows), F64(at % rows)))
+  var triangles = List<Triangle>()
+  for at in 0..length * rows {
+    if at % rows == height { continue }
+    triangles.extend([[at, at + rows, at + rows + 1], [at, at + rows + 1, at + 1]])
+  }
+
+  Sample { vertices, stiffness: List.filled(triangles.size, 1.0), triangles }
+}
+
+// A small bar with obtuse triangles, both windings, and stiffnesses from 0.1 to 100.
+pub fn ragged_bar(edit rng: Rng) -> Sample {
+  var sample = bar(1 + rng.below(5), 1 + rng.below(3))
+  for edit vertex in sample.vertices { vertex += vec2(rng.float(), rng.float()) * 0.45 }
+  for edit triangle in sample.triangles { rng.shuffle(edit triangle) }
+  for edit stiffness in sample.stiffness { stiffness = 10.0.pow(3.0 * rng.float() - 1.0) }
+  sample
+}
+
+// From two to four different vertices.
+pub fn Sample.random_pins(self, edit rng: Rng) -> List<Int> {
+  rng.sample(List.filled_by(@vertices.size, at => at), 2 + rng.below(3))
+}
+
+// Targets that are far enough from the pins to fold the mesh over.
+pub fn Sample.random_targets(self, pins: [Int], edit rng: Rng) -> List<Point> {
+  pins.map(pin => @vertices[pin] + vec2(rng.normal(), rng.normal()) * 2.0)
+}
+
+// The greatest distance between two matching points.
+pub fn distance(a: [Point], b: [Point]) -> F64 {
+  require a.size == b.size, a.all(point => point.is_finite()), b.all(point => point.is_finite())
+
+  List.filled_by(a.size, at => (a[at] - b[at]).length()).max_by(length => length) else 0.0
+}
