@@ -6,7 +6,7 @@ pub module
 
 import arrays
 import vectors { vec2 }
-import ./solver/bending { Body }
+import ./solver/bending { Body, Descent }
 import ./solver/element { Element }
 import ./solver/pieces { Partition, Piece }
 
@@ -117,4 +117,96 @@ fn Rig.body_for(self, piece: Piece) -> Body? fails SetupError {
   pins = piece.pins.map(at => places[@pins[at]].index)
   body = Body.new(rest, elements, pins) else fail :unsolvable_piece(piece.vertices[0])
   body
+}
+
+pub type Iterations = Int where it >= 1
+pub type Tolerance = F64 where it >= 0.0
+
+pub data Options {
+  max_iterations: Iterations = 1000,
+  // A piece has settled when the torque that's still turning its triangles is at most this fraction
+  // of their stress.
+  tolerance: Tolerance = 1e-4,
+}
+
+pub data Pose {
+  // These have the same numbers as in the mesh, so its triangle list applies to them.
+  vertices: List<Point>,
+  // For each triangle, its distance from being rigid. A 10% stretch in one direction gives 0.1.
+  strain: List<F64>,
+  // The numbers of the triangles that have turned over, in rising order.
+  flipped: List<Int>,
+  // The sum of stiffness × rest area × strain² over the pieces that bend, after each iteration.
+  energies: List<F64>,
+  // False if the iterations ran out first. The pins are on their targets either way.
+  is_settled: Bool,
+}
+
+// A number is a position in the list that was passed.
+pub type PoseError = wrong_target_count | target_not_finite(Int) | overflow
+
+PoseError is Shown {
+  fn text(self) -> Text {
+    match self {
+      :wrong_target_count => "there has to be one target for each pin"
+      :target_not_finite(at) => "target {at} isn't finite"
+      :overflow => "the pose has a position, strain or energy that's too large for an F64"
+    }
+  }
+}
+
+// Moves each pin to the target at the same position in its list, and the rest of the mesh with
+// them.
+pub fn Rig.pose(self, targets: [Point], options: Options = Options {}) -> Pose fails PoseError {
+  if targets.size != @pins.size { fail :wrong_target_count }
+  if first_not_finite(targets) is some(at) { fail :target_not_finite(at) }
+
+  var descents = List.filled_by(@bodies.size, piece => @begin(piece, targets, options.tolerance))
+  energies = bending.descend(@bodies, edit descents, options.max_iterations)
+  vertices = @place_vertices(targets, descents)
+  strain = @elements.map(each => each.strain(vertices))
+  if first_not_finite(vertices) is not none or not all_finite(strain) or not all_finite(energies) {
+    fail :overflow
+  }
+
+  flipped = @flipped_in(vertices)
+  Pose { vertices, strain, flipped, energies, is_settled: bending.are_settled(descents) }
+}
+
+fn all_finite(numbers: [F64]) -> Bool { numbers.all(number => number.is_finite()) }
+
+// Runs a piece's first iteration, if it's one that bends.
+fn Rig.begin(self, piece: Int, targets: [Point], tolerance: F64) -> Descent? {
+  body = try @bodies[piece]
+  own_targets = @partition.pieces[piece].pins.map(at => targets[at])
+  Descent.new(body, body.rigid_fit(own_targets), own_targets, tolerance)
+}
+
+fn Rig.place_vertices(self, targets: [Point], descents: [Descent?]) -> List<Point> {
+  var placed = List.filled_by(@vertices.size, vertex => @place(vertex, targets, descents))
+
+  // Adding a lone pin's movement to its position can round to just beside its target.
+  for at, pin in @pins { placed[pin] = targets[at] }
+  placed
+}
+
+fn Rig.place(self, vertex: Int, targets: [Point], descents: [Descent?]) -> Point {
+  place = @partition.places[vertex]
+  match @partition.pieces[place.piece].pins {
+    [] => @vertices[vertex]
+    [only] => @vertices[vertex] + (targets[only] - @vertices[@pins[only]])
+    else => {
+      descent = descents[place.piece] else panic("a piece with several pins has a body")
+      descent.positions()[place.index]
+    }
+  }
+}
+
+fn Rig.flipped_in(self, vertices: [Point]) -> List<Int> {
+  var flipped = List<Int>()
+  for at, each in @elements {
+    if each.is_flipped(vertices) { flipped.push(at) }
+  }
+
+  flipped
 }

@@ -3,7 +3,7 @@
 // minimizes the same energy with the other half held still, so neither can raise it.
 
 import vectors { vec2 }
-import ./element { Element, Point, Rotation, no_rotation }
+import ./element { Element, Point, Rotation, no_rotation, rotation_toward }
 import ./springs { Network, Spring }
 
 // A connected piece, and all that can be worked out before its targets are known.
@@ -42,8 +42,9 @@ pub fn Body.rigid_fit(self, targets: [Point]) -> List<Point> {
     agreement += vec2(before.dot(after), before.cross(after))
   }
 
-  turn = agreement.normalize() else no_rotation
-  @rest.map(point => (point - from).rotate(turn) + to)
+  // Each point's movement is worked out by itself, so that it's exactly 0 if no pin has moved.
+  turn = rotation_toward(agreement)
+  @rest.map(point => point + ((point - from).rotate(turn - no_rotation) + (to - from)))
 }
 
 fn centroid(points: [Point]) -> Point {
@@ -122,4 +123,36 @@ pub fn Descent.step(edit self, body: Body) {
 
   // Only rounding can stop this step from lowering the energy, so there's no more to gain.
   if next.energy < @latest.energy { @latest = next } else { @is_stuck = true }
+}
+
+// Iterates until every piece has settled, and returns their total energy after each iteration.
+// Pieces don't affect each other, and a piece that has settled costs no more.
+pub fn descend(bodies: [Body?], edit descents: [Descent?], max_iterations: Int) -> List<F64> {
+  var energies: List<F64> = [total_energy(descents)]
+  while energies.size < max_iterations and not are_settled(descents) {
+    decreases max_iterations - energies.size
+
+    for at, body in bodies {
+      if body is some(bent) and edit descents[at] is some(descent) and not descent.is_settled() {
+        descent.step(bent)
+      }
+    }
+
+    energies.push(total_energy(descents))
+  }
+
+  energies
+}
+
+fn total_energy(descents: [Descent?]) -> F64 {
+  var total = 0.0
+  for each in descents {
+    if each is some(descent) { total += descent.energy() }
+  }
+
+  total
+}
+
+pub fn are_settled(descents: [Descent?]) -> Bool {
+  descents.all(each => each is not some(descent) or descent.is_settled())
 }

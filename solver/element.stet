@@ -13,6 +13,13 @@ pub type Rotation = Vec2<F64>
 
 pub const no_rotation: Rotation = vec2(1.0, 0.0)
 
+// The rotation that points the x axis along a vector, or no rotation if it has no direction.
+pub fn rotation_toward(vector: Point) -> Rotation {
+  // Unlike multiplying by a reciprocal, dividing is exact for a vector along an axis.
+  length = vector.length()
+  if length > 0.0 and length.is_finite() { vector / length } else { no_rotation }
+}
+
 // A triangle as it is at rest. Its edges run from its first corner to the other two.
 pub data Element { corners: Triangle, first_edge: Point, second_edge: Point, stiffness: F64 }
 
@@ -78,9 +85,9 @@ pub fn Element.strain(self, posed: [Point]) -> F64 {
 }
 
 // The nearest rotation, which is never a reflection. For a mirror image or a point all rotations
-// are equally near, and this picks none.
+// are equally near.
 pub fn Deformation.best_rotation(self) -> Rotation {
-  (@x_axis - @y_axis.perpendicular()).normalize() else no_rotation
+  rotation_toward(@x_axis - @y_axis.perpendicular())
 }
 
 pub fn Deformation.minus(self, rotation: Rotation) -> Deformation {

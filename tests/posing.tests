@@ -1,0 +1,130 @@
+// The package's rules, as a caller sees them.
+
+import puppet { Options, Point, Pose, Rig, point }
+import random
+import ../solver/samples { Sample, distance }
+import ../solver/textbook
+
+fn rig_of(mesh: Sample, pins: [Int]) -> Rig {
+  Rig.new(mesh.vertices, mesh.triangles, mesh.stiffness, pins)
+}
+
+fn joined(first: Sample, second: Sample) -> Sample {
+  shift = first.vertices.size
+  Sample {
+    vertices: first.vertices + second.vertices,
+    triangles: first.triangles
+      + second.triangles.map(t => [t[0] + shift, t[1] + shift, t[2] + shift]),
+    stiffness: first.stiffness + second.stiffness,
+  }
+}
+
+fn expect_true_report(mesh: Sample, pose: Pose) {
+  var flipped = List<Int>()
+  for at, triangle in mesh.triangles {
+    area = textbook.signed_area(triangle, mesh.vertices)
+    strain_squared = textbook.triangle_energy(mesh, triangle, pose.vertices) / area.abs()
+    expect (pose.strain[at].powi(2) - strain_squared).abs() < 1e-10
+    if area * textbook.signed_area(triangle, pose.vertices) < 0.0 { flipped.push(at) }
+  }
+
+  expect pose.strain.size == mesh.triangles.size and pose.flipped == flipped
+  energy = textbook.energy(mesh, pose.vertices)
+  expect (pose.energies[pose.energies.size - 1] - energy).abs() <= 1e-12 * energy
+}
+
+test "after each iteration the pins are on target, the report is true, and energy hasn't risen" (
+  seed: u32,
+) {
+  var rng = random.new(seed)
+  mesh = samples.ragged_bar(edit rng)
+  pins = mesh.random_pins(edit rng)
+  targets = mesh.random_targets(pins, edit rng)
+  rig = rig_of(mesh, pins)
+  var last_energy = F64.infinity()
+  for limit in 1..=12 {
+    pose = rig.pose(targets, Options { max_iterations: limit })
+    expect pins.map(pin => pose.vertices[pin]) == targets
+    expect pose.energies.size == limit or (pose.is_settled and pose.energies.size < limit)
+    expect_true_report(mesh, pose)
+    energy = textbook.energy(mesh, pose.vertices)
+    expect energy <= last_energy * (1.0 + 1e-12)
+    last_energy = energy
+  }
+}
+
+test "pieces stay, follow or bend, each as if it were alone" (seed: u32) {
+  var rng = random.new(seed)
+  options = Options { max_iterations: 20 }
+  var mesh = Sample { vertices: [], triangles: [], stiffness: [] }
+  var handles = List<(Int, Point)>(), expected = List<Point>()
+  for _ in 0..5 {
+    piece = samples.ragged_bar(edit rng)
+    pins = copy piece.random_pins(edit rng).first_items(rng.below(4))
+    targets = piece.random_targets(pins, edit rng)
+    for at, pin in pins { handles.push((mesh.vertices.size + pin, targets[at])) }
+    var alone = match pins {
+      [] => piece.vertices
+      [pin] => piece.vertices.map(vertex => vertex + (targets[0] - piece.vertices[pin]))
+      else => rig_of(piece, pins).pose(targets, options).vertices
+    }
+
+    for at, pin in pins { alone[pin] = targets[at] }
+    expected.append(alone)
+    mesh = joined(mesh, piece)
+  }
+
+  rig = rig_of(mesh, handles.map(handle => handle.0))
+  expect rig.pose(handles.map(handle => handle.1), options).vertices == expected
+}
+
+test "pins that haven't moved leave the mesh exactly as it was" (seed: u32) {
+  var rng = random.new(seed)
+  mesh = samples.ragged_bar(edit rng)
+  pins = mesh.random_pins(edit rng)
+  pose = rig_of(mesh, pins).pose(pins.map(pin => mesh.vertices[pin]))
+  expect pose.vertices == mesh.vertices and pose.strain.all(strain => strain == 0.0)
+  expect pose.energies == [0.0] and pose.is_settled
+}
+
+test "a half turn of the pins turns the whole shape" {
+  mesh = samples.bar(6, 2)
+  turned = mesh.vertices.map(vertex => point(1.0, 1.0) - vertex)
+  pose = rig_of(mesh, [1, 19]).pose([turned[1], turned[19]])
+  expect distance(pose.vertices, turned) < 1e-13 and pose.flipped.is_empty() and pose.is_settled
+}
+
+test "a stiff zone leaves the stretching to a soft one" {
+  var mesh = samples.bar(2, 1)
+  mesh.stiffness = [3.0, 3.0, 1.0, 1.0]
+  targets = [point(0.0, 0.0), point(0.0, 1.0), point(2.4, 0.0), point(2.4, 1.0)]
+  pose = rig_of(mesh, [0, 1, 4, 5]).pose(targets)
+  expect distance(pose.vertices[2..4], [point(1.1, 0.0), point(1.1, 1.0)]) < 1e-14
+  expect pose.strain.map(strain => strain.round_to(9)) == [0.1, 0.1, 0.3, 0.3]
+}
+
+test "a corner that's dragged across the opposite edge flips its triangle" {
+  mesh = samples.bar(1, 1)
+  targets = [point(0.0, 0.0), point(0.9, 0.1), point(1.0, 0.0), point(1.0, 1.0)]
+  expect rig_of(mesh, [0, 1, 2, 3]).pose(targets).flipped == [1]
+}
+
+test "pins can all be dragged to one point" {
+  mesh = samples.bar(4, 1)
+  pose = rig_of(mesh, [0, 4, 9]).pose(List.filled(3, point(2.0, 2.0)))
+  expect_true_report(mesh, pose)
+}
+
+test "a mesh may be empty, or have vertices that no triangle uses" {
+  expect Rig.new([], [], [], []).pose([]).vertices.is_empty()
+  loose = Rig.new([point(1.0, 2.0), point(1e9, 4.0)], [], [], [1])
+  expect loose.pose([point(0.1, 0.2)]).vertices == [point(1.0, 2.0), point(0.1, 0.2)]
+}
+
+test "bad targets are refused" {
+  rig = rig_of(samples.bar(2, 1), [0, 5])
+  origin = point(0.0, 0.0)
+  expect rig.pose([origin]) fails :wrong_target_count
+  expect rig.pose([origin, point(each(F64.nan(), F64.infinity()), 0.0)]) fails :target_not_finite(1)
+  expect rig.pose([origin, point(each(1e200, F64.max_value()), 0.0)]) fails :overflow
+}
