@@ -143,25 +143,46 @@ pub data Pose {
 }
 
 // A number is a position in the list that was passed.
-pub type PoseError = wrong_target_count | target_not_finite(Int) | overflow
+pub type PoseError =
+  | wrong_target_count
+  | target_not_finite(Int)
+  | wrong_start_count
+  | start_not_finite(Int)
+  | overflow
 
 PoseError is Shown {
   fn text(self) -> Text {
     match self {
       :wrong_target_count => "there has to be one target for each pin"
       :target_not_finite(at) => "target {at} isn't finite"
+      :wrong_start_count => "the start has to have one position for each vertex"
+      :start_not_finite(vertex) => "the start of vertex {vertex} isn't finite"
       :overflow => "the pose has a position, strain or energy that's too large for an F64"
     }
   }
 }
 
 // Moves each pin to the target at the same position in its list, and the rest of the mesh with
-// them.
+// them. The same targets always give the same pose.
 pub fn Rig.pose(self, targets: [Point], options: Options = Options {}) -> Pose fails PoseError {
+  @solve(none, targets, options)
+}
+
+// Like `pose`, but carries on from the vertices of an earlier pose, even one with other pins. Use
+// it during a drag, so that a limb keeps bending the same way, and work left over from one frame is
+// finished in the next.
+pub fn Rig.pose_from(self, start: [Point], targets: [Point], options: Options = Options {}) -> Pose
+    fails PoseError {
+  if start.size != @vertices.size { fail :wrong_start_count }
+  if first_not_finite(start) is some(vertex) { fail :start_not_finite(vertex) }
+  @solve(start, targets, options)
+}
+
+fn Rig.solve(self, start: [Point]?, targets: [Point], options: Options) -> Pose fails PoseError {
   if targets.size != @pins.size { fail :wrong_target_count }
   if first_not_finite(targets) is some(at) { fail :target_not_finite(at) }
 
-  var descents = List.filled_by(@bodies.size, piece => @begin(piece, targets, options.tolerance))
+  var descents = List.filled_by(@bodies.size, piece => @begin(piece, start, targets, options))
   energies = bending.descend(@bodies, edit descents, options.max_iterations)
   vertices = @place_vertices(targets, descents)
   strain = @elements.map(each => each.strain(vertices))
@@ -176,10 +197,16 @@ pub fn Rig.pose(self, targets: [Point], options: Options = Options {}) -> Pose f
 fn all_finite(numbers: [F64]) -> Bool { numbers.all(number => number.is_finite()) }
 
 // Runs a piece's first iteration, if it's one that bends.
-fn Rig.begin(self, piece: Int, targets: [Point], tolerance: F64) -> Descent? {
+fn Rig.begin(self, piece: Int, start: [Point]?, targets: [Point], options: Options) -> Descent? {
   body = try @bodies[piece]
   own_targets = @partition.pieces[piece].pins.map(at => targets[at])
-  Descent.new(body, body.rigid_fit(own_targets), own_targets, tolerance)
+  shape = if start is some(earlier) {
+    @partition.pieces[piece].vertices.map(vertex => earlier[vertex])
+  } else {
+    body.rest
+  }
+
+  Descent.new(body, body.rigid_fit(shape, own_targets), own_targets, options.tolerance)
 }
 
 fn Rig.place_vertices(self, targets: [Point], descents: [Descent?]) -> List<Point> {

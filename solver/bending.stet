@@ -7,7 +7,12 @@ import ./element { Element, Point, Rotation, no_rotation, rotation_toward }
 import ./springs { Network, Spring }
 
 // A connected piece, and all that can be worked out before its targets are known.
-pub type Body { rest: List<Point>, elements: List<Element>, pins: List<Int>, network: Network }
+pub type Body {
+  pub readonly rest: List<Point>,
+  elements: List<Element>,
+  pins: List<Int>,
+  network: Network,
+}
 
 // Returns none if the piece can't be solved within an F64's precision.
 pub fn Body.new(
@@ -32,9 +37,9 @@ pub fn Body.new(
   Body { rest, elements, pins, network }
 }
 
-// The piece, turned and moved as a whole to bring its pins nearest to their targets.
-pub fn Body.rigid_fit(self, targets: [Point]) -> List<Point> {
-  sources = @pins.map(pin => @rest[pin])
+// A shape of the piece, turned and moved as a whole to bring its pins nearest to their targets.
+pub fn Body.rigid_fit(self, shape: [Point], targets: [Point]) -> List<Point> {
+  sources = @pins.map(pin => shape[pin])
   (from, to) = (centroid(sources), centroid(targets))
   var agreement = vec2(0.0, 0.0)
   for at, source in sources {
@@ -44,7 +49,7 @@ pub fn Body.rigid_fit(self, targets: [Point]) -> List<Point> {
 
   // Each point's movement is worked out by itself, so that it's exactly 0 if no pin has moved.
   turn = rotation_toward(agreement)
-  @rest.map(point => point + ((point - from).rotate(turn - no_rotation) + (to - from)))
+  shape.map(point => point + ((point - from).rotate(turn - no_rotation) + (to - from)))
 }
 
 fn centroid(points: [Point]) -> Point {

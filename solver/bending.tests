@@ -33,7 +33,8 @@ test "pins that move rigidly are fitted without any iteration" {
   mesh = samples.bar(3, 1)
   turn = each(vec2(-1.0, 0.0), vec2(0.6, 0.8), vec2(0.0, -1.0))
   moved = mesh.vertices.map(point => point.rotate(turn) + vec2(9.0, 2.0))
-  expect distance(body_of(mesh, [1, 6]).rigid_fit([moved[1], moved[6]]), moved) < 1e-14
+  expect distance(body_of(mesh, [1, 6]).rigid_fit(mesh.vertices, [moved[1], moved[6]]), moved)
+    < 1e-14
 }
 
 test "a descent settles where the textbook's method stays" {
@@ -41,7 +42,7 @@ test "a descent settles where the textbook's method stays" {
   pins = [0, 1, 9]
   targets = [vec2(0.0, 0.0), vec2(0.0, 1.0), vec2(3.0, 3.0)]
   body = body_of(mesh, pins)
-  var descent = Descent.new(body, body.rigid_fit(targets), targets, 1e-6)
+  var descent = Descent.new(body, body.rigid_fit(mesh.vertices, targets), targets, 1e-6)
   while not descent.is_settled() { descent.step(body) }
   posed = descent.positions()
   expect distance(posed, textbook.iterate(mesh, pins, targets, posed)) < 1e-6

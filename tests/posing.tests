@@ -128,3 +128,39 @@ test "bad targets are refused" {
   expect rig.pose([origin, point(each(F64.nan(), F64.infinity()), 0.0)]) fails :target_not_finite(1)
   expect rig.pose([origin, point(each(1e200, F64.max_value()), 0.0)]) fails :overflow
 }
+
+test "carrying on from a pose never raises its energy" (seed: u32) {
+  var rng = random.new(seed)
+  mesh = samples.ragged_bar(edit rng)
+  pins = mesh.random_pins(edit rng)
+  targets = mesh.random_targets(pins, edit rng)
+  rig = rig_of(mesh, pins)
+  earlier = rig.pose(targets, Options { max_iterations: 3 }).vertices
+  later = rig.pose_from(earlier, targets, Options { max_iterations: 1 }).vertices
+  expect pins.map(pin => later[pin]) == targets
+  expect textbook.energy(mesh, later) <= textbook.energy(mesh, earlier) * (1.0 + 1e-12)
+}
+
+test "a bar that's pushed together keeps bowing the way that it started" {
+  mesh = samples.bar(12, 1)
+  side = each(1.0, -1.0)
+  bowed =
+    rig_of(mesh, [0, 12, 24]).pose([point(0.0, 0.0), point(5.0, 3.0 * side), point(10.0, 0.0)])
+  pose = rig_of(mesh, [0, 24]).pose_from(bowed.vertices, [point(0.0, 0.0), point(8.0, 0.0)])
+  expect pose.vertices[12].y * side > 3.0
+}
+
+test "a piece with one pin or none ignores the start" {
+  mesh = joined(samples.bar(1, 1), samples.bar(1, 1))
+  rig = rig_of(mesh, [5])
+  start = mesh.vertices.map(vertex => vertex.perpendicular() * 3.0)
+  expect rig.pose_from(start, [point(7.0, 7.0)]) == rig.pose([point(7.0, 7.0)])
+}
+
+test "a bad start is refused" {
+  var mesh = samples.bar(1, 1)
+  rig = rig_of(mesh, [])
+  expect rig.pose_from(mesh.vertices[1..], []) fails :wrong_start_count
+  mesh.vertices[2].y = F64.nan()
+  expect rig.pose_from(mesh.vertices, []) fails :start_not_finite(2)
+}
