@@ -124,8 +124,8 @@ pub type Tolerance = F64 where it >= 0.0
 
 pub data Options {
   max_iterations: Iterations = 1000,
-  // A piece has settled when the torque that's still turning its triangles is at most this fraction
-  // of their stress.
+  // A piece has settled when the angle that its triangles still want to turn by is at most this
+  // fraction of their strain, on average, or when rounding hides any further gain.
   tolerance: Tolerance = 1e-4,
 }
 

@@ -1,9 +1,13 @@
 // Bends one piece that has several pins, by as-rigid-as-possible iteration. Each iteration gives
 // every triangle a rotation, and solves for the positions that best agree with those. Each half
 // minimizes the same energy with the other half held still, so neither can raise it.
+//
+// By itself that takes thousands of iterations to bend a long limb. So an iteration first tries
+// rotations that look ahead along the trend of the last few, and keeps them if the energy falls.
 
 import vectors { vec2 }
-import ./element { Element, Point, Rotation, no_rotation, rotation_toward }
+import ./element { Element, Point, Rotation, no_rotation, rotation_by, rotation_toward }
+import ./quasi_newton { History }
 import ./springs { Network, Spring }
 
 // A connected piece, and all that can be worked out before its targets are known.
@@ -58,22 +62,10 @@ fn centroid(points: [Point]) -> Point {
   sum / F64(points.size)
 }
 
-// The outcome of one iteration.
-type Iterate {
-  positions: List<Point>,
-  // The rotations that best fit those positions, and the energy that's left with them.
-  best_rotations: List<Rotation>,
-  energy: F64,
-  // The total torque with which the triangles resist the rotations they were given, and their total
-  // stress. At a minimum of the energy there's no such torque.
-  torque: F64,
-  stress: F64,
-}
-
-// Solves for the positions that best agree with the rotations, leaving the pins where they are.
+// Returns the positions that best agree with the rotations, leaving the pins where they are.
 //
 // It solves for a correction, so rounding errors shrink with the forces and don't build up.
-fn Body.iterate(self, take positions: List<Point>, rotations: [Rotation]) -> Iterate {
+fn Body.best_positions(self, take positions: List<Point>, rotations: [Rotation]) -> List<Point> {
   var forces = List.filled(positions.size, vec2(0.0, 0.0))
   for at, element in @elements {
     misfit = element.deformation(positions).minus(rotations[at])
@@ -83,23 +75,53 @@ fn Body.iterate(self, take positions: List<Point>, rotations: [Rotation]) -> Ite
   }
 
   @network.displace(edit positions, forces)
+  positions
+}
 
-  var best_rotations = List<Rotation>(), energy = 0.0, torque = 0.0, stress = 0.0
+fn Body.best_rotations(self, positions: [Point]) -> List<Rotation> {
+  @elements.map(element => element.deformation(positions).best_rotation())
+}
+
+// The outcome of one iteration.
+type Iterate {
+  rotations: List<Rotation>,
+  positions: List<Point>,
+  // The energy of those positions, with each triangle given its best rotation.
+  energy: F64 = 0.0,
+  // For each triangle, half the first and second derivatives of the energy by its rotation's angle.
+  torques: List<F64> = [],
+  resistances: List<F64> = [],
+  // The weighted totals of how far the rotations are from the best ones, and of the strains.
+  imbalance: F64 = 0.0,
+  stress: F64 = 0.0,
+}
+
+fn Body.iterate(self, from: [Point], take rotations: List<Rotation>) -> Iterate {
+  var next = Iterate { positions: @best_positions(from, rotations), rotations }
   for at, element in @elements {
-    deformation = element.deformation(positions)
-    best = deformation.best_rotation()
+    deformation = element.deformation(next.positions)
+    (weight, best) = (element.weight(), deformation.best_rotation())
     strain_squared = deformation.minus(best).size_squared()
-    best_rotations.push(best)
-    energy += element.weight() * strain_squared
-    torque += element.weight() * (best - rotations[at]).length()
-    stress += element.weight() * strain_squared.sqrt()
+    next.energy += weight * strain_squared
+    next.imbalance += weight * (best - next.rotations[at]).length()
+    next.stress += weight * strain_squared.sqrt()
+
+    // A crushed triangle turns freely, so without a floor it would be sent spinning.
+    conformal = deformation.conformal_part()
+    next.torques.push(2.0 * weight * conformal.cross(next.rotations[at]))
+    next.resistances.push(2.0 * weight * max(conformal.length(), 0.25))
   }
 
-  Iterate { positions, best_rotations, energy, torque, stress }
+  next
+}
+
+// Estimates the angles that the torques would turn the triangles by.
+fn turns_under(torques: [F64], resistances: [F64]) -> List<F64> {
+  List.filled_by(torques.size, at => torques[at] / resistances[at])
 }
 
 // A search for a body's pose, which has always had at least one iteration.
-pub type Descent { latest: Iterate, tolerance: F64, is_stuck: Bool = false }
+pub type Descent { latest: Iterate, history: History, tolerance: F64, is_stuck: Bool = false }
 
 // The first rotations are those that fit `start`.
 pub fn Descent.new(
@@ -108,26 +130,51 @@ pub fn Descent.new(
   targets: [Point],
   tolerance: F64,
 ) -> Descent {
-  rotations = body.elements.map(element => element.deformation(start).best_rotation())
+  rotations = body.best_rotations(start)
   for at, pin in body.pins { start[pin] = targets[at] }
-  Descent { latest: body.iterate(start, rotations), tolerance }
+  Descent { latest: body.iterate(start, rotations), history: History.new(), tolerance }
 }
 
 pub fn Descent.positions(self) -> [Point] { @latest.positions }
 
 pub fn Descent.energy(self) -> F64 { @latest.energy }
 
-// Torque is compared with stress, and not one energy or position with the last, since a stiff zone
-// can be far from its place and still barely move in one iteration.
+// This doesn't compare one energy or position with the last, since a stiff zone can be far from its
+// place and still barely move in one iteration.
 pub fn Descent.is_settled(self) -> Bool {
-  @is_stuck or @latest.torque <= @tolerance * @latest.stress
+  @is_stuck or @latest.imbalance <= @tolerance * @latest.stress
 }
 
 pub fn Descent.step(edit self, body: Body) {
-  next = body.iterate(@latest.positions, @latest.best_rotations)
+  if @look_ahead(body) { return }
+  @history = History.new()
+  next = body.iterate(@latest.positions, body.best_rotations(@latest.positions))
 
   // Only rounding can stop this step from lowering the energy, so there's no more to gain.
   if next.energy < @latest.energy { @latest = next } else { @is_stuck = true }
+}
+
+// Tries turning the triangles toward where they seem to be heading, and says whether that helped.
+// It extrapolates angles, since extrapolating positions would stretch whatever is turning.
+fn Descent.look_ahead(edit self, body: Body) -> Bool {
+  proposal = @history.propose(@latest.torques, torques => turns_under(torques, @latest.resistances))
+
+  // The estimate means little beyond about a radian.
+  var widest = 1.0
+  for turn in proposal { widest = max(widest, turn.abs()) }
+  for fraction in [1.0, 0.25, 0.0625] {
+    turns = proposal.map(turn => turn * (fraction / widest))
+    rotations =
+      List.filled_by(turns.size, at => @latest.rotations[at].rotate(rotation_by(turns[at])))
+    next = body.iterate(@latest.positions, rotations)
+    if next.energy < @latest.energy {
+      @history.record(turns, @latest.torques, next.torques)
+      @latest = next
+      return true
+    }
+  }
+
+  false
 }
 
 // Iterates until every piece has settled, and returns their total energy after each iteration.

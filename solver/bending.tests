@@ -21,7 +21,7 @@ test "plain iterations match the textbook's, and never raise the energy" (seed: 
   var latest = Descent.new(body, mesh.vertices, targets, 0.0).latest
   expect distance(latest.positions, textbook.iterate(mesh, pins, targets, mesh.vertices)) < 1e-9
   for _ in 0..5 {
-    next = body.iterate(latest.positions, latest.best_rotations)
+    next = body.iterate(latest.positions, body.best_rotations(latest.positions))
     expect distance(next.positions, textbook.iterate(mesh, pins, targets, latest.positions)) < 1e-9
     expect (next.energy - textbook.energy(mesh, next.positions)).abs() <= 1e-12 * next.energy
     expect next.energy <= latest.energy * (1.0 + 1e-12)

@@ -13,6 +13,8 @@ pub type Rotation = Vec2<F64>
 
 pub const no_rotation: Rotation = vec2(1.0, 0.0)
 
+pub fn rotation_by(radians: F64) -> Rotation { vec2(radians.cos(), radians.sin()) }
+
 // The rotation that points the x axis along a vector, or no rotation if it has no direction.
 pub fn rotation_toward(vector: Point) -> Rotation {
   // Unlike multiplying by a reciprocal, dividing is exact for a vector along an axis.
@@ -86,9 +88,10 @@ pub fn Element.strain(self, posed: [Point]) -> F64 {
 
 // The nearest rotation, which is never a reflection. For a mirror image or a point all rotations
 // are equally near.
-pub fn Deformation.best_rotation(self) -> Rotation {
-  rotation_toward(@x_axis - @y_axis.perpendicular())
-}
+pub fn Deformation.best_rotation(self) -> Rotation { rotation_toward(@conformal_part()) }
+
+// The rotation and uniform scaling that's left without the shear, as the image of the x axis.
+pub fn Deformation.conformal_part(self) -> Point { (@x_axis - @y_axis.perpendicular()) * 0.5 }
 
 pub fn Deformation.minus(self, rotation: Rotation) -> Deformation {
   Deformation { x_axis: @x_axis - rotation, y_axis: @y_axis - rotation.perpendicular() }

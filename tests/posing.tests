@@ -164,3 +164,19 @@ test "a bad start is refused" {
   mesh.vertices[2].y = F64.nan()
   expect rig.pose_from(mesh.vertices, []) fails :start_not_finite(2)
 }
+
+test "a long limb settles in a few hundred iterations, where the textbook's method stays" {
+  mesh = samples.bar(40, 1)
+  pins = [0, 1, 80]
+  targets = [point(0.0, 0.0), point(0.0, 1.0), point(30.0, 20.0)]
+  pose = rig_of(mesh, pins).pose(targets, Options { max_iterations: 300 })
+  expect pose.is_settled and pose.flipped.is_empty()
+  expect distance(pose.vertices, textbook.iterate(mesh, pins, targets, pose.vertices)) < 1e-4
+}
+
+test "parts that share one vertex swing around it without strain" {
+  vertices = [point(0.0, 0.0), point(1.0, 1.0), point(2.0, 0.0), point(3.0, 1.0), point(4.0, 0.0)]
+  rig = Rig.new(vertices, [[0, 1, 2], [2, 3, 4]], [1.0, 1.0], [0, 1, 4])
+  pose = rig.pose([vertices[0], vertices[1], point(2.0, -2.0)])
+  expect pose.is_settled and (pose.vertices[3] - point(3.0, -1.0)).length() < 1e-9
+}
