@@ -5,10 +5,16 @@
 // By itself that takes thousands of iterations to bend a long limb. So an iteration first tries
 // rotations that look ahead along the trend of the last few, and keeps them if the energy falls.
 
+import math
 import vectors { vec2 }
 import ./element { Element, Point, Rotation, no_rotation, rotation_by, rotation_toward }
 import ./quasi_newton { History }
 import ./springs { Network, Spring }
+import ./zones { Zone }
+
+// Each zone adds about one iteration's work to the setup. Lighter ones past this count get the same
+// treatment as any other triangles, which takes more iterations.
+const max_turning_zones = 100
 
 // A connected piece, and all that can be worked out before its targets are known.
 pub type Body {
@@ -16,7 +22,12 @@ pub type Body {
   elements: List<Element>,
   pins: List<Int>,
   network: Network,
+  turning_zones: List<TurningZone> = [],
 }
+
+// A stiff triangle resists turning by itself with all its stiffness, but a whole zone is only held
+// back by what's around it. Without this, a zone that's twice as stiff would turn half as fast.
+type TurningZone { triangles: List<Int>, resistance: F64 }
 
 // Returns none if the piece can't be solved within an F64's precision.
 pub fn Body.new(
@@ -38,7 +49,27 @@ pub fn Body.new(
   }
 
   network = try Network.factor(is_pinned, edges)
-  Body { rest, elements, pins, network }
+  var body = Body { rest, elements, pins, network }
+  stiff_zones = zones.find(body.rest.size, body.elements)
+  body.turning_zones =
+    stiff_zones.first_items(max_turning_zones).map(zone => body.try_turning(zone))
+  body
+}
+
+// Measures a zone's resistance by giving it a quarter turn, while all other rotations are held.
+fn Body.try_turning(self, zone: Zone) -> TurningZone {
+  var rotations = List.filled(@elements.size, no_rotation)
+  for at in zone.triangles { rotations[at] = no_rotation.perpendicular() }
+  positions = @best_positions(@rest, rotations)
+  energy = math.sum_of_pairs(@elements, rotations, (element, rotation) => {
+    element.weight() * element.deformation(positions).minus(rotation).size_squared()
+  })
+
+  // Nothing resists a zone that hangs by one vertex, so without a floor rounding would spin it.
+  TurningZone {
+    triangles: zone.triangles,
+    resistance: max(energy / 2.0, zone.soft_weight / 1000.0),
+  }
 }
 
 // A shape of the piece, turned and moved as a whole to bring its pins nearest to their targets.
@@ -116,8 +147,14 @@ fn Body.iterate(self, from: [Point], take rotations: List<Rotation>) -> Iterate 
 }
 
 // Estimates the angles that the torques would turn the triangles by.
-fn turns_under(torques: [F64], resistances: [F64]) -> List<F64> {
-  List.filled_by(torques.size, at => torques[at] / resistances[at])
+fn Body.turns_under(self, torques: [F64], resistances: [F64]) -> List<F64> {
+  var turns = List.filled_by(torques.size, at => torques[at] / resistances[at])
+  for zone in @turning_zones {
+    turn = math.sum_of(zone.triangles, at => torques[at]) / zone.resistance
+    for at in zone.triangles { turns[at] += turn }
+  }
+
+  turns
 }
 
 // A search for a body's pose, which has always had at least one iteration.
@@ -157,7 +194,8 @@ pub fn Descent.step(edit self, body: Body) {
 // Tries turning the triangles toward where they seem to be heading, and says whether that helped.
 // It extrapolates angles, since extrapolating positions would stretch whatever is turning.
 fn Descent.look_ahead(edit self, body: Body) -> Bool {
-  proposal = @history.propose(@latest.torques, torques => turns_under(torques, @latest.resistances))
+  proposal =
+    @history.propose(@latest.torques, torques => body.turns_under(torques, @latest.resistances))
 
   // The estimate means little beyond about a radian.
   var widest = 1.0

@@ -41,9 +41,11 @@ fn edges(vertices: [Point], corners: Triangle) -> (Point, Point) {
 // Twice the area at rest. It's negative if the corners run clockwise.
 fn Element.determinant(self) -> F64 { @first_edge.cross(@second_edge) }
 
+pub fn Element.area(self) -> F64 { @determinant().abs() / 2.0 }
+
 // The energy of a unit of strain. It includes the area so that cutting a shape into smaller
 // triangles doesn't make it stiffer.
-pub fn Element.weight(self) -> F64 { @stiffness * (@determinant().abs() / 2.0) }
+pub fn Element.weight(self) -> F64 { @stiffness * @area() }
 
 // Whether the corners are too near to a line to solve for. A triangle's couplings grow as its
 // length over its height, and their differences shrink as the inverse of that, so an F64 has no

@@ -180,3 +180,30 @@ test "parts that share one vertex swing around it without strain" {
   pose = rig.pose([vertices[0], vertices[1], point(2.0, -2.0)])
   expect pose.is_settled and (pose.vertices[3] - point(3.0, -1.0)).length() < 1e-9
 }
+
+test "a limb with several bones bends at its joints, and settles as soon however stiff they are" {
+  bone = each(1e2, 1e4, 1e6, 1e9)
+  var mesh = samples.bar(20, 2)
+  mesh.stiffness = List.filled_by(80, at => if at / 4 % 4 == 0 { 1.0 } else { bone })
+  targets = [point(0.0, 0.0), point(0.0, 2.0), point(16.0, 8.0)]
+  pose = rig_of(mesh, [0, 2, 60]).pose(targets, Options { max_iterations: 100 })
+  expect pose.is_settled and pose.flipped.is_empty()
+  for at, strain in pose.strain { expect strain * mesh.stiffness[at] < 2.0 }
+
+  // Bones this stiff all hold nearly the same pose, so one that had stopped early would stand out.
+  mesh.stiffness = mesh.stiffness.map(stiffness => min(stiffness, 100.0))
+  expect distance(pose.vertices, rig_of(mesh, [0, 2, 60]).pose(targets).vertices) < 0.1
+}
+
+test "a stiff part that hangs by one vertex isn't spun around" {
+  var mesh = samples.bar(4, 1)
+  mesh.vertices.extend([point(5.1, 1.3), point(4.7, 2.2)])
+  mesh.triangles.push([9, 10, 11])
+  mesh.stiffness.push(1e6)
+  pins = [0, 1, 8]
+  rig = rig_of(mesh, pins)
+  targets = [point(0.0, 0.0), point(0.0, 1.0), point(3.5, 1.5)]
+  (first, last) =
+    (rig.pose(targets, Options { max_iterations: 1 }).vertices, rig.pose(targets).vertices)
+  expect ((last[10] - last[9]) - (first[10] - first[9])).length() < 1e-4
+}
