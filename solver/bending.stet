@@ -119,31 +119,44 @@ type Iterate {
   positions: List<Point>,
   // The energy of those positions, with each triangle given its best rotation.
   energy: F64 = 0.0,
+  strains: List<F64> = [],
   // For each triangle, half the first and second derivatives of the energy by its rotation's angle.
   torques: List<F64> = [],
   resistances: List<F64> = [],
-  // The weighted totals of how far the rotations are from the best ones, and of the strains.
-  imbalance: F64 = 0.0,
-  stress: F64 = 0.0,
 }
 
 fn Body.iterate(self, from: [Point], take rotations: List<Rotation>) -> Iterate {
   var next = Iterate { positions: @best_positions(from, rotations), rotations }
   for at, element in @elements {
     deformation = element.deformation(next.positions)
-    (weight, best) = (element.weight(), deformation.best_rotation())
-    strain_squared = deformation.minus(best).size_squared()
-    next.energy += weight * strain_squared
-    next.imbalance += weight * (best - next.rotations[at]).length()
-    next.stress += weight * strain_squared.sqrt()
+    strain_squared = deformation.minus(deformation.best_rotation()).size_squared()
+    next.energy += element.weight() * strain_squared
+    next.strains.push(strain_squared.sqrt())
 
     // A crushed triangle turns freely, so without a floor it would be sent spinning.
     conformal = deformation.conformal_part()
-    next.torques.push(2.0 * weight * conformal.cross(next.rotations[at]))
-    next.resistances.push(2.0 * weight * max(conformal.length(), 0.25))
+    next.torques.push(2.0 * element.weight() * conformal.cross(next.rotations[at]))
+    next.resistances.push(2.0 * element.weight() * max(conformal.length(), 0.25))
   }
 
   next
+}
+
+// Whether the angles that the triangles still want to turn by are small beside their strains.
+//
+// Comparing one energy or position with the last wouldn't do, since a stiff zone can be far from
+// its place and barely move. Nor would one average: by area it overlooks a zone that turns slowly,
+// and by weight it overlooks a soft limb beside a strained zone.
+fn Body.is_balanced(self, state: Iterate, tolerance: F64) -> Bool {
+  turns = @turns_under(state.torques, state.resistances)
+  var by_area = 0.0, by_weight = 0.0
+  for at, element in @elements {
+    allowed = tolerance * state.strains[at]
+    by_area += element.area() * (turns[at].abs() - allowed)
+    by_weight += state.torques[at].abs() - element.weight() * allowed
+  }
+
+  by_area <= 0.0 and by_weight <= 0.0
 }
 
 // Estimates the angles that the torques would turn the triangles by.
@@ -158,7 +171,12 @@ fn Body.turns_under(self, torques: [F64], resistances: [F64]) -> List<F64> {
 }
 
 // A search for a body's pose, which has always had at least one iteration.
-pub type Descent { latest: Iterate, history: History, tolerance: F64, is_stuck: Bool = false }
+pub type Descent {
+  latest: Iterate,
+  history: History,
+  tolerance: F64,
+  pub readonly is_settled: Bool,
+}
 
 // The first rotations are those that fit `start`.
 pub fn Descent.new(
@@ -169,18 +187,14 @@ pub fn Descent.new(
 ) -> Descent {
   rotations = body.best_rotations(start)
   for at, pin in body.pins { start[pin] = targets[at] }
-  Descent { latest: body.iterate(start, rotations), history: History.new(), tolerance }
+  latest = body.iterate(start, rotations)
+  is_settled = body.is_balanced(latest, tolerance)
+  Descent { latest, history: History.new(), tolerance, is_settled }
 }
 
 pub fn Descent.positions(self) -> [Point] { @latest.positions }
 
 pub fn Descent.energy(self) -> F64 { @latest.energy }
-
-// This doesn't compare one energy or position with the last, since a stiff zone can be far from its
-// place and still barely move in one iteration.
-pub fn Descent.is_settled(self) -> Bool {
-  @is_stuck or @latest.imbalance <= @tolerance * @latest.stress
-}
 
 pub fn Descent.step(edit self, body: Body) {
   if @look_ahead(body) { return }
@@ -188,7 +202,12 @@ pub fn Descent.step(edit self, body: Body) {
   next = body.iterate(@latest.positions, body.best_rotations(@latest.positions))
 
   // Only rounding can stop this step from lowering the energy, so there's no more to gain.
-  if next.energy < @latest.energy { @latest = next } else { @is_stuck = true }
+  if next.energy < @latest.energy { @accept(body, next) } else { @is_settled = true }
+}
+
+fn Descent.accept(edit self, body: Body, take next: Iterate) {
+  @is_settled = body.is_balanced(next, @tolerance)
+  @latest = next
 }
 
 // Tries turning the triangles toward where they seem to be heading, and says whether that helped.
@@ -197,17 +216,16 @@ fn Descent.look_ahead(edit self, body: Body) -> Bool {
   proposal =
     @history.propose(@latest.torques, torques => body.turns_under(torques, @latest.resistances))
 
-  // The estimate means little beyond about a radian.
-  var widest = 1.0
-  for turn in proposal { widest = max(widest, turn.abs()) }
   for fraction in [1.0, 0.25, 0.0625] {
-    turns = proposal.map(turn => turn * (fraction / widest))
+    // The estimate means little beyond a radian. Each turn is limited by itself, so that one wild
+    // triangle doesn't hold back the rest.
+    turns = proposal.map(turn => turn.clamp(-1.0, 1.0) * fraction)
     rotations =
       List.filled_by(turns.size, at => @latest.rotations[at].rotate(rotation_by(turns[at])))
     next = body.iterate(@latest.positions, rotations)
     if next.energy < @latest.energy {
       @history.record(turns, @latest.torques, next.torques)
-      @latest = next
+      @accept(body, next)
       return true
     }
   }
@@ -223,7 +241,7 @@ pub fn descend(bodies: [Body?], edit descents: [Descent?], max_iterations: Int) 
     decreases max_iterations - energies.size
 
     for at, body in bodies {
-      if body is some(bent) and edit descents[at] is some(descent) and not descent.is_settled() {
+      if body is some(bent) and edit descents[at] is some(descent) and not descent.is_settled {
         descent.step(bent)
       }
     }
@@ -244,5 +262,5 @@ fn total_energy(descents: [Descent?]) -> F64 {
 }
 
 pub fn are_settled(descents: [Descent?]) -> Bool {
-  descents.all(each => each is not some(descent) or descent.is_settled())
+  descents.all(each => each is not some(descent) or descent.is_settled)
 }

@@ -43,7 +43,7 @@ test "a descent settles where the textbook's method stays" {
   targets = [vec2(0.0, 0.0), vec2(0.0, 1.0), vec2(3.0, 3.0)]
   body = body_of(mesh, pins)
   var descent = Descent.new(body, body.rigid_fit(mesh.vertices, targets), targets, 1e-6)
-  while not descent.is_settled() { descent.step(body) }
+  while not descent.is_settled { descent.step(body) }
   posed = descent.positions()
   expect distance(posed, textbook.iterate(mesh, pins, targets, posed)) < 1e-6
 }

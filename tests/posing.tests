@@ -207,3 +207,30 @@ test "a stiff part that hangs by one vertex isn't spun around" {
     (rig.pose(targets, Options { max_iterations: 1 }).vertices, rig.pose(targets).vertices)
   expect ((last[10] - last[9]) - (first[10] - first[9])).length() < 1e-4
 }
+
+test "a soft limb finishes bending, even if a stretched stiff zone holds nearly all the energy" {
+  var mesh = samples.bar(30, 1)
+  for at in 0..4 { mesh.stiffness[at] = 1e6 }
+  rig = rig_of(mesh, [0, 1, 4, 5, 60])
+  targets = [point(0.0, 0.0), point(0.0, 1.0), point(3.0, 0.0), point(3.0, 1.0), point(24.0, 12.0)]
+  pose = rig.pose(targets)
+  finished = rig.pose_from(pose.vertices, targets, Options { tolerance: 0.0 })
+  expect pose.is_settled and distance(pose.vertices, finished.vertices) < 0.01
+}
+
+test "bones past the hundredth, which turn slowly, aren't mistaken for settled" {
+  var mesh = samples.bar(1, 1)
+  for at in 0..101 {
+    // A soft triangle holds each bone to the square, and the last bone is the lightest.
+    first = mesh.vertices.size
+    mesh.vertices.extend([point(2.0, 0.0), point(2.0, 1.0), point(3.0, 0.0)])
+    mesh.triangles.extend([[2, first, first + 1], [2, first + 1, 3], [first, first + 2, first + 1]])
+    mesh.stiffness.extend([1.0, 1.0, 2e9 - F64(at)])
+  }
+
+  rig = rig_of(mesh, [0, 1, 2, 3, mesh.vertices.size - 1])
+  targets = mesh.vertices[..4] + [point(2.9, 0.5)]
+  pose = rig.pose(targets, Options { max_iterations: 50 })
+  finished = rig.pose_from(pose.vertices, targets, Options { tolerance: 0.0, max_iterations: 200 })
+  expect not pose.is_settled or distance(pose.vertices, finished.vertices) < 0.01
+}
