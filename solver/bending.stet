@@ -123,6 +123,8 @@ type Iterate {
   // For each triangle, half the first and second derivatives of the energy by its rotation's angle.
   torques: List<F64> = [],
   resistances: List<F64> = [],
+  // A rotation that's opposite to its best one has no torque either, so that's noted separately.
+  has_backward_rotation: Bool = false,
 }
 
 fn Body.iterate(self, from: [Point], take rotations: List<Rotation>) -> Iterate {
@@ -137,6 +139,7 @@ fn Body.iterate(self, from: [Point], take rotations: List<Rotation>) -> Iterate 
     conformal = deformation.conformal_part()
     next.torques.push(2.0 * element.weight() * conformal.cross(next.rotations[at]))
     next.resistances.push(2.0 * element.weight() * max(conformal.length(), 0.25))
+    if conformal.dot(next.rotations[at]) < 0.0 { next.has_backward_rotation = true }
   }
 
   next
@@ -156,7 +159,7 @@ fn Body.is_balanced(self, state: Iterate, tolerance: F64) -> Bool {
     by_weight += state.torques[at].abs() - element.weight() * allowed
   }
 
-  by_area <= 0.0 and by_weight <= 0.0
+  by_area <= 0.0 and by_weight <= 0.0 and not state.has_backward_rotation
 }
 
 // Estimates the angles that the torques would turn the triangles by.

@@ -234,3 +234,12 @@ test "bones past the hundredth, which turn slowly, aren't mistaken for settled" 
   finished = rig.pose_from(pose.vertices, targets, Options { tolerance: 0.0, max_iterations: 200 })
   expect not pose.is_settled or distance(pose.vertices, finished.vertices) < 0.01
 }
+
+test "triangles that are dragged exactly backward aren't mistaken for settled" {
+  mesh = samples.bar(12, 1)
+  pins = [0, 1, 20, 21, 24, 25]
+  targets = [0.0, 10.0, 4.0].flat_map(x => [point(x, 0.0), point(x, 1.0)])
+  pose = rig_of(mesh, pins).pose(targets)
+  expect pose.is_settled
+  expect distance(pose.vertices, textbook.iterate(mesh, pins, targets, pose.vertices)) < 1e-3
+}
