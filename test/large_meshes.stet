@@ -1,0 +1,94 @@
+// Poses large meshes, checks that they settle, and prints the times. An argument sets their size.
+
+import math { tau }
+import puppet { Options, Point, Rig, Triangle, point }
+
+const default_vertex_count = 50_000
+
+data Scene {
+  name: Text,
+  vertices: List<Point>,
+  triangles: List<Triangle> = [],
+  stiffness: List<F64> = [],
+  pins: List<Int> = [],
+}
+
+// A square with a stiff band across its middle.
+fn sheet(count: Size) -> Scene {
+  side = count.isqrt()
+  vertices = List.filled_by(side * side, at => point(F64(at / side), F64(at % side)) / F64(side))
+  var scene = Scene { name: "sheet", vertices, pins: [0, side - 1, side * side - 1] }
+  for at in 0..side * (side - 1) {
+    if at % side == side - 1 { continue }
+    stiffness = if at / side * 3 / side == 1 { 1000.0 } else { 1.0 }
+    scene.triangles.extend([[at, at + side, at + side + 1], [at, at + side + 1, at + 1]])
+    scene.stiffness.extend([stiffness, stiffness])
+  }
+
+  scene
+}
+
+// Half a disk whose triangles all share one vertex, which is the worst case for ordering them.
+fn fan(count: Size) -> Scene {
+  var scene = Scene { name: "fan", vertices: [point(0.0, 0.0)], pins: [1, count / 2, count - 1] }
+  for at in 1..count {
+    angle = tau / 2.0 * F64(at) / F64(count)
+    scene.vertices.push(point(angle.cos(), angle.sin()))
+    if at > 1 { scene.triangles.push([0, at - 1, at]) }
+  }
+
+  scene.stiffness = List.filled(scene.triangles.size, 1.0)
+  scene
+}
+
+// Separate triangles, with no pins, one or two.
+fn confetti(count: Size) -> Scene {
+  var scene = Scene { name: "confetti", vertices: [] }
+  for piece in 0..count / 3 {
+    first = scene.vertices.size
+    scene.vertices.extend([point(0.0, 0.0), point(1.0, 0.5), point(0.0, 1.0)])
+    scene.triangles.push([first, first + 1, first + 2])
+    scene.stiffness.push(1.0)
+    for corner in 0..piece % 3 { scene.pins.push(first + corner) }
+  }
+
+  scene
+}
+
+data WrongPose { scene: Text }
+
+fn sheared(scene: Scene, amount: F64) -> List<Point> {
+  scene.pins.map(pin => scene.vertices[pin] + point(scene.vertices[pin].y * amount, 0.0))
+}
+
+fn time(scene: Scene) {
+  started = Clock.monotonic()
+  rig = Rig.new(scene.vertices, scene.triangles, scene.stiffness, scene.pins)
+  set_up = Clock.monotonic()
+  targets = sheared(scene, 0.3)
+  pose = rig.pose(targets)
+  posed = Clock.monotonic()
+  _ = rig.pose_from(pose.vertices, sheared(scene, 0.31), Options { max_iterations: 10 })
+  dragged = Clock.monotonic()
+
+  if not pose.is_settled or scene.pins.map(pin => pose.vertices[pin]) != targets {
+    fail WrongPose { scene: scene.name }
+  }
+
+  Console.print("{scene.name}: setup in {set_up - started}")
+  Console.print("  a pose from rest in {posed - set_up}, with {pose.energies.size} iterations")
+  Console.print("  a frame of up to 10 iterations in {dragged - posed}")
+}
+
+fn main() -> u8 {
+  count = if Env.args() is [word] { word.to_int() else 0 } else { default_vertex_count }
+  if count < 9 {
+    Log.line("usage: large_meshes [VERTICES], where VERTICES is at least 9")
+    return 2
+  }
+
+  time(sheet(count))
+  time(fan(count))
+  time(confetti(count))
+  0
+}
