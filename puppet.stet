@@ -4,7 +4,6 @@
 
 pub module
 
-import arrays
 import vectors { vec2 }
 import ./solver/bending { Body, Descent }
 import ./solver/element { Element }
@@ -57,6 +56,8 @@ pub type Rig {
   // By piece. Only a piece with several pins can bend, so only those have one.
   bodies: List<Body?>,
 }
+  claim are_distinct_vertices(@pins, @vertices.size)
+  claim @partition.covers(@vertices.size) and @partition.lists(@pins)
 
 // Checks a mesh, and does all the work that doesn't depend on where its pins will go.
 //
@@ -82,8 +83,13 @@ pub fn Rig.new(vertices: [Point], triangles: [Triangle], stiffness: [F64], pins:
 fn first_not_finite(points: [Point]) -> Int? { points.find_where(point => not point.is_finite()) }
 
 fn check_pins(pins: [Int], vertex_count: Size) fails SetupError {
+  claim succeeds == are_distinct_vertices(pins, vertex_count)
+
   var is_pinned = List.filled(vertex_count, false)
-  for pin in pins {
+  for at, pin in pins {
+    invariant are_distinct_vertices(pins[..at], vertex_count)
+    invariant every vertex in 0..vertex_count { is_pinned[vertex] == pins[..at].has(vertex) }
+
     if not (0 <= pin < vertex_count) { fail :unknown_pin(pin) }
 
     // The vertex couldn't land on both of its targets.
@@ -111,7 +117,8 @@ fn Rig.body_for(self, piece: Piece) -> Body? fails SetupError {
   places = @partition.places
   rest = piece.vertices.map(vertex => @vertices[vertex])
   elements = piece.triangles.map(at => {
-    Element { ..@elements[at], corners: arrays.map(@triangles[at], corner => places[corner].index) }
+    [a, b, c] = @triangles[at]
+    Element { ..@elements[at], corners: [places[a].index, places[b].index, places[c].index] }
   })
 
   pins = piece.pins.map(at => places[@pins[at]].index)
@@ -165,6 +172,8 @@ PoseError is Shown {
 // Moves each pin to the target at the same position in its list, and the rest of the mesh with
 // them. The same targets always give the same pose.
 pub fn Rig.pose(self, targets: [Point], options: Options = Options {}) -> Pose fails PoseError {
+  claim if succeeds { @keeps_the_rules(targets, result) }
+
   @solve(none, targets, options)
 }
 
@@ -173,12 +182,16 @@ pub fn Rig.pose(self, targets: [Point], options: Options = Options {}) -> Pose f
 // finished in the next.
 pub fn Rig.pose_from(self, start: [Point], targets: [Point], options: Options = Options {}) -> Pose
     fails PoseError {
+  claim if succeeds { @keeps_the_rules(targets, result) }
+
   if start.size != @vertices.size { fail :wrong_start_count }
   if first_not_finite(start) is some(vertex) { fail :start_not_finite(vertex) }
   @solve(start, targets, options)
 }
 
 fn Rig.solve(self, start: [Point]?, targets: [Point], options: Options) -> Pose fails PoseError {
+  claim if succeeds { @keeps_the_rules(targets, result) }
+
   if targets.size != @pins.size { fail :wrong_target_count }
   if first_not_finite(targets) is some(at) { fail :target_not_finite(at) }
 
@@ -210,6 +223,13 @@ fn Rig.begin(self, piece: Int, start: [Point]?, targets: [Point], options: Optio
 }
 
 fn Rig.place_vertices(self, targets: [Point], descents: [Descent?]) -> List<Point> {
+  require targets.size == @pins.size
+
+  claim result.size == @vertices.size
+  claim @pins_land(targets, result)
+  claim @unpinned_pieces_stay(result)
+  claim @lone_pins_carry(targets, result)
+
   var placed = List.filled_by(@vertices.size, vertex => @place(vertex, targets, descents))
 
   // Adding a lone pin's movement to its position can round to just beside its target.
@@ -236,4 +256,52 @@ fn Rig.flipped_in(self, vertices: [Point]) -> List<Int> {
   }
 
   flipped
+}
+
+// The claims above are written in terms of these definitions, which are never compiled.
+
+pub spec fn Rig.keeps_the_rules(self, targets: [Point], pose: Pose) -> Bool {
+  targets.size == @pins.size
+    and pose.vertices.size == @vertices.size
+    and @pins_land(targets, pose.vertices)
+    and @unpinned_pieces_stay(pose.vertices)
+    and @lone_pins_carry(targets, pose.vertices)
+    and (every vertex in pose.vertices { vertex.is_finite() })
+    and (every strain in pose.strain { strain.is_finite() })
+    and (every energy in pose.energies { energy.is_finite() })
+}
+
+spec fn Rig.pins_land(self, targets: [Point], posed: [Point]) -> Bool {
+  every at, pin in @pins { identical(posed[pin], targets[at]) }
+}
+
+spec fn Rig.unpinned_pieces_stay(self, posed: [Point]) -> Bool {
+  every vertex, rest in @vertices {
+    if (every pin in @pins { not @are_joined(pin, vertex) }) { identical(posed[vertex], rest) }
+  }
+}
+
+spec fn Rig.lone_pins_carry(self, targets: [Point], posed: [Point]) -> Bool {
+  every vertex, rest in @vertices {
+    every at, pin in @pins {
+      if vertex != pin and @is_only_pin_for(at, vertex) {
+        identical(posed[vertex], rest + (targets[at] - @vertices[pin]))
+      }
+    }
+  }
+}
+
+spec fn Rig.is_only_pin_for(self, at: Int, vertex: Int) -> Bool {
+  @are_joined(@pins[at], vertex)
+    and every other, pin in @pins { other == at or not @are_joined(pin, vertex) }
+}
+
+spec fn Rig.are_joined(self, a: Int, b: Int) -> Bool {
+  @partition.places[a].piece == @partition.places[b].piece
+}
+
+spec fn are_distinct_vertices(pins: [Int], vertex_count: Int) -> Bool {
+  every at, pin in pins {
+    0 <= pin < vertex_count and every earlier in 0..at { pins[earlier] != pin }
+  }
 }
