@@ -57,6 +57,7 @@ pub type Rig {
   bodies: List<Body?>,
 }
   claim are_distinct_vertices(@pins, @vertices.size)
+  claim @elements.size == @triangles.size
   claim @partition.covers(@vertices.size) and @partition.lists(@pins)
 
 // Checks a mesh, and does all the work that doesn't depend on where its pins will go.
@@ -250,8 +251,14 @@ fn Rig.place(self, vertex: Int, targets: [Point], descents: [Descent?]) -> Point
 }
 
 fn Rig.flipped_in(self, vertices: [Point]) -> List<Int> {
+  claim every at, each in @elements { result.has(at) == each.is_flipped(vertices) }
+  claim every at in result { 0 <= at < @elements.size }
+
   var flipped = List<Int>()
   for at, each in @elements {
+    invariant every done in 0..at { flipped.has(done) == @elements[done].is_flipped(vertices) }
+    invariant every done in flipped { 0 <= done < at }
+
     if each.is_flipped(vertices) { flipped.push(at) }
   }
 
@@ -266,6 +273,8 @@ pub spec fn Rig.keeps_the_rules(self, targets: [Point], pose: Pose) -> Bool {
     and @pins_land(targets, pose.vertices)
     and @unpinned_pieces_stay(pose.vertices)
     and @lone_pins_carry(targets, pose.vertices)
+    and @reports_truly(pose)
+    and bending.never_rise(pose.energies)
     and (every vertex in pose.vertices { vertex.is_finite() })
     and (every strain in pose.strain { strain.is_finite() })
     and (every energy in pose.energies { energy.is_finite() })
@@ -289,6 +298,13 @@ spec fn Rig.lone_pins_carry(self, targets: [Point], posed: [Point]) -> Bool {
       }
     }
   }
+}
+
+spec fn Rig.reports_truly(self, pose: Pose) -> Bool {
+  pose.strain.size == @triangles.size
+    and (every at, each in @elements { identical(pose.strain[at], each.strain(pose.vertices)) })
+    and (every at, each in @elements { pose.flipped.has(at) == each.is_flipped(pose.vertices) })
+    and (every at in pose.flipped { 0 <= at < @triangles.size })
 }
 
 spec fn Rig.is_only_pin_for(self, at: Int, vertex: Int) -> Bool {

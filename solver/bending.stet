@@ -200,6 +200,8 @@ pub fn Descent.positions(self) -> [Point] { @latest.positions }
 pub fn Descent.energy(self) -> F64 { @latest.energy }
 
 pub fn Descent.step(edit self, body: Body) {
+  claim is_no_higher(@energy(), (old self).energy())
+
   if @look_ahead(body) { return }
   @history = History.new()
   next = body.iterate(@latest.positions, body.best_rotations(@latest.positions))
@@ -216,6 +218,12 @@ fn Descent.accept(edit self, body: Body, take next: Iterate) {
 // Tries turning the triangles toward where they seem to be heading, and says whether that helped.
 // It extrapolates angles, since extrapolating positions would stretch whatever is turning.
 fn Descent.look_ahead(edit self, body: Body) -> Bool {
+  claim if result {
+    @energy() < (old self).energy()
+  } else {
+    identical(@energy(), (old self).energy())
+  }
+
   proposal =
     @history.propose(@latest.torques, torques => body.turns_under(torques, @latest.resistances))
 
@@ -239,16 +247,29 @@ fn Descent.look_ahead(edit self, body: Body) -> Bool {
 // Iterates until every piece has settled, and returns their total energy after each iteration.
 // Pieces don't affect each other, and a piece that has settled costs no more.
 pub fn descend(bodies: [Body?], edit descents: [Descent?], max_iterations: Int) -> List<F64> {
+  claim never_rise(result)
+
   var energies: List<F64> = [total_energy(descents)]
   while energies.size < max_iterations and not are_settled(descents) {
     decreases max_iterations - energies.size
+    invariant energies.size >= 1 and never_rise(energies)
+    invariant identical(energies[energies.size - 1], sum_of_energies(descents))
 
+    spec before = descents
     for at, body in bodies {
+      invariant descents.size == before.size
+      invariant every piece in 0..before.size {
+        is_no_higher(energy_of(descents[piece]), energy_of(before[piece]))
+      }
+
+      invariant every piece in at..before.size { identical(descents[piece], before[piece]) }
+
       if body is some(bent) and edit descents[at] is some(descent) and not descent.is_settled {
         descent.step(bent)
       }
     }
 
+    proof sums_keep_order(descents, before)
     energies.push(total_energy(descents))
   }
 
@@ -256,14 +277,60 @@ pub fn descend(bodies: [Body?], edit descents: [Descent?], max_iterations: Int) 
 }
 
 fn total_energy(descents: [Descent?]) -> F64 {
+  claim identical(result, sum_of_energies(descents))
+
   var total = 0.0
-  for each in descents {
-    if each is some(descent) { total += descent.energy() }
+  for at, each in descents {
+    invariant identical(total, sum_of_energies(descents[..at]))
+
+    total += energy_of(each)
   }
 
   total
 }
 
+fn energy_of(each: Descent?) -> F64 {
+  if each is some(descent) { descent.energy() } else { 0.0 }
+}
+
 pub fn are_settled(descents: [Descent?]) -> Bool {
   descents.all(each => each is not some(descent) or descent.is_settled)
+}
+
+// An energy that has overflowed may be NaN, which is neither higher nor lower than any other.
+spec fn is_no_higher(after: F64, before: F64) -> Bool { not (after > before) }
+
+pub spec fn never_rise(energies: [F64]) -> Bool {
+  every at in 1..energies.size { is_no_higher(energies[at], energies[at - 1]) }
+}
+
+spec fn sum_of_energies(descents: [Descent?]) -> F64 {
+  if descents.size == 0 { return 0.0 }
+  sum_of_energies(descents[..descents.size - 1]) + energy_of(descents[descents.size - 1])
+}
+
+proof fn sums_keep_order(after: [Descent?], before: [Descent?]) {
+  require after.size == before.size
+  require every at in 0..after.size { is_no_higher(energy_of(after[at]), energy_of(before[at])) }
+  claim is_no_higher(sum_of_energies(after), sum_of_energies(before))
+
+  if after.size > 0 {
+    last = after.size - 1
+    sums_keep_order(after[..last], before[..last])
+    addition_keeps_order(
+      sum_of_energies(after[..last]),
+      energy_of(after[last]),
+      sum_of_energies(before[..last]),
+      energy_of(before[last]),
+    )
+  }
+}
+
+proof fn addition_keeps_order(a: F64, b: F64, higher_a: F64, higher_b: F64) {
+  require is_no_higher(a, higher_a), is_no_higher(b, higher_b)
+  claim is_no_higher(a + b, higher_a + higher_b)
+
+  // Rounding keeps order, so raise one term at a time.
+  prove is_no_higher(a + b, higher_a + b)
+  prove is_no_higher(higher_a + b, higher_a + higher_b)
 }
