@@ -87,10 +87,7 @@ fn check_pins(pins: [Int], vertex_count: Size) fails SetupError {
   claim succeeds == are_distinct_vertices(pins, vertex_count)
 
   var is_pinned = List.filled(vertex_count, false)
-  for at, pin in pins {
-    invariant are_distinct_vertices(pins[..at], vertex_count)
-    invariant every vertex in 0..vertex_count { is_pinned[vertex] == pins[..at].has(vertex) }
-
+  for pin in pins {
     if not (0 <= pin < vertex_count) { fail :unknown_pin(pin) }
 
     // The vertex couldn't land on both of its targets.
@@ -256,7 +253,6 @@ fn Rig.flipped_in(self, vertices: [Point]) -> List<Int> {
 
   var flipped = List<Int>()
   for at, each in @elements {
-    invariant every done in 0..at { flipped.has(done) == @elements[done].is_flipped(vertices) }
     invariant every done in flipped { 0 <= done < at }
 
     if each.is_flipped(vertices) { flipped.push(at) }

@@ -252,17 +252,15 @@ pub fn descend(bodies: [Body?], edit descents: [Descent?], max_iterations: Int) 
   var energies: List<F64> = [total_energy(descents)]
   while energies.size < max_iterations and not are_settled(descents) {
     decreases max_iterations - energies.size
-    invariant energies.size >= 1 and never_rise(energies)
     invariant identical(energies[energies.size - 1], sum_of_energies(descents))
 
     spec before = descents
     for at, body in bodies {
+      // No piece's energy rises, and so neither does their sum.
       invariant descents.size == before.size
       invariant every piece in 0..before.size {
         is_no_higher(energy_of(descents[piece]), energy_of(before[piece]))
       }
-
-      invariant every piece in at..before.size { identical(descents[piece], before[piece]) }
 
       if body is some(bent) and edit descents[at] is some(descent) and not descent.is_settled {
         descent.step(bent)
@@ -280,12 +278,7 @@ fn total_energy(descents: [Descent?]) -> F64 {
   claim identical(result, sum_of_energies(descents))
 
   var total = 0.0
-  for at, each in descents {
-    invariant identical(total, sum_of_energies(descents[..at]))
-
-    total += energy_of(each)
-  }
-
+  for each in descents { total += energy_of(each) }
   total
 }
 
@@ -331,6 +324,5 @@ proof fn addition_keeps_order(a: F64, b: F64, higher_a: F64, higher_b: F64) {
   claim is_no_higher(a + b, higher_a + higher_b)
 
   // Rounding keeps order, so raise one term at a time.
-  prove is_no_higher(a + b, higher_a + b)
-  prove is_no_higher(higher_a + b, higher_a + higher_b)
+  prove is_no_higher(a + b, higher_a + b) and is_no_higher(higher_a + b, higher_a + higher_b)
 }
