@@ -57,7 +57,7 @@ pub type Rig {
   bodies: List<Body?>,
 }
   claim are_distinct_vertices(@pins, @vertices.size)
-  claim @elements.size == @triangles.size
+  claim @elements.map(each => each.corners) == @triangles
   claim @partition.covers(@vertices.size) and @partition.lists(@pins)
 
 // Checks a mesh, and does all the work that doesn't depend on where its pins will go.
@@ -66,6 +66,9 @@ pub type Rig {
 // numbers of the vertices that will be given targets.
 pub fn Rig.new(vertices: [Point], triangles: [Triangle], stiffness: [F64], pins: [Int]) -> Rig
     fails SetupError {
+  claim if succeeds { identical(result.vertices[..], vertices) }
+  claim if succeeds { result.triangles == triangles and result.pins == pins }
+
   if stiffness.size != triangles.size { fail :wrong_stiffness_count }
   if first_not_finite(vertices) is some(vertex) { fail :vertex_not_finite(vertex) }
   check_pins(pins, vertices.size)
