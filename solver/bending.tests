@@ -23,8 +23,9 @@ test "plain iterations match the textbook's, and never raise the energy" (seed: 
   for _ in 0..5 {
     next = body.iterate(latest.positions, body.best_rotations(latest.positions))
     expect distance(next.positions, textbook.iterate(mesh, pins, targets, latest.positions)) < 1e-9
-    expect (next.energy - textbook.energy(mesh, next.positions)).abs() <= 1e-12 * next.energy
-    expect next.energy <= latest.energy * (1.0 + 1e-12)
+    expect (next.energy - textbook.energy(mesh, next.positions)).abs()
+      <= textbook.rounding(next.energy)
+    expect next.energy <= latest.energy + textbook.rounding(latest.energy)
     latest = next
   }
 }

@@ -55,6 +55,10 @@ pub fn energy(mesh: Sample, posed: [Point]) -> F64 {
   total
 }
 
+// How far rounding can move a sample's energy. Each strain is off by a few ulps of a coordinate,
+// however small it is, so the error in its square shrinks only as the energy's square root.
+pub fn rounding(energy: F64) -> F64 { 1e-12 * energy + 1e-13 * energy.sqrt() }
+
 // One iteration, for a mesh whose every piece has a pin.
 pub fn iterate(mesh: Sample, pins: [Int], targets: [Point], posed: [Point]) -> List<Point> {
   count = posed.size

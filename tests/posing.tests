@@ -30,12 +30,10 @@ fn expect_true_report(mesh: Sample, pose: Pose) {
 
   expect pose.strain.size == mesh.triangles.size and pose.flipped == flipped
   energy = textbook.energy(mesh, pose.vertices)
-  expect (pose.energies[pose.energies.size - 1] - energy).abs() <= 1e-12 * energy
+  expect (pose.energies[pose.energies.size - 1] - energy).abs() <= textbook.rounding(energy)
 }
 
-test "after each iteration the pins are on target, the report is true, and energy hasn't risen" (
-  seed: u32,
-) {
+fn expect_sound_iterations(seed: u32) {
   var rng = random.new(seed)
   mesh = samples.ragged_bar(edit rng)
   pins = mesh.random_pins(edit rng)
@@ -48,10 +46,18 @@ test "after each iteration the pins are on target, the report is true, and energ
     expect pose.energies.size == limit or (pose.is_settled and pose.energies.size < limit)
     expect_true_report(mesh, pose)
     energy = textbook.energy(mesh, pose.vertices)
-    expect energy <= last_energy * (1.0 + 1e-12)
+    expect energy <= last_energy + textbook.rounding(last_energy)
     last_energy = energy
   }
 }
+
+test "after each iteration the pins are on target, the report is true, and energy hasn't risen" (
+  seed: u32,
+) {
+  expect_sound_iterations(seed)
+}
+
+test "the same holds for a pose that's nearly rigid" { expect_sound_iterations(4196) }
 
 test "pieces stay, follow or bend, each as if it were alone" (seed: u32) {
   var rng = random.new(seed)
@@ -138,7 +144,8 @@ test "carrying on from a pose never raises its energy" (seed: u32) {
   earlier = rig.pose(targets, Options { max_iterations: 3 }).vertices
   later = rig.pose_from(earlier, targets, Options { max_iterations: 1 }).vertices
   expect pins.map(pin => later[pin]) == targets
-  expect textbook.energy(mesh, later) <= textbook.energy(mesh, earlier) * (1.0 + 1e-12)
+  energy = textbook.energy(mesh, earlier)
+  expect textbook.energy(mesh, later) <= energy + textbook.rounding(energy)
 }
 
 test "a bar that's pushed together keeps bowing the way that it started" {
