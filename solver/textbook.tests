@@ -19,7 +19,7 @@ fn edges(mesh: Sample, triangle: Triangle) -> List<Edge> {
 
 fn Edge.of(self, vertices: [Point]) -> Point { vertices[@to] - vertices[@from] }
 
-fn best_turn(mesh: Sample, triangle: Triangle, posed: [Point]) -> Point {
+pub fn best_turn(mesh: Sample, triangle: Triangle, posed: [Point]) -> Point {
   var along = 0.0, across = 0.0
   for edge in edges(mesh, triangle) {
     along += edge.weight * edge.of(mesh.vertices).dot(edge.of(posed))

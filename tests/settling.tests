@@ -1,0 +1,90 @@
+// When a search stops, and what it says about that.
+
+import puppet { Iterations, Options, Point, Tolerance, point }
+import random
+import ../solver/samples { Sample, distance }
+import ../solver/textbook
+import ./helpers { rig_of }
+
+// A bar that's held at one end, and has its other end pulled up.
+const limb = samples.bar(8, 1)
+const limb_pins: List<Int> = [0, 1, 16]
+const limb_targets: List<Point> = [point(0.0, 0.0), point(0.0, 1.0), point(6.0, 4.0)]
+
+test "a search that's cut short isn't settled, and has the first energies of the whole one" (
+  seed: u32,
+) {
+  var rng = random.new(seed)
+  mesh = samples.ragged_bar(edit rng)
+  pins = mesh.random_pins(edit rng)
+  targets = mesh.random_targets(pins, edit rng)
+  rig = rig_of(mesh, pins)
+  whole = rig.pose(targets)
+  needed = whole.energies.size
+  expect whole.is_settled and rig.pose(targets, Options { max_iterations: needed }) == whole
+  for limit in 1..needed {
+    short = rig.pose(targets, Options { max_iterations: limit })
+    expect not short.is_settled and short.energies == whole.energies[..limit]
+  }
+}
+
+test "a few iterations in each frame settle in the end, where one long search does" {
+  rig = rig_of(limb, limb_pins)
+  options = Options { max_iterations: 5 }
+  var pose = rig.pose(limb_targets, options), frames = 1
+  while not pose.is_settled and frames < 100 {
+    pose = rig.pose_from(pose.vertices, limb_targets, options)
+    frames += 1
+  }
+
+  expect frames > 1 and pose.is_settled
+  expect distance(pose.vertices, rig.pose(limb_targets).vertices) < 1e-2
+}
+
+test "a smaller tolerance takes more iterations, and ends nearer to the best pose" {
+  rig = rig_of(limb, limb_pins)
+  poses = [1e-2, 1e-4, 1e-6, 0.0].map(tolerance => {
+    options = Options { tolerance }
+    each(rig.pose(limb_targets, options), rig.pose_from(limb.vertices, limb_targets, options))
+  })
+
+  errors = poses.map(pose => distance(pose.vertices, poses[3].vertices))
+  expect poses.all(pose => pose.is_settled)
+  for at in 1..poses.size {
+    expect poses[at].energies.size > poses[at - 1].energies.size and errors[at] < errors[at - 1]
+  }
+}
+
+// The mean angle between the triangles' best rotations in two poses, over their mean strain in the
+// second. The triangles have to be of one size.
+fn turn_per_strain(mesh: Sample, before: [Point], after: [Point]) -> F64 {
+  var angles = 0.0, strains = 0.0
+  for triangle in mesh.triangles {
+    from = textbook.best_turn(mesh, triangle, before)
+    to = textbook.best_turn(mesh, triangle, after)
+    angles += from.cross(to).atan2(from.dot(to)).abs()
+    area = textbook.signed_area(triangle, mesh.vertices).abs()
+    strains += (textbook.triangle_energy(mesh, triangle, after) / area).sqrt()
+  }
+
+  angles / strains
+}
+
+test "the tolerance is how far the triangles may still want to turn, as a share of their strain" {
+  rig = rig_of(limb, limb_pins)
+  start = rig.pose(limb_targets, Options { max_iterations: each(3, 10, 20, 30), tolerance: 0.0 })
+  next = textbook.iterate(limb, limb_pins, limb_targets, start.vertices)
+  wanted = turn_per_strain(limb, start.vertices, next)
+
+  // The solver also tests the torques, which asks for about twice as much.
+  (tolerance, is_enough) = each((0.9 * wanted, false), (2.5 * wanted, true))
+  pose = rig.pose_from(start.vertices, limb_targets, Options { max_iterations: 1, tolerance })
+  expect pose.is_settled == is_enough
+}
+
+test "the options have the documented defaults and ranges" {
+  expect Options {} == Options { max_iterations: 1000, tolerance: 1e-4 }
+  expect Iterations.of(0) is none and Iterations.of(1) == 1
+  expect Tolerance.of(-1e-300) is none and Tolerance.of(F64.nan()) is none
+  expect Tolerance.of(0.0) == 0.0
+}
