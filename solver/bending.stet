@@ -154,7 +154,8 @@ fn Body.is_balanced(self, state: Iterate, tolerance: F64) -> Bool {
   turns = @turns_under(state.torques, state.resistances)
   var by_area = 0.0, by_weight = 0.0
   for at, element in @elements {
-    allowed = tolerance * state.strains[at]
+    // An infinite tolerance times no strain would be NaN, and then nothing would be balanced.
+    allowed = min(tolerance, F64.max_value()) * state.strains[at]
     by_area += element.area() * (turns[at].abs() - allowed)
     by_weight += state.torques[at].abs() - element.weight() * allowed
   }

@@ -82,6 +82,12 @@ test "the tolerance is how far the triangles may still want to turn, as a share 
   expect pose.is_settled == is_enough
 }
 
+test "an infinite tolerance accepts the first iteration, even if a triangle has no strain" {
+  rig = rig_of(limb, limb_pins + [3])
+  pose = rig.pose(limb_targets + [limb.vertices[3]], Options { tolerance: F64.infinity() })
+  expect pose.strain[1] == 0.0 and pose.is_settled and pose.energies.size == 1
+}
+
 test "the options have the documented defaults and ranges" {
   expect Options {} == Options { max_iterations: 1000, tolerance: 1e-4 }
   expect Iterations.of(0) is none and Iterations.of(1) == 1
