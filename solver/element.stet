@@ -19,8 +19,15 @@ pub fn rotation_by(radians: F64) -> Rotation { vec2(radians.cos(), radians.sin()
 pub fn rotation_toward(vector: Point) -> Rotation {
   // Unlike multiplying by a reciprocal, dividing is exact for a vector along an axis.
   length = vector.length()
-  if length > 0.0 and length.is_finite() { vector / length } else { no_rotation }
+  if 1e-150 < length < 1e150 { return vector / length }
+
+  // The squares that make up the length may have lost their digits, or overflowed.
+  scaled = with_unit_size(vector)
+  if scaled.is_finite() { scaled / scaled.length() } else { no_rotation }
 }
+
+// Scales a vector so that its larger coordinate is 1 or -1. It's NaN if there's no direction.
+fn with_unit_size(vector: Point) -> Point { vector / vector.max_abs_component() }
 
 // A triangle as it is at rest. Its edges run from its first corner to the other two.
 pub data Element { corners: Triangle, first_edge: Point, second_edge: Point, stiffness: F64 }

@@ -26,6 +26,23 @@ test "strain is how far the two stretches are from 1" {
   expect element.strain(scaled(0.0, 0.0)).is_near(2.0.sqrt(), 1e-14)
 }
 
+test "a triangle that's crushed almost to a point has the strain of a point" {
+  size = 10.0.powi(each(-170..-150))
+  expect either_winding().strain(scaled(size, size)).is_near(2.0.sqrt(), 1e-14)
+}
+
+test "a vector of any size gives its direction's rotation" {
+  size = 10.0.powi(each(-300..=300))
+  expect (rotation_toward(vec2(-3.0, 4.0) * size) - vec2(-0.6, 0.8)).length() < 1e-15
+  expect rotation_toward(vec2(size, 0.0)) == no_rotation
+}
+
+test rotation_toward {
+  vec2(0.0, 0.0)            => no_rotation
+  vec2(1.0, F64.nan())      => no_rotation
+  vec2(1.0, F64.infinity()) => no_rotation
+}
+
 test "a mirror image is flipped and strained, and a squashed triangle is only strained" {
   element = either_winding()
   expect element.is_flipped(scaled(-1.0, 1.0)) and element.strain(scaled(-1.0, 1.0)) == 2.0

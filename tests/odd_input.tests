@@ -21,6 +21,18 @@ test "the unit of length, the place and the unit of stiffness don't change a pos
   expect distance(pose.vertices.map(vertex => (vertex - offset) / scale), plain.vertices) < 1e-2
 }
 
+test "at any size, unmoved pins leave a mesh as it was, and turned ones turn it at once" {
+  size = 10.0.powi(each(-150..=150))
+  mesh = samples.bar(3, 1)
+  vertices = mesh.vertices.map(vertex => vertex * size)
+  rig = Rig.new(vertices, mesh.triangles, mesh.stiffness, [0, 7])
+  expect rig.pose([vertices[0], vertices[7]]).vertices == vertices
+
+  turned = vertices.map(vertex => vertex.perpendicular())
+  pose = rig.pose([turned[0], turned[7]], Options { max_iterations: 1 })
+  expect pose.strain.all(strain => strain < 1e-14)
+}
+
 test "the thinnest triangle that's allowed doesn't spoil a pose" {
   var mesh = samples.bar(8, 1)
   pins = [0, 1, 16]
