@@ -87,7 +87,14 @@ pub fn Element.deformation(self, posed: [Point]) -> Deformation {
 // Whether the corners now wind the other way. A triangle that's squashed flat hasn't flipped.
 pub fn Element.is_flipped(self, posed: [Point]) -> Bool {
   (first, second) = edges(posed, @corners)
-  if @determinant() > 0.0 { first.cross(second) < 0.0 } else { first.cross(second) > 0.0 }
+  var winding = first.cross(second)
+
+  // The products may both have underflowed, or both overflowed.
+  if not (winding.abs() > 0.0) {
+    winding = with_unit_size(first).cross(with_unit_size(second))
+  }
+
+  if @determinant() > 0.0 { winding < 0.0 } else { winding > 0.0 }
 }
 
 pub fn Element.strain(self, posed: [Point]) -> F64 {

@@ -33,6 +33,18 @@ test "at any size, unmoved pins leave a mesh as it was, and turned ones turn it 
   expect pose.strain.all(strain => strain < 1e-14)
 }
 
+test "a flip is reported even if the posed area is too small or too large for an F64" {
+  (size, posed_size) = each((1.0, 1e-170), (1e-150, 1e-165), (1e150, 1e155))
+  triangle = each([0, 1, 2], [0, 2, 1])
+  [a, b, c] = [point(0.0, 0.0), point(2.0, 1.0), point(1.0, 2.0)]
+  rig = Rig.new([a, b, c].map(corner => corner * size), [triangle], [1.0 / size], [0, 1, 2])
+  expect rig.pose([a, c, b].map(corner => corner * posed_size)).flipped == [0]
+
+  // The same winding, a line and a point aren't flips.
+  unflipped = each([a, b, c], [a, b, b * 2.0], [a, b, -b], [a, a, c], [a, a, a])
+  expect rig.pose(unflipped.map(corner => corner * posed_size)).flipped.is_empty()
+}
+
 test "the thinnest triangle that's allowed doesn't spoil a pose" {
   var mesh = samples.bar(8, 1)
   pins = [0, 1, 16]
