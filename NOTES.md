@@ -21,8 +21,8 @@
 
 ## Other rules
 - A stiffness has to be finite and over 0. To cut a mesh, leave the triangle out.
-- A triangle whose height is at most 1e-7 of its longest side is refused as flat, as is one whose
-  area times stiffness doesn't fit a normal F64.
+- A triangle whose height is at most 1e-7 of its longest side is refused as flat. One whose area
+  times stiffness doesn't fit a normal F64 is refused as out of range.
 - Pinning a vertex twice is refused.
 - Triangles may have either winding, overlap or repeat. A flip is a change from a triangle's own
   winding at rest, and one that's squashed exactly flat hasn't flipped.

@@ -28,6 +28,39 @@ test "a pin has to be a vertex, and can't be repeated" {
   expect wedge(pins: [2, 1, 2]) fails :repeated_pin(2)
 }
 
+test "a triangle is flat if its height is at most 1e-7 of its longest side, whichever that is" {
+  size = each(1e-100, 1.0, 1e100)
+  triangle = each([0, 1, 2], [1, 2, 0], [2, 0, 1], [2, 1, 0])
+  (height, is_flat) = each((0.999e-7, true), (1.001e-7, false))
+  sliver = [point(0.0, 0.0), point(1.0, 0.0), point(0.5, height)].map(corner => corner * size)
+  if is_flat {
+    expect Rig.new(sliver, [triangle], [1.0], [0, 1]) fails :flat_triangle(0)
+  } else {
+    expect Rig.new(sliver, [triangle], [1.0], [0, 1]) succeeds
+  }
+}
+
+test "a triangle exactly at the limit is flat" {
+  sliver = [point(0.0, 0.0), point(1.0, 0.0), point(0.5, 1e-7)]
+  expect Rig.new(sliver, [[0, 1, 2]], [1.0], []) fails :flat_triangle(0)
+}
+
+test "area times stiffness may be any normal F64, and nothing else" {
+  // At this size the area is 2.
+  (least, most) = (F64.smallest_normal() / 2.0, F64.max_value() / 2.0)
+  expect wedge(2.0, each(least, most), pins: []) succeeds
+  expect wedge(2.0, each(least * 0.999, most * 1.001), pins: []) fails :triangle_out_of_range(0)
+}
+
+test "an error gives the mesh's own numbers, and not those within a piece" {
+  vertices = corners + [point(0.0, 0.0), point(1.0, 0.0), point(0.0, 1e-6)]
+  triangles = [[0, 1, 2], [3, 4, 5]]
+  expect Rig.new(vertices, triangles, [1.0, 0.0], []) fails :bad_stiffness(1)
+  expect Rig.new(vertices, triangles, [1.0, 1e-305], []) fails :triangle_out_of_range(1)
+  expect Rig.new(vertices, [[0, 1, 2], [0, 1, 3]], [1.0, 1.0], []) fails :flat_triangle(1)
+  expect Rig.new(vertices, triangles, [1.0, 1e308], [3, 4]) fails :unsolvable_piece(3)
+}
+
 test "numbers that an F64 can't work with are refused" {
   expect wedge(size: each(1e200, 1e-160)) fails :triangle_out_of_range(0)
   thin = [point(0.0, 0.0), point(1.0, 0.0), point(0.0, 1e-6)]
