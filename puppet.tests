@@ -10,7 +10,12 @@ test "a rig keeps the mesh as it was given" {
 }
 
 test "a bad mesh is refused, with the number of what's wrong" {
-  expect Rig.new(corners, [[0, 1, 2]], [], []) fails :wrong_stiffness_count
+  expect Rig.new(
+    corners,
+    [[0, 1, 2]],
+    List.filled(each(0, 2), 1.0),
+    [],
+  ) fails :wrong_stiffness_count
   expect Rig.new(corners + [point(0.0, F64.nan())], [], [], []) fails :vertex_not_finite(3)
   expect Rig.new(corners, [[0, 1, 2], [0, 1, 3]], [1.0, 1.0], []) fails :unknown_corner(1)
   expect Rig.new(corners, [[-1, 1, 2]], [1.0], []) fails :unknown_corner(0)

@@ -30,6 +30,10 @@ test "a network that nothing holds can't be factored" {
   expect Network.factor([false, false, false], chain([1.0, 3.0])) is none
 }
 
+test "a network that gives way to some movement can't be factored" {
+  expect Network.factor([true, false, false], chain([1.0, -3.0])) is none
+}
+
 test "the springs balance the force on each free node, and fixed nodes stay" (seed: u32) {
   var rng = random.new(seed)
   count = 2 + rng.below(40)

@@ -103,7 +103,7 @@ test "a mesh may be empty, or have vertices that no triangle uses" {
 test "bad targets are refused" {
   rig = rig_of(samples.bar(2, 1), [0, 5])
   origin = point(0.0, 0.0)
-  expect rig.pose([origin]) fails :wrong_target_count
+  expect rig.pose(List.filled(each(0, 1, 3), origin)) fails :wrong_target_count
   expect rig.pose([origin, point(each(F64.nan(), F64.infinity()), 0.0)]) fails :target_not_finite(1)
   expect rig.pose([origin, point(each(1e200, F64.max_value()), 0.0)]) fails :overflow
 }
@@ -141,6 +141,7 @@ test "a bad start is refused" {
   var mesh = samples.bar(1, 1)
   rig = rig_of(mesh, [])
   expect rig.pose_from(mesh.vertices[1..], []) fails :wrong_start_count
+  expect rig.pose_from(mesh.vertices + mesh.vertices, []) fails :wrong_start_count
   mesh.vertices[2].y = F64.nan()
   expect rig.pose_from(mesh.vertices, []) fails :start_not_finite(2)
 }
@@ -188,6 +189,42 @@ test "a stiff part that hangs by one vertex isn't spun around" {
   expect ((last[10] - last[9]) - (first[10] - first[9])).length() < 1e-4
 }
 
+// The angle of the turn that best fits the points to their targets, by least squares.
+fn overall_turn(points: [Point], targets: [Point]) -> F64 {
+  var along = 0.0, across = 0.0
+  for a in 0..points.size {
+    for b in 0..a {
+      along += (points[a] - points[b]).dot(targets[a] - targets[b])
+      across += (points[a] - points[b]).cross(targets[a] - targets[b])
+    }
+  }
+
+  across.atan2(along)
+}
+
+test "a part that hangs by one vertex turns with the overall turn of the pins" (seed: u32) {
+  var rng = random.new(seed)
+  var mesh = samples.ragged_bar(edit rng)
+  pins = mesh.random_pins(edit rng)
+  (hinge, tip) = (rng.below(mesh.vertices.size), mesh.vertices.size)
+  mesh.vertices.extend([point(1.0, 0.0), point(0.0, 1.0)].map(edge => mesh.vertices[hinge] + edge))
+  mesh.triangles.push([hinge, tip, tip + 1])
+  mesh.stiffness.push(1.0)
+  rig = rig_of(mesh, pins)
+
+  // Each frame of a drag turns it on from where the last one left it.
+  var before = copy mesh.vertices
+  for frame in 0..3 {
+    targets = mesh.random_targets(pins, edit rng)
+    pose = if frame == 0 { rig.pose(targets) } else { rig.pose_from(before, targets) }
+    after = pose.vertices
+    angle = overall_turn(pins.map(pin => before[pin]), targets)
+    turned = (before[tip] - before[hinge]).rotate(point(angle.cos(), angle.sin()))
+    expect (after[tip] - after[hinge] - turned).length() < 1e-6
+    before = after
+  }
+}
+
 test "a soft limb finishes bending, even if a stretched stiff zone holds nearly all the energy" {
   var mesh = samples.bar(30, 1)
   for at in 0..4 { mesh.stiffness[at] = 1e6 }
@@ -198,9 +235,10 @@ test "a soft limb finishes bending, even if a stretched stiff zone holds nearly 
   expect pose.is_settled and distance(pose.vertices, finished.vertices) < 0.01
 }
 
-test "bones past the hundredth, which turn slowly, aren't mistaken for settled" {
+// A pinned square with bones around it, and targets that turn the lightest bone.
+fn square_with_bones(count: Size) -> (Rig, List<Point>) {
   var mesh = samples.bar(1, 1)
-  for at in 0..101 {
+  for at in 0..count {
     // A soft triangle holds each bone to the square, and the last bone is the lightest.
     first = mesh.vertices.size
     mesh.vertices.extend([point(2.0, 0.0), point(2.0, 1.0), point(3.0, 0.0)])
@@ -208,8 +246,17 @@ test "bones past the hundredth, which turn slowly, aren't mistaken for settled" 
     mesh.stiffness.extend([1.0, 1.0, 2e9 - F64(at)])
   }
 
-  rig = rig_of(mesh, [0, 1, 2, 3, mesh.vertices.size - 1])
-  targets = mesh.vertices[..4] + [point(2.9, 0.5)]
+  (rig_of(mesh, [0, 1, 2, 3, mesh.vertices.size - 1]), mesh.vertices[..4] + [point(2.9, 0.5)])
+}
+
+// These take from 6 to 11 iterations, and one more bone would take 47.
+test "the hundredth bone turns about as quickly as the first" {
+  (rig, targets) = square_with_bones(each(1, 2, 100))
+  expect rig.pose(targets, Options { max_iterations: 15 }).is_settled
+}
+
+test "bones past the hundredth, which turn slowly, aren't mistaken for settled" {
+  (rig, targets) = square_with_bones(101)
   pose = rig.pose(targets, Options { max_iterations: 50 })
   finished = rig.pose_from(pose.vertices, targets, Options { tolerance: 0.0, max_iterations: 200 })
   expect not pose.is_settled or distance(pose.vertices, finished.vertices) < 0.01
