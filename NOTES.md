@@ -30,6 +30,7 @@
 - One piece's pins never affect another piece.
 - If no pin has moved, `pose` returns the mesh exactly, with no strain.
 - A part that hangs by one vertex, and has no pins, turns with the overall turn of its piece's pins.
+  If it's bent in the start that `pose_from` is given, it springs back in the first iteration.
 - A straight bar that's pushed exactly along its length may stay straight. To choose which way it
   bows, give `pose_from` a start that's bent that way.
 - `max_iterations` has to be at least 1, and `tolerance` at least 0. Their types say so, and another

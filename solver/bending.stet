@@ -8,6 +8,7 @@
 import math
 import vectors { vec2 }
 import ./element { Element, Point, Rotation, no_rotation, rotation_by, rotation_toward }
+import ./hanging
 import ./quasi_newton { History }
 import ./springs { Network, Spring }
 import ./zones { Zone }
@@ -22,6 +23,9 @@ pub type Body {
   elements: List<Element>,
   pins: List<Int>,
   network: Network,
+  // The triangles of each part that hangs by one vertex. Such a part is given one rotation at the
+  // start, and keeps it. Otherwise looking ahead would magnify its rounding errors, and spin it.
+  hanging_parts: List<List<Int>>,
   turning_zones: List<TurningZone> = [],
 }
 
@@ -49,11 +53,20 @@ pub fn Body.new(
   }
 
   network = try Network.factor(is_pinned, edges)
-  var body = Body { rest, elements, pins, network }
-  stiff_zones = zones.find(body.rest.size, body.elements)
+  hanging_parts = hanging.find(rest.size, elements, pins)
+  var body = Body { rest, elements, pins, network, hanging_parts }
   body.turning_zones =
-    stiff_zones.first_items(max_turning_zones).map(zone => body.try_turning(zone))
+    body.stiff_zones().first_items(max_turning_zones).map(zone => body.try_turning(zone))
   body
+}
+
+// Hanging parts are left out, so that they don't turn with a zone that they hang from.
+fn Body.stiff_zones(self) -> List<Zone> {
+  if @hanging_parts.is_empty() { return zones.find(@rest.size, @elements) }
+  hangs = Set.of(@hanging_parts.flat_map(part => part))
+  held = List.filled_by(@elements.size, at => at).filter(at => not hangs.has(at))
+  zones.find(@rest.size, held.map(at => @elements[at]))
+    .map(zone => Zone { ..zone, triangles: zone.triangles.map(at => held[at]) })
 }
 
 // Measures a zone's resistance by giving it a quarter turn, while all other rotations are held.
@@ -65,7 +78,7 @@ fn Body.try_turning(self, zone: Zone) -> TurningZone {
     element.weight() * element.deformation(positions).minus(rotation).size_squared()
   })
 
-  // Nothing resists a zone that hangs by one vertex, so without a floor rounding would spin it.
+  // Almost nothing resists a zone with a tiny joint, so without a floor rounding would spin it.
   TurningZone {
     triangles: zone.triangles,
     resistance: max(energy / 2.0, zone.soft_weight / 1000.0),
@@ -113,6 +126,18 @@ fn Body.best_rotations(self, positions: [Point]) -> List<Rotation> {
   @elements.map(element => element.deformation(positions).best_rotation())
 }
 
+// The best rotations, except that each hanging part has one throughout, which leaves it unstrained.
+fn Body.first_rotations(self, start: [Point]) -> List<Rotation> {
+  var rotations = @best_rotations(start)
+  for part in @hanging_parts {
+    var sum = vec2(0.0, 0.0)
+    for at in part { sum += rotations[at] * @elements[at].weight() }
+    for at in part { rotations[at] = rotation_toward(sum) }
+  }
+
+  rotations
+}
+
 // The outcome of one iteration.
 type Iterate {
   rotations: List<Rotation>,
@@ -140,6 +165,10 @@ fn Body.iterate(self, from: [Point], take rotations: List<Rotation>) -> Iterate 
     next.torques.push(2.0 * element.weight() * conformal.cross(next.rotations[at]))
     next.resistances.push(2.0 * element.weight() * max(conformal.length(), 0.25))
     if conformal.dot(next.rotations[at]) < 0.0 { next.has_backward_rotation = true }
+  }
+
+  for part in @hanging_parts {
+    for at in part { next.torques[at] = 0.0 }
   }
 
   next
@@ -189,7 +218,7 @@ pub fn Descent.new(
   targets: [Point],
   tolerance: F64,
 ) -> Descent {
-  rotations = body.best_rotations(start)
+  rotations = body.first_rotations(start)
   for at, pin in body.pins { start[pin] = targets[at] }
   latest = body.iterate(start, rotations)
   is_settled = body.is_balanced(latest, tolerance)

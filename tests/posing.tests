@@ -202,14 +202,14 @@ fn overall_turn(points: [Point], targets: [Point]) -> F64 {
   across.atan2(along)
 }
 
-test "a part that hangs by one vertex turns with the overall turn of the pins" (seed: u32) {
+fn expect_hanging_part_to_follow(seed: u32) {
   var rng = random.new(seed)
   var mesh = samples.ragged_bar(edit rng)
   pins = mesh.random_pins(edit rng)
   (hinge, tip) = (rng.below(mesh.vertices.size), mesh.vertices.size)
   mesh.vertices.extend([point(1.0, 0.0), point(0.0, 1.0)].map(edge => mesh.vertices[hinge] + edge))
   mesh.triangles.push([hinge, tip, tip + 1])
-  mesh.stiffness.push(1.0)
+  mesh.stiffness.push(each(1.0, 1e3, 1e8))
   rig = rig_of(mesh, pins)
 
   // Each frame of a drag turns it on from where the last one left it.
@@ -220,9 +220,46 @@ test "a part that hangs by one vertex turns with the overall turn of the pins" (
     after = pose.vertices
     angle = overall_turn(pins.map(pin => before[pin]), targets)
     turned = (before[tip] - before[hinge]).rotate(point(angle.cos(), angle.sin()))
-    expect (after[tip] - after[hinge] - turned).length() < 1e-6
+    expect (after[tip] - after[hinge] - turned).length() < 1e-9
     before = after
   }
+}
+
+test "a part that hangs by one vertex turns with the overall turn of the pins" (seed: u32) {
+  expect_hanging_part_to_follow(seed)
+}
+
+test "a hanging part isn't turned by rounding, or by a stiff zone that it hangs from" {
+  expect_hanging_part_to_follow(each(81_452, 1_757_215_902, 2925))
+}
+
+test "a hanging limb that was bent springs back at once when its pins are taken away" {
+  // The limb hangs from a triangle by its vertex 0.
+  var mesh = samples.bar(4, 1)
+  mesh.vertices.extend([point(-1.0, 0.0), point(-1.0, 1.0)])
+  mesh.triangles.push([0, 10, 11])
+  mesh.stiffness.push(1.0)
+  held = copy mesh.vertices[10..]
+  bent = rig_of(mesh, [10, 11, 1, 8]).pose(held + [point(0.0, 1.0), point(3.0, 2.0)])
+  freed = rig_of(mesh, [10, 11]).pose_from(bent.vertices, held, Options { max_iterations: 1 })
+  expect bent.strain[..8].any(strain => strain > 0.01)
+  expect freed.strain[..8].all(strain => strain < 1e-13)
+
+  // It goes on pointing about where it did.
+  expect (freed.vertices[8] - bent.vertices[8]).length() < 1.0
+}
+
+test "bones turn as quickly beside a hanging part as without it" {
+  var mesh = samples.bar(20, 2)
+  mesh.stiffness = List.filled_by(80, at => if at / 4 % 4 == 0 { 1.0 } else { 1e6 })
+  targets = [point(0.0, 0.0), point(0.0, 2.0), point(16.0, 8.0)]
+  plain = rig_of(mesh, [0, 2, 60]).pose(targets)
+
+  mesh.vertices.extend([point(10.0, 3.0), point(11.0, 3.0)])
+  mesh.triangles.insert(0, [32, 63, 64])
+  mesh.stiffness.insert(0, 1e6)
+  pose = rig_of(mesh, [0, 2, 60]).pose(targets, Options { max_iterations: 100 })
+  expect pose.is_settled and distance(pose.vertices[..63], plain.vertices) < 0.01
 }
 
 test "a soft limb finishes bending, even if a stretched stiff zone holds nearly all the energy" {
