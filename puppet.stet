@@ -59,6 +59,7 @@ pub type Rig {
   claim are_distinct_vertices(@pins, @vertices.size)
   claim @elements.map(each => each.corners) == @triangles
   claim @partition.covers(@vertices.size) and @partition.lists(@pins)
+  claim @partition.follows(@triangles)
 
 // Checks a mesh, and does all the work that doesn't depend on where its pins will go.
 //
@@ -311,9 +312,8 @@ spec fn Rig.is_only_pin_for(self, at: Int, vertex: Int) -> Bool {
     and every other, pin in @pins { other == at or not @are_joined(pin, vertex) }
 }
 
-spec fn Rig.are_joined(self, a: Int, b: Int) -> Bool {
-  @partition.places[a].piece == @partition.places[b].piece
-}
+// This goes by the caller's triangles alone, and not by the pieces that were found.
+spec fn Rig.are_joined(self, a: Int, b: Int) -> Bool { pieces.are_joined(@triangles, a, b) }
 
 spec fn are_distinct_vertices(pins: [Int], vertex_count: Int) -> Bool {
   every at, pin in pins {
