@@ -7,7 +7,7 @@
 
 import math
 import vectors { vec2 }
-import ./element { Element, Point, Rotation, no_rotation, rotation_by, rotation_toward }
+import ./element { Element, Point, Rotation, energy_sum, no_rotation, rotation_by, rotation_toward }
 import ./hanging
 import ./quasi_newton { History }
 import ./springs { Network, Spring }
@@ -20,14 +20,15 @@ const max_turning_zones = 100
 // A connected piece, and all that can be worked out before its targets are known.
 pub type Body {
   pub readonly rest: List<Point>,
-  elements: List<Element>,
-  pins: List<Int>,
+  pub readonly elements: List<Element>,
+  pub readonly pins: List<Int>,
   network: Network,
   // The triangles of each part that hangs by one vertex. Such a part is given one rotation at the
   // start, and keeps it. Otherwise looking ahead would magnify its rounding errors, and spin it.
   hanging_parts: List<List<Int>>,
   turning_zones: List<TurningZone> = [],
 }
+  claim every pin in @pins { 0 <= pin < @rest.size and not @network.moves(pin) }
 
 // A stiff triangle resists turning by itself with all its stiffness, but a whole zone is only held
 // back by what's around it. Without this, a zone that's twice as stiff would turn half as fast.
@@ -39,6 +40,12 @@ pub fn Body.new(
   take elements: List<Element>,
   take pins: List<Int>,
 ) -> Body? {
+  claim if result is some(body) {
+    identical(body.rest, old rest)
+      and identical(body.elements, old elements)
+      and body.pins == old pins
+  }
+
   var is_pinned = List.filled(rest.size, false)
   for pin in pins { is_pinned[pin] = true }
 
@@ -110,6 +117,8 @@ fn centroid(points: [Point]) -> Point {
 //
 // It solves for a correction, so rounding errors shrink with the forces and don't build up.
 fn Body.best_positions(self, take positions: List<Point>, rotations: [Rotation]) -> List<Point> {
+  claim @pins_stay(old positions, result)
+
   var forces = List.filled(positions.size, vec2(0.0, 0.0))
   for at, element in @elements {
     misfit = element.deformation(positions).minus(rotations[at])
@@ -153,10 +162,15 @@ type Iterate {
 }
 
 fn Body.iterate(self, from: [Point], take rotations: List<Rotation>) -> Iterate {
+  claim @pins_stay(from, result.positions)
+  claim identical(result.energy, energy_sum(@elements, result.positions))
+
   var next = Iterate { positions: @best_positions(from, rotations), rotations }
   for at, element in @elements {
+    invariant identical(next.energy, energy_sum(@elements[..at], next.positions))
+
     deformation = element.deformation(next.positions)
-    strain_squared = deformation.minus(deformation.best_rotation()).size_squared()
+    strain_squared = deformation.strain_squared()
     next.energy += element.weight() * strain_squared
     next.strains.push(strain_squared.sqrt())
 
@@ -218,6 +232,13 @@ pub fn Descent.new(
   targets: [Point],
   tolerance: F64,
 ) -> Descent {
+  claim result.knows_energy(body)
+  claim if body.pins.size == targets.size and are_distinct(body.pins) {
+    every at, pin in body.pins {
+      pin < result.positions().size and identical(result.positions()[pin], targets[at])
+    }
+  }
+
   rotations = body.first_rotations(start)
   for at, pin in body.pins { start[pin] = targets[at] }
   latest = body.iterate(start, rotations)
@@ -231,6 +252,7 @@ pub fn Descent.energy(self) -> F64 { @latest.energy }
 
 pub fn Descent.step(edit self, body: Body) {
   claim is_no_higher(@energy(), (old self).energy())
+  claim @carries_on(old self, body)
 
   if @look_ahead(body) { return }
   @history = History.new()
@@ -253,6 +275,8 @@ fn Descent.look_ahead(edit self, body: Body) -> Bool {
   } else {
     identical(@energy(), (old self).energy())
   }
+
+  claim @carries_on(old self, body)
 
   proposal =
     @history.propose(@latest.torques, torques => body.turns_under(torques, @latest.resistances))
@@ -279,15 +303,24 @@ fn Descent.look_ahead(edit self, body: Body) -> Bool {
 pub fn descend(bodies: [Body?], edit descents: [Descent?], max_iterations: Int) -> List<F64> {
   claim never_rise(result)
 
+  // The list runs from the energy that the pieces began with to the one that they're left with.
+  claim result.size >= 1 and identical(result[0], sum_of_energies(old descents))
+  claim identical(result[result.size - 1], sum_of_energies(descents))
+  claim result.size <= max(max_iterations, 1)
+  claim are_settled(descents) or result.size >= max_iterations
+  claim all_carry_on(bodies, old descents, descents)
+
   var energies: List<F64> = [total_energy(descents)]
   while energies.size < max_iterations and not are_settled(descents) {
     decreases max_iterations - energies.size
     invariant identical(energies[energies.size - 1], sum_of_energies(descents))
+    invariant all_carry_on(bodies, old descents, descents)
 
     spec before = descents
     for at, body in bodies {
       // No piece's energy rises, and so neither does their sum.
       invariant descents.size == before.size
+      invariant all_carry_on(bodies, old descents, descents)
       invariant every piece in 0..before.size {
         is_no_higher(energy_of(descents[piece]), energy_of(before[piece]))
       }
@@ -320,6 +353,38 @@ pub fn are_settled(descents: [Descent?]) -> Bool {
   descents.all(each => each is not some(descent) or descent.is_settled)
 }
 
+spec fn are_distinct(pins: [Int]) -> Bool {
+  every at, pin in pins {
+    every earlier in 0..at { pins[earlier] != pin }
+  }
+}
+
+spec fn Body.pins_stay(self, before: [Point], after: [Point]) -> Bool {
+  after.size == before.size
+    and every pin in @pins { pin >= before.size or identical(after[pin], before[pin]) }
+}
+
+// Whether the energy that's kept is that of the positions that are kept.
+pub spec fn Descent.knows_energy(self, body: Body) -> Bool {
+  identical(@latest.energy, energy_sum(body.elements, @latest.positions))
+}
+
+// What a search keeps from one iteration to the next.
+pub spec fn Descent.carries_on(self, earlier: Descent, body: Body) -> Bool {
+  body.pins_stay(earlier.latest.positions, @latest.positions)
+    and (@knows_energy(body) or not earlier.knows_energy(body))
+}
+
+pub spec fn all_carry_on(bodies: [Body?], before: [Descent?], after: [Descent?]) -> Bool {
+  after.size == before.size and every at in 0..min(bodies.size, before.size) {
+    if bodies[at] is some(body) and before[at] is some(earlier) {
+      after[at] is some(later) and later.carries_on(earlier, body)
+    } else {
+      identical(after[at], before[at])
+    }
+  }
+}
+
 // An energy that has overflowed may be NaN, which is neither higher nor lower than any other.
 spec fn is_no_higher(after: F64, before: F64) -> Bool { not (after > before) }
 
@@ -327,7 +392,7 @@ pub spec fn never_rise(energies: [F64]) -> Bool {
   every at in 1..energies.size { is_no_higher(energies[at], energies[at - 1]) }
 }
 
-spec fn sum_of_energies(descents: [Descent?]) -> F64 {
+pub spec fn sum_of_energies(descents: [Descent?]) -> F64 {
   if descents.size == 0 { return 0.0 }
   sum_of_energies(descents[..descents.size - 1]) + energy_of(descents[descents.size - 1])
 }

@@ -76,7 +76,11 @@ pub fn Element.gradients(self) -> [Point; 3] {
 
 pub fn Element.deformation(self, posed: [Point]) -> Deformation {
   (first, second) = edges(posed, @corners)
+  @deformation_to(first, second)
+}
 
+// The deformation that gives the triangle these two edges.
+fn Element.deformation_to(self, first: Point, second: Point) -> Deformation {
   // Dividing last gives a triangle that hasn't moved exactly the identity, and so no strain at all.
   Deformation {
     x_axis: (first * @second_edge.y - second * @first_edge.y) / @determinant(),
@@ -97,10 +101,9 @@ pub fn Element.is_flipped(self, posed: [Point]) -> Bool {
   if @determinant() > 0.0 { winding < 0.0 } else { winding > 0.0 }
 }
 
-pub fn Element.strain(self, posed: [Point]) -> F64 {
-  deformation = @deformation(posed)
-  deformation.minus(deformation.best_rotation()).size_squared().sqrt()
-}
+pub fn Element.strain(self, posed: [Point]) -> F64 { @deformation(posed).strain_squared().sqrt() }
+
+pub fn Deformation.strain_squared(self) -> F64 { @minus(@best_rotation()).size_squared() }
 
 // The nearest rotation, which is never a reflection. For a mirror image or a point all rotations
 // are equally near.
@@ -117,3 +120,16 @@ pub fn Deformation.minus(self, rotation: Rotation) -> Deformation {
 pub fn Deformation.size_squared(self) -> F64 { @x_axis.length_squared() + @y_axis.length_squared() }
 
 pub fn Deformation.apply(self, vector: Point) -> Point { @x_axis * vector.x + @y_axis * vector.y }
+
+// Stiffness × rest area × strain².
+pub spec fn Element.energy(self, posed: [Point]) -> F64 {
+  [a, b, c] = @corners
+  if not (0 <= a < posed.size and 0 <= b < posed.size and 0 <= c < posed.size) { return 0.0 }
+  @stiffness * @area() * @deformation_to(posed[b] - posed[a], posed[c] - posed[a]).strain_squared()
+}
+
+// The order of the terms matters, since each sum is rounded.
+pub spec fn energy_sum(elements: [Element], posed: [Point]) -> F64 {
+  last = elements.last() else return 0.0
+  energy_sum(elements[..elements.size - 1], posed) + last.energy(posed)
+}

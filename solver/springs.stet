@@ -23,6 +23,10 @@ pub type Network {
 
 // Returns none if a pivot shows that some movement isn't resisted, as far as an F64 can tell.
 pub fn Network.factor(is_fixed: [Bool], springs: [Spring]) -> Network? {
+  claim if result is some(network) {
+    every node, stays in is_fixed { not (stays and network.moves(node)) }
+  }
+
   plan = elimination.plan(free_neighbors(is_fixed, springs))
   nodes = plan.order.filter(node => not is_fixed[node])
   var ranks: List<Int?> = List.filled(is_fixed.size, none)
@@ -116,6 +120,10 @@ fn add_shares(edit strengths: [F64], rows: [u32], shares: [F64], strength: F64) 
 
 // Moves each free node by as much as the springs let its force move it.
 pub fn Network.displace(self, edit positions: [Point], forces: [Point]) {
+  claim every node in 0..positions.size {
+    @moves(node) or identical(positions[node], (old positions)[node])
+  }
+
   // Each node passes its force on to later ones, and then they move in the opposite order.
   var values = @nodes.map(node => forces[node])
   for rank in 0..@nodes.size {
@@ -137,3 +145,5 @@ fn Network.column(self, rank: Int) -> ([u32], [F64]) {
   (start, end) = (@starts[rank], @starts[rank + 1])
   (@rows[start..end], @shares[start..end])
 }
+
+pub spec fn Network.moves(self, node: Int) -> Bool { @nodes.has(node) }
