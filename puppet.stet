@@ -7,7 +7,7 @@ pub module
 import vectors { vec2 }
 import ./solver/bending { Body, Descent }
 import ./solver/element { Element }
-import ./solver/pieces { Partition, Piece }
+import ./solver/pieces { Partition, Piece, Place }
 
 // A `vectors.Vec2<F64>`, in any unit. The y axis may point up or down.
 pub type Point = element.Point
@@ -58,8 +58,14 @@ pub type Rig {
 }
   claim are_distinct_vertices(@pins, @vertices.size)
   claim @elements.map(each => each.corners) == @triangles
-  claim @partition.covers(@vertices.size) and @partition.lists(@pins)
-  claim @partition.follows(@triangles)
+  claim every each in @elements { each.rests_on(@vertices) }
+  claim @partition.covers(@vertices.size) and @partition.follows(@triangles)
+  claim @partition.lists_vertices() and @partition.lists_triangles(@triangles)
+  claim @partition.lists_pins(@pins)
+  claim @bodies.size == @partition.pieces.size
+  claim every number, piece in @partition.pieces {
+    is_body_for(@bodies[number], piece, @partition.places, @vertices, @elements, @pins)
+  }
 
 // Checks a mesh, and does all the work that doesn't depend on where its pins will go.
 //
@@ -69,6 +75,7 @@ pub fn Rig.new(vertices: [Point], triangles: [Triangle], stiffness: [F64], pins:
     fails SetupError {
   claim if succeeds { identical(result.vertices[..], vertices) }
   claim if succeeds { result.triangles == triangles and result.pins == pins }
+  claim if succeeds { result.has_stiffness(stiffness) }
 
   if stiffness.size != triangles.size { fail :wrong_stiffness_count }
   if first_not_finite(vertices) is some(vertex) { fail :vertex_not_finite(vertex) }
@@ -80,9 +87,9 @@ pub fn Rig.new(vertices: [Point], triangles: [Triangle], stiffness: [F64], pins:
   }
 
   partition = pieces.split(vertices.size, triangles, pins)
-  var rig = Rig { vertices, triangles, pins, elements, partition, bodies: [] }
-  rig.bodies = rig.partition.pieces.map(piece => rig.body_for(piece))
-  rig
+  bodies =
+    partition.pieces.map(piece => body_for(piece, partition.places, vertices, elements, pins))
+  Rig { vertices, triangles, pins, elements, partition, bodies }
 }
 
 fn first_not_finite(points: [Point]) -> Int? { points.find_where(point => not point.is_finite()) }
@@ -114,17 +121,24 @@ fn checked_element(vertices: [Point], number: Int, corners: Triangle, stiffness:
 }
 
 // A body numbers its vertices by their places in the piece.
-fn Rig.body_for(self, piece: Piece) -> Body? fails SetupError {
+fn body_for(
+  piece: Piece,
+  places: [Place],
+  vertices: [Point],
+  elements: [Element],
+  pins: [Int],
+) -> Body? fails SetupError {
+  claim if succeeds { is_body_for(result, piece, places, vertices, elements, pins) }
+
   if piece.pins.size < 2 { return none }
-  places = @partition.places
-  rest = piece.vertices.map(vertex => @vertices[vertex])
-  elements = piece.triangles.map(at => {
-    [a, b, c] = @triangles[at]
-    Element { ..@elements[at], corners: [places[a].index, places[b].index, places[c].index] }
+  rest = piece.vertices.map(vertex => vertices[vertex])
+  own_elements = piece.triangles.map(at => {
+    [a, b, c] = elements[at].corners
+    Element { ..elements[at], corners: [places[a].index, places[b].index, places[c].index] }
   })
 
-  pins = piece.pins.map(at => places[@pins[at]].index)
-  body = Body.new(rest, elements, pins) else fail :unsolvable_piece(piece.vertices[0])
+  own_pins = piece.pins.map(at => places[pins[at]].index)
+  body = Body.new(rest, own_elements, own_pins) else fail :unsolvable_piece(piece.vertices[0])
   body
 }
 
@@ -319,4 +333,45 @@ spec fn are_distinct_vertices(pins: [Int], vertex_count: Int) -> Bool {
   every at, pin in pins {
     0 <= pin < vertex_count and every earlier in 0..at { pins[earlier] != pin }
   }
+}
+
+pub spec fn Rig.has_stiffness(self, stiffness: [F64]) -> Bool {
+  stiffness.size == @elements.size
+    and every at, each in @elements { identical(each.stiffness, stiffness[at]) }
+}
+
+// Whether a piece that bends has a body, and that has the piece's own vertices, triangles and pins.
+spec fn is_body_for(
+  found: Body?,
+  piece: Piece,
+  places: [Place],
+  vertices: [Point],
+  elements: [Element],
+  pins: [Int],
+) -> Bool {
+  body = found else return piece.pins.size < 2
+  piece.pins.size >= 2
+    and body.rest.size == piece.vertices.size
+    and body.elements.size == piece.triangles.size
+    and body.pins.size == piece.pins.size
+    and (every index, vertex in piece.vertices {
+      0 <= vertex < vertices.size and identical(body.rest[index], vertices[vertex])
+    })
+    and (every slot, at in piece.triangles {
+      0 <= at < elements.size and is_renumbered(body.elements[slot], elements[at], places)
+    })
+    and (every slot, at in piece.pins {
+      0 <= at < pins.size and is_index_of(body.pins[slot], pins[at], places)
+    })
+}
+
+spec fn is_renumbered(own: Element, whole: Element, places: [Place]) -> Bool {
+  identical(Element { ..own, corners: whole.corners }, whole)
+    and is_index_of(own.corners[0], whole.corners[0], places)
+    and is_index_of(own.corners[1], whole.corners[1], places)
+    and is_index_of(own.corners[2], whole.corners[2], places)
+}
+
+spec fn is_index_of(index: Int, vertex: Int, places: [Place]) -> Bool {
+  0 <= vertex < places.size and places[vertex].index == index
 }

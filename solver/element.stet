@@ -121,10 +121,23 @@ pub fn Deformation.size_squared(self) -> F64 { @x_axis.length_squared() + @y_axi
 
 pub fn Deformation.apply(self, vector: Point) -> Point { @x_axis * vector.x + @y_axis * vector.y }
 
+// Whether the element has the shape that its corners have in a mesh.
+pub spec fn Element.rests_on(self, rest: [Point]) -> Bool {
+  [a, b, c] = @corners
+  @has_corners_in(rest)
+    and identical(@first_edge, rest[b] - rest[a])
+    and identical(@second_edge, rest[c] - rest[a])
+}
+
+pub spec fn Element.has_corners_in(self, vertices: [Point]) -> Bool {
+  [a, b, c] = @corners
+  0 <= a < vertices.size and 0 <= b < vertices.size and 0 <= c < vertices.size
+}
+
 // Stiffness × rest area × strain².
 pub spec fn Element.energy(self, posed: [Point]) -> F64 {
   [a, b, c] = @corners
-  if not (0 <= a < posed.size and 0 <= b < posed.size and 0 <= c < posed.size) { return 0.0 }
+  if not @has_corners_in(posed) { return 0.0 }
   @stiffness * @area() * @deformation_to(posed[b] - posed[a], posed[c] - posed[a]).strain_squared()
 }
 

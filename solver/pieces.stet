@@ -13,13 +13,15 @@ pub data Place { piece: Int, index: Int }
 pub data Partition { pieces: List<Piece>, places: List<Place> }
 
 pub fn split(vertex_count: Size, triangles: [Triangle], pins: [Int]) -> Partition {
-  claim result.covers(vertex_count) and result.lists(pins)
+  claim result.covers(vertex_count) and result.lists_pins(pins)
   claim result.follows(triangles)
+  claim result.lists_vertices() and result.lists_triangles(triangles)
 
   roots = find_roots(vertex_count, triangles)
   var pieces = List<Piece>(), places = List<Place>(), piece_of_root = Map<Int, Int>()
   for vertex, root in roots {
     invariant places.size == vertex
+    invariant agree(pieces, places)
     invariant every done in 0..vertex { piece_of_root.get(roots[done]) == places[done].piece }
     invariant every _, piece in piece_of_root { 0 <= piece < pieces.size }
     invariant every a, first in piece_of_root {
@@ -121,8 +123,40 @@ pub spec fn Partition.covers(self, vertex_count: Int) -> Bool {
   @places.size == vertex_count and every place in @places { 0 <= place.piece < @pieces.size }
 }
 
+// Whether each vertex is listed at its place, and nowhere else.
+pub spec fn Partition.lists_vertices(self) -> Bool { agree(@pieces, @places) }
+
+spec fn agree(pieces: [Piece], places: [Place]) -> Bool {
+  (every vertex, place in places {
+    0 <= place.piece < pieces.size
+      and 0 <= place.index < pieces[place.piece].vertices.size
+      and pieces[place.piece].vertices[place.index] == vertex
+  })
+    and every number, piece in pieces {
+      every index, vertex in piece.vertices {
+        0 <= vertex < places.size
+          and places[vertex].piece == number
+          and places[vertex].index == index
+      }
+    }
+}
+
+// Whether each piece lists all the triangles whose first corner it has, once each, and no others.
+pub spec fn Partition.lists_triangles(self, triangles: [Triangle]) -> Bool {
+  (every at, corners in triangles {
+    0 <= corners[0] < @places.size and @pieces[@places[corners[0]].piece].triangles.has(at)
+  })
+    and every number, piece in @pieces {
+      every slot, at in piece.triangles {
+        0 <= at < triangles.size
+          and @places[triangles[at][0]].piece == number
+          and (slot == 0 or piece.triangles[slot - 1] < at)
+      }
+    }
+}
+
 // Whether each piece lists all its own pins, once each, and no others.
-pub spec fn Partition.lists(self, pins: [Int]) -> Bool {
+pub spec fn Partition.lists_pins(self, pins: [Int]) -> Bool {
   (every at, pin in pins {
     0 <= pin < @places.size and @pieces[@places[pin].piece].pins.has(at)
   })
