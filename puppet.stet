@@ -4,6 +4,8 @@
 
 pub module
 
+part proofs/puppet
+
 import vectors { vec2 }
 import ./solver/bending { Body, Descent }
 import ./solver/element { Element }
@@ -188,7 +190,9 @@ PoseError is Shown {
 // Moves each pin to the target at the same position in its list, and the rest of the mesh with
 // them. The same targets always give the same pose.
 pub fn Rig.pose(self, targets: [Point], options: Options = Options {}) -> Pose fails PoseError {
-  claim if succeeds { @keeps_the_rules(targets, result) }
+  claim if succeeds {
+    @keeps_the_rules(targets, result) and stops_in_time(result, options)
+  }
 
   @solve(none, targets, options)
 }
@@ -198,7 +202,9 @@ pub fn Rig.pose(self, targets: [Point], options: Options = Options {}) -> Pose f
 // finished in the next.
 pub fn Rig.pose_from(self, start: [Point], targets: [Point], options: Options = Options {}) -> Pose
     fails PoseError {
-  claim if succeeds { @keeps_the_rules(targets, result) }
+  claim if succeeds {
+    @keeps_the_rules(targets, result) and stops_in_time(result, options)
+  }
 
   if start.size != @vertices.size { fail :wrong_start_count }
   if first_not_finite(start) is some(vertex) { fail :start_not_finite(vertex) }
@@ -206,14 +212,19 @@ pub fn Rig.pose_from(self, start: [Point], targets: [Point], options: Options = 
 }
 
 fn Rig.solve(self, start: [Point]?, targets: [Point], options: Options) -> Pose fails PoseError {
-  claim if succeeds { @keeps_the_rules(targets, result) }
+  claim if succeeds {
+    @keeps_the_rules(targets, result) and stops_in_time(result, options)
+  }
 
   if targets.size != @pins.size { fail :wrong_target_count }
   if first_not_finite(targets) is some(at) { fail :target_not_finite(at) }
 
   var descents = List.filled_by(@bodies.size, piece => @begin(piece, start, targets, options))
+  prove @are_searches_for(targets, descents)
   energies = bending.descend(@bodies, edit descents, options.max_iterations)
+  prove @are_searches_for(targets, descents)
   vertices = @place_vertices(targets, descents)
+  proof energies_agree(self, targets, descents, vertices, descents.size)
   strain = @elements.map(each => each.strain(vertices))
   if first_not_finite(vertices) is not none or not all_finite(strain) or not all_finite(energies) {
     fail :overflow
@@ -227,6 +238,10 @@ fn all_finite(numbers: [F64]) -> Bool { numbers.all(number => number.is_finite()
 
 // Runs a piece's first iteration, if it's one that bends.
 fn Rig.begin(self, piece: Int, start: [Point]?, targets: [Point], options: Options) -> Descent? {
+  require 0 <= piece < @bodies.size, targets.size == @pins.size
+
+  claim @is_search_for(piece, targets, result)
+
   body = try @bodies[piece]
   own_targets = @partition.pieces[piece].pins.map(at => targets[at])
   shape = if start is some(earlier) {
@@ -245,6 +260,7 @@ fn Rig.place_vertices(self, targets: [Point], descents: [Descent?]) -> List<Poin
   claim @pins_land(targets, result)
   claim @unpinned_pieces_stay(result)
   claim @lone_pins_carry(targets, result)
+  claim if @are_searches_for(targets, descents) { @takes_positions_from(descents, result) }
 
   var placed = List.filled_by(@vertices.size, vertex => @place(vertex, targets, descents))
 
@@ -268,6 +284,7 @@ fn Rig.place(self, vertex: Int, targets: [Point], descents: [Descent?]) -> Point
 fn Rig.flipped_in(self, vertices: [Point]) -> List<Int> {
   claim every at, each in @elements { result.has(at) == each.is_flipped(vertices) }
   claim every at in result { 0 <= at < @elements.size }
+  claim every slot in 1..result.size { result[slot - 1] < result[slot] }
 
   var flipped = List<Int>()
   for at, each in @elements {
@@ -319,6 +336,28 @@ spec fn Rig.reports_truly(self, pose: Pose) -> Bool {
     and (every at, each in @elements { identical(pose.strain[at], each.strain(pose.vertices)) })
     and (every at, each in @elements { pose.flipped.has(at) == each.is_flipped(pose.vertices) })
     and (every at in pose.flipped { 0 <= at < @triangles.size })
+    and (every slot in 1..pose.flipped.size { pose.flipped[slot - 1] < pose.flipped[slot] })
+    and pose.energies.size >= 1
+    and identical(pose.energies[pose.energies.size - 1], @energy(@partition.pieces, pose.vertices))
+}
+
+// A pose is only left unsettled when it has had all the iterations that it's allowed.
+pub spec fn stops_in_time(pose: Pose, options: Options) -> Bool {
+  pose.energies.size <= options.max_iterations
+    and (pose.is_settled or pose.energies.size == options.max_iterations)
+}
+
+// The energy of those of the pieces that bend. It's added up by piece, since each sum is rounded.
+spec fn Rig.energy(self, among: [Piece], posed: [Point]) -> F64 {
+  last = among.last() else return 0.0
+  own = if last.pins.size >= 2 { @energy_of_triangles(last.triangles, posed) } else { 0.0 }
+  @energy(among[..among.size - 1], posed) + own
+}
+
+spec fn Rig.energy_of_triangles(self, numbers: [Int], posed: [Point]) -> F64 {
+  last = numbers.last() else return 0.0
+  own = if 0 <= last < @elements.size { @elements[last].energy(posed) } else { 0.0 }
+  @energy_of_triangles(numbers[..numbers.size - 1], posed) + own
 }
 
 spec fn Rig.is_only_pin_for(self, at: Int, vertex: Int) -> Bool {
@@ -338,40 +377,4 @@ spec fn are_distinct_vertices(pins: [Int], vertex_count: Int) -> Bool {
 pub spec fn Rig.has_stiffness(self, stiffness: [F64]) -> Bool {
   stiffness.size == @elements.size
     and every at, each in @elements { identical(each.stiffness, stiffness[at]) }
-}
-
-// Whether a piece that bends has a body, and that has the piece's own vertices, triangles and pins.
-spec fn is_body_for(
-  found: Body?,
-  piece: Piece,
-  places: [Place],
-  vertices: [Point],
-  elements: [Element],
-  pins: [Int],
-) -> Bool {
-  body = found else return piece.pins.size < 2
-  piece.pins.size >= 2
-    and body.rest.size == piece.vertices.size
-    and body.elements.size == piece.triangles.size
-    and body.pins.size == piece.pins.size
-    and (every index, vertex in piece.vertices {
-      0 <= vertex < vertices.size and identical(body.rest[index], vertices[vertex])
-    })
-    and (every slot, at in piece.triangles {
-      0 <= at < elements.size and is_renumbered(body.elements[slot], elements[at], places)
-    })
-    and (every slot, at in piece.pins {
-      0 <= at < pins.size and is_index_of(body.pins[slot], pins[at], places)
-    })
-}
-
-spec fn is_renumbered(own: Element, whole: Element, places: [Place]) -> Bool {
-  identical(Element { ..own, corners: whole.corners }, whole)
-    and is_index_of(own.corners[0], whole.corners[0], places)
-    and is_index_of(own.corners[1], whole.corners[1], places)
-    and is_index_of(own.corners[2], whole.corners[2], places)
-}
-
-spec fn is_index_of(index: Int, vertex: Int, places: [Place]) -> Bool {
-  0 <= vertex < places.size and places[vertex].index == index
 }

@@ -94,6 +94,8 @@ fn Body.try_turning(self, zone: Zone) -> TurningZone {
 
 // A shape of the piece, turned and moved as a whole to bring its pins nearest to their targets.
 pub fn Body.rigid_fit(self, shape: [Point], targets: [Point]) -> List<Point> {
+  claim result.size == shape.size
+
   sources = @pins.map(pin => shape[pin])
   (from, to) = (centroid(sources), centroid(targets))
   var agreement = vec2(0.0, 0.0)
@@ -232,7 +234,7 @@ pub fn Descent.new(
   targets: [Point],
   tolerance: F64,
 ) -> Descent {
-  claim result.knows_energy(body)
+  claim result.knows_energy(body) and result.positions().size == (old start).size
   claim if body.pins.size == targets.size and are_distinct(body.pins) {
     every at, pin in body.pins {
       pin < result.positions().size and identical(result.positions()[pin], targets[at])
