@@ -79,6 +79,10 @@ pub fn Rig.new(vertices: [Point], triangles: [Triangle], stiffness: [F64], pins:
   claim if succeeds { result.triangles == triangles and result.pins == pins }
   claim if succeeds { result.has_stiffness(stiffness) }
 
+  // A bad mesh is always refused, and a refusal names something that's really wrong.
+  claim if succeeds { is_good_mesh(vertices, triangles, stiffness) }
+  claim if fails problem { problem.is_true_of(vertices, triangles, stiffness, pins) }
+
   if stiffness.size != triangles.size { fail :wrong_stiffness_count }
   if first_not_finite(vertices) is some(vertex) { fail :vertex_not_finite(vertex) }
   check_pins(pins, vertices.size)
@@ -89,8 +93,11 @@ pub fn Rig.new(vertices: [Point], triangles: [Triangle], stiffness: [F64], pins:
   }
 
   partition = pieces.split(vertices.size, triangles, pins)
-  bodies =
-    partition.pieces.map(piece => body_for(piece, partition.places, vertices, elements, pins))
+  var bodies = List<Body?>()
+  for piece in partition.pieces {
+    bodies.push(body_for(piece, partition.places, vertices, elements, pins))
+  }
+
   Rig { vertices, triangles, pins, elements, partition, bodies }
 }
 
@@ -98,9 +105,12 @@ fn first_not_finite(points: [Point]) -> Int? { points.find_where(point => not po
 
 fn check_pins(pins: [Int], vertex_count: Size) fails SetupError {
   claim succeeds == are_distinct_vertices(pins, vertex_count)
+  claim if fails problem { problem.is_true_of_pins(pins, vertex_count) }
 
   var is_pinned = List.filled(vertex_count, false)
-  for pin in pins {
+  for at, pin in pins {
+    invariant every vertex in 0..vertex_count { is_pinned[vertex] == pins[..at].has(vertex) }
+
     if not (0 <= pin < vertex_count) { fail :unknown_pin(pin) }
 
     // The vertex couldn't land on both of its targets.
@@ -111,6 +121,11 @@ fn check_pins(pins: [Int], vertex_count: Size) fails SetupError {
 
 fn checked_element(vertices: [Point], number: Int, corners: Triangle, stiffness: F64) -> Element
     fails SetupError {
+  claim if succeeds { is_good_triangle(vertices, corners, stiffness) }
+  claim if fails problem {
+    problem.is_true_of_triangle(number, vertices, corners, stiffness)
+  }
+
   if not corners.all(corner => 0 <= corner < vertices.size) { fail :unknown_corner(number) }
 
   // Without stiffness or area, a triangle would have no say in where its corners go.
@@ -131,6 +146,9 @@ fn body_for(
   pins: [Int],
 ) -> Body? fails SetupError {
   claim if succeeds { is_body_for(result, piece, places, vertices, elements, pins) }
+  claim if fails problem {
+    piece.pins.size >= 2 and problem is :unsolvable_piece(vertex) and piece.vertices.has(vertex)
+  }
 
   if piece.pins.size < 2 { return none }
   rest = piece.vertices.map(vertex => vertices[vertex])
@@ -194,6 +212,8 @@ pub fn Rig.pose(self, targets: [Point], options: Options = Options {}) -> Pose f
     @keeps_the_rules(targets, result) and stops_in_time(result, options)
   }
 
+  claim if fails problem { @is_wrong_with(problem, none, targets) }
+
   @solve(none, targets, options)
 }
 
@@ -206,6 +226,12 @@ pub fn Rig.pose_from(self, start: [Point], targets: [Point], options: Options = 
     @keeps_the_rules(targets, result) and stops_in_time(result, options)
   }
 
+  claim if succeeds {
+    start.size == @vertices.size and every each in start { each.is_finite() }
+  }
+
+  claim if fails problem { @is_wrong_with(problem, start, targets) }
+
   if start.size != @vertices.size { fail :wrong_start_count }
   if first_not_finite(start) is some(vertex) { fail :start_not_finite(vertex) }
   @solve(start, targets, options)
@@ -215,6 +241,8 @@ fn Rig.solve(self, start: [Point]?, targets: [Point], options: Options) -> Pose 
   claim if succeeds {
     @keeps_the_rules(targets, result) and stops_in_time(result, options)
   }
+
+  claim if fails problem { @is_wrong_with(problem, none, targets) }
 
   if targets.size != @pins.size { fail :wrong_target_count }
   if first_not_finite(targets) is some(at) { fail :target_not_finite(at) }
@@ -377,4 +405,103 @@ spec fn are_distinct_vertices(pins: [Int], vertex_count: Int) -> Bool {
 pub spec fn Rig.has_stiffness(self, stiffness: [F64]) -> Bool {
   stiffness.size == @elements.size
     and every at, each in @elements { identical(each.stiffness, stiffness[at]) }
+}
+
+pub spec fn is_good_mesh(vertices: [Point], triangles: [Triangle], stiffness: [F64]) -> Bool {
+  stiffness.size == triangles.size
+    and (every vertex in vertices { vertex.is_finite() })
+    and (every at, corners in triangles { is_good_triangle(vertices, corners, stiffness[at]) })
+}
+
+spec fn is_good_triangle(vertices: [Point], corners: Triangle, stiffness: F64) -> Bool {
+  are_vertices(corners, vertices)
+    and is_good_stiffness(stiffness)
+    and not is_nearly_a_line(vertices, corners)
+    and has_normal_weight(vertices, corners, stiffness)
+}
+
+spec fn are_vertices(corners: Triangle, vertices: [Point]) -> Bool {
+  every corner in corners { 0 <= corner < vertices.size }
+}
+
+spec fn is_good_stiffness(stiffness: F64) -> Bool { stiffness > 0.0 and stiffness.is_finite() }
+
+// The height over the longest side is twice the area over that side's square.
+spec fn is_nearly_a_line(vertices: [Point], corners: Triangle) -> Bool {
+  if not are_vertices(corners, vertices) { return false }
+  [a, b, c] = corners
+  (first, second) = (vertices[b] - vertices[a], vertices[c] - vertices[a])
+  longest =
+    max(max(first.length_squared(), second.length_squared()), (second - first).length_squared())
+  first.cross(second).abs() <= 1e-7 * longest
+}
+
+spec fn has_normal_weight(vertices: [Point], corners: Triangle, stiffness: F64) -> Bool {
+  if not are_vertices(corners, vertices) { return false }
+  [a, b, c] = corners
+  weight = stiffness * ((vertices[b] - vertices[a]).cross(vertices[c] - vertices[a]).abs() / 2.0)
+  weight.is_finite() and weight >= F64.smallest_normal()
+}
+
+pub spec fn SetupError.is_true_of(
+  self,
+  vertices: [Point],
+  triangles: [Triangle],
+  stiffness: [F64],
+  pins: [Int],
+) -> Bool {
+  match self {
+    :wrong_stiffness_count => stiffness.size != triangles.size
+    :vertex_not_finite(at) => 0 <= at < vertices.size and not vertices[at].is_finite()
+    :unknown_corner(at) | :bad_stiffness(at) | :flat_triangle(at) | :triangle_out_of_range(at) => 0
+        <= at
+        < min(triangles.size, stiffness.size)
+      and @is_true_of_triangle(at, vertices, triangles[at], stiffness[at])
+    :unknown_pin(_) | :repeated_pin(_) => @is_true_of_pins(pins, vertices.size)
+    // Just when a piece is beyond an F64 isn't proved, but it has to be one with several pins.
+    :unsolvable_piece(vertex) => any a in pins {
+      any b in pins {
+        a != b
+          and pieces.are_joined(triangles, a, vertex)
+          and pieces.are_joined(triangles, b, vertex)
+      }
+    }
+  }
+}
+
+spec fn SetupError.is_true_of_triangle(
+  self,
+  number: Int,
+  vertices: [Point],
+  corners: Triangle,
+  stiffness: F64,
+) -> Bool {
+  match self {
+    :unknown_corner(at) => at == number and not are_vertices(corners, vertices)
+    :bad_stiffness(at) => at == number and not is_good_stiffness(stiffness)
+    :flat_triangle(at) => at == number and is_nearly_a_line(vertices, corners)
+    :triangle_out_of_range(at) =>
+      at == number and not has_normal_weight(vertices, corners, stiffness)
+    else => false
+  }
+}
+
+spec fn SetupError.is_true_of_pins(self, pins: [Int], vertex_count: Int) -> Bool {
+  match self {
+    :unknown_pin(pin) => pins.has(pin) and not (0 <= pin < vertex_count)
+    :repeated_pin(pin) => any at, each in pins { each == pin and pins[..at].has(pin) }
+    else => false
+  }
+}
+
+pub spec fn Rig.is_wrong_with(self, problem: PoseError, start: [Point]?, targets: [Point]) -> Bool {
+  match problem {
+    :wrong_target_count => targets.size != @pins.size
+    :target_not_finite(at) => 0 <= at < targets.size and not targets[at].is_finite()
+    :wrong_start_count => start is some(given) and given.size != @vertices.size
+    :start_not_finite(at) =>
+      start is some(given) and 0 <= at < given.size and not given[at].is_finite()
+    // Just when the numbers overflow isn't proved, but bad targets aren't reported as this.
+    :overflow => targets.size == @pins.size and every target in targets { target.is_finite() }
+  }
 }
