@@ -4,7 +4,7 @@
 
 pub module
 
-part proofs/puppet
+part rules, proofs/puppet
 
 import vectors { vec2 }
 import ./solver/bending { Body, Descent }
@@ -322,186 +322,4 @@ fn Rig.flipped_in(self, vertices: [Point]) -> List<Int> {
   }
 
   flipped
-}
-
-// The claims above are written in terms of these definitions, which are never compiled.
-
-pub spec fn Rig.keeps_the_rules(self, targets: [Point], pose: Pose) -> Bool {
-  targets.size == @pins.size
-    and pose.vertices.size == @vertices.size
-    and @pins_land(targets, pose.vertices)
-    and @unpinned_pieces_stay(pose.vertices)
-    and @lone_pins_carry(targets, pose.vertices)
-    and @reports_truly(pose)
-    and bending.never_rise(pose.energies)
-    and (every vertex in pose.vertices { vertex.is_finite() })
-    and (every strain in pose.strain { strain.is_finite() })
-    and (every energy in pose.energies { energy.is_finite() })
-}
-
-spec fn Rig.pins_land(self, targets: [Point], posed: [Point]) -> Bool {
-  every at, pin in @pins { identical(posed[pin], targets[at]) }
-}
-
-spec fn Rig.unpinned_pieces_stay(self, posed: [Point]) -> Bool {
-  every vertex, rest in @vertices {
-    if (every pin in @pins { not @are_joined(pin, vertex) }) { identical(posed[vertex], rest) }
-  }
-}
-
-spec fn Rig.lone_pins_carry(self, targets: [Point], posed: [Point]) -> Bool {
-  every vertex, rest in @vertices {
-    every at, pin in @pins {
-      if vertex != pin and @is_only_pin_for(at, vertex) {
-        identical(posed[vertex], rest + (targets[at] - @vertices[pin]))
-      }
-    }
-  }
-}
-
-spec fn Rig.reports_truly(self, pose: Pose) -> Bool {
-  pose.strain.size == @triangles.size
-    and (every at, each in @elements { identical(pose.strain[at], each.strain(pose.vertices)) })
-    and (every at, each in @elements { pose.flipped.has(at) == each.is_flipped(pose.vertices) })
-    and (every at in pose.flipped { 0 <= at < @triangles.size })
-    and (every slot in 1..pose.flipped.size { pose.flipped[slot - 1] < pose.flipped[slot] })
-    and pose.energies.size >= 1
-    and identical(pose.energies[pose.energies.size - 1], @energy(@partition.pieces, pose.vertices))
-}
-
-// A pose is only left unsettled when it has had all the iterations that it's allowed.
-pub spec fn stops_in_time(pose: Pose, options: Options) -> Bool {
-  pose.energies.size <= options.max_iterations
-    and (pose.is_settled or pose.energies.size == options.max_iterations)
-}
-
-// The energy of those of the pieces that bend. It's added up by piece, since each sum is rounded.
-spec fn Rig.energy(self, among: [Piece], posed: [Point]) -> F64 {
-  last = among.last() else return 0.0
-  own = if last.pins.size >= 2 { @energy_of_triangles(last.triangles, posed) } else { 0.0 }
-  @energy(among[..among.size - 1], posed) + own
-}
-
-spec fn Rig.energy_of_triangles(self, numbers: [Int], posed: [Point]) -> F64 {
-  last = numbers.last() else return 0.0
-  own = if 0 <= last < @elements.size { @elements[last].energy(posed) } else { 0.0 }
-  @energy_of_triangles(numbers[..numbers.size - 1], posed) + own
-}
-
-spec fn Rig.is_only_pin_for(self, at: Int, vertex: Int) -> Bool {
-  @are_joined(@pins[at], vertex)
-    and every other, pin in @pins { other == at or not @are_joined(pin, vertex) }
-}
-
-// This goes by the caller's triangles alone, and not by the pieces that were found.
-spec fn Rig.are_joined(self, a: Int, b: Int) -> Bool { pieces.are_joined(@triangles, a, b) }
-
-spec fn are_distinct_vertices(pins: [Int], vertex_count: Int) -> Bool {
-  every at, pin in pins {
-    0 <= pin < vertex_count and every earlier in 0..at { pins[earlier] != pin }
-  }
-}
-
-pub spec fn Rig.has_stiffness(self, stiffness: [F64]) -> Bool {
-  stiffness.size == @elements.size
-    and every at, each in @elements { identical(each.stiffness, stiffness[at]) }
-}
-
-pub spec fn is_good_mesh(vertices: [Point], triangles: [Triangle], stiffness: [F64]) -> Bool {
-  stiffness.size == triangles.size
-    and (every vertex in vertices { vertex.is_finite() })
-    and (every at, corners in triangles { is_good_triangle(vertices, corners, stiffness[at]) })
-}
-
-spec fn is_good_triangle(vertices: [Point], corners: Triangle, stiffness: F64) -> Bool {
-  are_vertices(corners, vertices)
-    and is_good_stiffness(stiffness)
-    and not is_nearly_a_line(vertices, corners)
-    and has_normal_weight(vertices, corners, stiffness)
-}
-
-spec fn are_vertices(corners: Triangle, vertices: [Point]) -> Bool {
-  every corner in corners { 0 <= corner < vertices.size }
-}
-
-spec fn is_good_stiffness(stiffness: F64) -> Bool { stiffness > 0.0 and stiffness.is_finite() }
-
-// The height over the longest side is twice the area over that side's square.
-spec fn is_nearly_a_line(vertices: [Point], corners: Triangle) -> Bool {
-  if not are_vertices(corners, vertices) { return false }
-  [a, b, c] = corners
-  (first, second) = (vertices[b] - vertices[a], vertices[c] - vertices[a])
-  longest =
-    max(max(first.length_squared(), second.length_squared()), (second - first).length_squared())
-  first.cross(second).abs() <= 1e-7 * longest
-}
-
-spec fn has_normal_weight(vertices: [Point], corners: Triangle, stiffness: F64) -> Bool {
-  if not are_vertices(corners, vertices) { return false }
-  [a, b, c] = corners
-  weight = stiffness * ((vertices[b] - vertices[a]).cross(vertices[c] - vertices[a]).abs() / 2.0)
-  weight.is_finite() and weight >= F64.smallest_normal()
-}
-
-pub spec fn SetupError.is_true_of(
-  self,
-  vertices: [Point],
-  triangles: [Triangle],
-  stiffness: [F64],
-  pins: [Int],
-) -> Bool {
-  match self {
-    :wrong_stiffness_count => stiffness.size != triangles.size
-    :vertex_not_finite(at) => 0 <= at < vertices.size and not vertices[at].is_finite()
-    :unknown_corner(at) | :bad_stiffness(at) | :flat_triangle(at) | :triangle_out_of_range(at) => 0
-        <= at
-        < min(triangles.size, stiffness.size)
-      and @is_true_of_triangle(at, vertices, triangles[at], stiffness[at])
-    :unknown_pin(_) | :repeated_pin(_) => @is_true_of_pins(pins, vertices.size)
-    // Just when a piece is beyond an F64 isn't proved, but it has to be one with several pins.
-    :unsolvable_piece(vertex) => any a in pins {
-      any b in pins {
-        a != b
-          and pieces.are_joined(triangles, a, vertex)
-          and pieces.are_joined(triangles, b, vertex)
-      }
-    }
-  }
-}
-
-spec fn SetupError.is_true_of_triangle(
-  self,
-  number: Int,
-  vertices: [Point],
-  corners: Triangle,
-  stiffness: F64,
-) -> Bool {
-  match self {
-    :unknown_corner(at) => at == number and not are_vertices(corners, vertices)
-    :bad_stiffness(at) => at == number and not is_good_stiffness(stiffness)
-    :flat_triangle(at) => at == number and is_nearly_a_line(vertices, corners)
-    :triangle_out_of_range(at) =>
-      at == number and not has_normal_weight(vertices, corners, stiffness)
-    else => false
-  }
-}
-
-spec fn SetupError.is_true_of_pins(self, pins: [Int], vertex_count: Int) -> Bool {
-  match self {
-    :unknown_pin(pin) => pins.has(pin) and not (0 <= pin < vertex_count)
-    :repeated_pin(pin) => any at, each in pins { each == pin and pins[..at].has(pin) }
-    else => false
-  }
-}
-
-pub spec fn Rig.is_wrong_with(self, problem: PoseError, start: [Point]?, targets: [Point]) -> Bool {
-  match problem {
-    :wrong_target_count => targets.size != @pins.size
-    :target_not_finite(at) => 0 <= at < targets.size and not targets[at].is_finite()
-    :wrong_start_count => start is some(given) and given.size != @vertices.size
-    :start_not_finite(at) =>
-      start is some(given) and 0 <= at < given.size and not given[at].is_finite()
-    // Just when the numbers overflow isn't proved, but bad targets aren't reported as this.
-    :overflow => targets.size == @pins.size and every target in targets { target.is_finite() }
-  }
 }
