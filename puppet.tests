@@ -73,3 +73,13 @@ test "numbers that an F64 can't work with are refused" {
 }
 
 expect "{SetupError.repeated_pin(4)}" == "vertex 4 is pinned twice"
+
+test "each error's message names what its number counts" {
+  of_vertex: SetupError =
+    each(:vertex_not_finite(7), :unknown_pin(7), :repeated_pin(7), :unsolvable_piece(7))
+  of_triangle: SetupError =
+    each(:unknown_corner(7), :bad_stiffness(7), :flat_triangle(7), :triangle_out_of_range(7))
+  expect "{of_vertex}".contains("vertex 7 ") and "{of_triangle}".contains("triangle 7 ")
+  expect "{PoseError.target_not_finite(7)}".contains("target 7 ")
+  expect "{PoseError.start_not_finite(7)}".contains("vertex 7 ")
+}

@@ -55,6 +55,18 @@ fn confetti(count: Size) -> Scene {
   scene
 }
 
+// Triangles that each hang from the one before by a vertex, from a first one that's pinned.
+fn chain(count: Size) -> Scene {
+  var scene = Scene { name: "chain", vertices: [point(0.0, 0.0)], pins: [0, 1] }
+  for link in 0..count / 2 {
+    scene.vertices.extend([point(F64(link), 1.0), point(F64(link + 1), 0.0)])
+    scene.triangles.push([2 * link, 2 * link + 1, 2 * link + 2])
+    scene.stiffness.push(if link % 2 == 0 { 1.0 } else { 1000.0 })
+  }
+
+  scene
+}
+
 data WrongPose { scene: Text }
 
 fn sheared(scene: Scene, amount: F64) -> List<Point> {
@@ -90,5 +102,6 @@ fn main() -> u8 {
   time(sheet(count))
   time(fan(count))
   time(confetti(count))
+  time(chain(count))
   0
 }
