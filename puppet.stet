@@ -248,7 +248,6 @@ fn Rig.solve(self, start: [Point]?, targets: [Point], options: Options) -> Pose 
   if first_not_finite(targets) is some(at) { fail :target_not_finite(at) }
 
   var descents = List.filled_by(@bodies.size, piece => @begin(piece, start, targets, options))
-  prove @are_searches_for(targets, descents)
   energies = bending.descend(@bodies, edit descents, options.max_iterations)
   prove @are_searches_for(targets, descents)
   vertices = @place_vertices(targets, descents)

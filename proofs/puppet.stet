@@ -84,7 +84,6 @@ proof fn energies_agree(
   if count > 0 {
     last = count - 1
     energies_agree(rig, targets, descents, posed, last)
-    prove rig.is_search_for(last, targets, descents[last])
     if rig.bodies[last] is some(body) and descents[last] is some(descent) {
       numbers = rig.partition.pieces[last].triangles
       prove every slot, at in numbers {

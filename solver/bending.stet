@@ -316,13 +316,13 @@ pub fn descend(bodies: [Body?], edit descents: [Descent?], max_iterations: Int) 
   while energies.size < max_iterations and not are_settled(descents) {
     decreases max_iterations - energies.size
     invariant identical(energies[energies.size - 1], sum_of_energies(descents))
-    invariant all_carry_on(bodies, old descents, descents)
 
     spec before = descents
     for at, body in bodies {
-      // No piece's energy rises, and so neither does their sum.
       invariant descents.size == before.size
       invariant all_carry_on(bodies, old descents, descents)
+
+      // No piece's energy rises, and so neither does their sum.
       invariant every piece in 0..before.size {
         is_no_higher(energy_of(descents[piece]), energy_of(before[piece]))
       }
