@@ -137,6 +137,13 @@ test "a piece with one pin or none ignores the start" {
   expect rig.pose_from(start, [point(7.0, 7.0)]) == rig.pose([point(7.0, 7.0)])
 }
 
+test "if no piece bends, there's one energy of 0, and the pose is settled" {
+  pins: List<Int> = each([], [1], [1, 5])
+  rig = rig_of(joined(samples.bar(1, 1), samples.bar(1, 1)), pins)
+  pose = rig.pose(pins.map(_ => point(0.1, 7.0)))
+  expect pose.energies == [0.0] and pose.is_settled
+}
+
 test "a bad start is refused" {
   var mesh = samples.bar(1, 1)
   rig = rig_of(mesh, [])
