@@ -48,7 +48,7 @@ Both ways of posing take an optional last argument, `Options { max_iterations: 1
 A *piece* is a set of triangles that are joined by shared vertices. One with no pins stays where it is in the mesh, one with a single pin moves with it, and one with more bends.
 
 ## How it works
-Each iteration gives every triangle a rotation, and solves for the positions that best agree with those. The system's matrix never changes, so `Rig.new` factors it once. Taking just the best-fitting rotations each time would need thousands of iterations for a long limb or a stiff zone. So an iteration first tries rotations further along their trend (by L-BFGS, with each stiff zone turning as a whole), and falls back on the best-fitting ones unless that lowers the energy. The result is a local minimum or a point of balance, and not always the lowest pose there is.
+Each iteration gives every triangle a rotation, and solves for the positions that best agree with those. The system's matrix never changes, so `Rig.new` factors it once. Taking just the best-fitting rotations each time would need thousands of iterations for a long limb or a stiff zone. So an iteration first tries rotations further along their trend (by L-BFGS, with each stiff zone turning as a whole), and falls back on the best-fitting ones unless that lowers the energy. A part that hangs by one vertex has nothing to resist it, so it's given one rotation at the start, and keeps that. The result is a local minimum or a point of balance, and not always the lowest pose there is.
 
 These times are for a square sheet with a stiff band, on one core, from test/large_meshes.stet.
 
@@ -60,17 +60,30 @@ These times are for a square sheet with a stiff band, on one core, from test/lar
 | 1,000,000 (in 2 GB) | 16 s | 20 s | 2.7 s |
 
 ## What's proved, and what's tested
+The claims are in puppet.stet, and their terms are defined in rules.stet. They cover calls that return or fail, so they don't rule out a panic.
+
 Proved, for every rig and pose that's returned:
 - Each pin is exactly on its target.
-- A rig holds the vertices, triangles and pins that it was given, and a pose has one position for each vertex. Posing can't change a rig.
-- A piece with no pins stays exactly where it was, and each other vertex of a piece with one pin has that pin's movement added to it. Finding which vertices make up a piece is only tested.
-- Each triangle's strain and flip are worked out from the vertices that are returned. The formulas for them are only tested.
+- A rig holds the vertices, triangles, stiffness and pins that it was given, and a pose has one position for each vertex. Posing can't change a rig.
+- A piece with no pins stays exactly where it was, and each other vertex of a piece with one pin has that pin's movement added to it. Two vertices are in one piece exactly when a chain of your triangles joins them.
+- A piece that bends is solved with its own vertices, triangles, pins and targets. That it's given its own part of `pose_from`'s start is only tested.
+- Each triangle's strain and flip are worked out from your mesh and the vertices that are returned, and `flipped` is in rising order. The formulas for a strain and a flip are only tested.
+- `energies` is never empty, and its last number is the energy of the vertices that are returned, by that same formula for strain. What the earlier numbers are the energies of is only tested.
+- `energies` has at most `max_iterations` numbers, and has that many if `is_settled` is false. That a pose has really settled when it's true is only tested.
+
+Proved about refusals:
+- A bad mesh, pin or start, or the wrong count of targets, is always refused. That includes the limit of 1e-7 for a flat triangle, as worked out in F64s.
+- An error is true of the input, and names a vertex, triangle or target that has that fault. The exceptions are `:unsolvable_piece`, which is only proved to name a piece with several pins, and `:overflow`. So good input can only be refused with those two. That they're kept for extreme numbers is only tested.
 
 Checked on every call, with a proof that the check is enough:
 - No number in `energies` is higher than the one before it. A step is only kept if it lowers the energy.
 - Every position, strain and energy is finite. Otherwise the call fails with `:overflow`.
 
 Only tested:
-- The plain iteration matches a textbook version that shares no code with it, and doesn't raise the energy beyond rounding even without that check.
-- `energies` holds the true energy of the vertices, and a settled pose is one that the textbook version barely moves.
-- Good input is accepted and settles, with stiffness ratios up to a billion, and bad input is refused without a panic. Indexes inside the solver are checked at run time.
+- The plain iteration matches a textbook version that shares no code with it, and doesn't raise the energy beyond rounding even without that check. Strains, flips and energies match that version's too.
+- Each number in `energies` is the last one of a pose that's stopped at that iteration.
+- A settled pose is one that the textbook version barely moves, a search that's cut short isn't called settled, and `tolerance` decides when it stops.
+- Each piece is posed exactly as if it were alone, however the lists mix it with others.
+- A part that hangs by one vertex turns with the overall turn of its piece's pins. Finding those parts is compared with a slow search.
+- Good input is accepted and settles, with stiffness ratios up to a billion. Simple poses are right at sizes from 1e-150 to 1e150.
+- No mesh or target causes a panic. Indexes inside the solver are checked at run time.
