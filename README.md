@@ -72,7 +72,7 @@ Proved, for every rig and pose that's returned:
 - `energies` has at most `max_iterations` numbers, and has that many if `is_settled` is false. That a pose has really settled when it's true is only tested.
 
 Proved about refusals:
-- A bad mesh, pin or start, or the wrong count of targets, is always refused. That includes the limit of 1e-7 for a flat triangle, as worked out in F64s.
+- A bad mesh, pin, target or start is always refused. That includes the limit of 1e-7 for a flat triangle, as worked out in F64s.
 - An error is true of the input, and names a vertex, triangle or target that has that fault. The exceptions are `:unsolvable_piece`, which is only proved to name a piece with several pins, and `:overflow`. So good input can only be refused with those two. That they're kept for extreme numbers is only tested.
 
 Checked on every call, with a proof that the check is enough:

@@ -1,6 +1,5 @@
 // Meshes whose pieces have their vertices, triangles and pins mixed together in the lists.
 
-import arrays
 import puppet { Options, Point, Pose, Triangle, point }
 import random { Rng }
 import ../solver/samples { Sample, distance }
@@ -40,7 +39,7 @@ fn mix(edit rng: Rng, parts: [Drag], keeps_order: Bool) -> Mixture {
   triangles = deal(edit rng, parts.map(part => part.mesh.triangles.size), keeps_order)
   pins = deal(edit rng, parts.map(part => part.pins.size), keeps_order)
   corners: List<List<Triangle>> = List.filled_by(parts.size, at => {
-    parts[at].mesh.triangles.map(triangle => arrays.map(triangle, corner => vertices[at][corner]))
+    parts[at].mesh.triangles.map(([a, b, c]) => [vertices[at][a], vertices[at][b], vertices[at][c]])
   })
 
   pinned = List.filled_by(parts.size, at => parts[at].pins.map(pin => vertices[at][pin]))
