@@ -28,6 +28,27 @@ pub fn ragged_bar(edit rng: Rng) -> Sample {
   sample
 }
 
+pub data Bone { length: Size, stiffness: F64, is_hinged: Bool = false }
+
+// Bones of unit squares in a row, from the vertices 0 and 1 at (0, 0) and (0, 1). Each ends in a
+// square of stiffness 1. A hinged bone lies on top of that square, and meets the last by a corner.
+pub fn limb(bones: [Bone]) -> Sample {
+  var numbers = Map.of_pairs([((0, 0), 0), ((0, 1), 1)]), x = 0, y = 0
+  var triangles = List<Triangle>(), stiffness = List<F64>()
+  for bone in bones {
+    if bone.is_hinged and x > 0 { (x, y) = (x - 1, y + 1) }
+    for square in 0..=bone.length {
+      corners = [(x, y), (x + 1, y), (x + 1, y + 1), (x, y + 1)]
+        .map(corner => copy numbers.get_or_insert(corner, numbers.size))
+      triangles.extend([[corners[0], corners[1], corners[2]], [corners[0], corners[2], corners[3]]])
+      stiffness.grow_by(2, if square < bone.length { bone.stiffness } else { 1.0 })
+      x += 1
+    }
+  }
+
+  Sample { vertices: numbers.keys().map(((across, up)) => vec2(F64(across), F64(up))), triangles, stiffness }
+}
+
 // From two to four different vertices.
 pub fn Sample.random_pins(self, edit rng: Rng) -> List<Int> {
   rng.sample(List.filled_by(@vertices.size, at => at), 2 + rng.below(3))

@@ -1,0 +1,34 @@
+// A limb that's held at its root and free at its tip has to turn rigidly with the root. So its best
+// pose is known, however long the solver takes to find it.
+
+import puppet { Options, Point, Pose, point }
+import ../solver/samples { Bone, Sample, distance }
+import ./helpers { rig_of }
+
+// A triangle that's pinned at every corner, so that it has no say in where the limb goes.
+data Torso { size: F64 = 10.0, stiffness: F64 = 1.0, stretch: F64 = 1.0 }
+
+// The error is the farthest that a vertex is from its place, as a share of the limb's length.
+data Swing { is_settled: Bool, error: F64 }
+
+fn swing(limb: Sample, angle: F64, torso: Torso, options: Options = Options {}) -> Swing {
+  count = limb.vertices.size
+  corners: List<Point> = [point(-torso.size, 0.0), point(0.0, -torso.size)]
+  mesh = Sample {
+    vertices: limb.vertices + corners,
+    triangles: limb.triangles + [[0, count, count + 1]],
+    stiffness: limb.stiffness + [torso.stiffness],
+  }
+
+  turned = limb.vertices.map(vertex => vertex.rotate(point(angle.cos(), angle.sin())))
+  targets = turned[..2] + corners.map(corner => corner * torso.stretch)
+  pose = rig_of(mesh, [0, 1, count, count + 1]).pose(targets, options)
+  error = distance(pose.vertices[..count], turned) / turned[count - 1].length()
+  Swing { is_settled: pose.is_settled, error }
+}
+
+test "bones that are hinged to each other swing into place" {
+  bone = Bone { length: 4, stiffness: each(1e3, 1e6, 1e9), is_hinged: true }
+  swung = swing(samples.limb(List.filled(5, bone)), 1.0, Torso {})
+  expect swung.is_settled and swung.error < 1e-3
+}
