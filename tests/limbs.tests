@@ -2,6 +2,7 @@
 // pose is known, however long the solver takes to find it.
 
 import puppet { Options, Point, Pose, point }
+import random { Rng }
 import ../solver/samples { Bone, Sample, distance }
 import ./helpers { rig_of }
 
@@ -31,4 +32,21 @@ test "bones that are hinged to each other swing into place" {
   bone = Bone { length: 4, stiffness: each(1e3, 1e6, 1e9), is_hinged: true }
   swung = swing(samples.limb(List.filled(5, bone)), 1.0, Torso {})
   expect swung.is_settled and swung.error < 1e-3
+}
+
+fn random_limb(edit rng: Rng) -> Sample {
+  stiffest = 9.0 * rng.float()
+  samples.limb(List.filled_by(1 + rng.below(6), _ => Bone {
+    length: 1 + rng.below(5),
+    stiffness: 10.0.pow(if rng.chance(0.5) { stiffest } else { stiffest * rng.float() }),
+    is_hinged: rng.chance(0.5),
+  }))
+}
+
+test "a limb swings into place, however stiff its bones are and however they're joined" (
+  seed: u32,
+) {
+  var rng = random.new(seed)
+  options = Options { max_iterations: 500, tolerance: 0.0 }
+  expect swing(random_limb(edit rng), 2.0 * rng.float() - 1.0, Torso {}, options).error < 1e-3
 }
