@@ -13,7 +13,7 @@ import ./quasi_newton { History }
 import ./springs { Network, Spring }
 import ./zones { Zone }
 
-// Each zone adds about one iteration's work to the setup. Lighter ones past this count get the same
+// Each zone adds about one iteration's work to the setup. Those past this count get the same
 // treatment as any other triangles, which takes more iterations.
 const max_turning_zones = 100
 

@@ -38,15 +38,20 @@ pub fn limb(bones: [Bone]) -> Sample {
   for bone in bones {
     if bone.is_hinged and x > 0 { (x, y) = (x - 1, y + 1) }
     for square in 0..=bone.length {
-      corners = [(x, y), (x + 1, y), (x + 1, y + 1), (x, y + 1)]
-        .map(corner => copy numbers.get_or_insert(corner, numbers.size))
+      corners = [(x, y), (x + 1, y), (x + 1, y + 1), (x, y + 1)].map(
+        corner => copy numbers.get_or_insert(corner, numbers.size)
+      )
       triangles.extend([[corners[0], corners[1], corners[2]], [corners[0], corners[2], corners[3]]])
       stiffness.grow_by(2, if square < bone.length { bone.stiffness } else { 1.0 })
       x += 1
     }
   }
 
-  Sample { vertices: numbers.keys().map(((across, up)) => vec2(F64(across), F64(up))), triangles, stiffness }
+  Sample {
+    vertices: numbers.keys().map(((across, up)) => vec2(F64(across), F64(up))),
+    triangles,
+    stiffness,
+  }
 }
 
 // From two to four different vertices.

@@ -1,8 +1,11 @@
 // Finds a piece's stiff zones, which are connected patches that are much stiffer than its softest
 // triangle. There's a level of them for each power of 10, so one zone may lie inside another.
+//
+// A patch that's joined by vertices may be rigid, as a ring of three triangles is, or may swing at
+// each of them. So it's a zone, and so is each part of it that's joined by edges.
 
 import math
-import ./element { Element }
+import ./element { Element, Triangle }
 import ./pieces
 
 pub data Zone {
@@ -12,8 +15,27 @@ pub data Zone {
   soft_weight: F64,
 }
 
-// Returns the zones, heaviest first.
+// Returns the whole patches and then their hinged parts, each heaviest first.
 pub fn find(vertex_count: Size, elements: [Element]) -> List<Zone> {
+  wholes = joined_by(vertex_count, elements.map(element => element.corners), elements)
+  if wholes.is_empty() { return [] }
+
+  var edges = Map<(Int, Int), Int>()
+  sides: List<Triangle> = elements.map(element => {
+    [a, b, c] = element.corners
+    [edge_number(edit edges, a, b), edge_number(edit edges, b, c), edge_number(edit edges, c, a)]
+  })
+
+  known = Set.of(wholes.map(zone => zone.triangles))
+  wholes + joined_by(edges.size, sides, elements).filter(zone => not known.has(zone.triangles))
+}
+
+fn edge_number(edit edges: Map<(Int, Int), Int>, a: Int, b: Int) -> Int {
+  edges.get_or_insert((min(a, b), max(a, b)), edges.size)
+}
+
+// Each element has three joints, and stiff ones that share a joint are in the same zone.
+fn joined_by(joint_count: Size, joints: [Triangle], elements: [Element]) -> List<Zone> {
   softest = elements.min_by(element => element.stiffness)?.stiffness else return []
   levels = elements.map(element => (element.stiffness / softest).log10().floor())
   var distinct = levels.filter(level => level >= 1.0).sorted_by(level => level)
@@ -22,7 +44,7 @@ pub fn find(vertex_count: Size, elements: [Element]) -> List<Zone> {
   var zones = List<Zone>()
   for level in distinct {
     stiff = List.filled_by(elements.size, at => at).filter(at => levels[at] >= level)
-    for patch in pieces.split(vertex_count, stiff.map(at => elements[at].corners), []).pieces {
+    for patch in pieces.split(joint_count, stiff.map(at => joints[at]), []).pieces {
       triangles = patch.triangles.map(at => stiff[at])
 
       // A patch that's stiffer throughout is found at its own level.

@@ -1,17 +1,33 @@
-import ./samples
+import ./samples { Bone, Sample }
 
-// Each square of the bar has one stiffness, and two triangles.
-fn zones_of(squares: [F64]) -> List<List<Int>> {
-  mesh = samples.bar(squares.size, 1)
+fn zones_in(mesh: Sample) -> List<List<Int>> {
   elements = List.filled_by(
     mesh.triangles.size,
-    at => Element.new(mesh.vertices, mesh.triangles[at], squares[at / 2]),
+    at => Element.new(mesh.vertices, mesh.triangles[at], mesh.stiffness[at]),
   )
 
   find(mesh.vertices.size, elements).map(zone => zone.triangles)
+}
+
+// Each square of the bar has one stiffness, and two triangles.
+fn zones_of(squares: [F64]) -> List<List<Int>> {
+  zones_in(Sample {
+    ..samples.bar(squares.size, 1),
+    stiffness: squares.flat_map(each => [each, each]),
+  })
 }
 
 expect zones_of([]).is_empty()
 expect zones_of([50.0, 400.0, 90.0]).is_empty()
 expect zones_of([20.0, 1.0, 30.0, 40.0]) == [[4, 5, 6, 7], [0, 1]]
 expect zones_of([1.0, 20.0, 5000.0, 1.0, 200.0]) == [[2, 3, 4, 5], [4, 5], [8, 9]]
+
+test "bones that share just a vertex are a zone each, which come after all the whole patches" {
+  mesh = samples.limb([
+    Bone { length: 1, stiffness: 30.0 },
+    Bone { length: 1, stiffness: 40.0, is_hinged: true },
+    Bone { length: 1, stiffness: 20.0 },
+  ])
+
+  expect zones_in(mesh) == [[0, 1, 4, 5], [8, 9], [4, 5], [0, 1]]
+}
