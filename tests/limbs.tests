@@ -50,3 +50,23 @@ test "a limb swings into place, however stiff its bones are and however they're 
   options = Options { max_iterations: 500, tolerance: 0.0 }
   expect swing(random_limb(edit rng), 2.0 * rng.float() - 1.0, Torso {}, options).error < 1e-3
 }
+
+test "a thin limb isn't called settled because a large, stretched torso is" {
+  limb = samples.limb([Bone { length: 30, stiffness: 1.0 }])
+  swung = swing(limb, 1.0, Torso { size: 1000.0, stretch: 1.3 })
+  expect swung.is_settled and swung.error < 0.01
+}
+
+test "hinged bones that are squeezed into a line aren't called settled before they buckle" {
+  limb = samples.limb(List.filled(4, Bone { length: 5, stiffness: 1e6, is_hinged: true }))
+  tip = limb.vertices.find(point(20.0, 4.0)) else panic("the last bone ends there")
+  pose = rig_of(limb, [0, 1, tip]).pose(limb.vertices[..2] + [point(13.0, 11.0)])
+  expect pose.is_settled
+  for at, strain in pose.strain { expect strain * limb.stiffness[at] < 2.0 }
+}
+
+test "very stiff bones that have reached their place without any strain are settled" {
+  bones = List.filled(each(1..5), Bone { length: 4, stiffness: 1e9 })
+  swung = swing(samples.limb([Bone { length: 20, stiffness: 1.0 }] + bones), 1.0, Torso {})
+  expect swung.is_settled and swung.error < 1e-3
+}
