@@ -70,3 +70,15 @@ test "very stiff bones that have reached their place without any strain are sett
   swung = swing(samples.limb([Bone { length: 20, stiffness: 1.0 }] + bones), 1.0, Torso {})
   expect swung.is_settled and swung.error < 1e-3
 }
+
+test "a limb ends settled and in its place, whatever the rest of its piece is doing" (seed: u32) {
+  var rng = random.new(seed)
+  torso = Torso {
+    size: 10.0.pow(3.0 * rng.float()),
+    stiffness: 10.0.pow(2.0 * rng.float()),
+    stretch: each(1.0, 10.0.pow(rng.float() - 0.3)),
+  }
+
+  swung = swing(random_limb(edit rng), 2.0 * rng.float() - 1.0, torso)
+  expect swung.is_settled and swung.error < 0.02
+}
