@@ -167,8 +167,8 @@ pub type Tolerance = F64 where it >= 0.0
 
 pub data Options {
   max_iterations: Iterations = 1000,
-  // A piece has settled when the angle that its triangles still want to turn by is at most this
-  // fraction of their strain, on average, or when rounding hides any further gain.
+  // A piece has settled when no triangle still wants to turn by more than this fraction of the
+  // piece's mean strain (counting at most 0.1), or when rounding hides any further gain.
   tolerance: Tolerance = 1e-4,
 }
 

@@ -17,6 +17,12 @@ import ./zones { Zone }
 // treatment as any other triangles, which takes more iterations.
 const max_turning_zones = 100
 
+// About how far rounding turns a triangle. A stiff one's torque then turns a soft one much further.
+const rounding_angle = 1e-14
+
+// More strain than this doesn't loosen the tolerance, since it may all be in another limb.
+const max_counted_strain = 0.1
+
 // A connected piece, and all that can be worked out before its targets are known.
 pub type Body {
   pub readonly rest: List<Point>,
@@ -190,22 +196,29 @@ fn Body.iterate(self, from: [Point], take rotations: List<Rotation>) -> Iterate 
   next
 }
 
-// Whether the angles that the triangles still want to turn by are small beside their strains.
+// Whether the angles that the triangles still want to turn by are small beside the mean strain.
 //
 // Comparing one energy or position with the last wouldn't do, since a stiff zone can be far from
-// its place and barely move. Nor would one average: by area it overlooks a zone that turns slowly,
-// and by weight it overlooks a soft limb beside a strained zone.
+// its place and barely move. Nor would the mean angle, in which a large torso hides a thin limb.
 fn Body.is_balanced(self, state: Iterate, tolerance: F64) -> Bool {
-  turns = @turns_under(state.torques, state.resistances)
-  var by_area = 0.0, by_weight = 0.0
+  var area = 0.0, strain = 0.0, torque = 0.0, softest = F64.infinity(), stiffest = 0.0
   for at, element in @elements {
-    // An infinite tolerance times no strain would be NaN, and then nothing would be balanced.
-    allowed = min(tolerance, F64.max_value()) * state.strains[at]
-    by_area += element.area() * (turns[at].abs() - allowed)
-    by_weight += state.torques[at].abs() - element.weight() * allowed
+    area += element.area()
+    strain += element.area() * state.strains[at]
+    torque += state.torques[at].abs()
+    softest = min(softest, element.stiffness)
+    stiffest = max(stiffest, element.stiffness)
   }
 
-  by_area <= 0.0 and by_weight <= 0.0 and not state.has_backward_rotation
+  // An infinite tolerance times no strain would be NaN, and then nothing would be balanced.
+  wanted = min(tolerance, F64.max_value()) * (strain / area)
+  allowed = min(wanted + rounding_angle * (stiffest / softest), tolerance * max_counted_strain)
+
+  // Hinged zones can give way together, held by only the softest triangles, when none could alone.
+  // So the torques have to be too small to turn even those.
+  @turns_under(state.torques, state.resistances).all(turn => turn.abs() <= allowed)
+    and torque / (2.0 * softest * area) <= allowed
+    and not state.has_backward_rotation
 }
 
 // Estimates the angles that the torques would turn the triangles by.

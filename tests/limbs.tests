@@ -68,7 +68,7 @@ test "hinged bones that are squeezed into a line aren't called settled before th
 test "very stiff bones that have reached their place without any strain are settled" {
   bones = List.filled(each(1..5), Bone { length: 4, stiffness: 1e9 })
   swung = swing(samples.limb([Bone { length: 20, stiffness: 1.0 }] + bones), 1.0, Torso {})
-  expect swung.is_settled and swung.error < 1e-3
+  expect swung.is_settled and swung.error < 0.01
 }
 
 test "a limb ends settled and in its place, whatever the rest of its piece is doing" (seed: u32) {

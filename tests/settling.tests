@@ -55,29 +55,28 @@ test "a smaller tolerance takes more iterations, and ends nearer to the best pos
   }
 }
 
-// The mean angle between the triangles' best rotations in two poses, over their mean strain in the
-// second. The triangles have to be of one size.
+// The largest angle between the triangles' best rotations in two poses, over their mean strain in
+// the second. The triangles have to be of one size.
 fn turn_per_strain(mesh: Sample, before: [Point], after: [Point]) -> F64 {
-  var angles = 0.0, strains = 0.0
+  var angle = 0.0, strains = 0.0
   for triangle in mesh.triangles {
     from = textbook.best_turn(mesh, triangle, before)
     to = textbook.best_turn(mesh, triangle, after)
-    angles += from.cross(to).atan2(from.dot(to)).abs()
+    angle = max(angle, from.cross(to).atan2(from.dot(to)).abs())
     area = textbook.signed_area(triangle, mesh.vertices).abs()
     strains += (textbook.triangle_energy(mesh, triangle, after) / area).sqrt()
   }
 
-  angles / strains
+  angle / min(strains / F64(mesh.triangles.size), 0.1)
 }
 
-test "the tolerance is how far the triangles may still want to turn, as a share of their strain" {
+test "the tolerance is how far any triangle may still want to turn, as a share of the mean strain" {
   rig = rig_of(limb, limb_pins)
   start = rig.pose(limb_targets, Options { max_iterations: each(3, 10, 20, 30), tolerance: 0.0 })
   next = textbook.iterate(limb, limb_pins, limb_targets, start.vertices)
   wanted = turn_per_strain(limb, start.vertices, next)
 
-  // The solver also tests the torques, which asks for about twice as much.
-  (tolerance, is_enough) = each((0.9 * wanted, false), (2.5 * wanted, true))
+  (tolerance, is_enough) = each((0.9 * wanted, false), (1.1 * wanted, true))
   pose = rig.pose_from(start.vertices, limb_targets, Options { max_iterations: 1, tolerance })
   expect pose.is_settled == is_enough
 }
