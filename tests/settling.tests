@@ -93,3 +93,17 @@ test "the options have the documented defaults and ranges" {
   expect Tolerance.of(-1e-300) is none and Tolerance.of(F64.nan()) is none
   expect Tolerance.of(0.0) == 0.0
 }
+
+test "one iteration in each frame settles, if the pins were only turned and moved" {
+  place = point(640.0, 480.0)
+  angle = F64(each(1..=6))
+  targets = limb_pins.map(pin => place + limb.vertices[pin].rotate(point(angle.cos(), angle.sin())))
+  (rig, options) =
+    (rig_of(limb, limb_pins), Options { max_iterations: 1, tolerance: each(1e-4, 0.0) })
+  var pose = rig.pose(targets, options)
+  for _ in 0..100 {
+    if not pose.is_settled { pose = rig.pose_from(pose.vertices, targets, options) }
+  }
+
+  expect pose.is_settled
+}
