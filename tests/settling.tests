@@ -107,3 +107,21 @@ test "one iteration in each frame settles, if the pins were only turned and move
 
   expect pose.is_settled
 }
+
+// There are only so many F64s, so this is why calling `pose_from` until it settles comes to an end.
+test "while the pins are still, each frame lowers the energy, or else keeps it and is settled" (
+  seed: u32,
+) {
+  var rng = random.new(seed)
+  mesh = samples.ragged_bar(edit rng)
+  pins = mesh.random_pins(edit rng)
+  targets = mesh.random_targets(pins, edit rng)
+  rig = rig_of(mesh, pins)
+  options = Options { max_iterations: 1 + rng.below(3), tolerance: each(0.0, 1e-4) }
+  var pose = rig.pose(targets, Options { ..options, max_iterations: each(1, 1000) })
+  for _ in 0..10 {
+    before = pose.energies[pose.energies.size - 1]
+    pose = rig.pose_from(pose.vertices, targets, options)
+    expect pose.energies[0] < before or (pose.energies == [before] and pose.is_settled)
+  }
+}
