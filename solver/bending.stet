@@ -155,6 +155,19 @@ fn Body.first_rotations(self, start: [Point]) -> List<Rotation> {
   rotations
 }
 
+fn Body.energy(self, positions: [Point]) -> F64 {
+  claim identical(result, energy_sum(@elements, positions))
+
+  var total = 0.0
+  for at, element in @elements {
+    invariant identical(total, energy_sum(@elements[..at], positions))
+
+    total += element.weight() * element.deformation(positions).strain_squared()
+  }
+
+  total
+}
+
 // The outcome of one iteration.
 type Iterate {
   rotations: List<Rotation>,
@@ -254,11 +267,29 @@ pub fn Descent.new(
     }
   }
 
+  are_pins_still = body.pins.map(pin => start[pin]) == targets
   rotations = body.first_rotations(start)
   for at, pin in body.pins { start[pin] = targets[at] }
   latest = body.iterate(start, rotations)
   is_settled = body.is_balanced(latest, tolerance)
-  Descent { latest, history: History.new(), tolerance, is_settled }
+  var descent = Descent { latest, history: History.new(), tolerance, is_settled }
+  if are_pins_still { descent.improve_on(body, start) }
+  descent
+}
+
+// Holds a first iteration to the rule for later ones: it lowers the energy, or the search is over.
+// Otherwise a caller who takes a few iterations in each frame could chase rounding errors forever.
+fn Descent.improve_on(edit self, body: Body, start: [Point]) {
+  claim is_no_higher(@energy(), energy_sum(body.elements, start))
+  claim @is_settled or not (@energy() >= energy_sum(body.elements, start))
+  claim if body.pins_stay(start, (old self).positions()) { @carries_on(old self, body) }
+
+  energy = body.energy(start)
+  if @latest.energy >= energy {
+    @latest.positions = start
+    @latest.energy = energy
+    if not @is_settled { @step(body) }
+  }
 }
 
 pub fn Descent.positions(self) -> [Point] { @latest.positions }
@@ -266,7 +297,9 @@ pub fn Descent.positions(self) -> [Point] { @latest.positions }
 pub fn Descent.energy(self) -> F64 { @latest.energy }
 
 pub fn Descent.step(edit self, body: Body) {
-  claim is_no_higher(@energy(), (old self).energy())
+  claim @energy() < (old self).energy()
+    or (@is_settled and identical(@energy(), (old self).energy()))
+
   claim @carries_on(old self, body)
 
   if @look_ahead(body) { return }
