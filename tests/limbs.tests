@@ -1,7 +1,7 @@
 // A limb that's held at its root and free at its tip has to turn rigidly with the root. So its best
 // pose is known, however long the solver takes to find it.
 
-import puppet { Options, Point, Pose, point }
+import puppet { Options, Point, SetupError, point }
 import random { Rng }
 import ../solver/samples { Bone, Sample, distance }
 import ./helpers { rig_of }
@@ -81,4 +81,10 @@ test "a limb ends settled and in its place, whatever the rest of its piece is do
 
   swung = swing(random_limb(edit rng), 2.0 * rng.float() - 1.0, torso)
   expect swung.is_settled and swung.error < 0.02
+}
+
+test "a bone that's meant to be perfectly rigid is either refused or posed rightly" {
+  bone = Bone { length: 3, stiffness: each(1e15, 1e20, 1e50) }
+  swung = swing(samples.limb([bone, bone, bone]), 1.0, Torso {}) catch SetupError(_) { return }
+  expect swung.error < 0.02
 }
