@@ -34,8 +34,9 @@ test "bones that are hinged to each other swing into place" {
   expect swung.is_settled and swung.error < 1e-3
 }
 
-fn random_limb(edit rng: Rng) -> Sample {
-  stiffest = 9.0 * rng.float()
+// The stiffness of its bones goes up to 10 to the power of `decades`.
+fn random_limb(edit rng: Rng, decades: F64 = 9.0) -> Sample {
+  stiffest = decades * rng.float()
   samples.limb(List.filled_by(1 + rng.below(6), _ => Bone {
     length: 1 + rng.below(5),
     stiffness: 10.0.pow(if rng.chance(0.5) { stiffest } else { stiffest * rng.float() }),
@@ -86,5 +87,18 @@ test "a limb ends settled and in its place, whatever the rest of its piece is do
 test "a bone that's meant to be perfectly rigid is either refused or posed rightly" {
   bone = Bone { length: 3, stiffness: each(1e15, 1e20, 1e50) }
   swung = swing(samples.limb([bone, bone, bone]), 1.0, Torso {}) catch SetupError(_) { return }
+  expect swung.error < 0.02
+}
+
+test "a limb of any stiffness ends in its place, unless it's too uneven and is refused" (
+  seed: u32,
+) {
+  var rng = random.new(seed)
+  limb = random_limb(edit rng, decades: each(16.0, 100.0))
+  swung = swing(limb, 2.0 * rng.float() - 1.0, Torso {}) catch SetupError(_) {
+    expect limb.stiffness.any(stiffness => stiffness > 1e12)
+    return
+  }
+
   expect swung.error < 0.02
 }
