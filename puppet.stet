@@ -29,6 +29,7 @@ pub type SetupError =
   | triangle_out_of_range(Int)
   | unknown_pin(Int)
   | repeated_pin(Int)
+  | too_stiff(Int)
   | unsolvable_piece(Int)
 
 SetupError is Shown {
@@ -43,6 +44,8 @@ SetupError is Shown {
         "the area times the stiffness of triangle {triangle} is too large or small for an F64"
       :unknown_pin(vertex) => "vertex {vertex} is pinned, but isn't in the mesh"
       :repeated_pin(vertex) => "vertex {vertex} is pinned twice"
+      :too_stiff(triangle) =>
+        "triangle {triangle} is over 1e12 times as stiff as another in a piece that bends"
       :unsolvable_piece(vertex) => "the piece with vertex {vertex} can't be solved within an F64"
     }
   }
@@ -71,8 +74,9 @@ pub type Rig {
 
 // Checks a mesh, and does all the work that doesn't depend on where its pins will go.
 //
-// `stiffness` has a number over 0 for each triangle, and only their ratios matter. `pins` has the
-// numbers of the vertices that will be given targets.
+// `stiffness` has a number over 0 for each triangle, and only their ratios matter. Those can be up
+// to 1e12 within a piece that bends. `pins` has the numbers of the vertices that will be given
+// targets.
 pub fn Rig.new(vertices: [Point], triangles: [Triangle], stiffness: [F64], pins: [Int]) -> Rig
     fails SetupError {
   claim if succeeds { identical(result.vertices[..], vertices) }
@@ -81,6 +85,10 @@ pub fn Rig.new(vertices: [Point], triangles: [Triangle], stiffness: [F64], pins:
 
   // A bad mesh is always refused, and a refusal names something that's really wrong.
   claim if succeeds { is_good_mesh(vertices, triangles, stiffness) }
+  claim if succeeds {
+    every at in 0..triangles.size { not is_too_stiff(at, triangles, stiffness, pins) }
+  }
+
   claim if fails problem { problem.is_true_of(vertices, triangles, stiffness, pins) }
 
   if stiffness.size != triangles.size { fail :wrong_stiffness_count }
@@ -94,7 +102,12 @@ pub fn Rig.new(vertices: [Point], triangles: [Triangle], stiffness: [F64], pins:
 
   partition = pieces.split(vertices.size, triangles, pins)
   var bodies = List<Body?>()
-  for piece in partition.pieces {
+  for number, piece in partition.pieces {
+    proof pins_are_counted(partition, triangles, pins, number)
+    if piece.pins.size >= 2 and first_too_stiff(piece.triangles, stiffness) is some(at) {
+      fail :too_stiff(at)
+    }
+
     bodies.push(body_for(piece, partition.places, vertices, elements, pins))
   }
 
@@ -135,6 +148,21 @@ fn checked_element(vertices: [Point], number: Int, corners: Triangle, stiffness:
   if measured.is_flat() { fail :flat_triangle(number) }
   if measured.weight() < F64.smallest_normal() { fail :triangle_out_of_range(number) }
   measured
+}
+
+// Past this ratio, the rounding errors in a stiff zone start to outweigh the soft triangles around
+// it, and its pose would be wrong.
+fn first_too_stiff(triangles: [Int], stiffness: [F64]) -> Int? {
+  claim if result is some(at) {
+    triangles.has(at) and any other in triangles { stiffness[at] > 1e12 * stiffness[other] }
+  } else {
+    every at in triangles {
+      every other in triangles { not (stiffness[at] > 1e12 * stiffness[other]) }
+    }
+  }
+
+  limit = try triangles.map(at => 1e12 * stiffness[at]).min_by(each => each)
+  triangles.first_where(at => stiffness[at] > limit)
 }
 
 // A body numbers its vertices by their places in the piece.

@@ -57,6 +57,15 @@ test "area times stiffness may be any normal F64, and nothing else" {
   expect wedge(2.0, each(least * 0.999, most * 1.001), pins: []) fails :triangle_out_of_range(0)
 }
 
+test "stiffness ratios are limited to 1e12, but only within a piece that bends" {
+  vertices = corners + corners + [point(1.0, 1.0)]
+  triangles = [[0, 1, 2], [3, 4, 5], [4, 5, 6]]
+  expect Rig.new(vertices, triangles, [1e-30, 2e12, 2.0], [0, 1, 3, 4]) succeeds
+  expect Rig.new(vertices, triangles, [1.0, 2.001e12, 2.0], [3, 4]) fails :too_stiff(1)
+  expect Rig.new(vertices, triangles, [1.0, 1e-30, 1.0], [3, 4]) fails :too_stiff(2)
+  expect Rig.new(vertices, triangles, [1.0, 1e-30, 1.0], [0, 1, 3]) succeeds
+}
+
 test "an error gives the mesh's own numbers, and not those within a piece" {
   vertices = corners + [point(0.0, 0.0), point(1.0, 0.0), point(0.0, 1e-6)]
   triangles = [[0, 1, 2], [3, 4, 5]]
@@ -77,8 +86,13 @@ expect "{SetupError.repeated_pin(4)}" == "vertex 4 is pinned twice"
 test "each error's message names what its number counts" {
   of_vertex: SetupError =
     each(:vertex_not_finite(7), :unknown_pin(7), :repeated_pin(7), :unsolvable_piece(7))
-  of_triangle: SetupError =
-    each(:unknown_corner(7), :bad_stiffness(7), :flat_triangle(7), :triangle_out_of_range(7))
+  of_triangle: SetupError = each(
+    :unknown_corner(7),
+    :bad_stiffness(7),
+    :flat_triangle(7),
+    :triangle_out_of_range(7),
+    :too_stiff(7),
+  )
   expect "{of_vertex}".contains("vertex 7 ") and "{of_triangle}".contains("triangle 7 ")
   expect "{PoseError.target_not_finite(7)}".contains("target 7 ")
   expect "{PoseError.start_not_finite(7)}".contains("vertex 7 ")

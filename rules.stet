@@ -134,15 +134,28 @@ pub spec fn SetupError.is_true_of(
         < min(triangles.size, stiffness.size)
       and @is_true_of_triangle(at, vertices, triangles[at], stiffness[at])
     :unknown_pin(_) | :repeated_pin(_) => @is_true_of_pins(pins, vertices.size)
+    :too_stiff(at) => is_too_stiff(at, triangles, stiffness, pins)
     // Just when a piece is beyond an F64 isn't proved, but it has to be one with several pins.
-    :unsolvable_piece(vertex) => any a in pins {
-      any b in pins {
-        a != b
-          and pieces.are_joined(triangles, a, vertex)
-          and pieces.are_joined(triangles, b, vertex)
-      }
+    :unsolvable_piece(vertex) => has_several_pins(vertex, triangles, pins)
+  }
+}
+
+spec fn has_several_pins(vertex: Int, triangles: [Triangle], pins: [Int]) -> Bool {
+  any a in pins {
+    any b in pins {
+      a != b and pieces.are_joined(triangles, a, vertex) and pieces.are_joined(triangles, b, vertex)
     }
   }
+}
+
+pub spec fn is_too_stiff(at: Int, triangles: [Triangle], stiffness: [F64], pins: [Int]) -> Bool {
+  0 <= at < triangles.size
+    and stiffness.size == triangles.size
+    and has_several_pins(triangles[at][0], triangles, pins)
+    and any other, corners in triangles {
+      pieces.are_joined(triangles, corners[0], triangles[at][0])
+        and stiffness[at] > 1e12 * stiffness[other]
+    }
 }
 
 spec fn SetupError.is_true_of_triangle(

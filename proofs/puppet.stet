@@ -39,6 +39,29 @@ spec fn is_index_of(index: Int, vertex: Int, places: [Place]) -> Bool {
   0 <= vertex < places.size and places[vertex].index == index
 }
 
+// A piece lists several pins just when the triangles join its vertices to several.
+proof fn pins_are_counted(partition: Partition, triangles: [Triangle], pins: [Int], number: Int) {
+  require partition.covers(partition.places.size), partition.follows(triangles)
+  require partition.lists_pins(pins)
+  require are_distinct_vertices(pins, partition.places.size), 0 <= number < partition.pieces.size
+  claim every vertex, place in partition.places {
+    if place.piece == number {
+      has_several_pins(vertex, triangles, pins) == (partition.pieces[number].pins.size >= 2)
+    }
+  }
+
+  own = partition.pieces[number].pins
+  if own.size >= 2 {
+    prove own[0] < own[1] and pins[own[0]] != pins[own[1]]
+    prove every vertex, place in partition.places {
+      if place.piece == number {
+        pieces.are_joined(triangles, pins[own[0]], vertex)
+          and pieces.are_joined(triangles, pins[own[1]], vertex)
+      }
+    }
+  }
+}
+
 // Whether a piece that bends has a search, with its pins on their own targets and a true energy.
 spec fn Rig.is_search_for(self, number: Int, targets: [Point], search: Descent?) -> Bool {
   if not (0 <= number < @bodies.size and targets.size == @pins.size) { return false }

@@ -84,10 +84,13 @@ test "a limb ends settled and in its place, whatever the rest of its piece is do
   expect swung.is_settled and swung.error < 0.02
 }
 
-test "a bone that's meant to be perfectly rigid is either refused or posed rightly" {
-  bone = Bone { length: 3, stiffness: each(1e15, 1e20, 1e50) }
-  swung = swing(samples.limb([bone, bone, bone]), 1.0, Torso {}) catch SetupError(_) { return }
-  expect swung.error < 0.02
+test "a bone that's meant to be perfectly rigid is posed rightly up to 1e12, and refused beyond" {
+  bones = List.filled(3, Bone { length: 3, stiffness: each(1e12, 1e15, 1e20, 1e50) })
+  if bones[0].stiffness <= 1e12 {
+    expect swing(samples.limb(bones), 1.0, Torso {}).error < 0.02
+  } else {
+    expect swing(samples.limb(bones), 1.0, Torso {}) fails :too_stiff(0)
+  }
 }
 
 test "a limb of any stiffness ends in its place, unless it's too uneven and is refused" (

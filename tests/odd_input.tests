@@ -86,11 +86,17 @@ fn wild_point(edit rng: random.Rng, usual: Point) -> Point {
 
 test "numbers of any size give a finite pose or an error" (seed: u32) {
   var rng = random.new(seed)
-  for _ in 0..20 {
+  for round in 0..40 {
     mesh = samples.ragged_bar(edit rng)
     scale = wild(edit rng, 1.0)
     vertices = mesh.vertices.map(vertex => vertex * scale)
-    stiffness = mesh.stiffness.map(usual => wild(edit rng, usual))
+
+    // Wildly different stiffnesses are mostly refused, so half the meshes have a wild unit instead.
+    (unit, has_wild_ratios) = (wild(edit rng, 1.0), round % 2 == 0)
+    stiffness = mesh.stiffness.map(usual => {
+      if has_wild_ratios { wild(edit rng, usual) } else { usual * unit * 1e9.pow(rng.float()) }
+    })
+
     pins = copy mesh.random_pins(edit rng).first_items(1 + rng.below(4))
     targets = mesh.random_targets(pins, edit rng).map(usual => wild_point(edit rng, usual))
     start = vertices.map(usual => wild_point(edit rng, usual))
