@@ -314,3 +314,15 @@ test "triangles that are dragged exactly backward aren't mistaken for settled" {
   expect pose.is_settled
   expect distance(pose.vertices, textbook.iterate(mesh, pins, targets, pose.vertices)) < 1e-3
 }
+
+test "pins that are all at one point carry the shape along, and don't spin it" {
+  mesh = samples.bar(8, 2)
+  rig = rig_of(mesh, [0, 14, 24])
+  start = rig.pose(List.filled(3, point(0.0, 0.0)), Options { tolerance: 0.0 }).vertices
+  var pose = copy start
+  for frame in 1..10 {
+    place = point(0.1, 0.07) * F64(frame)
+    pose = rig.pose_from(pose, List.filled(3, place)).vertices
+    expect distance(pose, start.map(vertex => vertex + place)) < 1e-3
+  }
+}
