@@ -326,3 +326,25 @@ test "pins that are all at one point carry the shape along, and don't spin it" {
     expect distance(pose, start.map(vertex => vertex + place)) < 1e-3
   }
 }
+
+test "moving all the targets by the same amount just moves the pose, even if some coincide" (
+  seed: u32,
+) {
+  var rng = random.new(seed)
+  mesh = samples.ragged_bar(edit rng)
+  pins = rng.sample(
+    List.filled_by(mesh.vertices.size, at => at),
+    min(2 + rng.below(9), mesh.vertices.size),
+  )
+  places = mesh.random_targets(pins, edit rng)
+  count = each(1, 1 + rng.below(places.size))
+  targets = List.filled_by(pins.size, at => places[at % count])
+  (rig, once) = (rig_of(mesh, pins), Options { max_iterations: 1 })
+  start = rig.pose(targets).vertices
+  shift = point(rng.normal(), rng.normal())
+  moved = rig.pose_from(start, targets.map(target => target + shift), once).vertices
+  expected = textbook.iterate(mesh, pins, targets, start).map(vertex => vertex + shift)
+
+  // An iteration isn't kept if its gain is lost in rounding, which allows about 1e-7.
+  expect distance(moved, expected) < 1e-5
+}
