@@ -115,10 +115,12 @@ pub fn Body.rigid_fit(self, shape: [Point], targets: [Point]) -> List<Point> {
   shape.map(point => point + ((point - from).rotate(turn - no_rotation) + (to - from)))
 }
 
+// Measuring from the first point makes this exact if they all coincide. Otherwise its rounding error
+// would give them a direction, and so a turn.
 fn centroid(points: [Point]) -> Point {
   var sum = vec2(0.0, 0.0)
-  for point in points { sum += point }
-  sum / F64(points.size)
+  for point in points { sum += point - points[0] }
+  points[0] + sum / F64(points.size)
 }
 
 // Returns the positions that best agree with the rotations, leaving the pins where they are.
