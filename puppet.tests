@@ -97,3 +97,8 @@ test "each error's message names what its number counts" {
   expect "{PoseError.target_not_finite(7)}".contains("target 7 ")
   expect "{PoseError.start_not_finite(7)}".contains("vertex 7 ")
 }
+
+test "a triangle that's too small or large to measure is out of range, whatever its stiffness" {
+  (size, stiffness) = each((3e-162, 1e100), (1e-170, 1.0), (1e154, 1e-100))
+  expect wedge(size, stiffness, pins: [0, 1, 2]) fails :triangle_out_of_range(0)
+}
