@@ -102,3 +102,17 @@ test "a triangle that's too small or large to measure is out of range, whatever 
   (size, stiffness) = each((3e-162, 1e100), (1e-170, 1.0), (1e154, 1e-100))
   expect wedge(size, stiffness, pins: [0, 1, 2]) fails :triangle_out_of_range(0)
 }
+
+test "a well-shaped triangle of any size is measured rightly, or else is out of range" {
+  power = each(-307..=307)
+  (size, stiffness) = (10.0.powi(power), 10.0.powi(-power))
+  height = each(1.0, 1e-6)
+  rest = [point(0.0, 0.0), point(2.0, 0.0), point(1.0, height)].map(corner => corner * size)
+  rig = Rig.new(rest, [[0, 1, 2]], [stiffness], [0, 1, 2]) catch problem {
+    expect problem == :triangle_out_of_range(0) and power.abs() > 150
+    return
+  }
+
+  stretched = rest.map(corner => point(corner.x, corner.y * 1.1))
+  expect rig.pose(stretched).strain[0].is_near(0.1, 1e-14)
+}
