@@ -41,7 +41,7 @@ SetupError is Shown {
       :bad_stiffness(triangle) => "the stiffness of triangle {triangle} has to be finite and over 0"
       :flat_triangle(triangle) => "the corners of triangle {triangle} are in a line, or nearly"
       :triangle_out_of_range(triangle) =>
-        "the area times the stiffness of triangle {triangle} is too large or small for an F64"
+        "triangle {triangle} is too large or small for an F64, by itself or times its stiffness"
       :unknown_pin(vertex) => "vertex {vertex} is pinned, but isn't in the mesh"
       :repeated_pin(vertex) => "vertex {vertex} is pinned twice"
       :too_stiff(triangle) =>
@@ -144,7 +144,10 @@ fn checked_element(vertices: [Point], number: Int, corners: Triangle, stiffness:
   // Without stiffness or area, a triangle would have no say in where its corners go.
   if not (stiffness > 0.0 and stiffness.is_finite()) { fail :bad_stiffness(number) }
   measured = Element.new(vertices, corners, stiffness)
-  if not measured.weight().is_finite() { fail :triangle_out_of_range(number) }
+  if measured.is_beyond_measuring() or not measured.weight().is_finite() {
+    fail :triangle_out_of_range(number)
+  }
+
   if measured.is_flat() { fail :flat_triangle(number) }
   if measured.weight() < F64.smallest_normal() { fail :triangle_out_of_range(number) }
   measured

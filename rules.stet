@@ -92,6 +92,7 @@ pub spec fn is_good_mesh(vertices: [Point], triangles: [Triangle], stiffness: [F
 spec fn is_good_triangle(vertices: [Point], corners: Triangle, stiffness: F64) -> Bool {
   are_vertices(corners, vertices)
     and is_good_stiffness(stiffness)
+    and has_usable_size(vertices, corners)
     and not is_nearly_a_line(vertices, corners)
     and has_normal_weight(vertices, corners, stiffness)
 }
@@ -102,14 +103,27 @@ spec fn are_vertices(corners: Triangle, vertices: [Point]) -> Bool {
 
 spec fn is_good_stiffness(stiffness: F64) -> Bool { stiffness > 0.0 and stiffness.is_finite() }
 
-// The height over the longest side is twice the area over that side's square.
+// The height over the longest side is twice the area over that side's square. That's only right in
+// F64s for a triangle of a usable size.
 spec fn is_nearly_a_line(vertices: [Point], corners: Triangle) -> Bool {
   if not are_vertices(corners, vertices) { return false }
   [a, b, c] = corners
   (first, second) = (vertices[b] - vertices[a], vertices[c] - vertices[a])
-  longest =
-    max(max(first.length_squared(), second.length_squared()), (second - first).length_squared())
-  first.cross(second).abs() <= 1e-7 * longest
+  has_usable_size(vertices, corners)
+    and first.cross(second).abs() <= 1e-7 * longest_squared(first, second)
+}
+
+// A point has one, and so does a triangle whose longest side is from about 1e-150 to 1e154.
+spec fn has_usable_size(vertices: [Point], corners: Triangle) -> Bool {
+  if not are_vertices(corners, vertices) { return false }
+  [a, b, c] = corners
+  (first, second) = (vertices[b] - vertices[a], vertices[c] - vertices[a])
+  (first == point(0.0, 0.0) and second == point(0.0, 0.0))
+    or (longest_squared(first, second) >= 1e-300 and longest_squared(first, second).is_finite())
+}
+
+spec fn longest_squared(first: Point, second: Point) -> F64 {
+  max(max(first.length_squared(), second.length_squared()), (second - first).length_squared())
 }
 
 spec fn has_normal_weight(vertices: [Point], corners: Triangle, stiffness: F64) -> Bool {
@@ -169,8 +183,9 @@ spec fn SetupError.is_true_of_triangle(
     :unknown_corner(at) => at == number and not are_vertices(corners, vertices)
     :bad_stiffness(at) => at == number and not is_good_stiffness(stiffness)
     :flat_triangle(at) => at == number and is_nearly_a_line(vertices, corners)
-    :triangle_out_of_range(at) =>
-      at == number and not has_normal_weight(vertices, corners, stiffness)
+    :triangle_out_of_range(at) => at == number
+      and not (has_usable_size(vertices, corners)
+        and has_normal_weight(vertices, corners, stiffness))
     else => false
   }
 }

@@ -115,8 +115,8 @@ pub fn Body.rigid_fit(self, shape: [Point], targets: [Point]) -> List<Point> {
   shape.map(point => point + ((point - from).rotate(turn - no_rotation) + (to - from)))
 }
 
-// Measuring from the first point makes this exact if they all coincide. Otherwise its rounding error
-// would give them a direction, and so a turn.
+// Measuring from the first point makes this exact if they all coincide. Otherwise its rounding
+// error would give them a direction, and so a turn.
 fn centroid(points: [Point]) -> Point {
   var sum = vec2(0.0, 0.0)
   for point in points { sum += point - points[0] }

@@ -57,13 +57,20 @@ pub fn Element.weight(self) -> F64 { @stiffness * @area() }
 // Whether the corners are too near to a line to solve for. A triangle's couplings grow as its
 // length over its height, and their differences shrink as the inverse of that, so an F64 has no
 // digits left for them once that ratio nears 1e8.
-pub fn Element.is_flat(self) -> Bool {
-  longest_squared = max(
+pub fn Element.is_flat(self) -> Bool { @determinant().abs() <= 1e-7 * @longest_side_squared() }
+
+// Whether the products of its sides would overflow, or be too small to keep all their digits. Three
+// corners at one point are measured exactly.
+pub fn Element.is_beyond_measuring(self) -> Bool {
+  is_point = @first_edge == vec2(0.0, 0.0) and @second_edge == vec2(0.0, 0.0)
+  not (is_point or 1e-300 <= @longest_side_squared() <= F64.max_value())
+}
+
+fn Element.longest_side_squared(self) -> F64 {
+  max(
     max(@first_edge.length_squared(), @second_edge.length_squared()),
     (@second_edge - @first_edge).length_squared(),
   )
-
-  @determinant().abs() <= 1e-7 * longest_squared
 }
 
 // How the deformation changes as each corner moves: the gradients of the barycentric coordinates.
