@@ -68,3 +68,9 @@ test is_flat_at {
   1e-6  => false
   -1e-6 => false
 }
+
+test "a triangle that's squashed exactly onto a slanted line hasn't flipped" {
+  // Three times each of these is exact, but the differences between them aren't.
+  line = [0.6243200029477425, 2.0396331735374034, 9.907501188308188].map(x => vec2(x, 3.0 * x))
+  expect not either_winding().is_flipped(line)
+}
