@@ -1,3 +1,5 @@
+import random
+
 const rest: List<Point> = [vec2(1.0, 1.0), vec2(4.0, 2.0), vec2(0.0, 3.0)]
 
 fn either_winding() -> Element { Element.new(rest, each([0, 1, 2], [0, 2, 1]), 2.0) }
@@ -73,4 +75,20 @@ test "a triangle that's squashed exactly onto a slanted line hasn't flipped" {
   // Three times each of these is exact, but the differences between them aren't.
   line = [0.6243200029477425, 2.0396331735374034, 9.907501188308188].map(x => vec2(x, 3.0 * x))
   expect not either_winding().is_flipped(line)
+}
+
+test "corners on any line haven't flipped, and just off it their side decides" (seed: u32) {
+  var rng = random.new(seed)
+
+  // These have 50 bits at most, so their products with a direction of 3 bits are exact.
+  direction = vec2(F64(1 + rng.below(7)), F64(rng.below(15) - 7)) * 2.0.powi(each(-600, 0, 600))
+  steps = List.filled_by(3, _ => F64(rng.below(1 << 50)) * 0.5.powi(45 + rng.below(10)))
+  var posed = steps.map(step => direction * step)
+  element = Element.new(rest, [0, 1, 2], 1.0)
+  expect not element.is_flipped(posed)
+
+  // The corners at rest run counterclockwise.
+  side = each(1.0, -1.0)
+  posed[2] += direction.perpendicular() * (side * 1e-12)
+  expect element.is_flipped(posed) == (side * (steps[1] - steps[0]) < 0.0)
 }
