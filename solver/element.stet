@@ -98,14 +98,20 @@ fn Element.deformation_to(self, first: Point, second: Point) -> Deformation {
 // Whether the corners now wind the other way. A triangle that's squashed flat hasn't flipped.
 pub fn Element.is_flipped(self, posed: [Point]) -> Bool {
   (first, second) = edges(posed, @corners)
-  var winding = first.cross(second)
 
   // The products may both have underflowed, or both overflowed.
-  if not (winding.abs() > 0.0) {
-    winding = with_unit_size(first).cross(with_unit_size(second))
-  }
-
+  winding = sure_cross(first, second)
+    else sure_cross(with_unit_size(first), with_unit_size(second))
+    else 0.0
   if @determinant() > 0.0 { winding < 0.0 } else { winding > 0.0 }
+}
+
+// The cross product, or none if its sign could be due to rounding, here or in working out the
+// edges.
+fn sure_cross(first: Point, second: Point) -> F64? {
+  error = 4.0 * F64.epsilon() * (first.x * second.y).abs() + F64.smallest_normal()
+  cross = first.cross(second)
+  if cross.abs() > error { cross } else { none }
 }
 
 pub fn Element.strain(self, posed: [Point]) -> F64 { @deformation(posed).strain_squared().sqrt() }
