@@ -105,3 +105,10 @@ test "a limb of any stiffness ends in its place, unless it's too uneven and is r
 
   expect swung.error < 0.02
 }
+
+test "a triangle that's crushed to a point, or nearly, doesn't hold up a limb" {
+  limb = samples.limb([Bone { length: 20, stiffness: 1.0 }])
+  torso = Torso { stretch: each(0.0, 1e-20, 1e-3) }
+  swung = swing(limb, 1.0, torso, Options { max_iterations: 200 })
+  expect swung.is_settled and swung.error < 0.01
+}

@@ -348,3 +348,18 @@ test "moving all the targets by the same amount just moves the pose, even if som
   // An iteration isn't kept if its gain is lost in rounding, which allows about 1e-7.
   expect distance(moved, expected) < 1e-5
 }
+
+test "a stiff part on a joint that nothing resists isn't spun around, and doesn't hold up a limb" {
+  // Its two vertices are at one place, so it swings freely though it doesn't hang by one vertex.
+  var mesh = samples.bar(20, 1)
+  mesh.vertices.extend([point(0.0, 0.0), point(-1.0, 0.3), point(-1.0, -1.0), point(0.2, -1.0)])
+  mesh.triangles.extend([[0, 43, 44], [43, 44, 45], [42, 44, 45]])
+  mesh.stiffness.grow_by(3, each(1e3, 1e6, 1e9))
+  targets = [point(0.0, 0.0), point(0.0, 0.0), point(0.0, 1.0), point(15.0, 10.0)]
+  rig = rig_of(mesh, [0, 42, 1, 40])
+  first = rig.pose(targets, Options { max_iterations: 1 })
+  pose = rig.pose(targets, Options { max_iterations: 200 })
+
+  // Every angle has the same energy, so rounding does turn the stiffest part by about a degree.
+  expect pose.is_settled and distance(pose.vertices[42..], first.vertices[42..]) < 0.1
+}
