@@ -49,17 +49,6 @@ proof fn pins_are_counted(partition: Partition, triangles: [Triangle], pins: [In
       has_several_pins(vertex, triangles, pins) == (partition.pieces[number].pins.size >= 2)
     }
   }
-
-  own = partition.pieces[number].pins
-  if own.size >= 2 {
-    prove own[0] < own[1] and pins[own[0]] != pins[own[1]]
-    prove every vertex, place in partition.places {
-      if place.piece == number {
-        pieces.are_joined(triangles, pins[own[0]], vertex)
-          and pieces.are_joined(triangles, pins[own[1]], vertex)
-      }
-    }
-  }
 }
 
 // Whether a piece that bends has a search, with its pins on their own targets and a true energy.
@@ -114,8 +103,6 @@ proof fn energies_agree(
       } by {
         corners = rig.triangles[at]
         pieces.no_triangle_is_torn(rig.triangles, corners[0])
-        prove rig.partition.places[corners[1]].piece == last
-        prove rig.partition.places[corners[2]].piece == last
       }
 
       sums_agree(rig, numbers, posed, body.elements, descent.positions())

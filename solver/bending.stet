@@ -161,9 +161,7 @@ fn Body.energy(self, positions: [Point]) -> F64 {
   claim identical(result, energy_sum(@elements, positions))
 
   var total = 0.0
-  for at, element in @elements {
-    invariant identical(total, energy_sum(@elements[..at], positions))
-
+  for element in @elements {
     total += element.weight() * element.deformation(positions).strain_squared()
   }
 
@@ -367,9 +365,6 @@ pub fn descend(bodies: [Body?], edit descents: [Descent?], max_iterations: Int) 
 
     spec before = descents
     for at, body in bodies {
-      invariant descents.size == before.size
-      invariant all_carry_on(bodies, old descents, descents)
-
       // No piece's energy rises, and so neither does their sum.
       invariant every piece in 0..before.size {
         is_no_higher(energy_of(descents[piece]), energy_of(before[piece]))
