@@ -8,7 +8,8 @@
   The alternative is to pick a side for them, which takes more iterations and may be the wrong one.
 - **Are 100 stiff zones in a piece enough?** Each adds an iteration's work to the setup, so only the
   heaviest 100 turn quickly. A spine of 100 bones settles in 250 iterations, and one of 120 is still
-  unsettled after 1,000. The alternative is an option, or no limit and a setup that can be quadratic.
+  unsettled after 1,000. The alternative is an option, or no limit and a setup that can be
+  quadratic.
 - **Should a stiffness ratio over 1e12 mean "rigid"?** In a piece that bends we refuse it, since
   rounding would spoil the pose. The alternative is to lower it silently, which changes `energies`.
 - **Where "was" a piece?** We take it to be the mesh that the rig was set up with, so a piece with
@@ -42,13 +43,14 @@
 - If no pin has moved, `pose` returns the mesh exactly, with no strain.
 - A part that hangs by one vertex, and has no pins, turns with the overall turn of its piece's pins.
   If it's bent in the start that `pose_from` is given, it springs back in the first iteration.
-- Pins that are all at one point have no overall turn, so dragging them together doesn't turn a shape.
+- Pins that are all at one point have no overall turn, so dragging them together doesn't turn a
+  shape.
 - `max_iterations` has to be at least 1, and `tolerance` at least 0. Their types say so, and another
   value is the caller's bug, which panics.
 - If no piece bends, `energies` is `[0]`.
-- A pose also counts as settled when rounding hides any further gain. If the pins are still and nothing
-  is gained, `pose_from` leaves a piece that bends as it was in the start.
-- The longer and thinner a limb is, the further from its best pose it may be when it settles. For one
-  that's 30 times as long as it's wide, that's under about 1% of its length by default.
-- A chain of very stiff hinged bones that's pinned at both ends may need thousands of iterations, and
-  a piece with stiffness ratios over 1e10 may reach its pose without ever being called settled.
+- A pose also counts as settled when rounding hides any further gain. If the pins are still and
+  nothing is gained, `pose_from` leaves a piece that bends as it was in the start.
+- The longer and thinner a limb is, the further from its best pose it may be when it settles. For
+  one that's 30 times as long as it's wide, that's under about 1% of its length by default.
+- A chain of very stiff hinged bones that's pinned at both ends may need thousands of iterations,
+  and a piece with stiffness ratios over 1e10 may reach its pose without ever being called settled.
