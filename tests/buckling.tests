@@ -1,0 +1,93 @@
+// A straight limb that's pushed along its length is balanced, but has to bend all the same.
+
+import puppet { Options, Point, Pose, Rig, point }
+import ../solver/samples { Sample }
+import ./helpers { rig_of }
+
+// An arm from (0, 0) to (21, 2), with a soft elbow between two bones.
+fn arm(bone: F64 = 100.0) -> Sample {
+  stiffness = List.filled_by(84, at => if 9 <= at / 4 < 12 { 1.0 } else { bone })
+  Sample { ..samples.bar(21, 2), stiffness }
+}
+
+// The vertices at (0, 1), (10, 1) and (21, 1).
+const shoulder = 1
+const elbow = 31
+const hand = 64
+
+// Where the elbow can go with the hand at (15, 1).
+const elbow_up = point(7.01, 8.03)
+const elbow_down = point(7.02, -6.02)
+
+fn arm_rig() -> Rig { rig_of(arm(), [shoulder, hand]) }
+
+fn hand_at(x: F64) -> List<Point> { [point(0.0, 1.0), point(x, 1.0)] }
+
+fn energy_of(pose: Pose) -> F64 { pose.energies[pose.energies.size - 1] }
+
+fn expect_bent_arm(pose: Pose) {
+  expect pose.is_settled and pose.flipped.is_empty() and (energy_of(pose) - 0.9637).abs() < 0.001
+  expect [elbow_up, elbow_down].any(place => (pose.vertices[elbow] - place).length() < 0.05)
+}
+
+// Calls `pose_from` until the pose has settled, or has had 10,000 iterations.
+fn settle(rig: Rig, start: [Point], targets: [Point], per_frame: Int) -> Pose {
+  options = Options { max_iterations: per_frame }
+  var pose = rig.pose_from(start, targets, options)
+  for _ in 1..10_000 / per_frame {
+    if pose.is_settled { break }
+    pose = rig.pose_from(pose.vertices, targets, options)
+  }
+
+  pose
+}
+
+test "a straight arm that's pushed inward bends at its elbow" {
+  expect_bent_arm(arm_rig().pose(hand_at(15.0)))
+}
+
+test "it bends as well with a few iterations in each frame" {
+  expect_bent_arm(settle(arm_rig(), arm().vertices, hand_at(15.0), per_frame: each(2, 3, 10)))
+}
+
+// Drags the hand from rest to (15, 1), and returns the last frame.
+fn expect_smooth_drag(options: Options) -> Pose {
+  rig = arm_rig()
+  var pose = rig.pose(hand_at(21.0)), heights = List<F64>()
+  for frame in 1..=30 {
+    before = pose.vertices[elbow]
+    pose = rig.pose_from(pose.vertices, hand_at(21.0 - 0.2 * F64(frame)), options)
+    heights.push(pose.vertices[elbow].y - 1.0)
+    expect (pose.vertices[elbow] - before).length() <= 1.0
+  }
+
+  expect heights.all(height => height > 0.5) or heights.all(height => height < -0.5)
+  pose
+}
+
+test "in a drag it bends from the first frame, keeps its side and never jumps" {
+  expect_bent_arm(expect_smooth_drag(Options {}))
+}
+
+test "an arm bends to the side that its start leans to" {
+  (lean, place) = each((0.1, elbow_up), (-0.1, elbow_down))
+  var start = arm().vertices
+  start[elbow].y += lean
+  expect (arm_rig().pose_from(start, hand_at(15.0)).vertices[elbow] - place).length() < 0.05
+}
+
+test "an arm stays straight if it's pulled, or pushed too little for bending to gain anything" {
+  (reach, along) = each((20.9, 9.966), (22.0, 10.343))
+  pose = arm_rig().pose(hand_at(reach))
+  expect pose.is_settled and (pose.vertices[elbow] - point(along, 1.0)).length() < 0.01
+}
+
+test "two pairs of hinged triangles that are pushed both fold, and aren't strained" {
+  vertices = List.filled_by(9, at => point(F64(at), 0.5 * F64(at % 2)))
+  triangles = [[0, 2, 1], [2, 4, 3], [4, 6, 5], [6, 8, 7]]
+  rig = Rig.new(vertices, triangles, List.filled(4, 1.0), [0, 4, 8])
+  pose = rig.pose([point(1.5, 0.0), point(4.0, 0.0), point(7.0, 0.0)])
+  expect pose.is_settled and pose.strain.all(strain => strain < 0.001)
+  expect (pose.vertices[2].abs() - point(2.75, 1.561)).length() < 0.01
+  expect (pose.vertices[6].abs() - point(5.5, 1.323)).length() < 0.01
+}
