@@ -1,8 +1,11 @@
 // A straight limb that's pushed along its length is balanced, but has to bend all the same.
 
 import puppet { Options, Point, Pose, Rig, point }
+import random { Rng }
 import ../solver/samples { Sample }
+import ../solver/textbook
 import ./helpers { rig_of }
+import ./pushes { random_push }
 
 // An arm from (0, 0) to (21, 2), with a soft elbow between two bones.
 fn arm(bone: F64 = 100.0) -> Sample {
@@ -90,4 +93,43 @@ test "two pairs of hinged triangles that are pushed both fold, and aren't strain
   expect pose.is_settled and pose.strain.all(strain => strain < 0.001)
   expect (pose.vertices[2].abs() - point(2.75, 1.561)).length() < 0.01
   expect (pose.vertices[6].abs() - point(5.5, 1.323)).length() < 0.01
+}
+
+// Each part is measured by itself, so that a strained one can't hide another.
+fn expect_low_point(rig: Rig, pose: Pose, parts: [Sample], edit rng: Rng) {
+  nudged = pose.vertices.map(vertex => vertex + point(rng.normal(), rng.normal()) * 1e-3)
+  targets = rig.pins.map(pin => pose.vertices[pin])
+  after = rig.pose_from(nudged, targets, Options { max_iterations: 200, tolerance: 1e-6 })
+  for part in parts {
+    before = textbook.energy(part, pose.vertices)
+    expect textbook.energy(part, after.vertices) >= 0.99 * before - 1e-6 * energy_of(pose) - 1e-12
+  }
+}
+
+test "no limb of a settled pose gives way to a clearly better one when it's nudged" (seed: u32) {
+  var rng = random.new(seed)
+  push = random_push(edit rng, stiffest: 1e6, depth: 0.9)
+  rig = rig_of(push.mesh, push.pins)
+  pose = rig.pose(push.targets)
+  expect pose.is_settled
+  expect_low_point(rig, pose, push.limbs, edit rng)
+}
+
+test "nor does one that took many frames to settle" (seed: u32) {
+  var rng = random.new(seed)
+  per_frame = 1 + rng.below(10)
+
+  // Fewer iterations than that barely turn a stiff bone.
+  push = random_push(edit rng, stiffest: if per_frame >= 5 { 100.0 } else { 1.0 }, depth: 0.9)
+  rig = rig_of(push.mesh, push.pins)
+  pose = settle(rig, push.mesh.vertices, push.targets, per_frame)
+  if pose.is_settled { expect_low_point(rig, pose, push.limbs, edit rng) }
+}
+
+test "nor does a ragged mesh that's folded over" (seed: u32) {
+  var rng = random.new(seed)
+  mesh = samples.ragged_bar(edit rng)
+  pins = mesh.random_pins(edit rng)
+  rig = rig_of(mesh, pins)
+  expect_low_point(rig, rig.pose(mesh.random_targets(pins, edit rng)), [mesh], edit rng)
 }

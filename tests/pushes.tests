@@ -1,0 +1,79 @@
+// Generated figures whose limbs are straight, and are pushed or pulled exactly along their length.
+
+import math { tau }
+import puppet { Point, Triangle, point }
+import random { Rng }
+import ../solver/samples { Sample }
+
+// A limb from its shoulder at (0, 0) to its hand on the x axis. Nothing in it favors a side.
+data Straight { mesh: Sample, shoulder: Int, hand: Int }
+
+// A bar with a soft middle. Its halves are mirror images, or else match after a half turn.
+fn straight_bar(edit rng: Rng, bone: F64) -> Straight {
+  (upper, middle) = (1 + rng.below(6), 2 + rng.below(2))
+  length = 2 * upper + middle
+  var mesh = samples.bar(length, 2)
+  for edit vertex in mesh.vertices { vertex.y -= 1.0 }
+  for at, edit stiffness in mesh.stiffness {
+    if not (upper <= at / 4 < upper + middle) { stiffness = bone }
+  }
+
+  if rng.chance(0.5) {
+    for x in 0..length {
+      mesh.triangles[4 * x] = [3 * x, 3 * x + 3, 3 * x + 1]
+      mesh.triangles[4 * x + 1] = [3 * x + 3, 3 * x + 4, 3 * x + 1]
+    }
+  }
+
+  Straight { mesh, shoulder: 1, hand: 3 * length + 1 }
+}
+
+// Two triangles that are hinged to each other.
+fn straight_hinge(edit rng: Rng, bone: F64) -> Straight {
+  (upper, lower) = (1.0 + rng.float(), 1.0 + rng.float())
+  joints = [point(0.0, 0.0), point(upper, 0.0), point(upper + lower, 0.0)]
+  mesh = Sample {
+    vertices: joints + [point(upper / 2.0, 0.5), point(upper + lower / 2.0, 0.5)],
+    triangles: [[0, 1, 3], [1, 2, 4]],
+    stiffness: [1.0, bone],
+  }
+
+  Straight { mesh, shoulder: 0, hand: 2 }
+}
+
+// The limbs share a shoulder, which is vertex 0 and stays at (0, 0). Each hand has the next pin.
+pub data Push {
+  mesh: Sample,
+  pins: List<Int>,
+  targets: List<Point>,
+  // Each limb's own triangles, among all the vertices.
+  limbs: List<Sample>,
+}
+
+// Up to three limbs, with bones as stiff as `stiffest`. A hand comes in by up to `depth` of its reach.
+pub fn random_push(edit rng: Rng, stiffest: F64, depth: F64) -> Push {
+  origin = point(0.0, 0.0)
+  var mesh = Sample { vertices: [origin], triangles: [], stiffness: [] }
+  var pins: List<Int> = [0], targets: List<Point> = [origin], limbs = List<Sample>()
+  for _ in 0..1 + rng.below(3) {
+    bone = stiffest.pow(rng.float())
+    limb = if rng.chance(0.7) { straight_bar(edit rng, bone) } else { straight_hinge(edit rng, bone) }
+    angle = if rng.chance(0.5) { 0.0 } else { tau * rng.float() }
+    var numbers = List<Int>()
+    for at, vertex in limb.mesh.vertices {
+      numbers.push(if at == limb.shoulder { 0 } else { mesh.vertices.size })
+      if at != limb.shoulder { mesh.vertices.push(vertex.rotate(point(angle.cos(), angle.sin()))) }
+    }
+
+    triangles: List<Triangle> =
+      limb.mesh.triangles.map(([a, b, c]) => [numbers[a], numbers[b], numbers[c]])
+    mesh.triangles.extend(triangles)
+    mesh.stiffness.extend(limb.mesh.stiffness)
+    limbs.push(Sample { vertices: mesh.vertices, triangles, stiffness: limb.mesh.stiffness })
+    reach = if rng.chance(0.1) { 1.1 } else { 1.0 - depth * rng.float().powi(2) }
+    pins.push(numbers[limb.hand])
+    targets.push(mesh.vertices[numbers[limb.hand]] * reach)
+  }
+
+  Push { mesh, pins, targets, limbs }
+}
