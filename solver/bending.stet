@@ -5,9 +5,15 @@
 // By itself that takes thousands of iterations to bend a long limb. So an iteration first tries
 // rotations that look ahead along the trend of the last few, and keeps them if the energy falls.
 
+part buckling
+
 import math
+import random
 import vectors { vec2 }
-import ./element { Element, Point, Rotation, energy_sum, no_rotation, rotation_by, rotation_toward }
+import ./curvature
+import ./element {
+  Element, Point, Rotation, Triangle, energy_sum, no_rotation, rotation_by, rotation_toward,
+}
 import ./hanging
 import ./quasi_newton { History }
 import ./springs { Network, Spring }
@@ -29,6 +35,10 @@ pub type Body {
   pub readonly elements: List<Element>,
   pub readonly pins: List<Int>,
   network: Network,
+  area: F64,
+  // The least and greatest stiffness of its triangles.
+  softest: F64,
+  stiffest: F64,
   // The triangles of each part that hangs by one vertex. Such a part is given one rotation at the
   // start, and keeps it. Otherwise looking ahead would magnify its rounding errors, and spin it.
   hanging_parts: List<List<Int>>,
@@ -65,9 +75,16 @@ pub fn Body.new(
     }
   }
 
+  var area = 0.0, softest = F64.infinity(), stiffest = 0.0
+  for element in elements {
+    area += element.area()
+    softest = min(softest, element.stiffness)
+    stiffest = max(stiffest, element.stiffness)
+  }
+
   network = try Network.factor(is_pinned, edges)
   hanging_parts = hanging.find(rest.size, elements, pins)
-  var body = Body { rest, elements, pins, network, hanging_parts }
+  var body = Body { rest, elements, pins, network, area, softest, stiffest, hanging_parts }
   body.turning_zones =
     body.stiff_zones().first_items(max_turning_zones).map(zone => body.try_turning(zone))
   body
@@ -174,7 +191,7 @@ type Iterate {
   positions: List<Point>,
   // The energy of those positions, with each triangle given its best rotation.
   energy: F64 = 0.0,
-  strains: List<F64> = [],
+  mean_strain: F64 = 0.0,
   // For each triangle, half the first and second derivatives of the energy by its rotation's angle.
   torques: List<F64> = [],
   resistances: List<F64> = [],
@@ -193,7 +210,7 @@ fn Body.iterate(self, from: [Point], take rotations: List<Rotation>) -> Iterate 
     deformation = element.deformation(next.positions)
     strain_squared = deformation.strain_squared()
     next.energy += element.weight() * strain_squared
-    next.strains.push(strain_squared.sqrt())
+    next.mean_strain += element.area() / @area * strain_squared.sqrt()
 
     // A crushed triangle turns freely, so without a floor it would be sent spinning.
     conformal = deformation.conformal_part()
@@ -202,11 +219,23 @@ fn Body.iterate(self, from: [Point], take rotations: List<Rotation>) -> Iterate 
     if conformal.dot(next.rotations[at]) < 0.0 { next.has_backward_rotation = true }
   }
 
-  for part in @hanging_parts {
-    for at in part { next.torques[at] = 0.0 }
-  }
-
+  @hold_hanging_parts(edit next.torques)
   next
+}
+
+fn Body.hold_hanging_parts(self, edit torques: [F64]) {
+  for part in @hanging_parts {
+    for at in part { torques[at] = 0.0 }
+  }
+}
+
+// The iteration that follows from turning each triangle's rotation by an angle.
+fn Body.turned(self, state: Iterate, turns: [F64]) -> Iterate {
+  claim @pins_stay(state.positions, result.positions)
+  claim identical(result.energy, energy_sum(@elements, result.positions))
+
+  rotations = List.filled_by(turns.size, at => state.rotations[at].rotate(rotation_by(turns[at])))
+  @iterate(state.positions, rotations)
 }
 
 // Whether the angles that the triangles still want to turn by are small beside the mean strain.
@@ -214,23 +243,14 @@ fn Body.iterate(self, from: [Point], take rotations: List<Rotation>) -> Iterate 
 // Comparing one energy or position with the last wouldn't do, since a stiff zone can be far from
 // its place and barely move. Nor would the mean angle, in which a large torso hides a thin limb.
 fn Body.is_balanced(self, state: Iterate, tolerance: F64) -> Bool {
-  var area = 0.0, strain = 0.0, torque = 0.0, softest = F64.infinity(), stiffest = 0.0
-  for at, element in @elements {
-    area += element.area()
-    strain += element.area() * state.strains[at]
-    torque += state.torques[at].abs()
-    softest = min(softest, element.stiffness)
-    stiffest = max(stiffest, element.stiffness)
-  }
-
   // An infinite tolerance times no strain would be NaN, and then nothing would be balanced.
-  wanted = min(tolerance, F64.max_value()) * (strain / area)
-  allowed = min(wanted + rounding_angle * (stiffest / softest), tolerance * max_counted_strain)
+  wanted = min(tolerance, F64.max_value()) * state.mean_strain
+  allowed = min(wanted + rounding_angle * (@stiffest / @softest), tolerance * max_counted_strain)
 
   // Hinged zones can give way together, held by only the softest triangles, when none could alone.
   // So the torques have to be too small to turn even those.
-  @turns_under(state.torques, state.resistances).all(turn => turn.abs() <= allowed)
-    and torque / (2.0 * softest * area) <= allowed
+  math.sum_of(state.torques, torque => torque.abs()) / (2.0 * @softest * @area) <= allowed
+    and @turns_under(state.torques, state.resistances).all(turn => turn.abs() <= allowed)
     and not state.has_backward_rotation
 }
 
@@ -274,6 +294,7 @@ pub fn Descent.new(
   is_settled = body.is_balanced(latest, tolerance)
   var descent = Descent { latest, history: History.new(), tolerance, is_settled }
   if are_pins_still { descent.improve_on(body, start) }
+  if descent.is_settled { descent.leave_balance(body, thorough_steps) }
   descent
 }
 
@@ -288,7 +309,7 @@ fn Descent.improve_on(edit self, body: Body, start: [Point]) {
   if @latest.energy >= energy {
     @latest.positions = start
     @latest.energy = energy
-    if not @is_settled { @step(body) }
+    if not @is_settled { @advance(body) }
   }
 }
 
@@ -297,6 +318,28 @@ pub fn Descent.positions(self) -> [Point] { @latest.positions }
 pub fn Descent.energy(self) -> F64 { @latest.energy }
 
 pub fn Descent.step(edit self, body: Body) {
+  claim @energy() < (old self).energy()
+    or (@is_settled and identical(@energy(), (old self).energy()))
+
+  claim @carries_on(old self, body)
+
+  @advance(body)
+  if @is_settled { @leave_balance(body, thorough_steps) }
+}
+
+// Starts the search again from a lower pose, if this one is only balanced. That's part of the
+// iteration that reached it, since a caller may allow just one.
+fn Descent.leave_balance(edit self, body: Body, steps: Int) {
+  claim @energy() < (old self).energy() or identical(self, old self)
+  claim @carries_on(old self, body)
+
+  @latest = body.buckle(@latest, @tolerance, steps) else return
+  @history = History.new()
+  @is_settled = false
+}
+
+// Moves toward the nearest balance, which may not be a low point.
+fn Descent.advance(edit self, body: Body) {
   claim @energy() < (old self).energy()
     or (@is_settled and identical(@energy(), (old self).energy()))
 
@@ -333,9 +376,7 @@ fn Descent.look_ahead(edit self, body: Body) -> Bool {
     // The estimate means little beyond a radian. Each turn is limited by itself, so that one wild
     // triangle doesn't hold back the rest.
     turns = proposal.map(turn => turn.clamp(-1.0, 1.0) * fraction)
-    rotations =
-      List.filled_by(turns.size, at => @latest.rotations[at].rotate(rotation_by(turns[at])))
-    next = body.iterate(@latest.positions, rotations)
+    next = body.turned(@latest, turns)
     if next.energy < @latest.energy {
       @history.record(turns, @latest.torques, next.torques)
       @accept(body, next)

@@ -48,3 +48,23 @@ test "a descent settles where the textbook's method stays" {
   posed = descent.positions()
   expect distance(posed, textbook.iterate(mesh, pins, targets, posed)) < 1e-6
 }
+
+// A turn changes the torques by its second derivatives, which is what shows a way down.
+test "the torques against small turns are those that making the turns would add" (seed: u32) {
+  var rng = random.new(seed)
+  mesh = samples.ragged_bar(edit rng)
+  pins = mesh.random_pins(edit rng)
+  body = body_of(mesh, pins)
+  state = Descent.new(body, mesh.vertices, mesh.random_targets(pins, edit rng), 0.0).latest
+  squeezes = body.squeezes(state, margin: 0.0)
+  levers = List.filled_by(squeezes.size, at => {
+    Lever.new(body.elements[at], state.rotations[at], squeezes[at])
+  })
+
+  turns = levers.map(_ => rng.normal())
+  before = body.turned(state, turns.map(turn => turn * -1e-5))
+  after = body.turned(state, turns.map(turn => turn * 1e-5))
+  for at, torque in body.torques_against(turns, levers) {
+    expect ((after.torques[at] - before.torques[at]) / 2e-5 - torque).abs() < 1e-5
+  }
+}

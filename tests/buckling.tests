@@ -95,14 +95,16 @@ test "two pairs of hinged triangles that are pushed both fold, and aren't strain
   expect (pose.vertices[6].abs() - point(5.5, 1.323)).length() < 0.01
 }
 
-// Each part is measured by itself, so that a strained one can't hide another.
+// Each part is also measured by itself, so that a strained one can't hide another. The tolerance is
+// a share of the whole piece's strain, so a part may keep a sliver of the whole energy.
 fn expect_low_point(rig: Rig, pose: Pose, parts: [Sample], edit rng: Rng) {
   nudged = pose.vertices.map(vertex => vertex + point(rng.normal(), rng.normal()) * 1e-3)
   targets = rig.pins.map(pin => pose.vertices[pin])
   after = rig.pose_from(nudged, targets, Options { max_iterations: 200, tolerance: 1e-6 })
+  expect energy_of(after) >= 0.99 * energy_of(pose) - 1e-12
   for part in parts {
     before = textbook.energy(part, pose.vertices)
-    expect textbook.energy(part, after.vertices) >= 0.99 * before - 1e-6 * energy_of(pose) - 1e-12
+    expect textbook.energy(part, after.vertices) >= 0.99 * before - 1e-3 * energy_of(pose) - 1e-12
   }
 }
 

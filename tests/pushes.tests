@@ -50,19 +50,27 @@ pub data Push {
   limbs: List<Sample>,
 }
 
-// Up to three limbs, with bones as stiff as `stiffest`. A hand comes in by up to `depth` of its reach.
+// Up to three limbs, with bones as stiff as `stiffest`. A hand comes in by up to `depth` of its
+// reach.
 pub fn random_push(edit rng: Rng, stiffest: F64, depth: F64) -> Push {
   origin = point(0.0, 0.0)
   var mesh = Sample { vertices: [origin], triangles: [], stiffness: [] }
   var pins: List<Int> = [0], targets: List<Point> = [origin], limbs = List<Sample>()
   for _ in 0..1 + rng.below(3) {
     bone = stiffest.pow(rng.float())
-    limb = if rng.chance(0.7) { straight_bar(edit rng, bone) } else { straight_hinge(edit rng, bone) }
+    limb = if rng.chance(0.7) {
+      straight_bar(edit rng, bone)
+    } else {
+      straight_hinge(edit rng, bone)
+    }
+
     angle = if rng.chance(0.5) { 0.0 } else { tau * rng.float() }
     var numbers = List<Int>()
     for at, vertex in limb.mesh.vertices {
       numbers.push(if at == limb.shoulder { 0 } else { mesh.vertices.size })
-      if at != limb.shoulder { mesh.vertices.push(vertex.rotate(point(angle.cos(), angle.sin()))) }
+      if at != limb.shoulder {
+        mesh.vertices.push(vertex.rotate(point(angle.cos(), angle.sin())))
+      }
     }
 
     triangles: List<Triangle> =

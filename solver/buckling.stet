@@ -1,0 +1,140 @@
+// Tells a low point of the energy from a point of balance, such as a straight arm that's pushed
+// along its length, and chooses the side that such a limb bends to.
+
+part of bending
+
+// A pose has to give way even with this share of the mean strain taken off. Otherwise a part that's
+// free to swing would be sent after every small error in the pose.
+const least_margin = 1e-4
+
+// How many steps a search for a way down may take. Each costs about half an iteration.
+const thorough_steps = 1000
+
+// Returns a lower pose, if it finds that this one is only balanced.
+fn Body.buckle(self, state: Iterate, tolerance: F64, steps: Int) -> Iterate? {
+  claim if result is some(next) { @leads_down(state, next) }
+
+  margin = max(tolerance, least_margin) * min(state.mean_strain, max_counted_strain)
+  squeezes = @squeezes(state, margin)
+  if not squeezes.any(squeeze => squeeze > 0.0) { return none }
+  levers = List.filled_by(squeezes.size, at => {
+    Lever.new(@elements[at], state.rotations[at], squeezes[at])
+  })
+
+  // Only what's squeezed can give way, so that's all that has to be shaken. Any way down that's
+  // steeper than the margin then takes up far more of the shake than the search may leave.
+  var rng = random.new(1)
+  shake = squeezes.map(squeeze => max(squeeze, 0.0).sqrt() * (rng.float() - 0.5))
+  any_way = try @way_down(state, levers, shake, negligible: 1e-5 * margin, steps)
+
+  // That way leads to any side. This one takes each limb to the side that it leans to.
+  lean = @tipped_torques(state).map(torque => -torque)
+  leaning_way = @way_down(state, levers, lean, negligible: 0.0, thorough_steps)
+  @lowest_along(state, leaning_way else any_way)
+}
+
+// For each triangle, how hard it's compressed beyond a margin of strain in the softest material.
+// That's the torque for each radian with which it would go on turning, once it had begun.
+fn Body.squeezes(self, state: Iterate, margin: F64) -> List<F64> {
+  var squeezes = List.filled_by(@elements.size, at => {
+    element = @elements[at]
+    size = element.deformation(state.positions).conformal_part().dot(state.rotations[at])
+    2.0 * (element.weight() * (1.0 - size - rounding_angle) - margin * @softest * element.area())
+  })
+
+  @hold_hanging_parts(edit squeezes)
+  squeezes
+}
+
+// The torques as if each squeezed triangle were tipped a little, always in the same way. That
+// chooses a side where nothing favors one.
+fn Body.tipped_torques(self, state: Iterate) -> List<F64> {
+  angle = 1e-7
+  squeezes = @squeezes(state, margin: 0.0)
+  var rng = random.new(0)
+  List.filled_by(squeezes.size, at => {
+    state.torques[at] + max(squeezes[at], 0.0) * angle * (2.0 * rng.float() - 1.0)
+  })
+}
+
+// What a small turn of one triangle's rotation does, for each radian: the forces on its second and
+// third corners, and the torque against it if they don't move.
+type Lever { corners: Triangle, second: Point, third: Point, resistance: F64 }
+
+fn Lever.new(element: Element, rotation: Rotation, squeeze: F64) -> Lever {
+  [_, second, third] = element.gradients()
+  change = rotation.perpendicular() * element.weight()
+  Lever {
+    corners: element.corners,
+    second: second.rotate(change),
+    third: third.rotate(change),
+    resistance: 2.0 * element.weight() - squeeze,
+  }
+}
+
+// Finds turns of the triangles along which the energy curves downward.
+fn Body.way_down(
+  self,
+  state: Iterate,
+  levers: [Lever],
+  push: [F64],
+  negligible: F64,
+  steps: Int,
+) -> List<F64>? {
+  curvature.find_downward(
+    push,
+    negligible,
+    steps,
+    turns => @torques_against(turns, levers),
+    torques => @turns_under(torques, state.resistances),
+  )
+}
+
+// How the torques change with small turns, if the vertices follow.
+fn Body.torques_against(self, turns: [F64], levers: [Lever]) -> List<F64> {
+  var forces = List.filled(@rest.size, vec2(0.0, 0.0))
+  for at, lever in levers {
+    [a, b, c] = lever.corners
+    forces[a] -= (lever.second + lever.third) * turns[at]
+    forces[b] += lever.second * turns[at]
+    forces[c] += lever.third * turns[at]
+  }
+
+  var movements = List.filled(@rest.size, vec2(0.0, 0.0))
+  @network.displace(edit movements, forces)
+  var torques = List.filled_by(levers.size, at => {
+    lever = levers[at]
+    [a, b, c] = lever.corners
+    lever.resistance * turns[at]
+      - lever.second.dot(movements[b] - movements[a])
+      - lever.third.dot(movements[c] - movements[a])
+  })
+
+  @hold_hanging_parts(edit torques)
+  torques
+}
+
+// Tries ever smaller steps along a way down, from a radian, for as long as they get better.
+fn Body.lowest_along(self, state: Iterate, way: [F64]) -> Iterate? {
+  claim if result is some(next) { @leads_down(state, next) }
+
+  largest = try way.map(turn => turn.abs()).max_by(turn => turn)
+  var lowest: Iterate? = none
+  for halvings in 0..16 {
+    scale = 0.5.powi(halvings) / largest
+    next = @turned(state, way.map(turn => turn * scale))
+    if next.energy < (lowest?.energy else state.energy) {
+      lowest = next
+    } else if lowest is not none {
+      break
+    }
+  }
+
+  lowest
+}
+
+spec fn Body.leads_down(self, state: Iterate, next: Iterate) -> Bool {
+  next.energy < state.energy
+    and @pins_stay(state.positions, next.positions)
+    and identical(next.energy, energy_sum(@elements, next.positions))
+}
