@@ -135,3 +135,16 @@ test "nor does a ragged mesh that's folded over" (seed: u32) {
   rig = rig_of(mesh, pins)
   expect_low_point(rig, rig.pose(mesh.random_targets(pins, edit rng)), [mesh], edit rng)
 }
+
+// The farthest that a vertex is from where it would be if the pose had just moved with its targets.
+fn error_when_moved(rig: Rig, targets: [Point], shift: Point, per_frame: Int) -> F64 {
+  here = settle(rig, rig.vertices, targets, per_frame)
+  there = settle(rig, rig.vertices, targets.map(target => target + shift), per_frame)
+  samples.distance(there.vertices, here.vertices.map(vertex => vertex + shift))
+}
+
+test "an arm bends to the same side wherever its targets are" {
+  rig = rig_of(arm(bone: each(1.0, 100.0, 1e6, 1e9)), [shoulder, hand])
+  shift = each(point(0.1, 0.07), point(-1000.3, 777.7))
+  expect error_when_moved(rig, hand_at(each(20.8, 18.0, 15.0, 12.0)), shift, per_frame: 1000) < 0.05
+}
