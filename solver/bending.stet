@@ -103,7 +103,7 @@ fn Body.stiff_zones(self) -> List<Zone> {
 fn Body.try_turning(self, zone: Zone) -> TurningZone {
   var rotations = List.filled(@elements.size, no_rotation)
   for at in zone.triangles { rotations[at] = no_rotation.perpendicular() }
-  positions = @best_positions(@rest, rotations)
+  positions = @best_fit(@rest, rotations).positions
   energy = math.sum_of_pairs(@elements, rotations, (element, rotation) => {
     element.weight() * element.deformation(positions).minus(rotation).size_squared()
   })
@@ -140,22 +140,39 @@ fn centroid(points: [Point]) -> Point {
   points[0] + sum / F64(points.size)
 }
 
-// Returns the positions that best agree with the rotations, leaving the pins where they are.
-//
-// It solves for a correction, so rounding errors shrink with the forces and don't build up.
-fn Body.best_positions(self, take positions: List<Point>, rotations: [Rotation]) -> List<Point> {
-  claim @pins_stay(old positions, result)
+// A misfit is the conformal part of a triangle's deformation, less the rotation that it was given.
+type Fit { positions: List<Point>, misfits: List<Point> }
 
-  var forces = List.filled(positions.size, vec2(0.0, 0.0))
+// Finds the positions that best agree with the rotations, leaving the pins where they are.
+//
+// It solves for a correction, so rounding errors shrink with the forces and don't build up. The
+// misfits follow from that correction too. Measured from the rounded positions, they'd give a stiff
+// zone a torque that depends on how far it is from the origin.
+fn Body.best_fit(self, take positions: List<Point>, rotations: [Rotation]) -> Fit {
+  claim @pins_stay(old positions, result.positions)
+
+  still = vec2(0.0, 0.0)
+  var forces = List.filled(positions.size, still), misfits = List.filled(@elements.size, still)
   for at, element in @elements {
     misfit = element.deformation(positions).minus(rotations[at])
+    misfits[at] = misfit.conformal_part()
     for corner, gradient in element.gradients() {
       forces[element.corners[corner]] -= misfit.apply(gradient) * element.weight()
     }
   }
 
-  @network.displace(edit positions, forces)
-  positions
+  var movements = List.filled(positions.size, still)
+  @network.displace(edit movements, forces)
+  for at, element in @elements {
+    misfits[at] += element.deformation(movements).conformal_part()
+  }
+
+  // Even adding 0 would change a pin that's at -0.
+  for at, movement in movements {
+    if movement != still { positions[at] += movement }
+  }
+
+  Fit { positions, misfits }
 }
 
 fn Body.best_rotations(self, positions: [Point]) -> List<Rotation> {
@@ -203,7 +220,8 @@ fn Body.iterate(self, from: [Point], take rotations: List<Rotation>) -> Iterate 
   claim @pins_stay(from, result.positions)
   claim identical(result.energy, energy_sum(@elements, result.positions))
 
-  var next = Iterate { positions: @best_positions(from, rotations), rotations }
+  Fit { positions, misfits } = @best_fit(from, rotations)
+  var next = Iterate { positions, rotations }
   for at, element in @elements {
     invariant identical(next.energy, energy_sum(@elements[..at], next.positions))
 
@@ -214,7 +232,7 @@ fn Body.iterate(self, from: [Point], take rotations: List<Rotation>) -> Iterate 
 
     // A crushed triangle turns freely, so without a floor it would be sent spinning.
     conformal = deformation.conformal_part()
-    next.torques.push(2.0 * element.weight() * conformal.cross(next.rotations[at]))
+    next.torques.push(2.0 * element.weight() * misfits[at].cross(next.rotations[at]))
     next.resistances.push(2.0 * element.weight() * max(conformal.length(), 0.25))
     if conformal.dot(next.rotations[at]) < 0.0 { next.has_backward_rotation = true }
   }
@@ -358,6 +376,18 @@ fn Descent.accept(edit self, body: Body, take next: Iterate) {
   @latest = next
 }
 
+// The turns that follow the trend of the last few iterations. A new trend starts from a tip.
+fn Descent.propose(self, body: Body) -> List<F64> {
+  if not @history.is_empty() {
+    return @history.propose(
+      @latest.torques,
+      torques => body.turns_under(torques, @latest.resistances),
+    )
+  }
+
+  body.turns_under(body.tipped_torques(@latest), @latest.resistances).map(turn => -turn)
+}
+
 // Tries turning the triangles toward where they seem to be heading, and says whether that helped.
 // It extrapolates angles, since extrapolating positions would stretch whatever is turning.
 fn Descent.look_ahead(edit self, body: Body) -> Bool {
@@ -369,9 +399,7 @@ fn Descent.look_ahead(edit self, body: Body) -> Bool {
 
   claim @carries_on(old self, body)
 
-  proposal =
-    @history.propose(@latest.torques, torques => body.turns_under(torques, @latest.resistances))
-
+  proposal = @propose(body)
   for fraction in [1.0, 0.25, 0.0625] {
     // The estimate means little beyond a radian. Each turn is limited by itself, so that one wild
     // triangle doesn't hold back the rest.

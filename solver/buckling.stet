@@ -47,9 +47,10 @@ fn Body.squeezes(self, state: Iterate, margin: F64) -> List<F64> {
 }
 
 // The torques as if each squeezed triangle were tipped a little, always in the same way. That
-// chooses a side where nothing favors one.
+// chooses a side where nothing favors one, before rounding errors can, which differ from place to
+// place. Those grow with the ratio of stiffnesses, and so the tip has to.
 fn Body.tipped_torques(self, state: Iterate) -> List<F64> {
-  angle = 1e-7
+  angle = (1e-12 * (@stiffest / @softest)).clamp(1e-7, 1e-4)
   squeezes = @squeezes(state, margin: 0.0)
   var rng = random.new(0)
   List.filled_by(squeezes.size, at => {

@@ -13,6 +13,8 @@ pub type History { lessons: Deque<Lesson> = Deque() }
 
 pub fn History.new() -> History { History {} }
 
+pub fn History.is_empty(self) -> Bool { @lessons.is_empty() }
+
 // Learns from a step, and the gradients before and after it.
 pub fn History.record(edit self, take step: List<F64>, before: [F64], after: [F64]) {
   change = List.filled_by(step.size, at => after[at] - before[at])
