@@ -4,7 +4,7 @@ import puppet { Options, Point, Pose, Rig, point }
 import random { Rng }
 import ../solver/samples { Sample }
 import ../solver/textbook
-import ./helpers { rig_of }
+import ./helpers { joined, rig_of }
 import ./pushes { random_push }
 
 // An arm from (0, 0) to (21, 2), with a soft elbow between two bones.
@@ -155,4 +155,29 @@ test "every limb bends to the same side wherever the targets are" (seed: u32) {
   shift = point(rng.normal(), rng.normal()) * 1e5.pow(rng.float())
   rig = rig_of(push.mesh, push.pins)
   expect error_when_moved(rig, push.targets, shift, per_frame: each(10, 1000)) < 0.1
+}
+
+test "a slight lean isn't lost while the elbow is crushed" {
+  var start = arm().vertices
+  start[elbow].y += each(0.001, 0.01, 0.047)
+  expect (arm_rig().pose_from(start, hand_at(15.0)).vertices[elbow] - elbow_up).length() < 0.05
+}
+
+test "two arms on one shoulder each bend to their own side" {
+  // The second arm is the first one's image after a half turn about the shoulder.
+  var mesh = joined(arm(), arm())
+  for edit vertex in mesh.vertices[66..] { vertex = point(0.0, 2.0) - vertex }
+  for edit corners in mesh.triangles {
+    for edit corner in corners {
+      if corner == 66 + shoulder { corner = shoulder }
+    }
+  }
+
+  (first, second) = (each(0.1, -0.1), each(0.1, -0.1))
+  var start = copy mesh.vertices
+  start[elbow].y += first
+  start[66 + elbow].y += second
+  targets = hand_at(each(15.0, 20.0)) + [point(each(-18.0, -20.5), 1.0)]
+  posed = rig_of(mesh, [shoulder, hand, 66 + hand]).pose_from(start, targets).vertices
+  expect (posed[elbow].y - 1.0) / first > 5.0 and (posed[66 + elbow].y - 1.0) / second > 5.0
 }
