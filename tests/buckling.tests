@@ -181,3 +181,12 @@ test "two arms on one shoulder each bend to their own side" {
   posed = rig_of(mesh, [shoulder, hand, 66 + hand]).pose_from(start, targets).vertices
   expect (posed[elbow].y - 1.0) / first > 5.0 and (posed[66 + elbow].y - 1.0) / second > 5.0
 }
+
+test "no limb bends away from the side that it leans to" (seed: u32) {
+  var rng = random.new(seed)
+  push = random_push(edit rng, stiffest: 1e6, depth: 0.5)
+  sides = push.limbs.map(_ => if rng.chance(0.5) { 1.0 } else { -1.0 })
+  start = push.bowed(sides.map(side => side * 0.1 * 0.01.pow(rng.float())))
+  pose = settle(rig_of(push.mesh, push.pins), start, push.targets, per_frame: each(10, 1000))
+  for limb, side in sides { expect push.lean_of(limb, pose.vertices) * side > -1e-3 }
+}

@@ -85,3 +85,31 @@ pub fn random_push(edit rng: Rng, stiffest: F64, depth: F64) -> Push {
 
   Push { mesh, pins, targets, limbs }
 }
+
+// The vertices of a limb, apart from its shoulder.
+fn Push.own_vertices(self, limb: Int) -> List<Int> {
+  Set.of(@limbs[limb].triangles.flat_map(corners => corners.filter(corner => corner != 0))).keys()
+}
+
+fn Push.reach(self, limb: Int) -> Point { @mesh.vertices[@pins[limb + 1]] }
+
+// The mesh with the middle of each limb moved to its left by a share of its length.
+pub fn Push.bowed(self, leans: [F64]) -> List<Point> {
+  var vertices = copy @mesh.vertices
+  for limb, lean in leans {
+    reach = @reach(limb)
+    for vertex in @own_vertices(limb) {
+      along = vertices[vertex].dot(reach) / reach.length_squared()
+      vertices[vertex] += reach.perpendicular() * (lean * 4.0 * along * (1.0 - along))
+    }
+  }
+
+  vertices
+}
+
+// How far a limb has moved to its left on average, as a share of its length.
+pub fn Push.lean_of(self, limb: Int, posed: [Point]) -> F64 {
+  (reach, own) = (@reach(limb), @own_vertices(limb))
+  math.sum_of(own, vertex => reach.cross(posed[vertex] - @mesh.vertices[vertex]))
+    / (reach.length_squared() * F64(own.size))
+}
