@@ -92,10 +92,10 @@ pub fn Body.new(
 
 // Hanging parts are left out, so that they don't turn with a zone that they hang from.
 fn Body.stiff_zones(self) -> List<Zone> {
-  if @hanging_parts.is_empty() { return zones.find(@rest.size, @elements) }
+  if @hanging_parts.is_empty() { return zones.find(@rest.size, @elements, @pins) }
   hangs = Set.of(@hanging_parts.flat_map(part => part))
   held = List.filled_by(@elements.size, at => at).filter(at => not hangs.has(at))
-  zones.find(@rest.size, held.map(at => @elements[at]))
+  zones.find(@rest.size, held.map(at => @elements[at]), @pins)
     .map(zone => Zone { ..zone, triangles: zone.triangles.map(at => held[at]) })
 }
 
@@ -377,12 +377,15 @@ fn Descent.accept(edit self, body: Body, take next: Iterate) {
 }
 
 // The turns that follow the trend of the last few iterations. A new trend starts from a tip.
-fn Descent.propose(self, body: Body) -> List<F64> {
+fn Descent.propose(edit self, body: Body) -> List<F64> {
   if not @history.is_empty() {
-    return @history.propose(
-      @latest.torques,
-      torques => body.turns_under(torques, @latest.resistances),
-    )
+    turns =
+      @history.propose(@latest.torques, torques => body.turns_under(torques, @latest.resistances))
+
+    // A trend that calls for over a radian has gone wrong, and could swing a limb to its other
+    // side. But a fine mesh always has a few such triangles, which are crushed beside its pins.
+    if turns.count(turn => turn.abs() > 1.0) <= turns.size / 1000 { return turns }
+    @history = History.new()
   }
 
   body.turns_under(body.tipped_torques(@latest), @latest.resistances).map(turn => -turn)

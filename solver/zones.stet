@@ -4,6 +4,7 @@
 // A patch that's joined by vertices may be rigid, as a ring of three triangles is, or may swing at
 // each of them. So it's a zone, and so is each part of it that's joined by edges.
 
+import arrays
 import math
 import ./element { Element, Triangle }
 import ./pieces
@@ -16,8 +17,18 @@ pub data Zone {
 }
 
 // Returns the whole patches and then their hinged parts, each heaviest first.
-pub fn find(vertex_count: Size, elements: [Element]) -> List<Zone> {
-  wholes = joined_by(vertex_count, elements.map(element => element.corners), elements)
+pub fn find(vertex_count: Size, elements: [Element], pins: [Int] = []) -> List<Zone> {
+  // A pin passes no force on. If it joined two limbs into a zone, each would turn with the other.
+  pinned = Set.of(pins)
+  joints: List<Triangle> = List.filled_by(elements.size, at => {
+    arrays.map(elements[at].corners, corner => if pinned.has(corner) {
+      vertex_count + at
+    } else {
+      corner
+    })
+  })
+
+  wholes = joined_by(vertex_count + elements.size, joints, elements)
   if wholes.is_empty() { return [] }
 
   var edges = Map<(Int, Int), Int>()

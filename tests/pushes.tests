@@ -50,13 +50,13 @@ pub data Push {
   limbs: List<Sample>,
 }
 
-// Up to three limbs, with bones as stiff as `stiffest`. A hand comes in by up to `depth` of its
+// Up to `most` limbs, with bones as stiff as `stiffest`. A hand comes in by up to `depth` of its
 // reach.
-pub fn random_push(edit rng: Rng, stiffest: F64, depth: F64) -> Push {
+pub fn random_push(edit rng: Rng, stiffest: F64, depth: F64, most: Size = 3) -> Push {
   origin = point(0.0, 0.0)
   var mesh = Sample { vertices: [origin], triangles: [], stiffness: [] }
   var pins: List<Int> = [0], targets: List<Point> = [origin], limbs = List<Sample>()
-  for _ in 0..1 + rng.below(3) {
+  for _ in 0..1 + rng.below(most) {
     bone = stiffest.pow(rng.float())
     limb = if rng.chance(0.7) {
       straight_bar(edit rng, bone)
