@@ -192,3 +192,7 @@ test "no limb bends away from the side that it leans to" (seed: u32) {
   pose = settle(rig_of(push.mesh, push.pins), start, push.targets, per_frame: each(10, 1000))
   for limb, side in sides { expect push.lean_of(limb, pose.vertices) * side > -1e-3 }
 }
+
+test "a drag is as smooth with 10 iterations in each frame, which are too few to settle" {
+  _ = expect_smooth_drag(Options { max_iterations: 10 })
+}
