@@ -196,3 +196,22 @@ test "no limb bends away from the side that it leans to" (seed: u32) {
 test "a drag is as smooth with 10 iterations in each frame, which are too few to settle" {
   _ = expect_smooth_drag(Options { max_iterations: 10 })
 }
+
+test "with a few iterations in each frame, a dragged limb bends about as soon as with many" (
+  seed: u32,
+) {
+  var rng = random.new(seed)
+  push = random_push(edit rng, stiffest: 100.0, depth: 0.2, most: 1)
+  rig = rig_of(push.mesh, push.pins)
+  options = Options { max_iterations: 5 + rng.below(6) }
+  var hurried = copy rig.vertices, patient = copy rig.vertices, bends: List<F64> = [0.0, 0.0]
+  for frame in 1..=10 {
+    targets = [push.targets[0], rig.vertices[push.pins[1]].mix(push.targets[1], F64(frame) / 10.0)]
+    hurried = rig.pose_from(hurried, targets, options).vertices
+    patient = rig.pose_from(patient, targets).vertices
+    bends.push(push.lean_of(0, patient).abs())
+
+    // It may be two frames behind.
+    expect push.lean_of(0, hurried).abs() > bends[frame - 1] / 2.0 - 0.01
+  }
+}
