@@ -288,6 +288,7 @@ pub type Descent {
   latest: Iterate,
   history: History,
   tolerance: F64,
+  has_glanced: Bool = false,
   pub readonly is_settled: Bool,
 }
 
@@ -342,7 +343,14 @@ pub fn Descent.step(edit self, body: Body) {
   claim @carries_on(old self, body)
 
   @advance(body)
-  if @is_settled { @leave_balance(body, thorough_steps) }
+  if @is_settled {
+    @leave_balance(body, thorough_steps)
+  } else if not @has_glanced and body.is_balanced(@latest, glance_tolerance) {
+    // A frame may end before it settles, and a limb would then stay straight until it jumped. So
+    // the first pose that's roughly balanced gets a quick look.
+    @has_glanced = true
+    @leave_balance(body, body.glance_steps())
+  }
 }
 
 // Starts the search again from a lower pose, if this one is only balanced. That's part of the

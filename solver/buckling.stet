@@ -10,6 +10,12 @@ const least_margin = 1e-4
 // How many steps a search for a way down may take. Each costs about half an iteration.
 const thorough_steps = 1000
 
+// Further from balance than this, the torques don't yet show which side a limb leans to.
+const glance_tolerance = 0.03
+
+// A glance has to fit in a frame, but a small piece has time to find a fainter way down.
+fn Body.glance_steps(self) -> Int { 8 + 1000 / @elements.size }
+
 // Returns a lower pose, if it finds that this one is only balanced.
 fn Body.buckle(self, state: Iterate, tolerance: F64, steps: Int) -> Iterate? {
   claim if result is some(next) { @leads_down(state, next) }

@@ -182,7 +182,7 @@ test "two arms on one shoulder each bend to their own side" {
   expect (posed[elbow].y - 1.0) / first > 5.0 and (posed[66 + elbow].y - 1.0) / second > 5.0
 }
 
-test "no limb bends away from the side that it leans to" (seed: u32) {
+fn expect_lean_to_be_kept(seed: u32) {
   var rng = random.new(seed)
 
   // With several limbs a lean is sometimes lost, which is an open question in NOTES.md.
@@ -191,6 +191,14 @@ test "no limb bends away from the side that it leans to" (seed: u32) {
   start = push.bowed(sides.map(side => side * 0.1 * 0.01.pow(rng.float())))
   pose = settle(rig_of(push.mesh, push.pins), start, push.targets, per_frame: each(10, 1000))
   for limb, side in sides { expect push.lean_of(limb, pose.vertices) * side > -1e-3 }
+}
+
+test "no limb bends away from the side that it leans to" (seed: u32) {
+  expect_lean_to_be_kept(seed)
+}
+
+test "nor does one that's barely pushed enough to bend" {
+  expect_lean_to_be_kept(each(4_213_800_613, 15_487, 71_763))
 }
 
 test "a drag is as smooth with 10 iterations in each frame, which are too few to settle" {
