@@ -288,6 +288,8 @@ pub type Descent {
   latest: Iterate,
   history: History,
   tolerance: F64,
+  // The angle that the next trend starts from.
+  tip: F64,
   has_glanced: Bool = false,
   pub readonly is_settled: Bool,
 }
@@ -308,10 +310,11 @@ pub fn Descent.new(
 
   are_pins_still = body.pins.map(pin => start[pin]) == targets
   rotations = body.first_rotations(start)
+  tip = body.first_tip(rotations)
   for at, pin in body.pins { start[pin] = targets[at] }
   latest = body.iterate(start, rotations)
   is_settled = body.is_balanced(latest, tolerance)
-  var descent = Descent { latest, history: History.new(), tolerance, is_settled }
+  var descent = Descent { latest, history: History.new(), tolerance, tip, is_settled }
   if are_pins_still { descent.improve_on(body, start) }
   if descent.is_settled { descent.leave_balance(body, thorough_steps) }
   descent
@@ -396,7 +399,7 @@ fn Descent.propose(edit self, body: Body) -> List<F64> {
     @history = History.new()
   }
 
-  body.turns_under(body.tipped_torques(@latest), @latest.resistances).map(turn => -turn)
+  body.turns_under(body.tipped_torques(@latest, @tip), @latest.resistances).map(turn => -turn)
 }
 
 // Tries turning the triangles toward where they seem to be heading, and says whether that helped.
@@ -418,6 +421,7 @@ fn Descent.look_ahead(edit self, body: Body) -> Bool {
     next = body.turned(@latest, turns)
     if next.energy < @latest.energy {
       @history.record(turns, @latest.torques, next.torques)
+      @tip = body.least_tip()
       @accept(body, next)
       return true
     }

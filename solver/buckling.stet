@@ -16,6 +16,9 @@ const glance_tolerance = 0.03
 // A glance has to fit in a frame, but a small piece has time to find a fainter way down.
 fn Body.glance_steps(self) -> Int { 8 + 1000 / @elements.size }
 
+// In radians. A greater one would keep a search from reaching the default tolerance.
+const greatest_tip = 1e-4
+
 // Returns a lower pose, if it finds that this one is only balanced.
 fn Body.buckle(self, state: Iterate, tolerance: F64, steps: Int) -> Iterate? {
   claim if result is some(next) { @leads_down(state, next) }
@@ -34,7 +37,7 @@ fn Body.buckle(self, state: Iterate, tolerance: F64, steps: Int) -> Iterate? {
   any_way = try @way_down(state, levers, shake, negligible: 1e-5 * margin, steps)
 
   // That way leads to any side. This one takes each limb to the side that it leans to.
-  lean = @tipped_torques(state).map(torque => -torque)
+  lean = @tipped_torques(state, @least_tip()).map(torque => -torque)
   leaning_way = @way_down(state, levers, lean, negligible: 0.0, thorough_steps)
   @lowest_along(state, leaning_way else any_way)
 }
@@ -52,11 +55,19 @@ fn Body.squeezes(self, state: Iterate, margin: F64) -> List<F64> {
   squeezes
 }
 
-// The torques as if each squeezed triangle were tipped a little, always in the same way. That
-// chooses a side where nothing favors one, before rounding errors can, which differ from place to
-// place. Those grow with the ratio of stiffnesses, and so the tip has to.
-fn Body.tipped_torques(self, state: Iterate) -> List<F64> {
-  angle = (1e-12 * (@stiffest / @softest)).clamp(1e-7, 1e-4)
+// A tip has to outweigh rounding errors, which grow with the ratio of stiffnesses, but not a lean.
+fn Body.least_tip(self) -> F64 { (1e-12 * (@stiffest / @softest)).clamp(1e-7, greatest_tip) }
+
+// A start that isn't bent anywhere has no lean to outweigh.
+fn Body.first_tip(self, rotations: [Rotation]) -> F64 {
+  is_bent = rotations.any(rotation => (rotation - rotations[0]).max_abs_component() > 1e-8)
+  if is_bent { @least_tip() } else { greatest_tip }
+}
+
+// The torques as if each squeezed triangle were tipped by up to an angle, always in the same way.
+// That chooses a side where nothing favors one, before rounding errors can, which differ from place
+// to place.
+fn Body.tipped_torques(self, state: Iterate, angle: F64) -> List<F64> {
   squeezes = @squeezes(state, margin: 0.0)
   var rng = random.new(0)
   List.filled_by(squeezes.size, at => {

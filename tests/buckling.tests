@@ -149,12 +149,20 @@ test "an arm bends to the same side wherever its targets are" {
   expect error_when_moved(rig, hand_at(each(20.8, 18.0, 15.0, 12.0)), shift, per_frame: 1000) < 0.05
 }
 
-test "every limb bends to the same side wherever the targets are" (seed: u32) {
+fn expect_same_sides_when_moved(seed: u32) {
   var rng = random.new(seed)
   push = random_push(edit rng, stiffest: 1e6, depth: 0.5)
   shift = point(rng.normal(), rng.normal()) * 1e5.pow(rng.float())
   rig = rig_of(push.mesh, push.pins)
   expect error_when_moved(rig, push.targets, shift, per_frame: each(10, 1000)) < 0.1
+}
+
+test "every limb bends to the same side wherever the targets are" (seed: u32) {
+  expect_same_sides_when_moved(seed)
+}
+
+test "so does a limb that's slow to bend beside others" {
+  expect_same_sides_when_moved(each(380_277_485, 2_652_334_153))
 }
 
 test "a slight lean isn't lost while the elbow is crushed" {
