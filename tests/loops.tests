@@ -1,8 +1,10 @@
 // A part that hangs by one vertex has to point as it did when the pins come back to where they
 // were.
 
-import puppet { Point, Rig, point }
-import ../solver/samples
+import math { tau }
+import puppet { Options, Point, Rig, point }
+import random { Rng }
+import ../solver/samples { Sample, distance }
 import ./helpers { rig_of }
 
 // Three squares in a row, with a fourth that hangs from (3, 1). Its far corner is at (4, 2).
@@ -41,4 +43,82 @@ test "a swing that a hanging part was given is kept" {
   }
 
   expect (after_laps(rig, start, 1)[far_corner] - point(2.0, 2.0)).length() < 1e-6
+}
+
+fn random_turn(edit rng: Rng) -> Point {
+  angle = tau * rng.float()
+  point(angle.cos(), angle.sin())
+}
+
+// Hangs up to three triangles from a mesh or from each other, and returns a start that swings them.
+fn hang_flaps(edit mesh: Sample, edit rng: Rng) -> List<Point> {
+  var start = copy mesh.vertices
+  for _ in 0..1 + rng.below(3) {
+    (from, first, swing) = (rng.below(start.size), start.size, random_turn(edit rng))
+    for edge in [point(1.0, 0.0), point(0.0, 1.0)] {
+      mesh.vertices.push(mesh.vertices[from] + edge)
+      start.push(start[from] + edge.rotate(swing))
+    }
+
+    mesh.triangles.push([from, first, first + 1])
+    mesh.stiffness.push(1e8.pow(rng.float()))
+  }
+
+  start
+}
+
+// Which way each triangle points, from one on.
+fn directions(rig: Rig, first: Size, posed: [Point]) -> List<Point> {
+  rig.triangles[first..].map(corners => posed[corners[1]] - posed[corners[0]])
+}
+
+test "hanging parts point as they did when the pins come back, whatever path they took" (
+  seed: u32,
+) {
+  var rng = random.new(seed)
+  var mesh = samples.ragged_bar(edit rng)
+  (pins, first_flap) = (mesh.random_pins(edit rng), mesh.triangles.size)
+  start = hang_flaps(edit mesh, edit rng)
+  rig = rig_of(mesh, pins)
+  home = if rng.chance(0.5) {
+    pins.map(pin => start[pin])
+  } else {
+    mesh.random_targets(pins, edit rng)
+  }
+
+  before = rig.pose_from(start, home).vertices
+
+  options = Options { max_iterations: 1 + rng.below(30) }
+  var posed = copy before
+  for _ in 0..1 + rng.below(8) {
+    turn = random_turn(edit rng)
+    targets = mesh.random_targets(pins, edit rng).map(target => target.rotate(turn))
+    posed = rig.pose_from(posed, targets, options).vertices
+  }
+
+  after = rig.pose_from(posed, home, options).vertices
+  expect distance(directions(rig, first_flap, after), directions(rig, first_flap, before)) < 1e-9
+}
+
+test "pins that have no overall turn don't spin a hanging part when they're dragged together" {
+  var mesh = samples.bar(2, 2), rng = random.new(1)
+  start = hang_flaps(edit mesh, edit rng)
+  pins = [0, 2, 6, 8]
+  rig = rig_of(mesh, pins)
+
+  // They're at one point, or a rounding error apart, or no turn fits them as they're a mirror
+  // image.
+  places = each(
+    List.filled(4, point(0.3, 0.7)),
+    [point(0.3, 0.7), point(0.1 + 0.2, 0.7), point(0.3, 0.7), point(0.3, 0.1 * 7.0)],
+    pins.map(pin => point(-mesh.vertices[pin].x, mesh.vertices[pin].y).rotate(point(0.6, 0.8))),
+  )
+
+  var posed = rig.pose_from(start, places).vertices
+  before = directions(rig, 8, posed)
+  for frame in 1..20 {
+    shift = point(0.1, 0.07) * F64(frame * frame)
+    posed = rig.pose_from(posed, places.map(place => place + shift)).vertices
+    expect distance(directions(rig, 8, posed), before) < 1e-9
+  }
 }
