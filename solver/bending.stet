@@ -121,15 +121,25 @@ pub fn Body.rigid_fit(self, shape: [Point], targets: [Point]) -> List<Point> {
 
   sources = @pins.map(pin => shape[pin])
   (from, to) = (centroid(sources), centroid(targets))
-  var agreement = vec2(0.0, 0.0)
+
+  // Each point's movement is worked out by itself, so that it's exactly 0 if no pin has moved.
+  turn = overall_turn(sources, targets) else no_rotation
+  shape.map(point => point + ((point - from).rotate(turn - no_rotation) + (to - from)))
+}
+
+// The rotation that best fits some points to their targets. There's none if all fit equally well,
+// to within rounding, as they do for targets that are at one point, or some mirror images.
+fn overall_turn(sources: [Point], targets: [Point]) -> Rotation? {
+  (from, to) = (centroid(sources), centroid(targets))
+  var agreement = vec2(0.0, 0.0), error = 0.0
   for at, source in sources {
     (before, after) = (source - from, targets[at] - to)
     agreement += vec2(before.dot(after), before.cross(after))
+    error += 1e-12 * before.max_abs_component() * targets[at].max_abs_component()
+    error += 1e-12 * after.max_abs_component() * source.max_abs_component()
   }
 
-  // Each point's movement is worked out by itself, so that it's exactly 0 if no pin has moved.
-  turn = rotation_toward(agreement)
-  shape.map(point => point + ((point - from).rotate(turn - no_rotation) + (to - from)))
+  if agreement.max_abs_component() > error { rotation_toward(agreement) } else { none }
 }
 
 // Measuring from the first point makes this exact if they all coincide. Otherwise its rounding
@@ -180,15 +190,26 @@ fn Body.best_rotations(self, positions: [Point]) -> List<Rotation> {
 }
 
 // The best rotations, except that each hanging part has one throughout, which leaves it unstrained.
-fn Body.first_rotations(self, start: [Point]) -> List<Rotation> {
+fn Body.first_rotations(self, start: [Point], targets: [Point]) -> List<Rotation> {
   var rotations = @best_rotations(start)
+  if @hanging_parts.is_empty() { return rotations }
+  swing = @turn_since(start, targets) else no_rotation
   for part in @hanging_parts {
     var sum = vec2(0.0, 0.0)
     for at in part { sum += rotations[at] * @elements[at].weight() }
-    for at in part { rotations[at] = rotation_toward(sum) }
+    for at in part { rotations[at] = rotation_toward(sum.rotate(swing)) }
   }
 
   rotations
+}
+
+// How much the pins' overall turn from the rest mesh has changed. Turns that were measured from one
+// pose to the next wouldn't add up to nothing when the pins came back.
+fn Body.turn_since(self, start: [Point], targets: [Point]) -> Rotation? {
+  rest = @pins.map(pin => @rest[pin])
+  before = try overall_turn(rest, @pins.map(pin => start[pin]))
+  after = try overall_turn(rest, targets)
+  vec2(before.dot(after), before.cross(after))
 }
 
 fn Body.energy(self, positions: [Point]) -> F64 {
@@ -309,7 +330,7 @@ pub fn Descent.new(
   }
 
   are_pins_still = body.pins.map(pin => start[pin]) == targets
-  rotations = body.first_rotations(start)
+  rotations = body.first_rotations(start, targets)
   tip = body.first_tip(rotations)
   for at, pin in body.pins { start[pin] = targets[at] }
   latest = body.iterate(start, rotations)

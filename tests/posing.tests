@@ -219,14 +219,14 @@ fn expect_hanging_part_to_follow(seed: u32) {
   mesh.stiffness.push(each(1.0, 1e3, 1e8))
   rig = rig_of(mesh, pins)
 
-  // Each frame of a drag turns it on from where the last one left it.
+  // In each frame of a drag, the turn is measured from the rest mesh.
   var before = copy mesh.vertices
   for frame in 0..3 {
     targets = mesh.random_targets(pins, edit rng)
     pose = if frame == 0 { rig.pose(targets) } else { rig.pose_from(before, targets) }
     after = pose.vertices
-    angle = overall_turn(pins.map(pin => before[pin]), targets)
-    turned = (before[tip] - before[hinge]).rotate(point(angle.cos(), angle.sin()))
+    angle = overall_turn(pins.map(pin => mesh.vertices[pin]), targets)
+    turned = (mesh.vertices[tip] - mesh.vertices[hinge]).rotate(point(angle.cos(), angle.sin()))
     expect (after[tip] - after[hinge] - turned).length() < 1e-9
     before = after
   }
