@@ -231,3 +231,31 @@ test "with a few iterations in each frame, a dragged limb bends about as soon as
     expect push.lean_of(0, hurried).abs() > bends[frame - 1] / 2.0 - 0.01
   }
 }
+
+test "an arm of any size and unit of stiffness bends once it's pushed far enough" {
+  (size, unit) = each((1e-150, 1.0), (1e150, 1.0), (1.0, 1e-290), (1.0, 1e290))
+  mesh = Sample {
+    ..arm(),
+    vertices: arm().vertices.map(vertex => vertex * size),
+    stiffness: arm().stiffness.map(stiffness => stiffness * unit),
+  }
+
+  pose = rig_of(mesh, [shoulder, hand]).pose(hand_at(20.8).map(target => target * size))
+  expect pose.is_settled and (pose.vertices[elbow].y / size - 1.0).abs() > 0.5
+}
+
+test "a long, thin bar bows when it's pushed by a thousandth of its length" {
+  mesh = samples.bar(120, 2)
+  pose = rig_of(mesh, [1, 361]).pose(hand_at(119.88))
+  expect pose.is_settled and (pose.vertices[181].y - 1.0).abs() > 1.0
+}
+
+test "a part that hangs from an arm isn't turned when the arm bends" {
+  var mesh = arm()
+  mesh.vertices.extend([point(6.0, 3.0), point(5.0, 3.0)])
+  mesh.triangles.push([17, 66, 67])
+  mesh.stiffness.push(1.0)
+  pose = rig_of(mesh, [shoulder, hand]).pose(hand_at(15.0))
+  expect_bent_arm(pose)
+  expect (pose.vertices[66] - pose.vertices[17] - point(1.0, 1.0)).length() < 1e-9
+}
