@@ -1,25 +1,14 @@
 # Notes
 
 ## Open questions about the spec
-- **Should a straight arm that's pushed along its length buckle?** Today it may just shorten, and is
-  called settled. With only a shoulder and a hand pinned, every inward drag is such a push: two
-  hinged triangles 4 long, with the hand brought to 2.5, are squashed by 37% where a bent elbow has
-  no strain. The caller can choose a side with a bent start for `pose_from`, or a pin at the elbow.
-  The alternative is to pick a side for them, which takes more iterations and may be the wrong one.
-- **Are 100 stiff zones in a piece enough?** Each adds an iteration's work to the setup, so only the
-  heaviest 100 turn quickly. A spine of 100 bones settles in 250 iterations, and one of 120 is still
-  unsettled after 1,000. The alternative is an option, or no limit and a setup that can be
-  quadratic.
-- **Should a stiffness ratio over 1e12 mean "rigid"?** In a piece that bends we refuse it, since
-  rounding would spoil the pose. The alternative is to lower it silently, which changes `energies`.
-- **Where "was" a piece?** We take it to be the mesh that the rig was set up with, so a piece with
-  no pins or one pin never depends on earlier poses.
-- **What is a piece?** We take it to be triangles that are joined by shared vertices. So two parts
-  that share just one vertex are one piece, which swings at that vertex like a paper fastener.
-- **What is strain?** The spec gives no formula. We use the distance from a triangle's deformation
-  to its nearest rotation. The energy is the sum of stiffness × rest area × strain².
-- **May an iteration do more than alternate?** We let it try rotations beyond the best-fitting ones
-  first, since with plain alternation a stiff zone barely turns in thousands of iterations.
+- **May a limb lose its lean when several are pushed in one call?** The rule below says no, and a
+  lone limb keeps it. But about 5% of generated figures, with up to three limbs that lean by 0.1%
+  to 10% of their length, have one that ends on the other side. Mostly the start is turned as a
+  whole to fit the pins, which outweighs a slight lean. The alternative is to fit and step each limb
+  by itself, which would change how every pose with three or more pins is found.
+- **Does the side have to be the same in absolutely every place?** Where nothing favors a side,
+  rounding still chooses it in the rare cases that README.md lists. The alternative is to search in
+  coordinates that are rounded to a grid, and then a second time in the caller's.
 
 ## Rules that must always hold
 1. Every pin lands exactly on its target.
@@ -29,8 +18,23 @@
 5. A piece with one pin moves with it, and doesn't turn or stretch.
 6. The strains and flips that I'm told about are those of the vertices that I'm given.
 7. I get finite numbers or a reason why not. A bad mesh or target never crashes my program.
+8. A settled pose doesn't give way to a clearly better one when I nudge it: carrying on with the
+   same targets lowers its energy by at most 1%, rounding aside. README.md gives the limits.
+9. When the pins come back to where they were, a part that hangs by one vertex points as it did,
+   whatever path they took, unless it led through a place where they have no overall turn.
 
 ## Other rules
+- Where a piece "was" is the rest mesh, so one with no pins or one pin never depends on earlier
+  poses.
+- One shared vertex joins two parts into a piece, which swings there like a paper fastener.
+- Strain is the distance from a triangle's deformation to its nearest rotation, and the energy is
+  the sum of stiffness × rest area × strain².
+- An iteration may look ahead, by trying rotations beyond the best-fitting ones.
+- A stiffness ratio over 1e12 in a piece that bends is refused.
+- 100 quickly turning stiff zones in a piece are enough.
+- A straight limb that's pushed inward bends, to the side that its start leans to. Where nothing
+  favors a side, the same call gives the same one, also if all its targets are moved alike. One
+  that's pulled, or pushed too little for bending to gain anything, stays straight.
 - A stiffness has to be finite and over 0. To cut a mesh, leave the triangle out.
 - A triangle whose height is at most 1e-7 of its longest side is refused as flat. It's refused as
   out of range if that side is under 1e-150 or over about 1e154, or if its area times its stiffness
@@ -41,10 +45,12 @@
 - A vertex that no triangle uses is a piece by itself.
 - One piece's pins never affect another piece.
 - If no pin has moved, `pose` returns the mesh exactly, with no strain.
-- A part that hangs by one vertex, and has no pins, turns with the overall turn of its piece's pins.
-  If it's bent in the start that `pose_from` is given, it springs back in the first iteration.
-- Pins that are all at one point have no overall turn, so dragging them together doesn't turn a
-  shape.
+- The overall turn of a piece's pins is measured from the rest mesh. A part that hangs by one
+  vertex, and has no pins, keeps the angle to that turn which it had in the start. If it's bent in
+  the start that `pose_from` is given, it springs back in the first iteration.
+- Pins have no overall turn if every turn fits them equally well, to about 1e-12 of their
+  coordinates, as at one point. Dragging them together doesn't turn a shape. In a call to or from
+  such a place, a hanging part follows the pins' turn since the start, if they have one.
 - `max_iterations` has to be at least 1, and `tolerance` at least 0. Their types say so, and another
   value is the caller's bug, which panics.
 - If no piece bends, `energies` is `[0]`.

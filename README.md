@@ -35,7 +35,7 @@ demo/main.stet poses a whole figure, and prints it as an SVG picture. Build it w
 | `rig.pose(targets)` | Poses the mesh from rest. There's one target for each pin, in the same order. |
 | `rig.pose_from(start, targets)` | Carries on from an earlier pose's vertices. Use it during a drag, so that a limb keeps bending the same way. |
 
-Both ways of posing take an optional last argument, `Options { max_iterations: 1000, tolerance: 1e-4 }`. For a steady frame rate, lower `max_iterations`, and call `pose_from` in each frame until the pose has settled. Allow 10 or so, since each call starts with a plain iteration, which barely turns a stiff zone. A bad mesh fails with a `SetupError`, and bad targets with a `PoseError`.
+Both ways of posing take an optional last argument, `Options { max_iterations: 1000, tolerance: 1e-4 }`. For a steady frame rate, lower `max_iterations`, and call `pose_from` in each frame until the pose has settled. Allow 10 or so, since each call starts with a plain iteration, which barely turns a stiff zone. Stop calling once it has settled, since the call that settles a pose also checks that it's a low point, which takes as long as 10 to 20 more iterations, or longer for a long, thin limb. A bad mesh fails with a `SetupError`, and bad targets with a `PoseError`.
 
 | A `Pose` has | Which is |
 |-|-|
@@ -43,21 +43,48 @@ Both ways of posing take an optional last argument, `Options { max_iterations: 1
 | `strain` | For each triangle, how far it is from rigid: √((s₁ − 1)² + (s₂ − 1)²), where s₁ and s₂ are its principal stretches, and s₂ is negative if it has flipped. A 10% stretch in one direction is 0.1. |
 | `flipped` | The numbers of the triangles that have turned over. Flips are reported, not prevented. |
 | `energies` | The sum of stiffness × rest area × strain² over the pieces that bend, after each iteration. |
-| `is_settled` | False if the iterations ran out first. |
+| `is_settled` | True at a low point of the energy, and false if the iterations ran out first. |
 
 A *piece* is a set of triangles that are joined by shared vertices. One with no pins stays where it is in the mesh, one with a single pin moves with it, and one with more bends.
 
+A part that hangs by one vertex, and has no pins, turns with the overall turn of its piece's pins, measured from the rest mesh. So it's back where it was when they are. To give it a swing, turn it in the start that you pass to `pose_from`, and it keeps that angle.
+
+## Choosing the side that a limb bends to
+A straight limb that's pushed inward bends, and if nothing favors a side, one is picked for you. To choose it yourself, call `pose_from` with a start that leans that way, such as the mesh's vertices with the elbow moved a little to that side. A drag then keeps the side.
+
+```stet
+var start = copy rig.vertices
+start[elbow].y += 0.1
+pose = rig.pose_from(start, targets)
+```
+
+A lean of under about a ten-thousandth of the limb's length may not count. A larger one can be outweighed too, if the same call moves other limbs a long way. Then bend the limb clearly first, for example with a second rig that also pins the elbow, or bring the hand in over several frames.
+
+## Limits
+A settled pose is a low point, but not always the lowest there is. A point of balance can still be called settled if:
+- the limb would only just gain by bending. Its strain has to be past that point by `tolerance` (at least 1e-4) times the piece's mean strain (at most 0.1), so a loose `tolerance` lets more through.
+- the piece has stiffness ratios over about 1e10, or rounding in a much greater energy elsewhere in the piece hides the gain.
+- the search for a way down misses it. That search starts from a fixed, random-looking shake and stops after 1,000 steps, so it may miss a very faint one, as in a limb that's many hundreds of times as long as it's wide.
+
+An elbow that's pushed inside out in one call can settle crumpled. That's a real low point, but beside bones of 1e9, even a nudge of a thousandth of a triangle holds enough energy to shake it out.
+
+The side that's picked for you stays the same when all the targets are moved alike, except where rounding gets to choose it. That can happen if `max_iterations` is 1, or if the stiffness ratio times the distance from the origin, in triangles, is over about 1e12. It also happened in about one in 5,000 generated figures, all of which had several limbs.
+
+Only 100 stiff zones in a piece turn quickly. A spine of 100 bones settles in a few hundred iterations, and one of 120 may not in 1,000. Nor may a pushed limb that's 200 times as long as it's wide. NOTES.md has the other rules.
+
 ## How it works
-Each iteration gives every triangle a rotation, and solves for the positions that best agree with those. The system's matrix never changes, so `Rig.new` factors it once. Taking just the best-fitting rotations each time would need thousands of iterations for a long limb or a stiff zone. So an iteration first tries rotations further along their trend (by L-BFGS, with each stiff zone turning as a whole), and falls back on the best-fitting ones unless that lowers the energy. A part that hangs by one vertex has nothing to resist it, so it's given one rotation at the start, and keeps that. The result is a local minimum or a point of balance, and not always the lowest pose there is. For example, a straight arm that's pushed along its length may shorten where it could have bent. NOTES.md lists that and the other limits.
+Each iteration gives every triangle a rotation, and solves for the positions that best agree with those. The system's matrix never changes, so `Rig.new` factors it once. Taking just the best-fitting rotations each time would need thousands of iterations for a long limb or a stiff zone. So an iteration first tries rotations further along their trend (by L-BFGS, with each stiff zone turning as a whole), and falls back on the best-fitting ones unless that lowers the energy. A part that hangs by one vertex has nothing to resist it, so it's given one rotation at the start, and keeps that.
+
+Iterating stops at any point of balance, such as a straight arm that's being crushed. So before a pose is called settled, a search by conjugate gradients looks for turns along which the energy curves downward, and the pose carries on along any that it finds. Each call also takes one quick look before that, so that a limb bends in a frame that's too short to settle.
 
 These times are for a square sheet with a stiff band, on one core, from test/large_meshes.stet.
 
 | Vertices | Setup | A pose from rest | A frame of 10 iterations |
 |-:|-:|-:|-:|
-| 1,000 | 3 ms | 5 ms | 1.5 ms |
-| 10,000 | 50 ms | 90 ms | 30 ms |
-| 100,000 | 0.8 s | 3 s | 0.3 s |
-| 1,000,000 (in 2 GB) | 20 s | 40 s | 4 s |
+| 1,000 | 3 ms | 7 ms | 2 ms |
+| 10,000 | 50 ms | 120 ms | 30 ms |
+| 100,000 | 0.8 s | 4 s | 0.4 s |
+| 1,000,000 (in 2 GB) | 20 s | 60 s | 4.5 s |
 
 ## What's proved, and what's tested
 The claims are in puppet.stet, and their terms are defined in rules.stet. They cover calls that return or fail, so they don't rule out a panic. Nor do they say that a piece bends well, since a solver that moved just its pins could meet them. That's only tested.
@@ -84,9 +111,11 @@ Only tested:
 - Each number in `energies` is the last one of a pose that's stopped at that iteration.
 - A free limb of up to 36 squares, with any bones and hinges, ends within 2% of its length of its exact place, even beside a large, stretched torso.
 - While the pins are still, each call of `pose_from` lowers the energy, or else keeps it and is settled.
-- Moving all the targets by the same amount just moves the pose, even if some of them coincide.
+- Moving all the targets by the same amount just moves the pose, within the limits above, even if some of them coincide.
 - A settled pose is one that the textbook version barely moves, a search that's cut short isn't called settled, and `tolerance` decides when it stops.
 - Each piece is posed exactly as if it were alone, however the lists mix it with others.
-- A part that hangs by one vertex turns with the overall turn of its piece's pins. Finding those parts is compared with a slow search.
+- A settled pose is a low point: a nudge gains at most 1%, for figures of up to three pushed limbs and for folded meshes, in one call or in many frames.
+- A lone limb bends to the side that it leans to, and about as soon in a drag with 5 to 10 iterations in each frame as with many. Limbs bend to the same sides wherever their targets are.
+- A part that hangs by one vertex turns with the overall turn of its piece's pins, and points as it did when they come back. Finding those parts is compared with a slow search.
 - Good input is accepted. Small meshes and free limbs settle, with stiffness ratios up to a billion, but not every mesh does in 1,000 iterations. Simple poses are right at sizes from 1e-150 to 1e150.
 - No mesh or target causes a panic. Indexes inside the solver are checked at run time.

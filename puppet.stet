@@ -199,7 +199,8 @@ pub type Tolerance = F64 where it >= 0.0
 pub data Options {
   max_iterations: Iterations = 1000,
   // A piece has settled when no triangle still wants to turn by more than this fraction of the
-  // piece's mean strain (counting at most 0.1), or when rounding hides any further gain.
+  // piece's mean strain (counting at most 0.1), or when rounding hides any further gain. It also
+  // has to be at a low point, and not just balanced.
   tolerance: Tolerance = 1e-4,
 }
 
@@ -250,7 +251,8 @@ pub fn Rig.pose(self, targets: [Point], options: Options = Options {}) -> Pose f
 
 // Like `pose`, but carries on from the vertices of an earlier pose, even one with other pins. Use
 // it during a drag, so that a limb keeps bending the same way, and work left over from one frame is
-// finished in the next.
+// finished in the next. A straight limb that's pushed inward bends to the side that `start` leans
+// to.
 pub fn Rig.pose_from(self, start: [Point], targets: [Point], options: Options = Options {}) -> Pose
     fails PoseError {
   claim if succeeds {

@@ -4,6 +4,7 @@
 //
 // By itself that takes thousands of iterations to bend a long limb. So an iteration first tries
 // rotations that look ahead along the trend of the last few, and keeps them if the energy falls.
+// Either kind stops at any point of balance, so buckling.stet checks that it's a low point.
 
 part buckling
 

@@ -16,7 +16,8 @@ const glance_tolerance = 0.03
 // A glance has to fit in a frame, but a small piece has time to find a fainter way down.
 fn Body.glance_steps(self) -> Int { 8 + 1000 / @elements.size }
 
-// In radians. A greater one would keep a search from reaching the default tolerance.
+// The greatest angle for `tipped_torques`, in radians. A greater one would keep a search from
+// reaching the default tolerance.
 const greatest_tip = 1e-4
 
 // Returns a lower pose, if it finds that this one is only balanced.
