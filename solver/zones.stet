@@ -4,7 +4,6 @@
 // A patch that's joined by vertices may be rigid, as a ring of three triangles is, or may swing at
 // each of them. So it's a zone, and so is each part of it that's joined by edges.
 
-import arrays
 import math
 import ./element { Element, Triangle }
 import ./pieces
@@ -19,14 +18,14 @@ pub data Zone {
 // Returns the whole patches and then their hinged parts, each heaviest first.
 pub fn find(vertex_count: Size, elements: [Element], pins: [Int] = []) -> List<Zone> {
   // A pin passes no force on. If it joined two limbs into a zone, each would turn with the other.
+  // So a pinned corner gets a joint that only its own triangle has.
   pinned = Set.of(pins)
-  joints: List<Triangle> = List.filled_by(elements.size, at => {
-    arrays.map(elements[at].corners, corner => if pinned.has(corner) {
-      vertex_count + at
-    } else {
-      corner
-    })
-  })
+  var joints = elements.map(element => element.corners)
+  for at, edit corners in joints {
+    for edit corner in corners {
+      if pinned.has(corner) { corner = vertex_count + at }
+    }
+  }
 
   wholes = joined_by(vertex_count + elements.size, joints, elements)
   if wholes.is_empty() { return [] }
