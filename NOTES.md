@@ -1,31 +1,31 @@
 # Notes
 
 ## Open questions about the spec
-- **May a limb lose its lean when several are pushed in one call?** The rule below says no, and a
-  lone limb keeps it. But about 5% of generated figures, with up to three limbs that lean by 0.1%
-  to 10% of their length, have one that ends on the other side. Mostly the start is turned as a
-  whole to fit the pins, which outweighs a slight lean. The alternative is to fit and step each limb
-  by itself, which would change how every pose with three or more pins is found.
-- **Does the side have to be the same in absolutely every place?** Where nothing favors a side,
-  rounding still chooses it in the rare cases that README.md lists. The alternative is to search in
-  coordinates that are rounded to a grid, and then a second time in the caller's.
+None.
 
 ## Rules that must always hold
+A *handle* is a pin or a grip.
+
 1. Every pin lands exactly on its target.
 2. My triangle list never changes, and my vertices keep their numbers.
 3. Another iteration never raises the strain energy, beyond rounding.
-4. A piece with no pins stays where it was.
-5. A piece with one pin moves with it, and doesn't turn or stretch.
+4. A piece with no handles stays where it was.
+5. A piece whose only handle is a pin moves with it, and doesn't turn or stretch. If that handle is
+   a grip, the piece moves and turns with it as a whole.
 6. The strains and flips that I'm told about are those of the vertices that I'm given.
 7. I get finite numbers or a reason why not. A bad mesh or target never crashes my program.
-8. A settled pose doesn't give way to a clearly better one when I nudge it: carrying on with the
-   same targets lowers its energy by at most 1%, rounding aside. README.md gives the limits.
-9. When the pins come back to where they were, a part that hangs by one vertex points as it did,
-   whatever path they took, unless it led through a place where they have no overall turn.
+8. A settled pose doesn't give way to a clearly better one when I nudge it or swivel a free grip:
+   carrying on with the same targets lowers its energy by at most 1%, rounding aside. README.md
+   gives the limits.
+9. When the handles come back to where they were, a part that hangs by one vertex points as it did,
+   whatever path they took and however I switched grips between set and free, unless that path led
+   through a place where they have no overall turn.
+10. What a grip holds never bends or stretches, even in a pose that hasn't settled. Its pivot is on
+    its target, and it's at the angle that I'm told, which is mine if I set one.
 
 ## Other rules
-- Where a piece "was" is the rest mesh, so one with no pins or one pin never depends on earlier
-  poses.
+- Where a piece "was" is the rest mesh, so one with no handles or one handle never depends on
+  earlier poses.
 - One shared vertex joins two parts into a piece, which swings there like a paper fastener.
 - Strain is the distance from a triangle's deformation to its nearest rotation, and the energy is
   the sum of stiffness × rest area × strain².
@@ -34,20 +34,33 @@
 - 100 quickly turning stiff zones in a piece are enough.
 - A straight limb that's pushed inward bends, to the side that its start leans to. Where nothing
   favors a side, the same call gives the same one, also if all its targets are moved alike. One
-  that's pulled, or pushed too little for bending to gain anything, stays straight.
+  that's pulled, or pushed too little for bending to gain anything, stays straight. The owner
+  accepts the limits in README.md: a lean may be lost when several limbs are pushed at once, and
+  rounding may choose a side in rare cases.
 - A stiffness has to be finite and over 0. To cut a mesh, leave the triangle out.
 - A triangle whose height is at most 1e-7 of its longest side is refused as flat. It's refused as
   out of range if that side is under 1e-150 or over about 1e154, or if its area times its stiffness
   doesn't fit a normal F64.
-- Pinning a vertex twice is refused.
+- Pinning a vertex twice is refused, and so is holding one twice, or both holding and pinning it.
+- A grip is refused if its pivot isn't finite, or it holds fewer than two vertices, one that isn't
+  in the mesh, or vertices of different pieces.
+- A set angle may be any finite number, and is reported as it was given. A free grip carries on from
+  its angle in the start to a low point, and is reported from −π to π. If it's its piece's only
+  handle, its angle is 0.
+- Setting a settled free grip to its reported angle, and carrying on, makes nothing jump.
+- Programs that use no grips compile unchanged, and get the same answers as fast. So `Pose`,
+  `SetupError` and `PoseError` get no new fields or cases, which would break a pattern or a match.
+- With five grips in place of pins, setup and a pose take at most three times as long.
 - Triangles may have either winding, overlap or repeat. A flip is a change from a triangle's own
   winding at rest, and one that's squashed flat, to within rounding, hasn't flipped.
 - A vertex that no triangle uses is a piece by itself.
-- One piece's pins never affect another piece.
-- If no pin has moved, `pose` returns the mesh exactly, with no strain.
-- The overall turn of a piece's pins is measured from the rest mesh. A part that hangs by one
-  vertex, and has no pins, keeps the angle to that turn which it had in the start. If it's bent in
-  the start that `pose_from` is given, it springs back in the first iteration.
+- One piece's handles never affect another piece.
+- If no handle has moved, and every set angle is 0, posing from rest returns the mesh exactly, with
+  no strain.
+- The overall turn of a piece's pins is measured from the rest mesh, and a grip counts in it as one
+  pin at its pivot. A part that hangs by one vertex, and has no handles, keeps the angle to that
+  turn which it had in the start. If it's bent in the start that `pose_from` is given, it springs
+  back in the first iteration.
 - Pins have no overall turn if every turn fits them equally well, to about 1e-12 of their
   coordinates, as at one point. Dragging them together doesn't turn a shape. In a call to or from
   such a place, a hanging part follows the pins' turn since the start, if they have one.
