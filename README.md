@@ -50,15 +50,20 @@ A *piece* is a set of triangles that are joined by shared vertices. One with no 
 A part that hangs by one vertex, and has no pins, turns with the overall turn of its piece's pins, measured from the rest mesh. So it's back where it was when they are. To give it a swing, turn it in the start that you pass to `pose_from`, and it keeps that angle.
 
 ## Choosing the side that a limb bends to
-A straight limb that's pushed inward bends, and if nothing favors a side, one is picked for you. To choose it yourself, call `pose_from` with a start that leans that way, such as the mesh's vertices with the elbow moved a little to that side. A drag then keeps the side.
+A straight limb that's pushed inward bends, and if nothing favors a side, one is picked for you. To choose it yourself, call `pose_from` with a start in which the whole limb leans that way. Moving just the elbow's vertex isn't enough in a fine or irregular mesh. A drag then keeps the side.
 
 ```stet
+// The arm runs from x = 0 to x = length. This bows it toward +y, by 2% of its length.
 var start = copy rig.vertices
-start[elbow].y += 0.1
+for vertex in arm_vertices {
+  along = start[vertex].x / length
+  start[vertex].y += 0.02 * length * 4.0 * along * (1.0 - along)
+}
+
 pose = rig.pose_from(start, targets)
 ```
 
-A lean of under about a ten-thousandth of the limb's length may not count. A larger one can be outweighed too, if the same call moves other limbs a long way. Then bend the limb clearly first, for example with a second rig that also pins the elbow, or bring the hand in over several frames.
+A lean of under about a ten-thousandth of the limb's length may not count, and a ragged outline can outweigh one of 0.5%. A larger one may be lost too, when several limbs are pushed at once or the same call moves others a long way. Then bend the limb clearly first, for example with a second rig that also pins the elbow, or bring the hand in over several frames.
 
 ## Limits
 A settled pose is a low point, but not always the lowest there is. A point of balance can still be called settled if:

@@ -259,3 +259,22 @@ test "a part that hangs from an arm isn't turned when the arm bends" {
   expect_bent_arm(pose)
   expect (pose.vertices[66] - pose.vertices[17] - point(1.0, 1.0)).length() < 1e-9
 }
+
+test "README's lean of a whole limb chooses the side of a fine, irregular arm" {
+  var rng = random.new(each(6..10)), mesh = samples.bar(84, 8)
+  (side, length) = (each(1.0, -1.0), 21.0)
+  for edit vertex in mesh.vertices {
+    vertex = (vertex + point(rng.float() - 0.5, rng.float() - 0.5) * 0.4) / 4.0
+  }
+
+  mesh.stiffness = List.filled_by(1344, at => if 36 <= at / 16 < 48 { 1.0 } else { 100.0 })
+  var start = copy mesh.vertices
+  for edit vertex in start {
+    along = vertex.x / length
+    vertex.y += side * 0.02 * length * 4.0 * along * (1.0 - along)
+  }
+
+  // These are the middles of its two ends, and of its elbow.
+  pose = rig_of(mesh, [4, 760]).pose_from(start, hand_at(15.0))
+  expect (pose.vertices[382].y - 1.0) * side > 5.0
+}
