@@ -17,6 +17,7 @@ import ./element {
 }
 import ./hanging
 import ./quasi_newton { History }
+import ./rigid { carried, centroid, overall_turn }
 import ./springs { Network, Spring }
 import ./zones { Zone }
 
@@ -122,33 +123,8 @@ pub fn Body.rigid_fit(self, shape: [Point], targets: [Point]) -> List<Point> {
 
   sources = @pins.map(pin => shape[pin])
   (from, to) = (centroid(sources), centroid(targets))
-
-  // Each point's movement is worked out by itself, so that it's exactly 0 if no pin has moved.
   turn = overall_turn(sources, targets) else no_rotation
-  shape.map(point => point + ((point - from).rotate(turn - no_rotation) + (to - from)))
-}
-
-// The rotation that best fits some points to their targets. There's none if all fit equally well,
-// to within rounding, as they do for targets that are at one point, or some mirror images.
-fn overall_turn(sources: [Point], targets: [Point]) -> Rotation? {
-  (from, to) = (centroid(sources), centroid(targets))
-  var agreement = vec2(0.0, 0.0), error = 0.0
-  for at, source in sources {
-    (before, after) = (source - from, targets[at] - to)
-    agreement += vec2(before.dot(after), before.cross(after))
-    error += 1e-12 * before.max_abs_component() * targets[at].max_abs_component()
-    error += 1e-12 * after.max_abs_component() * source.max_abs_component()
-  }
-
-  if agreement.max_abs_component() > error { rotation_toward(agreement) } else { none }
-}
-
-// Measuring from the first point makes this exact if they all coincide. Otherwise its rounding
-// error would give them a direction, and so a turn.
-fn centroid(points: [Point]) -> Point {
-  var sum = vec2(0.0, 0.0)
-  for point in points { sum += point - points[0] }
-  points[0] + sum / F64(points.size)
+  shape.map(point => carried(point, from, turn, to))
 }
 
 // A misfit is the conformal part of a triangle's deformation, less the rotation that it was given.

@@ -1,0 +1,32 @@
+// A grip's geometry: where it puts the vertices that it holds, and where a shape shows it to be.
+
+import vectors { vec2 }
+import ./element { Point, Rotation, no_rotation }
+import ./rigid { carried, centroid, overall_turn }
+
+// A handle that holds two or more vertices of one piece. Its pivot is any point, placed as in the
+// rest mesh.
+pub data Grip { pivot: Point, vertices: List<Int> }
+
+// Where a grip's pivot is, and how far the grip has turned from rest.
+pub data Placement { pivot: Point, angle: F64 }
+
+// A plain `cos` or `sin` is NaN for a huge angle, which a caller may set.
+pub fn Placement.turn(self) -> Rotation { vec2(@angle.cos_full_range(), @angle.sin_full_range()) }
+
+// Where a point of the rest mesh goes if it moves with the grip.
+pub fn Grip.carry(self, point: Point, placement: Placement) -> Point {
+  carried(point, @pivot, placement.turn(), placement.pivot)
+}
+
+// The placement that best fits where a shape has the held vertices.
+pub fn Grip.placement_in(self, rest: [Point], shape: [Point]) -> Placement {
+  (before, after) = (@held_in(rest), @held_in(shape))
+  turn = overall_turn(before, after) else no_rotation
+  Placement {
+    pivot: carried(@pivot, centroid(before), turn, centroid(after)),
+    angle: turn.y.atan2(turn.x),
+  }
+}
+
+fn Grip.held_in(self, shape: [Point]) -> List<Point> { @vertices.map(vertex => shape[vertex]) }
