@@ -1,4 +1,4 @@
-// Bends one piece that has several pins, by as-rigid-as-possible iteration. Each iteration gives
+// Bends one piece that has several handles, by as-rigid-as-possible iteration. Each iteration gives
 // every triangle a rotation, and solves for the positions that best agree with those. Each half
 // minimizes the same energy with the other half held still, so neither can raise it.
 //
@@ -6,7 +6,7 @@
 // rotations that look ahead along the trend of the last few, and keeps them if the energy falls.
 // Either kind stops at any point of balance, so buckling.stet checks that it's a low point.
 
-part buckling
+part buckling, gripping
 
 import math
 import random
@@ -15,6 +15,7 @@ import ./curvature
 import ./element {
   Element, Point, Rotation, Triangle, energy_sum, no_rotation, rotation_by, rotation_toward,
 }
+import ./grip { Grip, GripTarget, Placement }
 import ./hanging
 import ./quasi_newton { History }
 import ./rigid { carried, centroid, overall_turn }
@@ -36,6 +37,8 @@ pub type Body {
   pub readonly rest: List<Point>,
   pub readonly elements: List<Element>,
   pub readonly pins: List<Int>,
+  pub readonly grips: List<Grip>,
+  mounts: List<Mount>,
   network: Network,
   area: F64,
   // The least and greatest stiffness of its triangles.
@@ -57,6 +60,7 @@ pub fn Body.new(
   take rest: List<Point>,
   take elements: List<Element>,
   take pins: List<Int>,
+  take grips: List<Grip> = [],
 ) -> Body? {
   claim if result is some(body) {
     identical(body.rest, old rest)
@@ -64,8 +68,9 @@ pub fn Body.new(
       and body.pins == old pins
   }
 
-  var is_pinned = List.filled(rest.size, false)
-  for pin in pins { is_pinned[pin] = true }
+  fixed = fixed_vertices(pins, grips)
+  var is_fixed = List.filled(rest.size, false)
+  for vertex in fixed { is_fixed[vertex] = true }
 
   // These are the cotangent weights, times each triangle's stiffness.
   var edges = List<Spring>()
@@ -84,21 +89,39 @@ pub fn Body.new(
     stiffest = max(stiffest, element.stiffness)
   }
 
-  network = try Network.factor(is_pinned, edges)
-  hanging_parts = hanging.find(rest.size, elements, pins)
-  var body = Body { rest, elements, pins, network, area, softest, stiffest, hanging_parts }
+  network = try Network.factor(is_fixed, edges)
+  hanging_parts = hanging.find(rest.size, elements, fixed)
+  mounts = find_mounts(rest.size, elements, grips)
+  var body = Body {
+    rest,
+    elements,
+    pins,
+    grips,
+    mounts,
+    network,
+    area,
+    softest,
+    stiffest,
+    hanging_parts,
+  }
+
   body.turning_zones =
     body.stiff_zones().first_items(max_turning_zones).map(zone => body.try_turning(zone))
   body
 }
 
-// Hanging parts are left out, so that they don't turn with a zone that they hang from.
+// The triangles whose rotations aren't searched for, since they hang or a grip holds them.
+fn Body.idle_triangles(self) -> List<Int> {
+  @hanging_parts.flat_map(part => part) + @mounts.flat_map(mount => mount.inside)
+}
+
+// Idle triangles are left out, so that they don't turn with a zone that they touch.
 fn Body.stiff_zones(self) -> List<Zone> {
-  if @hanging_parts.is_empty() { return zones.find(@rest.size, @elements, @pins) }
-  hangs = Set.of(@hanging_parts.flat_map(part => part))
-  held = List.filled_by(@elements.size, at => at).filter(at => not hangs.has(at))
-  zones.find(@rest.size, held.map(at => @elements[at]), @pins)
-    .map(zone => Zone { ..zone, triangles: zone.triangles.map(at => held[at]) })
+  (idle, fixed) = (Set.of(@idle_triangles()), fixed_vertices(@pins, @grips))
+  if idle.is_empty() { return zones.find(@rest.size, @elements, fixed) }
+  active = List.filled_by(@elements.size, at => at).filter(at => not idle.has(at))
+  zones.find(@rest.size, active.map(at => @elements[at]), fixed)
+    .map(zone => Zone { ..zone, triangles: zone.triangles.map(at => active[at]) })
 }
 
 // Measures a zone's resistance by giving it a quarter turn, while all other rotations are held.
@@ -117,20 +140,25 @@ fn Body.try_turning(self, zone: Zone) -> TurningZone {
   }
 }
 
-// A shape of the piece, turned and moved as a whole to bring its pins nearest to their targets.
-pub fn Body.rigid_fit(self, shape: [Point], targets: [Point]) -> List<Point> {
+// A shape of the piece, turned and moved as a whole to bring its handles nearest to their targets.
+pub fn Body.rigid_fit(
+  self,
+  shape: [Point],
+  targets: [Point],
+  grip_targets: [GripTarget] = [],
+) -> List<Point> {
   claim result.size == shape.size
 
-  sources = @pins.map(pin => shape[pin])
-  (from, to) = (centroid(sources), centroid(targets))
-  turn = overall_turn(sources, targets) else no_rotation
+  (sources, goals) = (@handles_in(shape), handle_targets(targets, grip_targets))
+  (from, to) = (centroid(sources), centroid(goals))
+  turn = overall_turn(sources, goals) else no_rotation
   shape.map(point => carried(point, from, turn, to))
 }
 
 // A misfit is the conformal part of a triangle's deformation, less the rotation that it was given.
 type Fit { positions: List<Point>, misfits: List<Point> }
 
-// Finds the positions that best agree with the rotations, leaving the pins where they are.
+// Finds the positions that best agree with the rotations, leaving pinned and held vertices alone.
 //
 // It solves for a correction, so rounding errors shrink with the forces and don't build up. The
 // misfits follow from that correction too. Measured from the rounded positions, they'd give a stiff
@@ -167,10 +195,10 @@ fn Body.best_rotations(self, positions: [Point]) -> List<Rotation> {
 }
 
 // The best rotations, except that each hanging part has one throughout, which leaves it unstrained.
-fn Body.first_rotations(self, start: [Point], targets: [Point]) -> List<Rotation> {
+fn Body.first_rotations(self, start: [Point], goals: [Point]) -> List<Rotation> {
   var rotations = @best_rotations(start)
   if @hanging_parts.is_empty() { return rotations }
-  swing = @turn_since(start, targets) else no_rotation
+  swing = @turn_since(start, goals) else no_rotation
   for part in @hanging_parts {
     var sum = vec2(0.0, 0.0)
     for at in part { sum += rotations[at] * @elements[at].weight() }
@@ -180,12 +208,12 @@ fn Body.first_rotations(self, start: [Point], targets: [Point]) -> List<Rotation
   rotations
 }
 
-// How much the pins' overall turn from the rest mesh has changed. Turns that were measured from one
-// pose to the next wouldn't add up to nothing when the pins came back.
-fn Body.turn_since(self, start: [Point], targets: [Point]) -> Rotation? {
-  rest = @pins.map(pin => @rest[pin])
-  before = try overall_turn(rest, @pins.map(pin => start[pin]))
-  after = try overall_turn(rest, targets)
+// How much the handles' overall turn from the rest mesh has changed. Turns that were measured from
+// one pose to the next wouldn't add up to nothing when the handles came back.
+fn Body.turn_since(self, start: [Point], goals: [Point]) -> Rotation? {
+  rest = @handles_in(@rest)
+  before = try overall_turn(rest, @handles_in(start))
+  after = try overall_turn(rest, goals)
   vec2(before.dot(after), before.cross(after))
 }
 
@@ -203,6 +231,7 @@ fn Body.energy(self, positions: [Point]) -> F64 {
 // The outcome of one iteration.
 type Iterate {
   rotations: List<Rotation>,
+  placements: List<Placement>,
   positions: List<Point>,
   // The energy of those positions, with each triangle given its best rotation.
   energy: F64 = 0.0,
@@ -214,12 +243,18 @@ type Iterate {
   has_backward_rotation: Bool = false,
 }
 
-fn Body.iterate(self, from: [Point], take rotations: List<Rotation>) -> Iterate {
+fn Body.iterate(
+  self,
+  from: [Point],
+  take rotations: List<Rotation>,
+  take placements: List<Placement> = [],
+) -> Iterate {
   claim @pins_stay(from, result.positions)
   claim identical(result.energy, energy_sum(@elements, result.positions))
 
-  Fit { positions, misfits } = @best_fit(from, rotations)
-  var next = Iterate { positions, rotations }
+  @turn_held_triangles(edit rotations, placements)
+  Fit { positions, misfits } = @best_fit(@with_grips_at(from, placements), rotations)
+  var next = Iterate { positions, rotations, placements }
   for at, element in @elements {
     invariant identical(next.energy, energy_sum(@elements[..at], next.positions))
 
@@ -235,13 +270,17 @@ fn Body.iterate(self, from: [Point], take rotations: List<Rotation>) -> Iterate 
     if conformal.dot(next.rotations[at]) < 0.0 { next.has_backward_rotation = true }
   }
 
-  @hold_hanging_parts(edit next.torques)
+  @hold_idle_triangles(edit next.torques)
   next
 }
 
-fn Body.hold_hanging_parts(self, edit torques: [F64]) {
+fn Body.hold_idle_triangles(self, edit torques: [F64]) {
   for part in @hanging_parts {
     for at in part { torques[at] = 0.0 }
+  }
+
+  for mount in @mounts {
+    for at in mount.inside { torques[at] = 0.0 }
   }
 }
 
@@ -251,7 +290,7 @@ fn Body.turned(self, state: Iterate, turns: [F64]) -> Iterate {
   claim identical(result.energy, energy_sum(@elements, result.positions))
 
   rotations = List.filled_by(turns.size, at => state.rotations[at].rotate(rotation_by(turns[at])))
-  @iterate(state.positions, rotations)
+  @iterate(state.positions, rotations, state.placements)
 }
 
 // Whether the angles that the triangles still want to turn by are small beside the mean strain.
@@ -298,6 +337,7 @@ pub fn Descent.new(
   take start: List<Point>,
   targets: [Point],
   tolerance: F64,
+  grip_targets: [GripTarget] = [],
 ) -> Descent {
   claim result.knows_energy(body) and result.positions().size == (old start).size
   claim if body.pins.size == targets.size and are_distinct(body.pins) {
@@ -306,14 +346,19 @@ pub fn Descent.new(
     }
   }
 
-  are_pins_still = body.pins.map(pin => start[pin]) == targets
-  rotations = body.first_rotations(start, targets)
+  goals = handle_targets(targets, grip_targets)
+  are_handles_still = body.handles_in(start) == goals
+  rotations = body.first_rotations(start, goals)
+  placements = grip_targets.map(target => Placement { pivot: target.pivot, angle: target.angle })
   tip = body.first_tip(rotations)
   for at, pin in body.pins { start[pin] = targets[at] }
-  latest = body.iterate(start, rotations)
+  latest = body.iterate(start, rotations, placements)
   is_settled = body.is_balanced(latest, tolerance)
   var descent = Descent { latest, history: History.new(), tolerance, tip, is_settled }
-  if are_pins_still { descent.improve_on(body, start) }
+  if are_handles_still {
+    descent.improve_on(body, body.with_grips_at(start, placements))
+  }
+
   if descent.is_settled { descent.leave_balance(body, thorough_steps) }
   descent
 }
@@ -334,6 +379,8 @@ fn Descent.improve_on(edit self, body: Body, start: [Point]) {
 }
 
 pub fn Descent.positions(self) -> [Point] { @latest.positions }
+
+pub fn Descent.placements(self) -> [Placement] { @latest.placements }
 
 pub fn Descent.energy(self) -> F64 { @latest.energy }
 
@@ -374,7 +421,7 @@ fn Descent.advance(edit self, body: Body) {
 
   if @look_ahead(body) { return }
   @history = History.new()
-  next = body.iterate(@latest.positions, body.best_rotations(@latest.positions))
+  next = body.iterate(@latest.positions, body.best_rotations(@latest.positions), @latest.placements)
 
   // Only rounding can stop this step from lowering the energy, so there's no more to gain.
   if next.energy < @latest.energy { @accept(body, next) } else { @is_settled = true }

@@ -2,13 +2,13 @@ import random
 import ./samples { Sample, distance }
 import ./textbook
 
-fn body_of(mesh: Sample, pins: [Int]) -> Body {
+fn body_of(mesh: Sample, pins: [Int], grips: [Grip] = []) -> Body {
   elements = List.filled_by(
     mesh.triangles.size,
     at => Element.new(mesh.vertices, mesh.triangles[at], mesh.stiffness[at]),
   )
 
-  Body.new(mesh.vertices, elements, pins) else panic("the sample can be solved")
+  Body.new(mesh.vertices, elements, pins, grips) else panic("the sample can be solved")
 }
 
 // This goes around Descent, which would hide a rise by dropping that iteration.
@@ -25,6 +25,34 @@ test "plain iterations match the textbook's, and never raise the energy" (seed: 
     expect distance(next.positions, textbook.iterate(mesh, pins, targets, latest.positions)) < 1e-9
     expect (next.energy - textbook.energy(mesh, next.positions)).abs()
       <= textbook.rounding(next.energy)
+    expect next.energy <= latest.energy + textbook.rounding(latest.energy)
+    latest = next
+  }
+}
+
+test "with set grips they match the textbook's with a pin at each held vertex" (seed: u32) {
+  var rng = random.new(seed)
+  mesh = samples.ragged_bar(edit rng)
+  (pins, grips) = mesh.random_handles(edit rng)
+  targets = mesh.random_targets(pins, edit rng)
+  grip_targets = grips.map(grip => {
+    GripTarget { pivot: grip.pivot + vec2(rng.normal(), rng.normal()), angle: rng.normal() }
+  })
+
+  var fixed = copy pins, places = copy targets
+  for at, grip in grips {
+    GripTarget { pivot, angle } = grip_targets[at]
+    for vertex in grip.vertices {
+      fixed.push(vertex)
+      places.push(textbook.fastened(mesh.vertices[vertex], grip.pivot, pivot, angle))
+    }
+  }
+
+  body = body_of(mesh, pins, grips)
+  var latest = Descent.new(body, mesh.vertices, targets, 0.0, grip_targets).latest
+  for _ in 0..5 {
+    next = body.iterate(latest.positions, body.best_rotations(latest.positions), latest.placements)
+    expect distance(next.positions, textbook.iterate(mesh, fixed, places, latest.positions)) < 1e-9
     expect next.energy <= latest.energy + textbook.rounding(latest.energy)
     latest = next
   }

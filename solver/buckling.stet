@@ -52,7 +52,7 @@ fn Body.squeezes(self, state: Iterate, margin: F64) -> List<F64> {
     2.0 * (element.weight() * (1.0 - size - rounding_angle) - margin * @softest * element.area())
   })
 
-  @hold_hanging_parts(edit squeezes)
+  @hold_idle_triangles(edit squeezes)
   squeezes
 }
 
@@ -129,7 +129,7 @@ fn Body.torques_against(self, turns: [F64], levers: [Lever]) -> List<F64> {
       - lever.third.dot(movements[c] - movements[a])
   })
 
-  @hold_hanging_parts(edit torques)
+  @hold_idle_triangles(edit torques)
   torques
 }
 

@@ -8,6 +8,10 @@ import ./rigid { carried, centroid, overall_turn }
 // rest mesh.
 pub data Grip { pivot: Point, vertices: List<Int> }
 
+// Where a grip's pivot is to go. The angle is in radians from rest, and turns the x axis toward the
+// y axis.
+pub data GripTarget { pivot: Point, angle: F64 }
+
 // Where a grip's pivot is, and how far the grip has turned from rest.
 pub data Placement { pivot: Point, angle: F64 }
 

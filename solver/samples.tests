@@ -3,6 +3,7 @@
 import random { Rng }
 import vectors { vec2 }
 import ./element { Point, Triangle }
+import ./grip { Grip }
 
 pub data Sample { vertices: List<Point>, triangles: List<Triangle>, stiffness: List<F64> }
 
@@ -62,6 +63,26 @@ pub fn Sample.random_pins(self, edit rng: Rng) -> List<Int> {
 // Targets that are far enough from the pins to fold the mesh over.
 pub fn Sample.random_targets(self, pins: [Int], edit rng: Rng) -> List<Point> {
   pins.map(pin => @vertices[pin] + vec2(rng.normal(), rng.normal()) * 2.0)
+}
+
+// Two or three handles, of which at least one is a grip. A grip holds two or three vertices from
+// anywhere, and has its pivot near the first.
+pub fn Sample.random_handles(self, edit rng: Rng) -> (List<Int>, List<Grip>) {
+  var spare = List.filled_by(@vertices.size, at => at), pins = List<Int>(), grips = List<Grip>()
+  rng.shuffle(edit spare)
+  for _ in 0..2 + rng.below(2) {
+    if grips.is_empty() or (spare.size >= 3 and rng.chance(0.6)) {
+      vertices = spare.split_off(spare.size - 2 - rng.below(2))
+      grips.push(Grip {
+        pivot: @vertices[vertices[0]] + vec2(rng.normal(), rng.normal()),
+        vertices,
+      })
+    } else if spare.pop() is some(pin) {
+      pins.push(pin)
+    }
+  }
+
+  (pins, grips)
 }
 
 // The greatest distance between two matching points.

@@ -59,6 +59,12 @@ pub fn energy(mesh: Sample, posed: [Point]) -> F64 {
 // however small it is, so the error in its square shrinks only as the energy's square root.
 pub fn rounding(energy: F64) -> F64 { 1e-12 * energy + 1e-13 * energy.sqrt() }
 
+// Where a point goes if it's fastened to a pivot that's moved to `target`, and turned by `angle`.
+pub fn fastened(point: Point, pivot: Point, target: Point, angle: F64) -> Point {
+  (x, y) = (point.x - pivot.x, point.y - pivot.y)
+  target + vec2(x * angle.cos() - y * angle.sin(), x * angle.sin() + y * angle.cos())
+}
+
 // One iteration, for a mesh whose every piece has a pin.
 pub fn iterate(mesh: Sample, pins: [Int], targets: [Point], posed: [Point]) -> List<Point> {
   count = posed.size
