@@ -1,14 +1,16 @@
 // Poses a flat triangle mesh from a few dragged pins, keeping each part as rigid as it can.
 //
-// Set a mesh up once with `Rig.new`, and call `pose` each time that its pins move.
+// Set a mesh up once with `Rig.new`, and call `pose` each time that its pins move. For a mesh
+// with grips, use a `GripRig` in the same way.
 
 pub module
 
-part rules, proofs/puppet
+part grips, rules, proofs/puppet
 
 import vectors { vec2 }
 import ./solver/bending { Body, Descent }
 import ./solver/element { Element }
+import ./solver/grip
 import ./solver/pieces { Partition, Piece, Place }
 
 // A `vectors.Vec2<F64>`, in any unit. The y axis may point up or down.
@@ -56,9 +58,11 @@ pub type Rig {
   pub readonly vertices: List<Point>,
   pub readonly triangles: List<Triangle>,
   pub readonly pins: List<Int>,
+  // Only the rig inside a GripRig has any.
+  grips: List<Grip>,
   elements: List<Element>,
   partition: Partition,
-  // By piece. Only a piece with several pins can bend, so only those have one.
+  // By piece. Only a piece with several handles can bend, so only those have one.
   bodies: List<Body?>,
 }
   claim are_distinct_vertices(@pins, @vertices.size)
@@ -91,6 +95,18 @@ pub fn Rig.new(vertices: [Point], triangles: [Triangle], stiffness: [F64], pins:
 
   claim if fails problem { problem.is_true_of(vertices, triangles, stiffness, pins) }
 
+  elements = checked_elements(vertices, triangles, stiffness, pins)
+  partition = pieces.split(vertices.size, triangles, pins)
+  bodies = bodies_for(partition, vertices, elements, stiffness, pins, grips: [])
+  Rig { vertices, triangles, pins, grips: [], elements, partition, bodies }
+}
+
+fn checked_elements(
+  vertices: [Point],
+  triangles: [Triangle],
+  stiffness: [F64],
+  pins: [Int],
+) -> List<Element> fails SetupError {
   if stiffness.size != triangles.size { fail :wrong_stiffness_count }
   if first_not_finite(vertices) is some(vertex) { fail :vertex_not_finite(vertex) }
   check_pins(pins, vertices.size)
@@ -100,18 +116,28 @@ pub fn Rig.new(vertices: [Point], triangles: [Triangle], stiffness: [F64], pins:
     elements.push(checked_element(vertices, at, corners, stiffness[at]))
   }
 
-  partition = pieces.split(vertices.size, triangles, pins)
+  elements
+}
+
+fn bodies_for(
+  partition: Partition,
+  vertices: [Point],
+  elements: [Element],
+  stiffness: [F64],
+  pins: [Int],
+  grips: [Grip],
+) -> List<Body?> fails SetupError {
   var bodies = List<Body?>()
   for number, piece in partition.pieces {
-    proof pins_are_counted(partition, triangles, pins, number)
-    if piece.pins.size >= 2 and first_too_stiff(piece.triangles, stiffness) is some(at) {
+    proof pins_are_counted(partition, elements.map(each => each.corners), pins, number)
+    if piece.bends() and first_too_stiff(piece.triangles, stiffness) is some(at) {
       fail :too_stiff(at)
     }
 
-    bodies.push(body_for(piece, partition.places, vertices, elements, pins))
+    bodies.push(body_for(piece, partition.places, vertices, elements, pins, grips))
   }
 
-  Rig { vertices, triangles, pins, elements, partition, bodies }
+  bodies
 }
 
 fn first_not_finite(points: [Point]) -> Int? { points.find_where(point => not point.is_finite()) }
@@ -175,13 +201,14 @@ fn body_for(
   vertices: [Point],
   elements: [Element],
   pins: [Int],
+  grips: [Grip],
 ) -> Body? fails SetupError {
   claim if succeeds { is_body_for(result, piece, places, vertices, elements, pins) }
   claim if fails problem {
-    piece.pins.size >= 2 and problem is :unsolvable_piece(vertex) and piece.vertices.has(vertex)
+    piece.bends() and problem is :unsolvable_piece(vertex) and piece.vertices.has(vertex)
   }
 
-  if piece.pins.size < 2 { return none }
+  if not piece.bends() { return none }
   rest = piece.vertices.map(vertex => vertices[vertex])
   own_elements = piece.triangles.map(at => {
     [a, b, c] = elements[at].corners
@@ -189,7 +216,12 @@ fn body_for(
   })
 
   own_pins = piece.pins.map(at => places[pins[at]].index)
-  body = Body.new(rest, own_elements, own_pins) else fail :unsolvable_piece(piece.vertices[0])
+  own_grips = piece.grips.map(at => {
+    Grip { ..grips[at], vertices: grips[at].vertices.map(vertex => places[vertex].index) }
+  })
+
+  body =
+    Body.new(rest, own_elements, own_pins, own_grips) else fail :unsolvable_piece(piece.vertices[0])
   body
 }
 

@@ -19,16 +19,16 @@ pub data Placement { pivot: Point, angle: F64 }
 pub fn Placement.turn(self) -> Rotation { vec2(@angle.cos_full_range(), @angle.sin_full_range()) }
 
 // Where a point of the rest mesh goes if it moves with the grip.
-pub fn Grip.carry(self, point: Point, placement: Placement) -> Point {
-  carried(point, @pivot, placement.turn(), placement.pivot)
+pub fn Placement.carry(self, grip: Grip, point: Point) -> Point {
+  carried(point, grip.pivot, @turn(), @pivot)
 }
 
 // The placement that best fits where a shape has the held vertices.
-pub fn Grip.placement_in(self, rest: [Point], shape: [Point]) -> Placement {
-  (before, after) = (@held_in(rest), @held_in(shape))
+pub fn Placement.of(grip: Grip, rest: [Point], shape: [Point]) -> Placement {
+  (before, after) = (grip.held_in(rest), grip.held_in(shape))
   turn = overall_turn(before, after) else no_rotation
   Placement {
-    pivot: carried(@pivot, centroid(before), turn, centroid(after)),
+    pivot: carried(grip.pivot, centroid(before), turn, centroid(after)),
     angle: turn.y.atan2(turn.x),
   }
 }

@@ -34,7 +34,7 @@ fn fixed_vertices(pins: [Int], grips: [Grip]) -> List<Int> {
 
 // Where a shape has each pin, and then each grip's pivot.
 fn Body.handles_in(self, shape: [Point]) -> List<Point> {
-  @pins.map(pin => shape[pin]) + @grips.map(grip => grip.placement_in(@rest, shape).pivot)
+  @pins.map(pin => shape[pin]) + @grips.map(grip => Placement.of(grip, @rest, shape).pivot)
 }
 
 // The targets in the same order.

@@ -5,14 +5,27 @@ import graph { UnionFind }
 import ./element { Triangle }
 
 // Each list holds positions in the mesh's list of that name, in rising order.
-pub data Piece { vertices: List<Int> = [], triangles: List<Int> = [], pins: List<Int> = [] }
+pub data Piece {
+  vertices: List<Int> = [],
+  triangles: List<Int> = [],
+  pins: List<Int> = [],
+  grips: List<Int> = [],
+}
+
+pub fn Piece.bends(self) -> Bool { @pins.size + @grips.size >= 2 }
 
 // A vertex's piece, and its position in that piece's list of vertices.
 pub data Place { piece: Int, index: Int }
 
 pub data Partition { pieces: List<Piece>, places: List<Place> }
 
-pub fn split(vertex_count: Size, triangles: [Triangle], pins: [Int]) -> Partition {
+// `grips` has one vertex of each grip.
+pub fn split(
+  vertex_count: Size,
+  triangles: [Triangle],
+  pins: [Int],
+  grips: [Int] = [],
+) -> Partition {
   claim result.covers(vertex_count) and result.lists_pins(pins)
   claim result.follows(triangles)
   claim result.lists_vertices() and result.lists_triangles(triangles)
@@ -36,6 +49,7 @@ pub fn split(vertex_count: Size, triangles: [Triangle], pins: [Int]) -> Partitio
 
   for at, triangle in triangles { pieces[places[triangle[0]].piece].triangles.push(at) }
   for at, pin in pins { pieces[places[pin].piece].pins.push(at) }
+  for at, held in grips { pieces[places[held].piece].grips.push(at) }
   Partition { pieces, places }
 }
 

@@ -1,11 +1,15 @@
 // What the tests in this folder share.
 
-import puppet { Pose, Rig }
+import puppet { Grip, GripRig, Pose, Rig }
 import ../solver/samples { Sample }
 import ../solver/textbook
 
 pub fn rig_of(mesh: Sample, pins: [Int]) -> Rig {
   Rig.new(mesh.vertices, mesh.triangles, mesh.stiffness, pins)
+}
+
+pub fn grip_rig_of(mesh: Sample, pins: [Int], grips: [Grip]) -> GripRig {
+  GripRig.new(mesh.vertices, mesh.triangles, mesh.stiffness, pins, grips)
 }
 
 pub fn joined(first: Sample, second: Sample) -> Sample {

@@ -1,0 +1,80 @@
+// Grips are handles that hold a patch of vertices, at a set angle or free to swivel.
+//
+// They have their own rig, pose and errors. A new field in Pose, or a new case in SetupError or
+// PoseError, would stop a caller's pattern or match from compiling.
+
+part of puppet
+
+// A pivot, and the two or more vertices of one piece that it holds. The pivot is any point, placed
+// as in the rest mesh.
+pub type Grip = grip.Grip
+
+// The first number is a grip's position in its list, and any second one is a vertex.
+pub type GripError =
+  | pivot_not_finite(Int)
+  | too_few_vertices(Int)
+  | unknown_vertex(Int, Int)
+  | held_twice(Int, Int)
+  | held_and_pinned(Int, Int)
+  | several_pieces(Int)
+
+GripError is Shown {
+  fn text(self) -> Text {
+    match self {
+      :pivot_not_finite(at) => "the pivot of grip {at} isn't finite"
+      :too_few_vertices(at) => "grip {at} holds fewer than two vertices"
+      :unknown_vertex(at, vertex) => "grip {at} holds vertex {vertex}, which isn't in the mesh"
+      :held_twice(at, vertex) => "grip {at} holds vertex {vertex}, which is already held"
+      :held_and_pinned(at, vertex) => "grip {at} holds vertex {vertex}, which is pinned"
+      :several_pieces(at) => "grip {at} holds vertices of different pieces"
+    }
+  }
+}
+
+// A mesh with its pins and grips, ready to pose. Posing never changes it.
+pub type GripRig { rig: Rig }
+
+pub fn GripRig.vertices(self) -> [Point] { @rig.vertices }
+
+pub fn GripRig.triangles(self) -> [Triangle] { @rig.triangles }
+
+pub fn GripRig.pins(self) -> [Int] { @rig.pins }
+
+pub fn GripRig.grips(self) -> [Grip] { @rig.grips }
+
+// Like `Rig.new`, for a mesh with any number of grips beside its pins.
+pub fn GripRig.new(
+  vertices: [Point],
+  triangles: [Triangle],
+  stiffness: [F64],
+  pins: [Int],
+  grips: [Grip],
+) -> GripRig fails SetupError | GripError {
+  elements = checked_elements(vertices, triangles, stiffness, pins)
+  check_grips(grips, pins, vertices.size)
+  partition = pieces.split(vertices.size, triangles, pins, grips.map(each => each.vertices[0]))
+  if first_across_pieces(grips, partition.places) is some(at) { fail GripError.several_pieces(at) }
+  bodies = bodies_for(partition, vertices, elements, stiffness, pins, grips)
+  GripRig { rig: Rig { vertices, triangles, pins, grips, elements, partition, bodies } }
+}
+
+fn check_grips(grips: [Grip], pins: [Int], vertex_count: Size) fails GripError {
+  pinned = Set.of(pins)
+  var is_held = List.filled(vertex_count, false)
+  for at, each in grips {
+    if not each.pivot.is_finite() { fail :pivot_not_finite(at) }
+    if each.vertices.size < 2 { fail :too_few_vertices(at) }
+    for vertex in each.vertices {
+      if not (0 <= vertex < vertex_count) { fail :unknown_vertex(at, vertex) }
+      if pinned.has(vertex) { fail :held_and_pinned(at, vertex) }
+      if is_held[vertex] { fail :held_twice(at, vertex) }
+      is_held[vertex] = true
+    }
+  }
+}
+
+fn first_across_pieces(grips: [Grip], places: [Place]) -> Int? {
+  grips.find_where(each => {
+    each.vertices.any(vertex => places[vertex].piece != places[each.vertices[0]].piece)
+  })
+}
