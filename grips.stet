@@ -9,6 +9,10 @@ part of puppet
 // as in the rest mesh.
 pub type Grip = grip.Grip
 
+// Where a grip's pivot is to go. The angle is in radians from rest, and turns the x axis toward the
+// y axis.
+pub type GripTarget = grip.GripTarget
+
 // The first number is a grip's position in its list, and any second one is a vertex.
 pub type GripError =
   | pivot_not_finite(Int)
@@ -77,4 +81,85 @@ fn first_across_pieces(grips: [Grip], places: [Place]) -> Int? {
   grips.find_where(each => {
     each.vertices.any(vertex => places[vertex].piece != places[each.vertices[0]].piece)
   })
+}
+
+// The fields of a Pose, and each grip's angle.
+pub data GripPose {
+  vertices: List<Point>,
+  strain: List<F64>,
+  flipped: List<Int>,
+  energies: List<F64>,
+  is_settled: Bool,
+  angles: List<F64>,
+}
+
+// A number is a grip's position in its list.
+pub type GripTargetError =
+  | wrong_grip_target_count
+  | grip_target_not_finite(Int)
+  | angle_not_finite(Int)
+
+GripTargetError is Shown {
+  fn text(self) -> Text {
+    match self {
+      :wrong_grip_target_count => "there has to be one target for each grip"
+      :grip_target_not_finite(at) => "the target of grip {at} isn't finite"
+      :angle_not_finite(at) => "the angle of grip {at} isn't finite"
+    }
+  }
+}
+
+// Like `Rig.pose`, with a target for each grip too, in the same order as the grips.
+pub fn GripRig.pose(
+  self,
+  targets: [Point],
+  grip_targets: [GripTarget],
+  options: Options = Options {},
+) -> GripPose fails PoseError | GripTargetError {
+  @solve(none, targets, grip_targets, options)
+}
+
+// Like `Rig.pose_from`, with a target for each grip too.
+pub fn GripRig.pose_from(
+  self,
+  start: [Point],
+  targets: [Point],
+  grip_targets: [GripTarget],
+  options: Options = Options {},
+) -> GripPose fails PoseError | GripTargetError {
+  @rig.check_start(start)
+  @solve(start, targets, grip_targets, options)
+}
+
+fn GripRig.solve(
+  self,
+  start: [Point]?,
+  targets: [Point],
+  grip_targets: [GripTarget],
+  options: Options,
+) -> GripPose fails PoseError | GripTargetError {
+  check_grip_targets(grip_targets, @rig.grips.size)
+  (pose, angles) = @rig.solve(start, targets, grip_targets, options)
+  Pose { vertices, strain, flipped, energies, is_settled } = take pose
+  GripPose { vertices, strain, flipped, energies, is_settled, angles }
+}
+
+fn check_grip_targets(grip_targets: [GripTarget], grip_count: Size) fails GripTargetError {
+  if grip_targets.size != grip_count { fail :wrong_grip_target_count }
+  for at, target in grip_targets {
+    if not target.pivot.is_finite() { fail :grip_target_not_finite(at) }
+    if not target.angle.is_finite() { fail :angle_not_finite(at) }
+  }
+}
+
+// Where each grip has ended up. One that's its piece's only handle had no search.
+fn Rig.place_grips(self, grip_targets: [GripTarget], descents: [Descent?]) -> List<Placement> {
+  var placements =
+    grip_targets.map(target => Placement { pivot: target.pivot, angle: target.angle })
+  for number, search in descents {
+    descent = search else continue
+    for slot, at in @partition.pieces[number].grips { placements[at] = descent.placements()[slot] }
+  }
+
+  placements
 }

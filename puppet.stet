@@ -10,7 +10,7 @@ part grips, rules, proofs/puppet
 import vectors { vec2 }
 import ./solver/bending { Body, Descent }
 import ./solver/element { Element }
-import ./solver/grip
+import ./solver/grip { Placement }
 import ./solver/pieces { Partition, Piece, Place }
 
 // A `vectors.Vec2<F64>`, in any unit. The y axis may point up or down.
@@ -278,7 +278,7 @@ pub fn Rig.pose(self, targets: [Point], options: Options = Options {}) -> Pose f
 
   claim if fails problem { @is_wrong_with(problem, none, targets) }
 
-  @solve(none, targets, options)
+  @solve(none, targets, [], options).0
 }
 
 // Like `pose`, but carries on from the vertices of an earlier pose, even one with other pins. Use
@@ -297,14 +297,27 @@ pub fn Rig.pose_from(self, start: [Point], targets: [Point], options: Options = 
 
   claim if fails problem { @is_wrong_with(problem, start, targets) }
 
-  if start.size != @vertices.size { fail :wrong_start_count }
-  if first_not_finite(start) is some(vertex) { fail :start_not_finite(vertex) }
-  @solve(start, targets, options)
+  @check_start(start)
+  @solve(start, targets, [], options).0
 }
 
-fn Rig.solve(self, start: [Point]?, targets: [Point], options: Options) -> Pose fails PoseError {
+fn Rig.check_start(self, start: [Point]) fails PoseError {
+  if start.size != @vertices.size { fail :wrong_start_count }
+  if first_not_finite(start) is some(vertex) { fail :start_not_finite(vertex) }
+}
+
+// Returns the pose, and each grip's angle in it.
+fn Rig.solve(
+  self,
+  start: [Point]?,
+  targets: [Point],
+  grip_targets: [GripTarget],
+  options: Options,
+) -> (Pose, List<F64>) fails PoseError {
+  require grip_targets.size == @grips.size
+
   claim if succeeds {
-    @keeps_the_rules(targets, result) and stops_in_time(result, options)
+    @keeps_the_rules(targets, result.0) and stops_in_time(result.0, options)
   }
 
   claim if fails problem { @is_wrong_with(problem, none, targets) }
@@ -312,10 +325,12 @@ fn Rig.solve(self, start: [Point]?, targets: [Point], options: Options) -> Pose 
   if targets.size != @pins.size { fail :wrong_target_count }
   if first_not_finite(targets) is some(at) { fail :target_not_finite(at) }
 
-  var descents = List.filled_by(@bodies.size, piece => @begin(piece, start, targets, options))
+  var descents =
+    List.filled_by(@bodies.size, piece => @begin(piece, start, targets, grip_targets, options))
   energies = bending.descend(@bodies, edit descents, options.max_iterations)
   prove @are_searches_for(targets, descents)
-  vertices = @place_vertices(targets, descents)
+  placements = @place_grips(grip_targets, descents)
+  vertices = @place_vertices(targets, placements, descents)
   proof energies_agree(self, targets, descents, vertices, descents.size)
   strain = @elements.map(each => each.strain(vertices))
   if first_not_finite(vertices) is not none or not all_finite(strain) or not all_finite(energies) {
@@ -323,29 +338,44 @@ fn Rig.solve(self, start: [Point]?, targets: [Point], options: Options) -> Pose 
   }
 
   flipped = @flipped_in(vertices)
-  Pose { vertices, strain, flipped, energies, is_settled: bending.are_settled(descents) }
+  pose = Pose { vertices, strain, flipped, energies, is_settled: bending.are_settled(descents) }
+  (pose, placements.map(placement => placement.angle))
 }
 
 fn all_finite(numbers: [F64]) -> Bool { numbers.all(number => number.is_finite()) }
 
 // Runs a piece's first iteration, if it's one that bends.
-fn Rig.begin(self, piece: Int, start: [Point]?, targets: [Point], options: Options) -> Descent? {
+fn Rig.begin(
+  self,
+  piece: Int,
+  start: [Point]?,
+  targets: [Point],
+  grip_targets: [GripTarget],
+  options: Options,
+) -> Descent? {
   require 0 <= piece < @bodies.size, targets.size == @pins.size
 
   claim @is_search_for(piece, targets, result)
 
   body = try @bodies[piece]
   own_targets = @partition.pieces[piece].pins.map(at => targets[at])
+  own_grip_targets = @partition.pieces[piece].grips.map(at => grip_targets[at])
   shape = if start is some(earlier) {
     @partition.pieces[piece].vertices.map(vertex => earlier[vertex])
   } else {
     body.rest
   }
 
-  Descent.new(body, body.rigid_fit(shape, own_targets), own_targets, options.tolerance)
+  fitted = body.rigid_fit(shape, own_targets, own_grip_targets)
+  Descent.new(body, fitted, own_targets, options.tolerance, own_grip_targets)
 }
 
-fn Rig.place_vertices(self, targets: [Point], descents: [Descent?]) -> List<Point> {
+fn Rig.place_vertices(
+  self,
+  targets: [Point],
+  placements: [Placement],
+  descents: [Descent?],
+) -> List<Point> {
   require targets.size == @pins.size
 
   claim result.size == @vertices.size
@@ -354,20 +384,29 @@ fn Rig.place_vertices(self, targets: [Point], descents: [Descent?]) -> List<Poin
   claim @lone_pins_carry(targets, result)
   claim if @are_searches_for(targets, descents) { @takes_positions_from(descents, result) }
 
-  var placed = List.filled_by(@vertices.size, vertex => @place(vertex, targets, descents))
+  var placed =
+    List.filled_by(@vertices.size, vertex => @place(vertex, targets, placements, descents))
 
   // Adding a lone pin's movement to its position can round to just beside its target.
   for at, pin in @pins { placed[pin] = targets[at] }
   placed
 }
 
-fn Rig.place(self, vertex: Int, targets: [Point], descents: [Descent?]) -> Point {
+fn Rig.place(
+  self,
+  vertex: Int,
+  targets: [Point],
+  placements: [Placement],
+  descents: [Descent?],
+) -> Point {
   place = @partition.places[vertex]
-  match @partition.pieces[place.piece].pins {
-    [] => @vertices[vertex]
-    [only] => @vertices[vertex] + (targets[only] - @vertices[@pins[only]])
+  piece = @partition.pieces[place.piece]
+  match (piece.pins[..], piece.grips[..]) {
+    ([], []) => @vertices[vertex]
+    ([only], []) => @vertices[vertex] + (targets[only] - @vertices[@pins[only]])
+    ([], [only]) => placements[only].carry(@grips[only], @vertices[vertex])
     else => {
-      descent = descents[place.piece] else panic("a piece with several pins has a body")
+      descent = descents[place.piece] else panic("a piece with several handles has a body")
       descent.positions()[place.index]
     }
   }

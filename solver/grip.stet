@@ -4,12 +4,9 @@ import vectors { vec2 }
 import ./element { Point, Rotation, no_rotation }
 import ./rigid { carried, centroid, overall_turn }
 
-// A handle that holds two or more vertices of one piece. Its pivot is any point, placed as in the
-// rest mesh.
+// The package's callers use these two, and grips.stet describes them.
 pub data Grip { pivot: Point, vertices: List<Int> }
 
-// Where a grip's pivot is to go. The angle is in radians from rest, and turns the x axis toward the
-// y axis.
 pub data GripTarget { pivot: Point, angle: F64 }
 
 // Where a grip's pivot is, and how far the grip has turned from rest.

@@ -1,8 +1,16 @@
 // Grips, as a caller sees them.
 
-import puppet { Grip, GripError, GripRig, Point, SetupError, point }
-import ../solver/samples { Sample }
-import ./helpers { grip_rig_of, joined }
+import math { pi }
+import puppet {
+  Grip, GripError, GripPose, GripRig, GripTarget, GripTargetError, Options, Point, Pose, PoseError,
+  SetupError, point,
+}
+import random
+import ../solver/samples { Sample, distance }
+import ../solver/textbook
+import ./helpers {
+  expect_held, expect_true_report, grip_between, grip_rig_of, joined, last_energy, rig_of, set_at,
+}
 
 // The unit squares from (0, 0) to (10, 2), with a grip on the six vertices at each end.
 const bar = samples.bar(10, 2)
@@ -49,4 +57,89 @@ test "a bad mesh is refused with grips too, which count toward making a piece be
   expect grip_rig_of(mesh, [], [left]) succeeds
   expect grip_rig_of(mesh, [16], [left]) fails SetupError.too_stiff(20)
   expect grip_rig_of(mesh, [], [left, right]) fails SetupError.too_stiff(20)
+}
+
+test "bad targets for grips are refused, and so are bad pin targets and starts" {
+  rig = grip_rig_of(bar, [], [left, right])
+  (good, bad) = (set_at(0.5, 1.0, 0.0), each(F64.nan(), F64.infinity()))
+  too_few_or_many = List.filled(each(0, 1, 3), good)
+  expect rig.pose([], too_few_or_many) fails GripTargetError.wrong_grip_target_count
+  expect rig.pose([], [good, set_at(1.0, bad, 0.0)]) fails GripTargetError.grip_target_not_finite(1)
+  expect rig.pose([], [good, set_at(1.0, 1.0, bad)]) fails GripTargetError.angle_not_finite(1)
+  expect rig.pose_from(bar.vertices, [], [good]) fails GripTargetError.wrong_grip_target_count
+  expect rig.pose([good.pivot], [good, good]) fails PoseError.wrong_target_count
+  expect rig.pose_from([], [], [good, good]) fails PoseError.wrong_start_count
+  expect "{GripTargetError.grip_target_not_finite(7)}" == "the target of grip 7 isn't finite"
+  expect "{GripTargetError.angle_not_finite(7)}" == "the angle of grip 7 isn't finite"
+}
+
+// Poses a rig that has no pins, and expects it to settle without flips.
+fn settled(rig: GripRig, start: [Point]?, grip_targets: [GripTarget]) -> GripPose {
+  pose = if start is some(earlier) {
+    rig.pose_from(earlier, [], grip_targets)
+  } else {
+    rig.pose([], grip_targets)
+  }
+
+  expect pose.is_settled and pose.flipped.is_empty()
+  expect_held(rig, grip_targets, pose)
+  pose
+}
+
+fn is_near(found: Point, x: F64, y: F64) -> Bool { (found - point(x, y)).length() < 0.01 }
+
+test "a piece with one grip moves and turns with it as a whole, whatever the start" {
+  start: List<Point>? = each(none, bar.vertices.map(vertex => vertex.perpendicular() * 3.0))
+  pose = settled(grip_rig_of(bar, [], [right]), start, [set_at(20.0, 5.0, pi / 2.0)])
+  expect (pose.vertices[0] - point(21.0, -4.5)).length() < 1e-9
+  expect pose.strain.all(strain => strain < 1e-9) and pose.energies == [0.0]
+}
+
+// The bar's vertices at (10, 0) and (5, 1).
+const corner = 30
+const middle = 16
+
+fn lifted_bar(start: [Point]?, angle: F64) -> GripPose {
+  settled(grip_rig_of(bar, [], [left, right]), start, [
+    set_at(0.5, 1.0, 0.0),
+    set_at(7.0, 6.0, angle),
+  ])
+}
+
+test "a bar bends to meet the angles of its grips" {
+  (turned, level) = (lifted_bar(none, pi / 2.0), lifted_bar(none, 0.0))
+  expect is_near(turned.vertices[corner], 8.0, 6.5)
+    and is_near(turned.vertices[middle], 4.881, 2.178)
+  expect is_near(level.vertices[corner], 7.5, 5.0) and is_near(level.vertices[middle], 3.75, 3.5)
+  expect (last_energy(turned) - 0.4201).abs() < 0.001 and (last_energy(level) - 0.815).abs() < 0.001
+}
+
+test "a set angle may be any finite number" {
+  angle = each(-100.0, 1e16, -F64.max_value())
+  grips: List<Grip> = each([right], [right, left])
+  pose =
+    grip_rig_of(bar, [], grips).pose([], grips.map(grip => GripTarget { pivot: grip.pivot, angle }))
+  turn = point(angle.cos_full_range(), angle.sin_full_range())
+  expect pose.angles[0] == angle and (pose.vertices[30] - pose.vertices[27] - turn).length() < 1e-9
+}
+
+// Curls a strip of 20 squares by a twentieth of a half turn in each frame.
+fn curled_strip(frames: Int) -> GripPose {
+  strip = samples.bar(20, 1)
+  ends = [0.0, 20.0].map(x => grip_between(strip, x, x, pivot: point(x, 0.5)))
+  rig = grip_rig_of(strip, [], ends)
+  var pose = settled(rig, none, [set_at(0.0, 0.5, 0.0), set_at(20.0, 0.5, 0.0)])
+  for frame in 1..=frames {
+    angle = F64(frame) / 20.0 * pi
+    tip = set_at(20.0 * angle.sin() / angle, 0.5 + 20.0 * (1.0 - angle.cos()) / angle, angle)
+    pose = settled(rig, pose.vertices, [set_at(0.0, 0.5, 0.0), tip])
+  }
+
+  pose
+}
+
+test "a strip curls up as a grip turns past a half turn" {
+  pose = curled_strip(frames: 30)
+  expect pose.angles[1] == 1.5 * pi and is_near(pose.vertices[20], 3.355, 8.088)
+  expect (last_energy(pose) - 0.4095).abs() < 0.001
 }

@@ -1,6 +1,6 @@
 // What the tests in this folder share.
 
-import puppet { Grip, GripRig, Pose, Rig }
+import puppet { Grip, GripPose, GripRig, GripTarget, Point, Pose, Rig, point }
 import ../solver/samples { Sample }
 import ../solver/textbook
 
@@ -34,4 +34,27 @@ pub fn expect_true_report(mesh: Sample, pose: Pose) {
   expect pose.strain.size == mesh.triangles.size and pose.flipped == flipped
   energy = textbook.energy(mesh, pose.vertices)
   expect (pose.energies[pose.energies.size - 1] - energy).abs() <= textbook.rounding(energy)
+}
+
+pub fn set_at(x: F64, y: F64, angle: F64) -> GripTarget { GripTarget { pivot: point(x, y), angle } }
+
+// A grip on all the vertices that are from `low` to `high` along the x axis.
+pub fn grip_between(mesh: Sample, low: F64, high: F64, pivot: Point) -> Grip {
+  all = List.filled_by(mesh.vertices.size, at => at)
+  Grip { pivot, vertices: all.filter(at => low <= mesh.vertices[at].x <= high) }
+}
+
+pub fn last_energy(pose: GripPose) -> F64 { pose.energies[pose.energies.size - 1] }
+
+// Each grip is on its target and at its reported angle, which is the one that was set.
+pub fn expect_held(rig: GripRig, grip_targets: [GripTarget], pose: GripPose) {
+  expect pose.angles.size == grip_targets.size
+  for at, grip in rig.grips() {
+    (target, angle) = (grip_targets[at], pose.angles[at])
+    expect angle == target.angle
+    for vertex in grip.vertices {
+      place = textbook.fastened(rig.vertices()[vertex], grip.pivot, target.pivot, angle)
+      expect (pose.vertices[vertex] - place).length() < 1e-9
+    }
+  }
 }

@@ -1,0 +1,108 @@
+// Generated meshes with both pins and grips.
+
+import puppet { Grip, GripPose, GripRig, GripTarget, Options, Point, Pose, point }
+import random { Rng }
+import ../solver/samples { Sample, distance }
+import ../solver/textbook
+import ./helpers { expect_held, expect_true_report, grip_rig_of, joined, last_energy, rig_of }
+
+data Scene {
+  mesh: Sample,
+  pins: List<Int> = [],
+  grips: List<Grip> = [],
+  targets: List<Point> = [],
+  grip_targets: List<GripTarget> = [],
+}
+
+fn random_scene(edit rng: Rng) -> Scene {
+  mesh = samples.ragged_bar(edit rng)
+  (pins, grips) = mesh.random_handles(edit rng)
+  targets = mesh.random_targets(pins, edit rng)
+  grip_targets = grips.map(grip => {
+    GripTarget { pivot: grip.pivot + point(rng.normal(), rng.normal()), angle: 2.0 * rng.normal() }
+  })
+
+  Scene { mesh, pins, grips, targets, grip_targets }
+}
+
+fn Scene.rig(self) -> GripRig { grip_rig_of(@mesh, @pins, @grips) }
+
+fn Scene.pose(self, options: Options = Options {}) -> GripPose {
+  @rig().pose(@targets, @grip_targets, options)
+}
+
+fn without_angles(pose: GripPose) -> Pose {
+  GripPose { vertices, strain, flipped, energies, is_settled, angles: _ } = pose
+  Pose { vertices, strain, flipped, energies, is_settled }
+}
+
+test "after each iteration the handles hold, the report is true, and energy hasn't risen" (
+  seed: u32,
+) {
+  var rng = random.new(seed), earlier = F64.infinity()
+  scene = random_scene(edit rng)
+  for limit in 1..=12 {
+    pose = scene.pose(Options { max_iterations: limit })
+    expect scene.pins.map(pin => pose.vertices[pin]) == scene.targets
+    expect_held(scene.rig(), scene.grip_targets, pose)
+    expect_true_report(scene.mesh, without_angles(pose))
+    energy = textbook.energy(scene.mesh, pose.vertices)
+    expect energy <= earlier + textbook.rounding(earlier)
+    earlier = energy
+  }
+}
+
+test "handles that are at rest leave the mesh exactly as it was" (seed: u32) {
+  var rng = random.new(seed)
+  var scene = random_scene(edit rng)
+  scene.grips[0].pivot *= each(1.0, 1e9, 1e300)
+  scene.targets = scene.pins.map(pin => scene.mesh.vertices[pin])
+  scene.grip_targets = scene.grips.map(grip => GripTarget { pivot: grip.pivot, angle: 0.0 })
+  pose = scene.pose()
+  expect pose.vertices == scene.mesh.vertices and pose.angles.all(angle => angle == 0.0)
+  expect pose.energies == [0.0] and pose.is_settled
+}
+
+test "each piece is posed as if it were alone, wherever its grips are in the list" (seed: u32) {
+  var rng = random.new(seed), grips = List<(Grip, GripTarget, F64)>(), expected = List<Point>()
+  var whole = Scene { mesh: Sample { vertices: [], triangles: [], stiffness: [] } }
+  options = Options { max_iterations: 20 }
+  for _ in 0..4 {
+    var piece = random_scene(edit rng)
+    if rng.chance(0.3) {
+      piece = Scene {
+        mesh: piece.mesh,
+        grips: [piece.grips[0]],
+        grip_targets: [piece.grip_targets[0]],
+      }
+    }
+
+    // Each piece's grips keep their order, in which sums are rounded.
+    (alone, first) = (piece.pose(options), whole.mesh.vertices.size)
+    var slot = 0
+    for at, grip in piece.grips {
+      moved = Grip { ..grip, vertices: grip.vertices.map(vertex => first + vertex) }
+      slot += rng.below(grips.size - slot + 1)
+      grips.insert(slot, (moved, piece.grip_targets[at], alone.angles[at]))
+      slot += 1
+    }
+
+    whole.pins.extend(piece.pins.map(pin => first + pin))
+    whole.targets.extend(piece.targets)
+    whole.mesh = joined(whole.mesh, piece.mesh)
+    expected.extend(alone.vertices)
+  }
+
+  whole.grips = grips.map(each => each.0)
+  whole.grip_targets = grips.map(each => each.1)
+  pose = whole.pose(options)
+  expect pose.vertices == expected and pose.angles == grips.map(each => each.2)
+}
+
+test "a GripRig that has no grips poses as a Rig does" (seed: u32) {
+  var rng = random.new(seed)
+  mesh = samples.ragged_bar(edit rng)
+  pins = mesh.random_pins(edit rng)
+  targets = mesh.random_targets(pins, edit rng)
+  expect without_angles(Scene { mesh, pins, targets }.pose()) == rig_of(mesh, pins).pose(targets)
+}
