@@ -9,8 +9,8 @@ part of puppet
 // as in the rest mesh.
 pub type Grip = grip.Grip
 
-// Where a grip's pivot is to go. The angle is in radians from rest, and turns the x axis toward the
-// y axis.
+// Where a grip's pivot is to go, and its angle, which is in radians from rest and turns the x axis
+// toward the y axis. With an angle of none, the grip is free, and swivels to a low point.
 pub type GripTarget = grip.GripTarget
 
 // The first number is a grip's position in its list, and any second one is a vertex.
@@ -90,6 +90,7 @@ pub data GripPose {
   flipped: List<Int>,
   energies: List<F64>,
   is_settled: Bool,
+  // A set angle is as it was given, and a free one is from −π to π.
   angles: List<F64>,
 }
 
@@ -119,7 +120,8 @@ pub fn GripRig.pose(
   @solve(none, targets, grip_targets, options)
 }
 
-// Like `Rig.pose_from`, with a target for each grip too.
+// Like `Rig.pose_from`, with a target for each grip too. A free grip carries on from the angle that
+// its vertices have in `start`.
 pub fn GripRig.pose_from(
   self,
   start: [Point],
@@ -148,14 +150,13 @@ fn check_grip_targets(grip_targets: [GripTarget], grip_count: Size) fails GripTa
   if grip_targets.size != grip_count { fail :wrong_grip_target_count }
   for at, target in grip_targets {
     if not target.pivot.is_finite() { fail :grip_target_not_finite(at) }
-    if not target.angle.is_finite() { fail :angle_not_finite(at) }
+    if target.angle is some(angle) and not angle.is_finite() { fail :angle_not_finite(at) }
   }
 }
 
 // Where each grip has ended up. One that's its piece's only handle had no search.
 fn Rig.place_grips(self, grip_targets: [GripTarget], descents: [Descent?]) -> List<Placement> {
-  var placements =
-    grip_targets.map(target => Placement { pivot: target.pivot, angle: target.angle })
+  var placements = grip_targets.map(target => Placement.at(target, free_angle: 0.0))
   for number, search in descents {
     descent = search else continue
     for slot, at in @partition.pieces[number].grips { placements[at] = descent.placements()[slot] }

@@ -13,7 +13,8 @@ import random
 import vectors { vec2 }
 import ./curvature
 import ./element {
-  Element, Point, Rotation, Triangle, energy_sum, no_rotation, rotation_by, rotation_toward,
+  Deformation, Element, Point, Rotation, Triangle, energy_sum, no_rotation, rotation_by,
+  rotation_toward,
 }
 import ./grip { Grip, GripTarget, Placement }
 import ./hanging
@@ -91,7 +92,7 @@ pub fn Body.new(
 
   network = try Network.factor(is_fixed, edges)
   hanging_parts = hanging.find(rest.size, elements, fixed)
-  mounts = find_mounts(rest.size, elements, grips)
+  mounts = find_mounts(rest, elements, grips)
   var body = Body {
     rest,
     elements,
@@ -105,6 +106,7 @@ pub fn Body.new(
     hanging_parts,
   }
 
+  for number in 0..body.mounts.size { body.mounts[number].resistance = body.measure_grip(number) }
   body.turning_zones =
     body.stiff_zones().first_items(max_turning_zones).map(zone => body.try_turning(zone))
   body
@@ -124,20 +126,28 @@ fn Body.stiff_zones(self) -> List<Zone> {
     .map(zone => Zone { ..zone, triangles: zone.triangles.map(at => active[at]) })
 }
 
-// Measures a zone's resistance by giving it a quarter turn, while all other rotations are held.
 fn Body.try_turning(self, zone: Zone) -> TurningZone {
+  // Almost nothing resists a zone with a tiny joint, so without a floor rounding would spin it.
+  TurningZone {
+    triangles: zone.triangles,
+    resistance: max(@resistance_to(zone.triangles, []), zone.soft_weight / 1000.0),
+  }
+}
+
+// Gives some triangles and grips a quarter turn, while all others are held, and measures how hard
+// that is.
+fn Body.resistance_to(self, triangles: [Int], grips: [Int]) -> F64 {
   var rotations = List.filled(@elements.size, no_rotation)
-  for at in zone.triangles { rotations[at] = no_rotation.perpendicular() }
-  positions = @best_fit(@rest, rotations).positions
+  var placements = @grips.map(grip => Placement { pivot: grip.pivot, angle: 0.0 })
+  for at in triangles { rotations[at] = no_rotation.perpendicular() }
+  for number in grips { placements[number].angle = math.pi / 2.0 }
+  @turn_held_triangles(edit rotations, placements)
+  positions = @best_fit(@with_grips_at(@rest, placements), rotations, placements).positions
   energy = math.sum_of_pairs(@elements, rotations, (element, rotation) => {
     element.weight() * element.deformation(positions).minus(rotation).size_squared()
   })
 
-  // Almost nothing resists a zone with a tiny joint, so without a floor rounding would spin it.
-  TurningZone {
-    triangles: zone.triangles,
-    resistance: max(energy / 2.0, zone.soft_weight / 1000.0),
-  }
+  energy / 2.0
 }
 
 // A shape of the piece, turned and moved as a whole to bring its handles nearest to their targets.
@@ -156,14 +166,19 @@ pub fn Body.rigid_fit(
 }
 
 // A misfit is the conformal part of a triangle's deformation, less the rotation that it was given.
-type Fit { positions: List<Point>, misfits: List<Point> }
+type Fit { positions: List<Point>, misfits: List<Point>, reactions: List<Point> }
 
 // Finds the positions that best agree with the rotations, leaving pinned and held vertices alone.
 //
 // It solves for a correction, so rounding errors shrink with the forces and don't build up. The
 // misfits follow from that correction too. Measured from the rounded positions, they'd give a stiff
 // zone a torque that depends on how far it is from the origin.
-fn Body.best_fit(self, take positions: List<Point>, rotations: [Rotation]) -> Fit {
+fn Body.best_fit(
+  self,
+  take positions: List<Point>,
+  rotations: [Rotation],
+  placements: [Placement],
+) -> Fit {
   claim @pins_stay(old positions, result.positions)
 
   still = vec2(0.0, 0.0)
@@ -182,12 +197,14 @@ fn Body.best_fit(self, take positions: List<Point>, rotations: [Rotation]) -> Fi
     misfits[at] += element.deformation(movements).conformal_part()
   }
 
+  reactions = @reactions(positions, movements, rotations, placements)
+
   // Even adding 0 would change a pin that's at -0.
   for at, movement in movements {
     if movement != still { positions[at] += movement }
   }
 
-  Fit { positions, misfits }
+  Fit { positions, misfits, reactions }
 }
 
 fn Body.best_rotations(self, positions: [Point]) -> List<Rotation> {
@@ -236,7 +253,8 @@ type Iterate {
   // The energy of those positions, with each triangle given its best rotation.
   energy: F64 = 0.0,
   mean_strain: F64 = 0.0,
-  // For each triangle, half the first and second derivatives of the energy by its rotation's angle.
+  reactions: List<Point>,
+  // For each triangle and grip, half the first and second derivatives of the energy by its angle.
   torques: List<F64> = [],
   resistances: List<F64> = [],
   // A rotation that's opposite to its best one has no torque either, so that's noted separately.
@@ -253,8 +271,9 @@ fn Body.iterate(
   claim identical(result.energy, energy_sum(@elements, result.positions))
 
   @turn_held_triangles(edit rotations, placements)
-  Fit { positions, misfits } = @best_fit(@with_grips_at(from, placements), rotations)
-  var next = Iterate { positions, rotations, placements }
+  Fit { positions, misfits, reactions } =
+    @best_fit(@with_grips_at(from, placements), rotations, placements)
+  var next = Iterate { positions, rotations, placements, reactions }
   for at, element in @elements {
     invariant identical(next.energy, energy_sum(@elements[..at], next.positions))
 
@@ -271,6 +290,7 @@ fn Body.iterate(
   }
 
   @hold_idle_triangles(edit next.torques)
+  @add_grip_slots(edit next)
   next
 }
 
@@ -284,13 +304,17 @@ fn Body.hold_idle_triangles(self, edit torques: [F64]) {
   }
 }
 
-// The iteration that follows from turning each triangle's rotation by an angle.
+// The iteration that follows from turning each triangle's rotation, and each free grip, by an
+// angle.
 fn Body.turned(self, state: Iterate, turns: [F64]) -> Iterate {
   claim @pins_stay(state.positions, result.positions)
   claim identical(result.energy, energy_sum(@elements, result.positions))
 
-  rotations = List.filled_by(turns.size, at => state.rotations[at].rotate(rotation_by(turns[at])))
-  @iterate(state.positions, rotations, state.placements)
+  rotations =
+    List.filled_by(@elements.size, at => state.rotations[at].rotate(rotation_by(turns[at])))
+  placements =
+    List.filled_by(@grips.size, at => state.placements[at].swiveled(turns[@elements.size + at]))
+  @iterate(state.positions, rotations, placements)
 }
 
 // Whether the angles that the triangles still want to turn by are small beside the mean strain.
@@ -349,7 +373,7 @@ pub fn Descent.new(
   goals = handle_targets(targets, grip_targets)
   are_handles_still = body.handles_in(start) == goals
   rotations = body.first_rotations(start, goals)
-  placements = grip_targets.map(target => Placement { pivot: target.pivot, angle: target.angle })
+  placements = body.first_placements(start, grip_targets)
   tip = body.first_tip(rotations)
   for at, pin in body.pins { start[pin] = targets[at] }
   latest = body.iterate(start, rotations, placements)
@@ -359,6 +383,8 @@ pub fn Descent.new(
     descent.improve_on(body, body.with_grips_at(start, placements))
   }
 
+  // Fitting the rotations swivels no grip, and a caller may allow just one iteration in each frame.
+  if descent.latest.has_free_grip() and not descent.is_settled { descent.advance(body) }
   if descent.is_settled { descent.leave_balance(body, thorough_steps) }
   descent
 }
@@ -421,7 +447,8 @@ fn Descent.advance(edit self, body: Body) {
 
   if @look_ahead(body) { return }
   @history = History.new()
-  next = body.iterate(@latest.positions, body.best_rotations(@latest.positions), @latest.placements)
+  rotations = body.best_rotations(@latest.positions)
+  next = body.swivel_grips(body.iterate(@latest.positions, rotations, @latest.placements))
 
   // Only rounding can stop this step from lowering the energy, so there's no more to gain.
   if next.energy < @latest.energy { @accept(body, next) } else { @is_settled = true }

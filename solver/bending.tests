@@ -41,7 +41,7 @@ test "with set grips they match the textbook's with a pin at each held vertex" (
 
   var fixed = copy pins, places = copy targets
   for at, grip in grips {
-    GripTarget { pivot, angle } = grip_targets[at]
+    (pivot, angle) = (grip_targets[at].pivot, grip_targets[at].angle else panic("it's set"))
     for vertex in grip.vertices {
       fixed.push(vertex)
       places.push(textbook.fastened(mesh.vertices[vertex], grip.pivot, pivot, angle))
@@ -81,18 +81,18 @@ test "a descent settles where the textbook's method stays" {
 test "the torques against small turns are those that making the turns would add" (seed: u32) {
   var rng = random.new(seed)
   mesh = samples.ragged_bar(edit rng)
-  pins = mesh.random_pins(edit rng)
-  body = body_of(mesh, pins)
-  state = Descent.new(body, mesh.vertices, mesh.random_targets(pins, edit rng), 0.0).latest
-  squeezes = body.squeezes(state, margin: 0.0)
-  levers = List.filled_by(squeezes.size, at => {
-    Lever.new(body.elements[at], state.rotations[at], squeezes[at])
-  })
+  (pins, grips) = each((mesh.random_pins(edit rng), List<Grip>()), mesh.random_handles(edit rng))
+  grip_targets = grips.map(grip => samples.random_grip_target(grip, edit rng))
+  body = body_of(mesh, pins, grips)
+  targets = mesh.random_targets(pins, edit rng)
+  state = Descent.new(body, mesh.vertices, targets, 0.0, grip_targets).latest
+  levers = body.levers(state, body.squeezes(state, margin: 0.0))
 
-  turns = levers.map(_ => rng.normal())
+  var turns = state.torques.map(_ => rng.normal())
+  body.hold_idle_triangles(edit turns)
   before = body.turned(state, turns.map(turn => turn * -1e-5))
   after = body.turned(state, turns.map(turn => turn * 1e-5))
-  for at, torque in body.torques_against(turns, levers) {
+  for at, torque in body.torques_against(state, turns, levers) {
     expect ((after.torques[at] - before.torques[at]) / 2e-5 - torque).abs() < 1e-5
   }
 }

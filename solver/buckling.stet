@@ -27,9 +27,7 @@ fn Body.buckle(self, state: Iterate, tolerance: F64, steps: Int) -> Iterate? {
   margin = max(tolerance, least_margin) * min(state.mean_strain, max_counted_strain)
   squeezes = @squeezes(state, margin)
   if not squeezes.any(squeeze => squeeze > 0.0) { return none }
-  levers = List.filled_by(squeezes.size, at => {
-    Lever.new(@elements[at], state.rotations[at], squeezes[at])
-  })
+  levers = @levers(state, squeezes)
 
   // Only what's squeezed can give way, so that's all that has to be shaken. Any way down that's
   // steeper than the margin then takes up far more of the shake than the search may leave.
@@ -43,8 +41,8 @@ fn Body.buckle(self, state: Iterate, tolerance: F64, steps: Int) -> Iterate? {
   @lowest_along(state, leaning_way else any_way)
 }
 
-// For each triangle, how hard it's compressed beyond a margin of strain in the softest material.
-// That's the torque for each radian with which it would go on turning, once it had begun.
+// For each triangle and grip, how hard it's compressed beyond a margin of strain in the softest
+// material. That's the torque for each radian with which it would go on turning, once it had begun.
 fn Body.squeezes(self, state: Iterate, margin: F64) -> List<F64> {
   var squeezes = List.filled_by(@elements.size, at => {
     element = @elements[at]
@@ -53,6 +51,11 @@ fn Body.squeezes(self, state: Iterate, margin: F64) -> List<F64> {
   })
 
   @hold_idle_triangles(edit squeezes)
+  for number, mount in @mounts {
+    ignored = 2.0 * (mount.weight * rounding_angle + margin * @softest * mount.area)
+    squeezes.push(state.reactions[number].x - ignored)
+  }
+
   squeezes
 }
 
@@ -91,11 +94,21 @@ fn Lever.new(element: Element, rotation: Rotation, squeeze: F64) -> Lever {
   }
 }
 
-// Finds turns of the triangles along which the energy curves downward.
+type Levers { triangles: List<Lever>, grip_squeezes: List<F64> }
+
+fn Body.levers(self, state: Iterate, squeezes: [F64]) -> Levers {
+  triangles = List.filled_by(@elements.size, at => {
+    Lever.new(@elements[at], state.rotations[at], squeezes[at])
+  })
+
+  Levers { triangles, grip_squeezes: squeezes[@elements.size..] }
+}
+
+// Finds turns of the triangles and grips along which the energy curves downward.
 fn Body.way_down(
   self,
   state: Iterate,
-  levers: [Lever],
+  levers: Levers,
   push: [F64],
   negligible: F64,
   steps: Int,
@@ -104,15 +117,15 @@ fn Body.way_down(
     push,
     negligible,
     steps,
-    turns => @torques_against(turns, levers),
+    turns => @torques_against(state, turns, levers),
     torques => @turns_under(torques, state.resistances),
   )
 }
 
 // How the torques change with small turns, if the vertices follow.
-fn Body.torques_against(self, turns: [F64], levers: [Lever]) -> List<F64> {
+fn Body.torques_against(self, state: Iterate, turns: [F64], levers: Levers) -> List<F64> {
   var forces = List.filled(@rest.size, vec2(0.0, 0.0))
-  for at, lever in levers {
+  for at, lever in levers.triangles {
     [a, b, c] = lever.corners
     forces[a] -= (lever.second + lever.third) * turns[at]
     forces[b] += lever.second * turns[at]
@@ -120,9 +133,10 @@ fn Body.torques_against(self, turns: [F64], levers: [Lever]) -> List<F64> {
   }
 
   var movements = List.filled(@rest.size, vec2(0.0, 0.0))
+  @swivel_slightly(state, turns, edit movements, edit forces)
   @network.displace(edit movements, forces)
-  var torques = List.filled_by(levers.size, at => {
-    lever = levers[at]
+  var torques = List.filled_by(levers.triangles.size, at => {
+    lever = levers.triangles[at]
     [a, b, c] = lever.corners
     lever.resistance * turns[at]
       - lever.second.dot(movements[b] - movements[a])
@@ -130,7 +144,50 @@ fn Body.torques_against(self, turns: [F64], levers: [Lever]) -> List<F64> {
   })
 
   @hold_idle_triangles(edit torques)
+  for number, squeeze in levers.grip_squeezes {
+    torques.push(@torque_against_grip(state, number, squeeze, turns, movements))
+  }
+
   torques
+}
+
+// Moves the vertices by which each free grip meets the piece, as its small turn would, and adds the
+// forces which that puts on their neighbors.
+fn Body.swivel_slightly(
+  self,
+  state: Iterate,
+  turns: [F64],
+  edit movements: [Point],
+  edit forces: [Point],
+) {
+  for number, placement in state.placements {
+    if not placement.is_free { continue }
+    change = placement.turn().perpendicular() * turns[@elements.size + number]
+    for contact in @mounts[number].contacts {
+      (element, movement) = (@elements[contact.triangle], contact.arm.rotate(change))
+      movements[contact.vertex] = movement
+      for corner, gradient in element.gradients() {
+        forces[element.corners[corner]] -= movement * contact.gradient.dot(gradient)
+      }
+    }
+  }
+}
+
+fn Body.torque_against_grip(
+  self,
+  state: Iterate,
+  number: Int,
+  squeeze: F64,
+  turns: [F64],
+  movements: [Point],
+) -> F64 {
+  placement = state.placements[number]
+  if not placement.is_free { return 0.0 }
+  reaction = @mounts[number].reaction(placement.turn(), at => {
+    @elements[at].deformation(movements).minus(state.rotations[at].perpendicular() * turns[at])
+  })
+
+  reaction.y - squeeze * turns[@elements.size + number]
 }
 
 // Tries ever smaller steps along a way down, from a radian, for as long as they get better.

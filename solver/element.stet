@@ -129,6 +129,10 @@ pub fn Deformation.minus(self, rotation: Rotation) -> Deformation {
   Deformation { x_axis: @x_axis - rotation, y_axis: @y_axis - rotation.perpendicular() }
 }
 
+pub fn Deformation.plus(self, other: Deformation) -> Deformation {
+  Deformation { x_axis: @x_axis + other.x_axis, y_axis: @y_axis + other.y_axis }
+}
+
 // The square of the Frobenius norm.
 pub fn Deformation.size_squared(self) -> F64 { @x_axis.length_squared() + @y_axis.length_squared() }
 

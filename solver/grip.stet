@@ -1,5 +1,6 @@
 // A grip's geometry: where it puts the vertices that it holds, and where a shape shows it to be.
 
+import math { pi }
 import vectors { vec2 }
 import ./element { Point, Rotation, no_rotation }
 import ./rigid { carried, centroid, overall_turn }
@@ -7,10 +8,29 @@ import ./rigid { carried, centroid, overall_turn }
 // The package's callers use these two, and grips.stet describes them.
 pub data Grip { pivot: Point, vertices: List<Int> }
 
-pub data GripTarget { pivot: Point, angle: F64 }
+pub data GripTarget { pivot: Point, angle: F64? }
 
 // Where a grip's pivot is, and how far the grip has turned from rest.
-pub data Placement { pivot: Point, angle: F64 }
+pub data Placement { pivot: Point, angle: F64, is_free: Bool = false }
+
+pub fn Placement.at(target: GripTarget, free_angle: F64) -> Placement {
+  Placement {
+    pivot: target.pivot,
+    angle: target.angle else wrapped(free_angle),
+    is_free: target.angle is none,
+  }
+}
+
+// A grip that's set stays as it is.
+pub fn Placement.swiveled(self, turn: F64) -> Placement {
+  if @is_free { Placement { ..self, angle: wrapped(@angle + turn) } } else { self }
+}
+
+// The same direction, as an angle from −π to π.
+fn wrapped(angle: F64) -> F64 {
+  // The prover doesn't know the range of atan2.
+  if angle.abs() <= pi { angle } else { angle.sin().atan2(angle.cos()).clamp(-pi, pi) }
+}
 
 // A plain `cos` or `sin` is NaN for a huge angle, which a caller may set.
 pub fn Placement.turn(self) -> Rotation { vec2(@angle.cos_full_range(), @angle.sin_full_range()) }

@@ -3,7 +3,7 @@
 import random { Rng }
 import vectors { vec2 }
 import ./element { Point, Triangle }
-import ./grip { Grip }
+import ./grip { Grip, GripTarget }
 
 pub data Sample { vertices: List<Point>, triangles: List<Triangle>, stiffness: List<F64> }
 
@@ -83,6 +83,14 @@ pub fn Sample.random_handles(self, edit rng: Rng) -> (List<Int>, List<Grip>) {
   }
 
   (pins, grips)
+}
+
+// It's as likely to be set as free.
+pub fn random_grip_target(grip: Grip, edit rng: Rng) -> GripTarget {
+  GripTarget {
+    pivot: grip.pivot + vec2(rng.normal(), rng.normal()),
+    angle: if rng.chance(0.5) { 2.0 * rng.normal() } else { none },
+  }
 }
 
 // The greatest distance between two matching points.

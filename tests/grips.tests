@@ -9,7 +9,8 @@ import random
 import ../solver/samples { Sample, distance }
 import ../solver/textbook
 import ./helpers {
-  expect_held, expect_true_report, grip_between, grip_rig_of, joined, last_energy, rig_of, set_at,
+  free_at, expect_held, expect_true_report, grip_between, grip_rig_of, joined, last_energy, rig_of,
+  set_at,
 }
 
 // The unit squares from (0, 0) to (10, 2), with a grip on the six vertices at each end.
@@ -99,10 +100,10 @@ test "a piece with one grip moves and turns with it as a whole, whatever the sta
 const corner = 30
 const middle = 16
 
-fn lifted_bar(start: [Point]?, angle: F64) -> GripPose {
+fn lifted_bar(start: [Point]?, angle: F64?) -> GripPose {
   settled(grip_rig_of(bar, [], [left, right]), start, [
     set_at(0.5, 1.0, 0.0),
-    set_at(7.0, 6.0, angle),
+    GripTarget { pivot: point(7.0, 6.0), angle },
   ])
 }
 
@@ -142,4 +143,70 @@ test "a strip curls up as a grip turns past a half turn" {
   pose = curled_strip(frames: 30)
   expect pose.angles[1] == 1.5 * pi and is_near(pose.vertices[20], 3.355, 8.088)
   expect (last_energy(pose) - 0.4095).abs() < 0.001
+}
+
+test "a free grip that's its piece's only handle has the angle 0, whatever the start" {
+  start: List<Point>? = each(none, bar.vertices.map(vertex => vertex.perpendicular()))
+  pose = settled(grip_rig_of(bar, [], [right]), start, [free_at(20.0, 5.0)])
+  expect pose.angles == [0.0] and pose.vertices[0] == point(10.5, 4.0)
+}
+
+test "a free grip swivels to the same low point from any of its angles, and can be set there" {
+  start: List<Point>? =
+    each(none, lifted_bar(none, pi / 2.0).vertices, lifted_bar(none, 0.0).vertices)
+  pose = lifted_bar(start, none)
+  expect (pose.angles[1] - 1.055).abs() < 0.01 and is_near(pose.vertices[middle], 4.535, 2.372)
+  expect (last_energy(pose) - 0.217).abs() < 0.001
+  expect distance(lifted_bar(pose.vertices, pose.angles[1]).vertices, pose.vertices) < 0.01
+}
+
+test "a fine bar that's stretched by free grips has no spike of strain" {
+  var mesh = samples.bar(160, 32)
+  for edit vertex in mesh.vertices { vertex /= 16.0 }
+  ends = [grip_between(mesh, 0.0, 1.0, left.pivot), grip_between(mesh, 9.0, 10.0, right.pivot)]
+  pose = settled(grip_rig_of(mesh, [], ends), none, [free_at(0.5, 1.0), free_at(12.5, 1.0)])
+  expect pose.angles.all(angle => angle.abs() < 0.01) and (last_energy(pose) - 2.25).abs() < 0.001
+  expect pose.strain.all(strain => strain <= 0.38)
+}
+
+test "an arm that's pushed between free grips bends, in one call or in many" {
+  stiffness = List.filled_by(84, at => if 9 <= at / 4 < 12 { 1.0 } else { 100.0 })
+  arm = Sample { ..samples.bar(21, 2), stiffness }
+  rig = grip_rig_of(arm, [], [left, grip_between(arm, 20.0, 21.0, pivot: point(20.5, 1.0))])
+  (targets, frame) = ([free_at(0.5, 1.0), free_at(14.5, 1.0)], Options { max_iterations: 10 })
+  var pose = each(rig.pose([], targets), rig.pose_from(arm.vertices, [], targets, frame))
+  for _ in 0..100 {
+    if not pose.is_settled { pose = rig.pose_from(pose.vertices, [], targets, frame) }
+  }
+
+  expect_held(rig, targets, pose)
+  expect pose.is_settled and pose.flipped.is_empty() and (last_energy(pose) - 1.0126).abs() < 0.001
+  (first, second, elbow) = if pose.angles[0] > 0.0 {
+    (0.832, -0.828, point(7.01, 7.82))
+  } else {
+    (-0.828, 0.832, point(7.02, -5.81))
+  }
+
+  expect (pose.angles[0] - first).abs() < 0.01 and (pose.angles[1] - second).abs() < 0.01
+  expect (pose.vertices[31] - elbow).length() < 0.05
+}
+
+test "a free grip's angle wraps round as it's dragged in circles" {
+  rig = grip_rig_of(bar, [], [left, right])
+  var posed = copy bar.vertices
+  for frame in 1..=40 {
+    angle = 0.3 * F64(frame)
+    pose = settled(rig, posed, [free_at(0.0, 0.0), free_at(10.0 * angle.cos(), 10.0 * angle.sin())])
+    expect pose.angles.all(found => (found - angle).cos() > 0.9999)
+    posed = pose.vertices
+  }
+}
+
+test "a free grip that's balanced on the wrong side of its pivot swings round" {
+  // The pivot is nearer to the bar's other end than the patch is, so a pull tips the grip over.
+  rig = grip_rig_of(bar, [], [left, Grip { ..right, pivot: point(6.0, 1.0) }])
+  pose = rig.pose([], [set_at(0.5, 1.0, 0.0), free_at(12.0, 1.0)])
+  balanced = rig.pose([], [set_at(0.5, 1.0, 0.0), set_at(12.0, 1.0, 0.0)])
+  expect pose.is_settled and pose.angles[1].abs() > 1.0
+  expect last_energy(pose) < last_energy(balanced) / 2.0
 }

@@ -1,5 +1,6 @@
 // What the tests in this folder share.
 
+import math { pi }
 import puppet { Grip, GripPose, GripRig, GripTarget, Point, Pose, Rig, point }
 import ../solver/samples { Sample }
 import ../solver/textbook
@@ -38,6 +39,8 @@ pub fn expect_true_report(mesh: Sample, pose: Pose) {
 
 pub fn set_at(x: F64, y: F64, angle: F64) -> GripTarget { GripTarget { pivot: point(x, y), angle } }
 
+pub fn free_at(x: F64, y: F64) -> GripTarget { GripTarget { pivot: point(x, y), angle: none } }
+
 // A grip on all the vertices that are from `low` to `high` along the x axis.
 pub fn grip_between(mesh: Sample, low: F64, high: F64, pivot: Point) -> Grip {
   all = List.filled_by(mesh.vertices.size, at => at)
@@ -46,12 +49,12 @@ pub fn grip_between(mesh: Sample, low: F64, high: F64, pivot: Point) -> Grip {
 
 pub fn last_energy(pose: GripPose) -> F64 { pose.energies[pose.energies.size - 1] }
 
-// Each grip is on its target and at its reported angle, which is the one that was set.
+// Each grip is on its target and at its reported angle, which is the one that was set, if any.
 pub fn expect_held(rig: GripRig, grip_targets: [GripTarget], pose: GripPose) {
   expect pose.angles.size == grip_targets.size
   for at, grip in rig.grips() {
     (target, angle) = (grip_targets[at], pose.angles[at])
-    expect angle == target.angle
+    expect if target.angle is some(given) { angle == given } else { -pi <= angle <= pi }
     for vertex in grip.vertices {
       place = textbook.fastened(rig.vertices()[vertex], grip.pivot, target.pivot, angle)
       expect (pose.vertices[vertex] - place).length() < 1e-9

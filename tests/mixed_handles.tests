@@ -18,10 +18,7 @@ fn random_scene(edit rng: Rng) -> Scene {
   mesh = samples.ragged_bar(edit rng)
   (pins, grips) = mesh.random_handles(edit rng)
   targets = mesh.random_targets(pins, edit rng)
-  grip_targets = grips.map(grip => {
-    GripTarget { pivot: grip.pivot + point(rng.normal(), rng.normal()), angle: 2.0 * rng.normal() }
-  })
-
+  grip_targets = grips.map(grip => samples.random_grip_target(grip, edit rng))
   Scene { mesh, pins, grips, targets, grip_targets }
 }
 
@@ -57,7 +54,10 @@ test "handles that are at rest leave the mesh exactly as it was" (seed: u32) {
   var scene = random_scene(edit rng)
   scene.grips[0].pivot *= each(1.0, 1e9, 1e300)
   scene.targets = scene.pins.map(pin => scene.mesh.vertices[pin])
-  scene.grip_targets = scene.grips.map(grip => GripTarget { pivot: grip.pivot, angle: 0.0 })
+  scene.grip_targets = scene.grips.map(grip => {
+    GripTarget { pivot: grip.pivot, angle: if rng.chance(0.5) { 0.0 } else { none } }
+  })
+
   pose = scene.pose()
   expect pose.vertices == scene.mesh.vertices and pose.angles.all(angle => angle == 0.0)
   expect pose.energies == [0.0] and pose.is_settled
@@ -106,3 +106,35 @@ test "a GripRig that has no grips poses as a Rig does" (seed: u32) {
   targets = mesh.random_targets(pins, edit rng)
   expect without_angles(Scene { mesh, pins, targets }.pose()) == rig_of(mesh, pins).pose(targets)
 }
+
+fn expect_low_point(seed: u32) {
+  var rng = random.new(seed)
+  scene = random_scene(edit rng)
+  (rig, pose) = (scene.rig(), scene.pose())
+  expect pose.is_settled
+  (floor, options) =
+    (0.99 * last_energy(pose) - 1e-12, Options { max_iterations: 200, tolerance: 1e-6 })
+  nudged = pose.vertices.map(vertex => vertex + point(rng.normal(), rng.normal()) * 1e-3)
+  expect last_energy(rig.pose_from(nudged, scene.targets, scene.grip_targets, options)) >= floor
+
+  // Setting a free grip's angle doesn't rely on the torque that the search finds for it. The swivel
+  // is as small as the nudge, since a crumpled mesh has real low points that are under 0.01 wide.
+  for at, target in scene.grip_targets {
+    if target.angle is not none { continue }
+    for swivel in [-1e-3, 0.0, 1e-3] {
+      var swiveled = copy scene.grip_targets
+      swiveled[at].angle = pose.angles[at] + swivel
+      after = rig.pose_from(pose.vertices, scene.targets, swiveled)
+      expect last_energy(after) >= 0.99999 * last_energy(pose) - 1e-12
+      if swivel == 0.0 { expect distance(after.vertices, pose.vertices) < 0.01 }
+    }
+  }
+}
+
+test "a settled pose doesn't give way to a nudge or a swivel, or jump when a free grip is set" (
+  seed: u32,
+) {
+  expect_low_point(seed)
+}
+
+test "a free grip swivels even if every vertex is held or pinned" { expect_low_point(11) }
