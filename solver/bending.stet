@@ -54,7 +54,10 @@ pub type Body {
 
 // A stiff triangle resists turning by itself with all its stiffness, but a whole zone is only held
 // back by what's around it. Without this, a zone that's twice as stiff would turn half as fast.
-type TurningZone { triangles: List<Int>, resistance: F64 }
+//
+// A grip that touches a zone can only swivel easily if the zone turns too. So such a zone is listed
+// again with its grips, for when they're all free.
+type TurningZone { triangles: List<Int>, grips: List<Int>, resistance: F64 }
 
 // Returns none if the piece can't be solved within an F64's precision.
 pub fn Body.new(
@@ -107,8 +110,8 @@ pub fn Body.new(
   }
 
   for number in 0..body.mounts.size { body.mounts[number].resistance = body.measure_grip(number) }
-  body.turning_zones =
-    body.stiff_zones().first_items(max_turning_zones).map(zone => body.try_turning(zone))
+  stiff = body.stiff_zones(body.elements, fixed).first_items(max_turning_zones)
+  body.turning_zones = stiff.map(zone => body.try_turning(zone, grips: [])) + body.gripped_zones()
   body
 }
 
@@ -118,19 +121,20 @@ fn Body.idle_triangles(self) -> List<Int> {
 }
 
 // Idle triangles are left out, so that they don't turn with a zone that they touch.
-fn Body.stiff_zones(self) -> List<Zone> {
-  (idle, fixed) = (Set.of(@idle_triangles()), fixed_vertices(@pins, @grips))
-  if idle.is_empty() { return zones.find(@rest.size, @elements, fixed) }
-  active = List.filled_by(@elements.size, at => at).filter(at => not idle.has(at))
-  zones.find(@rest.size, active.map(at => @elements[at]), fixed)
+fn Body.stiff_zones(self, elements: [Element], fixed: [Int]) -> List<Zone> {
+  idle = Set.of(@idle_triangles())
+  if idle.is_empty() { return zones.find(@rest.size, elements, fixed) }
+  active = List.filled_by(elements.size, at => at).filter(at => not idle.has(at))
+  zones.find(@rest.size, active.map(at => elements[at]), fixed)
     .map(zone => Zone { ..zone, triangles: zone.triangles.map(at => active[at]) })
 }
 
-fn Body.try_turning(self, zone: Zone) -> TurningZone {
+fn Body.try_turning(self, zone: Zone, grips: [Int]) -> TurningZone {
   // Almost nothing resists a zone with a tiny joint, so without a floor rounding would spin it.
   TurningZone {
     triangles: zone.triangles,
-    resistance: max(@resistance_to(zone.triangles, []), zone.soft_weight / 1000.0),
+    grips,
+    resistance: max(@resistance_to(zone.triangles, grips), zone.soft_weight / 1000.0),
   }
 }
 
@@ -329,16 +333,20 @@ fn Body.is_balanced(self, state: Iterate, tolerance: F64) -> Bool {
   // Hinged zones can give way together, held by only the softest triangles, when none could alone.
   // So the torques have to be too small to turn even those.
   math.sum_of(state.torques, torque => torque.abs()) / (2.0 * @softest * @area) <= allowed
-    and @turns_under(state.torques, state.resistances).all(turn => turn.abs() <= allowed)
+    and @turns_under(state.torques, state).all(turn => turn.abs() <= allowed)
     and not state.has_backward_rotation
 }
 
-// Estimates the angles that the torques would turn the triangles by.
-fn Body.turns_under(self, torques: [F64], resistances: [F64]) -> List<F64> {
-  var turns = List.filled_by(torques.size, at => torques[at] / resistances[at])
+// Estimates the angles that the torques would turn the triangles and grips by.
+fn Body.turns_under(self, torques: [F64], state: Iterate) -> List<F64> {
+  var turns = List.filled_by(torques.size, at => torques[at] / state.resistances[at])
   for zone in @turning_zones {
-    turn = math.sum_of(zone.triangles, at => torques[at]) / zone.resistance
+    if not zone.grips.all(number => state.placements[number].is_free) { continue }
+    var torque = math.sum_of(zone.triangles, at => torques[at])
+    for number in zone.grips { torque += torques[@elements.size + number] }
+    turn = torque / zone.resistance
     for at in zone.triangles { turns[at] += turn }
+    for number in zone.grips { turns[@elements.size + number] += turn }
   }
 
   turns
@@ -462,8 +470,7 @@ fn Descent.accept(edit self, body: Body, take next: Iterate) {
 // The turns that follow the trend of the last few iterations. A new trend starts from a tip.
 fn Descent.propose(edit self, body: Body) -> List<F64> {
   if not @history.is_empty() {
-    turns =
-      @history.propose(@latest.torques, torques => body.turns_under(torques, @latest.resistances))
+    turns = @history.propose(@latest.torques, torques => body.turns_under(torques, @latest))
 
     // A trend that calls for over a radian has gone wrong, and could swing a limb to its other
     // side. But a fine mesh always has a few such triangles, which are crushed beside its pins.
@@ -471,7 +478,7 @@ fn Descent.propose(edit self, body: Body) -> List<F64> {
     @history = History.new()
   }
 
-  body.turns_under(body.tipped_torques(@latest, @tip), @latest.resistances).map(turn => -turn)
+  body.turns_under(body.tipped_torques(@latest, @tip), @latest).map(turn => -turn)
 }
 
 // Tries turning the triangles toward where they seem to be heading, and says whether that helped.

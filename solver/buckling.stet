@@ -118,7 +118,7 @@ fn Body.way_down(
     negligible,
     steps,
     turns => @torques_against(state, turns, levers),
-    torques => @turns_under(torques, state.resistances),
+    torques => @turns_under(torques, state),
   )
 }
 

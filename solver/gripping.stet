@@ -25,13 +25,19 @@ type Mount {
 // `arm` leads from the pivot to the vertex at rest. `gradient` is its corner's, times the weight.
 type Contact { triangle: Int, vertex: Int, arm: Point, gradient: Point }
 
-fn find_mounts(rest: [Point], elements: [Element], grips: [Grip]) -> List<Mount> {
-  if grips.is_empty() { return [] }
-  var holders: List<Int?> = List.filled(rest.size, none)
+// For each vertex, the grip that holds it.
+fn find_holders(vertex_count: Size, grips: [Grip]) -> List<Int?> {
+  var holders: List<Int?> = List.filled(vertex_count, none)
   for number, grip in grips {
     for vertex in grip.vertices { holders[vertex] = number }
   }
 
+  holders
+}
+
+fn find_mounts(rest: [Point], elements: [Element], grips: [Grip]) -> List<Mount> {
+  if grips.is_empty() { return [] }
+  holders = find_holders(rest.size, grips)
   var mounts = List.filled(grips.size, Mount {})
   for at, element in elements {
     [a, b, c] = element.corners
@@ -74,6 +80,30 @@ fn Body.measure_grip(self, number: Int) -> F64 {
 
   // Nothing resists a grip whose pivot is on a hinge, so without a floor rounding would spin it.
   max(measured, @softest * mount.area / 1000.0)
+}
+
+// The stiff zones that grips touch, each with those grips.
+fn Body.gripped_zones(self) -> List<TurningZone> {
+  if @grips.is_empty() { return [] }
+
+  // A grip joins all that it touches, as if its vertices were one.
+  holders = find_holders(@rest.size, @grips)
+  var joined = copy @elements
+  for edit element in joined {
+    for edit corner in element.corners {
+      if holders[corner] is some(number) { corner = @grips[number].vertices[0] }
+    }
+  }
+
+  var found = List<TurningZone>()
+  for zone in @stiff_zones(joined, @pins) {
+    touched =
+      zone.triangles.flat_map(at => joined[at].corners.filter_map(corner => holders[corner]))
+    if not touched.is_empty() { found.push(@try_turning(zone, Set.of(touched).keys())) }
+    if found.size == max_turning_zones { break }
+  }
+
+  found
 }
 
 // How hard the triangles push a grip's vertices toward its pivot, as x, and the torque that they
