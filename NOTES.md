@@ -64,6 +64,9 @@ A *handle* is a pin or a grip.
 - Pins have no overall turn if every turn fits them equally well, to about 1e-12 of their
   coordinates, as at one point. Dragging them together doesn't turn a shape. In a call to or from
   such a place, a hanging part follows the pins' turn since the start, if they have one.
+- A start shows a grip's pivot and angle only by where its vertices are. If they're all at one point
+  at rest, its angle is taken from the side of its target that they're on, and its piece's hanging
+  parts keep no swing from the start.
 - `max_iterations` has to be at least 1, and `tolerance` at least 0. Their types say so, and another
   value is the caller's bug, which panics.
 - If no piece bends, `energies` is `[0]`.

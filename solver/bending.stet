@@ -16,7 +16,7 @@ import ./element {
   Deformation, Element, Point, Rotation, Triangle, energy_sum, no_rotation, rotation_by,
   rotation_toward,
 }
-import ./grip { Grip, GripTarget, Placement }
+import ./grip { Grip, GripTarget, Placement, shows_pivot }
 import ./hanging
 import ./quasi_newton { History }
 import ./rigid { carried, centroid, overall_turn }
@@ -163,7 +163,7 @@ pub fn Body.rigid_fit(
 ) -> List<Point> {
   claim result.size == shape.size
 
-  (sources, goals) = (@handles_in(shape), handle_targets(targets, grip_targets))
+  (sources, goals) = (@handles_in(shape, grip_targets), handle_targets(targets, grip_targets))
   (from, to) = (centroid(sources), centroid(goals))
   turn = overall_turn(sources, goals) else no_rotation
   shape.map(point => carried(point, from, turn, to))
@@ -216,10 +216,18 @@ fn Body.best_rotations(self, positions: [Point]) -> List<Rotation> {
 }
 
 // The best rotations, except that each hanging part has one throughout, which leaves it unstrained.
-fn Body.first_rotations(self, start: [Point], goals: [Point]) -> List<Rotation> {
+fn Body.first_rotations(self, start: [Point], sources: [Point], goals: [Point]) -> List<Rotation> {
   var rotations = @best_rotations(start)
   if @hanging_parts.is_empty() { return rotations }
-  swing = @turn_since(start, goals) else no_rotation
+
+  // Without its pivots, a start doesn't show what angle a part had to their overall turn.
+  if not @grips.all(grip => shows_pivot(grip, @rest)) {
+    turn = overall_turn(@handles_at_rest(), goals) else no_rotation
+    for at in @hanging_parts.flat_map(part => part) { rotations[at] = turn }
+    return rotations
+  }
+
+  swing = @turn_since(sources, goals) else no_rotation
   for part in @hanging_parts {
     var sum = vec2(0.0, 0.0)
     for at in part { sum += rotations[at] * @elements[at].weight() }
@@ -231,9 +239,9 @@ fn Body.first_rotations(self, start: [Point], goals: [Point]) -> List<Rotation> 
 
 // How much the handles' overall turn from the rest mesh has changed. Turns that were measured from
 // one pose to the next wouldn't add up to nothing when the handles came back.
-fn Body.turn_since(self, start: [Point], goals: [Point]) -> Rotation? {
-  rest = @handles_in(@rest)
-  before = try overall_turn(rest, @handles_in(start))
+fn Body.turn_since(self, sources: [Point], goals: [Point]) -> Rotation? {
+  rest = @handles_at_rest()
+  before = try overall_turn(rest, sources)
   after = try overall_turn(rest, goals)
   vec2(before.dot(after), before.cross(after))
 }
@@ -378,9 +386,9 @@ pub fn Descent.new(
     }
   }
 
-  goals = handle_targets(targets, grip_targets)
-  are_handles_still = body.handles_in(start) == goals
-  rotations = body.first_rotations(start, goals)
+  (sources, goals) = (body.handles_in(start, grip_targets), handle_targets(targets, grip_targets))
+  are_handles_still = sources == goals
+  rotations = body.first_rotations(start, sources, goals)
   placements = body.first_placements(start, grip_targets)
   tip = body.first_tip(rotations)
   for at, pin in body.pins { start[pin] = targets[at] }

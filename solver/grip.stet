@@ -2,7 +2,7 @@
 
 import math { pi }
 import vectors { vec2 }
-import ./element { Point, Rotation, no_rotation }
+import ./element { Point, Rotation, no_rotation, rotation_toward }
 import ./rigid { carried, centroid, overall_turn }
 
 // The package's callers use these two, and grips.stet describes them.
@@ -40,14 +40,43 @@ pub fn Placement.carry(self, grip: Grip, point: Point) -> Point {
   carried(point, grip.pivot, @turn(), @pivot)
 }
 
-// The placement that best fits where a shape has the held vertices.
-pub fn Placement.of(grip: Grip, rest: [Point], shape: [Point]) -> Placement {
+// The placement that best fits where a shape has the held vertices. If they fit one whose pivot is
+// on `target`, that's the one, so that rounding doesn't seem to have moved a grip that's still.
+pub fn Placement.of(grip: Grip, rest: [Point], shape: [Point], target: Point) -> Placement {
   (before, after) = (grip.held_in(rest), grip.held_in(shape))
-  turn = overall_turn(before, after) else no_rotation
-  Placement {
-    pivot: carried(grip.pivot, centroid(before), turn, centroid(after)),
-    angle: turn.y.atan2(turn.x),
+  var agreement = vec2(0.0, 0.0)
+  for at, vertex in before {
+    (arm, moved) = (vertex - grip.pivot, after[at] - target)
+    agreement += vec2(arm.dot(moved), arm.cross(moved))
   }
+
+  on_target = Placement { pivot: target, angle: angle_of(rotation_toward(agreement)) }
+  if on_target.fits(grip, rest, shape) { return on_target }
+
+  // Vertices at one point show no turn of their own, but do show which side of the target they're
+  // on.
+  turn = overall_turn(before, after)
+  Placement {
+    pivot: carried(grip.pivot, centroid(before), turn else no_rotation, centroid(after)),
+    angle: if turn is some(found) { angle_of(found) } else { on_target.angle },
+  }
+}
+
+pub fn angle_of(turn: Rotation) -> F64 { turn.y.atan2(turn.x) }
+
+// Whether a shape has the held vertices where this puts them, to within rounding.
+pub fn Placement.fits(self, grip: Grip, rest: [Point], shape: [Point]) -> Bool {
+  (turn, reach) = (@turn(), @pivot.max_abs_component() + grip.pivot.max_abs_component())
+  grip.vertices.all(vertex => {
+    error = shape[vertex] - carried(rest[vertex], grip.pivot, turn, @pivot)
+    error.max_abs_component() <= 1e-14 * (reach + rest[vertex].max_abs_component())
+  })
+}
+
+// Whether the held vertices are far enough apart for a shape to show where the pivot is.
+pub fn shows_pivot(grip: Grip, rest: [Point]) -> Bool {
+  held = grip.held_in(rest)
+  overall_turn(held, held) is not none
 }
 
 fn Grip.held_in(self, shape: [Point]) -> List<Point> { @vertices.map(vertex => shape[vertex]) }

@@ -19,9 +19,11 @@ test "a grip is found where it was put, and exactly so at rest" (seed: u32) {
   grip = Grip { pivot: vec2(rng.normal(), rng.normal()) * 5.0, vertices: [3, 0] }
   at_rest = Placement { pivot: grip.pivot, angle: 0.0 }
   expect rest.map(vertex => at_rest.carry(grip, vertex)) == rest
-  expect Placement.of(grip, rest, rest) == at_rest
+  expect Placement.of(grip, rest, rest, target: each(grip.pivot, vec2(9.0, 9.0))) == at_rest
 
   put = Placement { pivot: vec2(rng.normal(), rng.normal()), angle: 6.0 * rng.float() - 3.0 }
-  found = Placement.of(grip, rest, rest.map(vertex => put.carry(grip, vertex)))
+  shape = rest.map(vertex => put.carry(grip, vertex))
+  expect Placement.of(grip, rest, shape, target: put.pivot).pivot == put.pivot
+  found = Placement.of(grip, rest, shape, target: each(put.pivot, grip.pivot))
   expect (found.pivot - put.pivot).length() < 1e-12 and (found.angle - put.angle).abs() < 1e-13
 }

@@ -165,11 +165,15 @@ fn Body.swivel_grips(self, take state: Iterate) -> Iterate {
   state
 }
 
+// Where a shape has each grip.
+fn Body.grips_in(self, shape: [Point], grip_targets: [GripTarget]) -> List<Placement> {
+  List.filled_by(@grips.size, at => Placement.of(@grips[at], @rest, shape, grip_targets[at].pivot))
+}
+
 // Each grip on its target. A free one has the angle that it has in the start.
 fn Body.first_placements(self, start: [Point], grip_targets: [GripTarget]) -> List<Placement> {
-  List.filled_by(@grips.size, number => {
-    Placement.at(grip_targets[number], Placement.of(@grips[number], @rest, start).angle)
-  })
+  found = @grips_in(start, grip_targets)
+  List.filled_by(@grips.size, at => Placement.at(grip_targets[at], free_angle: found[at].angle))
 }
 
 // The vertices that the network doesn't move.
@@ -178,8 +182,12 @@ fn fixed_vertices(pins: [Int], grips: [Grip]) -> List<Int> {
 }
 
 // Where a shape has each pin, and then each grip's pivot.
-fn Body.handles_in(self, shape: [Point]) -> List<Point> {
-  @pins.map(pin => shape[pin]) + @grips.map(grip => Placement.of(grip, @rest, shape).pivot)
+fn Body.handles_in(self, shape: [Point], grip_targets: [GripTarget]) -> List<Point> {
+  @pins.map(pin => shape[pin]) + @grips_in(shape, grip_targets).map(found => found.pivot)
+}
+
+fn Body.handles_at_rest(self) -> List<Point> {
+  @pins.map(pin => @rest[pin]) + @grips.map(grip => grip.pivot)
 }
 
 // The targets in the same order.

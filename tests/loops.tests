@@ -2,10 +2,10 @@
 // were.
 
 import math { tau }
-import puppet { Options, Point, Rig, point }
+import puppet { Grip, GripRig, GripTarget, Options, Point, Rig, point }
 import random { Rng }
 import ../solver/samples { Sample, distance }
-import ./helpers { rig_of }
+import ./helpers { free_at, grip_rig_of, rig_of, set_at }
 
 // Three squares in a row, with a fourth that hangs from (3, 1). Its far corner is at (4, 2).
 fn bar_with_flap() -> Rig {
@@ -122,4 +122,89 @@ test "pins that have no overall turn don't spin a hanging part when they're drag
     posed = rig.pose_from(posed, places.map(place => place + shift)).vertices
     expect distance(directions(rig, 8, posed), before) < 1e-9
   }
+}
+
+test "a grip counts as a pin at its pivot, whether it's set or free" {
+  flap = bar_with_flap()
+  mesh = Sample {
+    vertices: flap.vertices,
+    triangles: flap.triangles,
+    stiffness: List.filled(8, 1.0),
+  }
+
+  rig = grip_rig_of(mesh, [0, 1], [Grip { pivot: point(2.5, 0.0), vertices: [4, 6] }])
+  lap = [set_at(2.5, 1.0, 0.5), free_at(2.0, 1.0), free_at(2.2, 0.3), set_at(2.5, 0.0, 0.0)]
+  var posed = copy mesh.vertices
+  for call in 0..4 * each(1, 50) {
+    posed = rig.pose_from(posed, mesh.vertices[..2], [lap[call % 4]]).vertices
+    side = posed[8] - posed[hinge]
+    if call == 0 { expect (side.y.atan2(side.x) - 0.3547).abs() < 1e-4 }
+  }
+
+  expect (posed[far_corner] - point(4.0, 2.0)).length() < 1e-6
+}
+
+test "hanging parts come back with the handles, however grips switched between set and free" (
+  seed: u32,
+) {
+  var rng = random.new(seed)
+  var mesh = samples.ragged_bar(edit rng)
+  ((pins, grips), first_flap) = (mesh.random_handles(edit rng), mesh.triangles.size)
+  start = hang_flaps(edit mesh, edit rng)
+  rig = grip_rig_of(mesh, pins, grips)
+  home = mesh.random_targets(pins, edit rng)
+  grip_home = grips.map(grip => samples.random_grip_target(grip, edit rng))
+  before = rig.pose_from(start, home, grip_home).vertices
+
+  options = Options { max_iterations: 1 + rng.below(30) }
+  var posed = copy before
+  for _ in 0..1 + rng.below(8) {
+    grip_targets = grips.map(grip => samples.random_grip_target(grip, edit rng))
+    posed =
+      rig.pose_from(posed, mesh.random_targets(pins, edit rng), grip_targets, options).vertices
+  }
+
+  switched = grip_home.map(target => GripTarget {
+    ..target,
+    angle: if target.angle is none { 1.0 } else { none },
+  })
+
+  after = rig.pose_from(posed, home, each(grip_home, switched), options).vertices
+  for [a, b, _] in mesh.triangles[first_flap..] {
+    expect ((after[b] - after[a]) - (before[b] - before[a])).length() < 1e-6
+  }
+}
+
+// The bar with its flap, and a grip on two vertices that are both at (3, 0).
+fn bar_with_seam() -> GripRig {
+  flap = bar_with_flap()
+  mesh = Sample {
+    vertices: flap.vertices + [point(3.0, 0.0)],
+    triangles: flap.triangles + [[4, 11, 7]],
+    stiffness: List.filled(9, 1.0),
+  }
+
+  grip_rig_of(mesh, [0, 1], [Grip { pivot: point(4.0, -1.0), vertices: [6, 11] }])
+}
+
+test "a hanging part comes back even if a grip's vertices are too close to show its angle" {
+  rig = bar_with_seam()
+  var posed = copy rig.vertices()
+  for target in [
+    set_at(3.0, 1.0, 2.0),
+    free_at(2.0, 1.0),
+    free_at(4.0, 2.0),
+    set_at(4.0, -1.0, 0.0),
+  ] {
+    posed = rig.pose_from(posed, rig.vertices()[..2], [target]).vertices
+  }
+
+  expect (posed[far_corner] - point(4.0, 2.0)).length() < 1e-6
+}
+
+test "such a grip carries on from the side of its pivot that it's on" {
+  rig = bar_with_seam()
+  start = rig.pose(rig.vertices()[..2], [set_at(3.0, 0.0, each(-0.8, 2.4))]).vertices
+  pose = rig.pose_from(start, rig.vertices()[..2], [free_at(3.0, 0.0)])
+  expect pose.is_settled and pose.vertices[6].y * start[6].y > 1.0
 }
