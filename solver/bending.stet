@@ -16,7 +16,7 @@ import ./element {
   Deformation, Element, Point, Rotation, Triangle, energy_sum, no_rotation, rotation_by,
   rotation_toward,
 }
-import ./grip { Grip, GripTarget, Placement, shows_pivot }
+import ./grip { Grip, GripTarget, Placement, angle_of, shows_pivot }
 import ./hanging
 import ./quasi_newton { History }
 import ./rigid { carried, centroid, overall_turn }
@@ -237,6 +237,13 @@ fn Body.first_rotations(self, start: [Point], sources: [Point], goals: [Point]) 
   rotations
 }
 
+fn Body.turn_all_but_idle(self, edit rotations: [Rotation], turn: Rotation) {
+  idle = Set.of(@idle_triangles())
+  for at, edit rotation in rotations {
+    if not idle.has(at) { rotation = rotation.rotate(turn) }
+  }
+}
+
 // How much the handles' overall turn from the rest mesh has changed. Turns that were measured from
 // one pose to the next wouldn't add up to nothing when the handles came back.
 fn Body.turn_since(self, sources: [Point], goals: [Point]) -> Rotation? {
@@ -388,8 +395,10 @@ pub fn Descent.new(
 
   (sources, goals) = (body.handles_in(start, grip_targets), handle_targets(targets, grip_targets))
   are_handles_still = sources == goals
-  rotations = body.first_rotations(start, sources, goals)
-  placements = body.first_placements(start, grip_targets)
+  var rotations = body.first_rotations(start, sources, goals)
+  extra = body.turn_for_set_grips(start, targets, grip_targets)
+  if extra is some(turn) { body.turn_all_but_idle(edit rotations, turn) }
+  placements = body.first_placements(start, grip_targets, extra else no_rotation)
   tip = body.first_tip(rotations)
   for at, pin in body.pins { start[pin] = targets[at] }
   latest = body.iterate(start, rotations, placements)

@@ -124,14 +124,14 @@ test "a set angle may be any finite number" {
   expect pose.angles[0] == angle and (pose.vertices[30] - pose.vertices[27] - turn).length() < 1e-9
 }
 
-// Curls a strip of 20 squares by a twentieth of a half turn in each frame.
-fn curled_strip(frames: Int) -> GripPose {
+// Curls a strip of 20 squares by an equal share of a half turn in each frame.
+fn curled_strip(frames: Int, per_half_turn: F64 = 20.0) -> GripPose {
   strip = samples.bar(20, 1)
   ends = [0.0, 20.0].map(x => grip_between(strip, x, x, pivot: point(x, 0.5)))
   rig = grip_rig_of(strip, [], ends)
   var pose = settled(rig, none, [set_at(0.0, 0.5, 0.0), set_at(20.0, 0.5, 0.0)])
   for frame in 1..=frames {
-    angle = F64(frame) / 20.0 * pi
+    angle = F64(frame) / per_half_turn * pi
     tip = set_at(20.0 * angle.sin() / angle, 0.5 + 20.0 * (1.0 - angle.cos()) / angle, angle)
     pose = settled(rig, pose.vertices, [set_at(0.0, 0.5, 0.0), tip])
   }
@@ -143,6 +143,16 @@ test "a strip curls up as a grip turns past a half turn" {
   pose = curled_strip(frames: 30)
   expect pose.angles[1] == 1.5 * pi and is_near(pose.vertices[20], 3.355, 8.088)
   expect (last_energy(pose) - 0.4095).abs() < 0.001
+}
+
+test "it curls on past a whole turn, although the line between its pivots reverses" {
+  (frames, per_half_turn) = each((51, 20.4), (18, 7.2))
+  pose = curled_strip(frames, per_half_turn)
+  radius = 20.0 / (2.5 * pi)
+  for x in 0..=20 {
+    on_middle_line = pose.vertices[2 * x].mix(pose.vertices[2 * x + 1], 0.5)
+    expect ((on_middle_line - point(0.0, 0.5 + radius)).length() - radius).abs() < 0.2
+  }
 }
 
 test "a free grip that's its piece's only handle has the angle 0, whatever the start" {
