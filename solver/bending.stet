@@ -408,8 +408,14 @@ pub fn Descent.new(
     descent.improve_on(body, body.with_grips_at(start, placements))
   }
 
-  // Fitting the rotations swivels no grip, and a caller may allow just one iteration in each frame.
-  if descent.latest.has_free_grip() and not descent.is_settled { descent.advance(body) }
+  if descent.latest.has_free_grip() {
+    descent.swivel_first(
+      body,
+      start,
+      is_still: are_handles_still and body.are_held_in(start, placements),
+    )
+  }
+
   if descent.is_settled { descent.leave_balance(body, thorough_steps) }
   descent
 }
@@ -427,6 +433,15 @@ fn Descent.improve_on(edit self, body: Body, start: [Point]) {
     @latest.energy = energy
     if not @is_settled { @advance(body) }
   }
+}
+
+// Fitting the rotations swivels no grip, and a caller may allow just one iteration in each frame.
+// So with free grips, a first iteration goes on to take a step.
+fn Descent.swivel_first(edit self, body: Body, start: [Point], is_still: Bool) {
+  if not @is_settled { @advance(body) }
+
+  // Putting a free grip back in its place can cost a rounding error, and regaining that is no gain.
+  if is_still and @latest.energy >= body.energy(start) { @is_settled = true }
 }
 
 pub fn Descent.positions(self) -> [Point] { @latest.positions }

@@ -202,7 +202,11 @@ fn Body.turn_for_set_grips(
   spoke = math.sum_of(@rest, vertex => (vertex - middle).length()) / F64(@rest.size) / 4.0
   for at, found in @grips_in(start, grip_targets) {
     angle = grip_targets[at].angle else continue
-    (before, after) = (found.turn() * spoke, Placement { ..found, angle }.turn() * spoke)
+    wanted = Placement { ..found, angle }
+
+    // Rounding mustn't seem to turn a grip that's still.
+    current = if wanted.fits(@grips[at], @rest, start) { wanted } else { found }
+    (before, after) = (current.turn() * spoke, wanted.turn() * spoke)
     sources.extend([from + before, from - before])
     goals.extend([to + after, to - after])
   }
@@ -238,6 +242,14 @@ fn Body.with_grips_at(self, take positions: List<Point>, placements: [Placement]
   }
 
   positions
+}
+
+fn Body.are_held_in(self, shape: [Point], placements: [Placement]) -> Bool {
+  for at, grip in @grips {
+    if not placements[at].fits(grip, @rest, shape) { return false }
+  }
+
+  true
 }
 
 fn Body.turn_held_triangles(self, edit rotations: [Rotation], placements: [Placement]) {

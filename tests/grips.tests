@@ -170,6 +170,17 @@ test "a free grip swivels to the same low point from any of its angles, and can 
   expect distance(lifted_bar(pose.vertices, pose.angles[1]).vertices, pose.vertices) < 0.01
 }
 
+test "it gets there with one iteration in each frame" {
+  rig = grip_rig_of(bar, [], [left, right])
+  var pose = lifted_bar(none, 0.0)
+  targets = [set_at(0.5, 1.0, 0.0), free_at(7.0, 6.0)]
+  for _ in 0..500 {
+    pose = rig.pose_from(pose.vertices, [], targets, Options { max_iterations: 1 })
+  }
+
+  expect (pose.angles[1] - 1.055).abs() < 0.01
+}
+
 test "a fine bar that's stretched by free grips has no spike of strain" {
   var mesh = samples.bar(160, 32)
   for edit vertex in mesh.vertices { vertex /= 16.0 }

@@ -118,14 +118,14 @@ fn expect_low_point(seed: u32) {
   expect last_energy(rig.pose_from(nudged, scene.targets, scene.grip_targets, options)) >= floor
 
   // Setting a free grip's angle doesn't rely on the torque that the search finds for it. The swivel
-  // is as small as the nudge, since a crumpled mesh has real low points that are under 0.01 wide.
+  // is small, since a crumpled mesh has real low points that are under 0.001 wide.
   for at, target in scene.grip_targets {
     if target.angle is not none { continue }
-    for swivel in [-1e-3, 0.0, 1e-3] {
+    for swivel in [-1e-4, 0.0, 1e-4] {
       var swiveled = copy scene.grip_targets
       swiveled[at].angle = pose.angles[at] + swivel
       after = rig.pose_from(pose.vertices, scene.targets, swiveled)
-      expect last_energy(after) >= 0.99999 * last_energy(pose) - 1e-12
+      expect last_energy(after) >= 0.999999 * last_energy(pose) - 1e-12
       if swivel == 0.0 { expect distance(after.vertices, pose.vertices) < 0.01 }
     }
   }
@@ -138,3 +138,26 @@ test "a settled pose doesn't give way to a nudge or a swivel, or jump when a fre
 }
 
 test "a free grip swivels even if every vertex is held or pinned" { expect_low_point(11) }
+
+// There are only so many F64s, so this is why calling `pose_from` until it settles comes to an end.
+test "while the handles are still, each frame lowers the energy or is settled" (seed: u32) {
+  var rng = random.new(seed)
+  var scene = random_scene(edit rng)
+  if rng.chance(0.5) {
+    // The handles have only been turned and moved, so all that's left to gain is rounding.
+    (turn, place) = (point(0.6, 0.8), point(640.0, 480.0))
+    scene.targets = scene.pins.map(pin => scene.mesh.vertices[pin].rotate(turn) + place)
+    scene.grip_targets =
+      scene.grips.map(grip => GripTarget { pivot: grip.pivot.rotate(turn) + place, angle: none })
+  }
+
+  (rig, options) =
+    (scene.rig(), Options { max_iterations: 1 + rng.below(3), tolerance: each(0.0, 1e-4) })
+  var pose = scene.pose(options)
+  for _ in 0..10 {
+    before = last_energy(pose)
+    pose = rig.pose_from(pose.vertices, scene.targets, scene.grip_targets, options)
+    expect last_energy(pose) < before or pose.is_settled
+    expect last_energy(pose) <= before + 1e-11 * before + 1e-20
+  }
+}
