@@ -1,7 +1,7 @@
 // Poses large meshes, checks that they settle, and prints the times. An argument sets their size.
 
 import math { tau }
-import puppet { Options, Point, Rig, Triangle, point }
+import puppet { Grip, GripRig, GripTarget, Options, Point, Rig, Triangle, point }
 
 const default_vertex_count = 50_000
 
@@ -92,10 +92,50 @@ fn time(scene: Scene) {
   Console.print("  a frame of up to 10 iterations in {dragged - posed}")
 }
 
+// Patches of `width` by `width` vertices, centered on these shares of the way across a sheet.
+fn patches(scene: Scene, places: [(F64, F64)], width: Int) -> List<Grip> {
+  side = scene.vertices.size.isqrt()
+  places.map(((x, y)) => {
+    (column, row) = (share_of(side - width, x), share_of(side - width, y))
+    vertices = List.filled_by(width * width, at => (column + at / width) * side + row + at % width)
+    Grip { pivot: scene.vertices[vertices[(width + 1) * (width / 2)]], vertices }
+  })
+}
+
+fn share_of(count: Int, share: F64) -> Int { (F64(count) * share).to_int_clamped(0, count) }
+
+// Sets a sheet up with these handles, and shears them.
+fn time_handles(name: Str, scene: Scene, pins: [Int], grips: [Grip], angle: F64?) {
+  started = Clock.monotonic()
+  rig = GripRig.new(scene.vertices, scene.triangles, scene.stiffness, pins, grips)
+  set_up = Clock.monotonic()
+  grip_targets =
+    grips.map(grip => GripTarget { pivot: grip.pivot + point(grip.pivot.y * 0.3, 0.0), angle })
+  pose = rig.pose(sheared(Scene { ..scene, pins }, 0.3), grip_targets)
+  posed = Clock.monotonic()
+  if not pose.is_settled { fail WrongPose { scene: name } }
+  Console.print("{name}: setup in {set_up - started}")
+  Console.print("  a pose from rest in {posed - set_up}, with {pose.energies.size} iterations")
+}
+
+fn time_grips(scene: Scene) {
+  side = scene.vertices.size.isqrt()
+  five =
+    patches(scene, [(0.0, 0.0), (0.0, 1.0), (0.5, 0.5), (1.0, 0.0), (1.0, 1.0)], width: side / 10)
+  middles = five.map(grip => grip.vertices[(side / 10 + 1) * (side / 20)])
+  time_handles("five pins", scene, middles, [], angle: none)
+  time_handles("five set grips", scene, [], five, angle: 0.0)
+  time_handles("five free grips", scene, [], five, angle: none)
+
+  rows = side / 6
+  grid = List.filled_by(rows * rows, at => (F64(at / rows) / F64(rows), F64(at % rows) / F64(rows)))
+  time_handles("{grid.size} free grips", scene, [], patches(scene, grid, width: 2), angle: none)
+}
+
 fn main() -> u8 {
   count = if Env.args() is [word] { word.to_int() else 0 } else { default_vertex_count }
-  if count < 9 {
-    Log.line("usage: large_meshes [VERTICES], where VERTICES is at least 9")
+  if count < 400 {
+    Log.line("usage: large_meshes [VERTICES], where VERTICES is at least 400")
     return 2
   }
 
@@ -103,5 +143,6 @@ fn main() -> u8 {
   time(fan(count))
   time(confetti(count))
   time(chain(count))
+  time_grips(sheet(count))
   0
 }

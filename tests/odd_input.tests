@@ -1,9 +1,10 @@
 // Meshes and numbers at the edges of what a caller could pass.
 
-import puppet { Options, Point, Rig, point }
+import puppet { Grip, GripTarget, Options, Point, Rig, point }
 import random
-import ../solver/samples { distance }
+import ../solver/samples { Sample, distance }
 import ../solver/textbook
+import ./helpers { expect_held, free_at, grip_between, grip_rig_of, last_energy, set_at }
 
 test "the unit of length, the place and the unit of stiffness don't change a pose" {
   (scale, shift) = each((1e-50, 0.0), (1e50, 0.0), (1.0, 1e7))
@@ -106,4 +107,104 @@ test "numbers of any size give a finite pose or an error" (seed: u32) {
     expect pose.vertices.all(vertex => vertex.is_finite())
     expect (pose.strain + pose.energies).all(number => number >= 0.0 and number.is_finite())
   }
+}
+
+test "so do they with grips" (seed: u32) {
+  var rng = random.new(seed)
+  for _ in 0..20 {
+    var mesh = samples.ragged_bar(edit rng)
+    (pins, usual) = mesh.random_handles(edit rng)
+    (scale, unit) = (wild(edit rng, 1.0), wild(edit rng, 1.0))
+    for edit vertex in mesh.vertices { vertex *= scale }
+    for edit stiffness in mesh.stiffness { stiffness *= unit * 1e9.pow(rng.float()) }
+    grips = usual.map(grip => Grip { ..grip, pivot: wild_point(edit rng, grip.pivot) })
+    grip_targets = usual.map(grip => {
+      target = samples.random_grip_target(grip, edit rng)
+      GripTarget {
+        pivot: wild_point(edit rng, target.pivot),
+        angle: target.angle.map(angle => wild(edit rng, angle)),
+      }
+    })
+
+    targets = mesh.random_targets(pins, edit rng)
+    start = mesh.vertices.map(vertex => wild_point(edit rng, vertex))
+    rig = grip_rig_of(mesh, pins, grips) catch _ { continue }
+    pose = rig.pose_from(start, targets, grip_targets, Options { max_iterations: 8 }) catch _ {
+      continue
+    }
+
+    expect pins.map(pin => pose.vertices[pin]) == targets
+    expect pose.vertices.all(vertex => vertex.is_finite())
+    expect (pose.strain + pose.energies + pose.angles).all(number => number.is_finite())
+  }
+}
+
+test "the units and the place don't change the angle that a free grip swivels to" {
+  (scale, shift, unit) = each(
+    (1e-150, 0.0, 1.0),
+    (1e150, 0.0, 1.0),
+    (1.0, 1e7, 1.0),
+    (1.0, 0.0, 1e-290),
+    (1.0, 0.0, 1e290),
+  )
+  (plain, offset) = (samples.bar(10, 2), point(shift, -shift))
+  mesh = Sample {
+    ..plain,
+    vertices: plain.vertices.map(vertex => vertex * scale + offset),
+    stiffness: plain.stiffness.map(_ => unit),
+  }
+
+  places = [point(0.5, 1.0), point(9.5, 1.0), point(7.0, 6.0)].map(place => place * scale + offset)
+  grips = [grip_between(plain, 0.0, 1.0, places[0]), grip_between(plain, 9.0, 10.0, places[1])]
+  targets = [
+    GripTarget { pivot: places[0], angle: 0.0 },
+    GripTarget { pivot: places[2], angle: none },
+  ]
+  pose = grip_rig_of(mesh, [], grips).pose([], targets)
+  expect pose.is_settled and (pose.angles[1] - 1.055).abs() < 0.01
+}
+
+test "a free grip with a distant pivot slides its patch sideways, as on a rail" {
+  (mesh, far) = (samples.bar(10, 2), each(1e3, 1e6))
+  grips = [
+    grip_between(mesh, 0.0, 1.0, point(0.5, 1.0)),
+    grip_between(mesh, 9.0, 10.0, point(far, 1.0)),
+  ]
+  pose = grip_rig_of(mesh, [], grips).pose([], [set_at(0.5, 4.0, 0.0), free_at(far, 1.0)])
+  expect pose.is_settled and (pose.vertices[31] - point(10.0, 4.0)).length() < 0.05
+}
+
+test "a free grip that nothing resists, since its pivot is on a hinge, isn't spun around" {
+  var mesh = samples.bar(8, 1)
+  mesh.vertices.extend([point(9.0, 1.0), point(8.0, 2.0)])
+  mesh.triangles.push([17, 18, 19])
+  mesh.stiffness.push(1.0)
+  grip = Grip { pivot: point(8.0, 1.0 + each(0.0, 1e-15)), vertices: [17, 18, 19] }
+  rig = grip_rig_of(mesh, [0, 1], [grip])
+  (targets, grip_targets) = (mesh.vertices[..2], [free_at(6.0, 4.0)])
+  (first, last) = (
+    rig.pose(targets, grip_targets, Options { max_iterations: 1 }),
+    rig.pose(targets, grip_targets),
+  )
+  expect last.is_settled and (last.angles[0] - first.angles[0]).abs() < 1e-6
+}
+
+test "grips past the hundredth swivel as well as the first" {
+  mesh = samples.bar(450, 1)
+  grips = List.filled_by(151, at => {
+    x = 3.0 * F64(at)
+    grip_between(mesh, x, x, point(x, 0.5))
+  })
+
+  // The targets are round a circle, so each grip should lie along a radius.
+  targets = grips.map(grip => {
+    angle = grip.pivot.x / 100.0
+    free_at(100.0 * angle.sin(), -100.0 * angle.cos())
+  })
+
+  rig = grip_rig_of(mesh, [], grips)
+  pose = rig.pose([], targets, Options { max_iterations: 100 })
+  expect pose.is_settled
+  expect_held(rig, targets, pose)
+  for at, angle in pose.angles { expect (angle - 0.03 * F64(at)).cos() > 0.999 }
 }
