@@ -54,21 +54,64 @@ pub fn GripRig.new(
   pins: [Int],
   grips: [Grip],
 ) -> GripRig fails SetupError | GripError {
+  claim if succeeds {
+    identical(result.vertices(), vertices) and identical(result.grips(), grips)
+  }
+
+  claim if succeeds { result.triangles() == triangles and result.pins() == pins }
+  claim if succeeds { result.has_stiffness(stiffness) }
+
+  // A bad mesh or grip is always refused, and a refusal names something that's really wrong.
+  claim if succeeds { is_good_mesh(vertices, triangles, stiffness) }
+  claim if succeeds { are_good_grips(grips, pins, vertices.size) }
+  claim if succeeds {
+    every each in grips { is_on_one_piece(each, triangles) }
+  }
+
+  claim if succeeds {
+    every at in 0..triangles.size {
+      not is_too_stiff_with_grips(at, triangles, stiffness, pins, grips)
+    }
+  }
+
+  claim if fails SetupError(problem) {
+    problem.is_true_with_grips(vertices, triangles, stiffness, pins, grips)
+  }
+
+  claim if fails GripError(problem) { problem.is_true_of(grips, triangles, pins, vertices.size) }
+
   elements = checked_elements(vertices, triangles, stiffness, pins)
   check_grips(grips, pins, vertices.size)
-  partition = pieces.split(vertices.size, triangles, pins, grips.map(each => each.vertices[0]))
+  partition = pieces.split(vertices.size, triangles, pins, grips)
   if first_across_pieces(grips, partition.places) is some(at) { fail GripError.several_pieces(at) }
-  bodies = bodies_for(partition, vertices, elements, stiffness, pins, grips)
+  bodies = bodies_for(partition, vertices, triangles, elements, stiffness, pins, grips)
   GripRig { rig: Rig { vertices, triangles, pins, grips, elements, partition, bodies } }
 }
 
 fn check_grips(grips: [Grip], pins: [Int], vertex_count: Size) fails GripError {
+  claim if succeeds { are_good_grips(grips, pins, vertex_count) }
+  claim if fails problem { problem.is_true_of_lists(grips, pins, vertex_count) }
+
   pinned = Set.of(pins)
   var is_held = List.filled(vertex_count, false)
   for at, each in grips {
+    invariant are_good_grips(grips[..at], pins, vertex_count)
+    invariant every vertex in 0..vertex_count {
+      is_held[vertex] == is_held_before(at, vertex, grips)
+    }
+
     if not each.pivot.is_finite() { fail :pivot_not_finite(at) }
     if each.vertices.size < 2 { fail :too_few_vertices(at) }
-    for vertex in each.vertices {
+    for slot, vertex in each.vertices {
+      invariant are_distinct_vertices(each.vertices[..slot], vertex_count)
+      invariant every done in each.vertices[..slot] {
+        not pins.has(done) and not is_held_before(at, done, grips)
+      }
+
+      invariant every other in 0..vertex_count {
+        is_held[other] == (is_held_before(at, other, grips) or each.vertices[..slot].has(other))
+      }
+
       if not (0 <= vertex < vertex_count) { fail :unknown_vertex(at, vertex) }
       if pinned.has(vertex) { fail :held_and_pinned(at, vertex) }
       if is_held[vertex] { fail :held_twice(at, vertex) }
@@ -117,6 +160,10 @@ pub fn GripRig.pose(
   grip_targets: [GripTarget],
   options: Options = Options {},
 ) -> GripPose fails PoseError | GripTargetError {
+  claim if succeeds { @keeps_the_rules(targets, grip_targets, options, result) }
+  claim if fails PoseError(problem) { @is_wrong_with(problem, none, targets) }
+  claim if fails GripTargetError(problem) { problem.is_true_of(grip_targets, @grips().size) }
+
   @solve(none, targets, grip_targets, options)
 }
 
@@ -129,6 +176,14 @@ pub fn GripRig.pose_from(
   grip_targets: [GripTarget],
   options: Options = Options {},
 ) -> GripPose fails PoseError | GripTargetError {
+  claim if succeeds { @keeps_the_rules(targets, grip_targets, options, result) }
+  claim if succeeds {
+    start.size == @vertices().size and every each in start { each.is_finite() }
+  }
+
+  claim if fails PoseError(problem) { @is_wrong_with(problem, start, targets) }
+  claim if fails GripTargetError(problem) { problem.is_true_of(grip_targets, @grips().size) }
+
   @rig.check_start(start)
   @solve(start, targets, grip_targets, options)
 }
@@ -140,6 +195,10 @@ fn GripRig.solve(
   grip_targets: [GripTarget],
   options: Options,
 ) -> GripPose fails PoseError | GripTargetError {
+  claim if succeeds { @keeps_the_rules(targets, grip_targets, options, result) }
+  claim if fails PoseError(problem) { @is_wrong_with(problem, none, targets) }
+  claim if fails GripTargetError(problem) { problem.is_true_of(grip_targets, @grips().size) }
+
   check_grip_targets(grip_targets, @rig.grips.size)
   (pose, angles) = @rig.solve(start, targets, grip_targets, options)
   Pose { vertices, strain, flipped, energies, is_settled } = take pose
@@ -147,6 +206,9 @@ fn GripRig.solve(
 }
 
 fn check_grip_targets(grip_targets: [GripTarget], grip_count: Size) fails GripTargetError {
+  claim if succeeds { are_good_targets(grip_targets, grip_count) }
+  claim if fails problem { problem.is_true_of(grip_targets, grip_count) }
+
   if grip_targets.size != grip_count { fail :wrong_grip_target_count }
   for at, target in grip_targets {
     if not target.pivot.is_finite() { fail :grip_target_not_finite(at) }
@@ -156,10 +218,34 @@ fn check_grip_targets(grip_targets: [GripTarget], grip_count: Size) fails GripTa
 
 // Where each grip has ended up. One that's its piece's only handle had no search.
 fn Rig.place_grips(self, grip_targets: [GripTarget], descents: [Descent?]) -> List<Placement> {
+  require grip_targets.size == @grips.size, descents.size == @bodies.size
+
+  claim result.size == @grips.size
+  claim @takes_placements_from(grip_targets, descents, result, descents.size)
+
   var placements = grip_targets.map(target => Placement.at(target, free_angle: 0.0))
   for number, search in descents {
+    invariant placements.size == @grips.size
+    invariant @takes_placements_from(grip_targets, descents, placements, number)
+
     descent = search else continue
-    for slot, at in @partition.pieces[number].grips { placements[at] = descent.placements()[slot] }
+    spec before = placements
+    for slot, at in @partition.pieces[number].grips {
+      invariant placements.size == @grips.size
+      invariant every other, each in @grips {
+        @piece_of(each) == number or identical(placements[other], before[other])
+      }
+
+      invariant every done in 0..slot {
+        done < descent.placements().size
+          and identical(
+            placements[@partition.pieces[number].grips[done]],
+            descent.placements()[done],
+          )
+      }
+
+      placements[at] = descent.placements()[slot]
+    }
   }
 
   placements

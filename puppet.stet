@@ -5,8 +5,9 @@
 
 pub module
 
-part grips, rules, proofs/puppet
+part grips, rules, grip_rules, proofs/puppet
 
+import math { pi }
 import vectors { vec2 }
 import ./solver/bending { Body, Descent }
 import ./solver/element { Element }
@@ -71,9 +72,11 @@ pub type Rig {
   claim @partition.covers(@vertices.size) and @partition.follows(@triangles)
   claim @partition.lists_vertices() and @partition.lists_triangles(@triangles)
   claim @partition.lists_pins(@pins)
+  claim are_good_grips(@grips, @pins, @vertices.size)
+  claim @partition.lists_grips(@grips) and @partition.keeps_whole(@grips)
   claim @bodies.size == @partition.pieces.size
   claim every number, piece in @partition.pieces {
-    is_body_for(@bodies[number], piece, @partition.places, @vertices, @elements, @pins)
+    is_body_for(@bodies[number], piece, @partition.places, @vertices, @elements, @pins, @grips)
   }
 
 // Checks a mesh, and does all the work that doesn't depend on where its pins will go.
@@ -97,7 +100,7 @@ pub fn Rig.new(vertices: [Point], triangles: [Triangle], stiffness: [F64], pins:
 
   elements = checked_elements(vertices, triangles, stiffness, pins)
   partition = pieces.split(vertices.size, triangles, pins)
-  bodies = bodies_for(partition, vertices, elements, stiffness, pins, grips: [])
+  bodies = bodies_for(partition, vertices, triangles, elements, stiffness, pins, grips: [])
   Rig { vertices, triangles, pins, grips: [], elements, partition, bodies }
 }
 
@@ -107,6 +110,21 @@ fn checked_elements(
   stiffness: [F64],
   pins: [Int],
 ) -> List<Element> fails SetupError {
+  claim if succeeds { is_good_mesh(vertices, triangles, stiffness) }
+  claim if succeeds { are_distinct_vertices(pins, vertices.size) }
+  claim if succeeds {
+    result.size == triangles.size and every at, each in result {
+      each.corners == triangles[at]
+        and each.rests_on(vertices)
+        and identical(each.stiffness, stiffness[at])
+    }
+  }
+
+  claim if fails problem {
+    problem is not :too_stiff(_) | :unsolvable_piece(_)
+      and problem.is_true_of(vertices, triangles, stiffness, pins)
+  }
+
   if stiffness.size != triangles.size { fail :wrong_stiffness_count }
   if first_not_finite(vertices) is some(vertex) { fail :vertex_not_finite(vertex) }
   check_pins(pins, vertices.size)
@@ -122,14 +140,34 @@ fn checked_elements(
 fn bodies_for(
   partition: Partition,
   vertices: [Point],
+  triangles: [Triangle],
   elements: [Element],
   stiffness: [F64],
   pins: [Int],
   grips: [Grip],
 ) -> List<Body?> fails SetupError {
+  proved require is_split_of(partition, vertices.size, triangles, pins, grips)
+  proved require stiffness.size == triangles.size
+
+  claim if succeeds {
+    result.size == partition.pieces.size and every number, piece in partition.pieces {
+      is_body_for(result[number], piece, partition.places, vertices, elements, pins, grips)
+    }
+  }
+
+  claim if succeeds {
+    every at in 0..triangles.size {
+      not is_too_stiff_with_grips(at, triangles, stiffness, pins, grips)
+    }
+  }
+
+  claim if fails problem {
+    problem.is_true_with_grips(vertices, triangles, stiffness, pins, grips)
+  }
+
   var bodies = List<Body?>()
   for number, piece in partition.pieces {
-    proof pins_are_counted(partition, elements.map(each => each.corners), pins, number)
+    proof handles_are_counted(partition, triangles, pins, grips, number)
     if piece.bends() and first_too_stiff(piece.triangles, stiffness) is some(at) {
       fail :too_stiff(at)
     }
@@ -203,7 +241,12 @@ fn body_for(
   pins: [Int],
   grips: [Grip],
 ) -> Body? fails SetupError {
-  claim if succeeds { is_body_for(result, piece, places, vertices, elements, pins) }
+  proved require has_handles_apart(piece, places, pins, grips)
+
+  claim if succeeds {
+    is_body_for(result, piece, places, vertices, elements, pins, grips)
+  }
+
   claim if fails problem {
     piece.bends() and problem is :unsolvable_piece(vertex) and piece.vertices.has(vertex)
   }
@@ -317,7 +360,11 @@ fn Rig.solve(
   require grip_targets.size == @grips.size
 
   claim if succeeds {
-    @keeps_the_rules(targets, result.0) and stops_in_time(result.0, options)
+    @keeps_the_shared_rules(targets, result.0) and stops_in_time(result.0, options)
+  }
+
+  claim if succeeds {
+    @keeps_the_grip_rules(grip_targets, result.1, result.0.vertices)
   }
 
   claim if fails problem { @is_wrong_with(problem, none, targets) }
@@ -328,18 +375,19 @@ fn Rig.solve(
   var descents =
     List.filled_by(@bodies.size, piece => @begin(piece, start, targets, grip_targets, options))
   energies = bending.descend(@bodies, edit descents, options.max_iterations)
-  prove @are_searches_for(targets, descents)
+  prove @have_pins_on(targets, descents) and @have_grips_on(grip_targets, descents)
   placements = @place_grips(grip_targets, descents)
   vertices = @place_vertices(targets, placements, descents)
+  proof grips_hold(self, targets, grip_targets, descents, placements, vertices)
   proof energies_agree(self, targets, descents, vertices, descents.size)
   strain = @elements.map(each => each.strain(vertices))
-  if first_not_finite(vertices) is not none or not all_finite(strain) or not all_finite(energies) {
-    fail :overflow
-  }
+  angles = placements.map(placement => placement.angle)
+  if first_not_finite(vertices) is not none or not all_finite(angles) { fail :overflow }
+  if not all_finite(strain) or not all_finite(energies) { fail :overflow }
 
   flipped = @flipped_in(vertices)
   pose = Pose { vertices, strain, flipped, energies, is_settled: bending.are_settled(descents) }
-  (pose, placements.map(placement => placement.angle))
+  (pose, angles)
 }
 
 fn all_finite(numbers: [F64]) -> Bool { numbers.all(number => number.is_finite()) }
@@ -353,9 +401,9 @@ fn Rig.begin(
   grip_targets: [GripTarget],
   options: Options,
 ) -> Descent? {
-  require 0 <= piece < @bodies.size, targets.size == @pins.size
+  require 0 <= piece < @bodies.size, targets.size == @pins.size, grip_targets.size == @grips.size
 
-  claim @is_search_for(piece, targets, result)
+  claim @has_pins_on(piece, targets, result) and @has_grips_on(piece, grip_targets, result)
 
   body = try @bodies[piece]
   own_targets = @partition.pieces[piece].pins.map(at => targets[at])
@@ -382,10 +430,21 @@ fn Rig.place_vertices(
   claim @pins_land(targets, result)
   claim @unpinned_pieces_stay(result)
   claim @lone_pins_carry(targets, result)
-  claim if @are_searches_for(targets, descents) { @takes_positions_from(descents, result) }
+  claim @lone_grips_carry(placements, result)
+  claim if @have_pins_on(targets, descents) { @takes_positions_from(descents, result) }
 
   var placed =
     List.filled_by(@vertices.size, vertex => @place(vertex, targets, placements, descents))
+
+  prove every vertex, rest in @vertices {
+    every at, pin in @pins {
+      if @is_only_pin_for(at, vertex) and @has_no_grip(vertex) {
+        identical(placed[vertex], rest + (targets[at] - @vertices[pin]))
+      }
+    }
+  } by {
+    handles_are_listed(self, vertex)
+  }
 
   // Adding a lone pin's movement to its position can round to just beside its target.
   for at, pin in @pins { placed[pin] = targets[at] }

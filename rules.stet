@@ -3,6 +3,11 @@
 part of puppet
 
 pub spec fn Rig.keeps_the_rules(self, targets: [Point], pose: Pose) -> Bool {
+  @grips.size == 0 and @keeps_the_shared_rules(targets, pose)
+}
+
+// These hold with or without grips.
+spec fn Rig.keeps_the_shared_rules(self, targets: [Point], pose: Pose) -> Bool {
   targets.size == @pins.size
     and pose.vertices.size == @vertices.size
     and @pins_land(targets, pose.vertices)
@@ -21,14 +26,14 @@ spec fn Rig.pins_land(self, targets: [Point], posed: [Point]) -> Bool {
 
 spec fn Rig.unpinned_pieces_stay(self, posed: [Point]) -> Bool {
   every vertex, rest in @vertices {
-    if (every pin in @pins { not @are_joined(pin, vertex) }) { identical(posed[vertex], rest) }
+    if @has_no_pin(vertex) and @has_no_grip(vertex) { identical(posed[vertex], rest) }
   }
 }
 
 spec fn Rig.lone_pins_carry(self, targets: [Point], posed: [Point]) -> Bool {
   every vertex, rest in @vertices {
     every at, pin in @pins {
-      if vertex != pin and @is_only_pin_for(at, vertex) {
+      if vertex != pin and @is_only_pin_for(at, vertex) and @has_no_grip(vertex) {
         identical(posed[vertex], rest + (targets[at] - @vertices[pin]))
       }
     }
@@ -54,7 +59,12 @@ pub spec fn stops_in_time(pose: Pose, options: Options) -> Bool {
 // The energy of those of the pieces that bend. It's added up by piece, since each sum is rounded.
 spec fn Rig.energy(self, among: [Piece], posed: [Point]) -> F64 {
   last = among.last() else return 0.0
-  own = if last.pins.size >= 2 { @energy_of_triangles(last.triangles, posed) } else { 0.0 }
+  own = if last.pins.size + last.grips.size >= 2 {
+    @energy_of_triangles(last.triangles, posed)
+  } else {
+    0.0
+  }
+
   @energy(among[..among.size - 1], posed) + own
 }
 
@@ -62,6 +72,14 @@ spec fn Rig.energy_of_triangles(self, numbers: [Int], posed: [Point]) -> F64 {
   last = numbers.last() else return 0.0
   own = if 0 <= last < @elements.size { @elements[last].energy(posed) } else { 0.0 }
   @energy_of_triangles(numbers[..numbers.size - 1], posed) + own
+}
+
+spec fn Rig.has_no_pin(self, vertex: Int) -> Bool {
+  every pin in @pins { not @are_joined(pin, vertex) }
+}
+
+spec fn Rig.has_no_grip(self, vertex: Int) -> Bool {
+  every each in @grips { not is_on_piece_of(vertex, @triangles, each) }
 }
 
 spec fn Rig.is_only_pin_for(self, at: Int, vertex: Int) -> Bool {
@@ -140,6 +158,17 @@ pub spec fn SetupError.is_true_of(
   stiffness: [F64],
   pins: [Int],
 ) -> Bool {
+  @is_true_with_grips(vertices, triangles, stiffness, pins, [])
+}
+
+pub spec fn SetupError.is_true_with_grips(
+  self,
+  vertices: [Point],
+  triangles: [Triangle],
+  stiffness: [F64],
+  pins: [Int],
+  grips: [Grip],
+) -> Bool {
   match self {
     :wrong_stiffness_count => stiffness.size != triangles.size
     :vertex_not_finite(at) => 0 <= at < vertices.size and not vertices[at].is_finite()
@@ -148,9 +177,22 @@ pub spec fn SetupError.is_true_of(
         < min(triangles.size, stiffness.size)
       and @is_true_of_triangle(at, vertices, triangles[at], stiffness[at])
     :unknown_pin(_) | :repeated_pin(_) => @is_true_of_pins(pins, vertices.size)
-    :too_stiff(at) => is_too_stiff(at, triangles, stiffness, pins)
-    // Just when a piece is beyond an F64 isn't proved, but it has to be one with several pins.
-    :unsolvable_piece(vertex) => has_several_pins(vertex, triangles, pins)
+    :too_stiff(at) => is_too_stiff_with_grips(at, triangles, stiffness, pins, grips)
+    // Just when a piece is beyond an F64 isn't proved, but it has to be one with several handles.
+    :unsolvable_piece(vertex) => has_several_handles(vertex, triangles, pins, grips)
+  }
+}
+
+spec fn has_several_handles(
+  vertex: Int,
+  triangles: [Triangle],
+  pins: [Int],
+  grips: [Grip],
+) -> Bool {
+  has_several_pins(vertex, triangles, pins) or any at, each in grips {
+    is_on_piece_of(vertex, triangles, each)
+      and ((any pin in pins { pieces.are_joined(triangles, pin, vertex) })
+        or any earlier in 0..at { is_on_piece_of(vertex, triangles, grips[earlier]) })
   }
 }
 
@@ -163,9 +205,19 @@ spec fn has_several_pins(vertex: Int, triangles: [Triangle], pins: [Int]) -> Boo
 }
 
 pub spec fn is_too_stiff(at: Int, triangles: [Triangle], stiffness: [F64], pins: [Int]) -> Bool {
+  is_too_stiff_with_grips(at, triangles, stiffness, pins, [])
+}
+
+pub spec fn is_too_stiff_with_grips(
+  at: Int,
+  triangles: [Triangle],
+  stiffness: [F64],
+  pins: [Int],
+  grips: [Grip],
+) -> Bool {
   0 <= at < triangles.size
     and stiffness.size == triangles.size
-    and has_several_pins(triangles[at][0], triangles, pins)
+    and has_several_handles(triangles[at][0], triangles, pins, grips)
     and any other, corners in triangles {
       pieces.are_joined(triangles, corners[0], triangles[at][0])
         and stiffness[at] > 1e12 * stiffness[other]

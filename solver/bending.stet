@@ -16,7 +16,7 @@ import ./element {
   Deformation, Element, Point, Rotation, Triangle, energy_sum, no_rotation, rotation_by,
   rotation_toward,
 }
-import ./grip { Grip, GripTarget, Placement, angle_of, shows_pivot }
+import ./grip { Grip, GripTarget, Placement, angle_of, are_apart, shows_pivot }
 import ./hanging
 import ./quasi_newton { History }
 import ./rigid { carried, centroid, overall_turn }
@@ -51,6 +51,10 @@ pub type Body {
   turning_zones: List<TurningZone> = [],
 }
   claim every pin in @pins { 0 <= pin < @rest.size and not @network.moves(pin) }
+  claim every grip in @grips {
+    every vertex in grip.vertices { 0 <= vertex < @rest.size and not @network.moves(vertex) }
+  }
+  claim are_apart(@pins, @grips)
 
 // A stiff triangle resists turning by itself with all its stiffness, but a whole zone is only held
 // back by what's around it. Without this, a zone that's twice as stiff would turn half as fast.
@@ -66,10 +70,13 @@ pub fn Body.new(
   take pins: List<Int>,
   take grips: List<Grip> = [],
 ) -> Body? {
+  proved require are_apart(pins, grips)
+
   claim if result is some(body) {
     identical(body.rest, old rest)
       and identical(body.elements, old elements)
       and body.pins == old pins
+      and identical(body.grips, old grips)
   }
 
   fixed = fixed_vertices(pins, grips)
@@ -184,6 +191,7 @@ fn Body.best_fit(
   placements: [Placement],
 ) -> Fit {
   claim @pins_stay(old positions, result.positions)
+  claim if @holds(placements, old positions) { @holds(placements, result.positions) }
 
   still = vec2(0.0, 0.0)
   var forces = List.filled(positions.size, still), misfits = List.filled(@elements.size, still)
@@ -287,6 +295,7 @@ fn Body.iterate(
   take placements: List<Placement> = [],
 ) -> Iterate {
   claim @pins_stay(from, result.positions)
+  claim identical(result.placements, old placements) and @holds(result.placements, result.positions)
   claim identical(result.energy, energy_sum(@elements, result.positions))
 
   @turn_held_triangles(edit rotations, placements)
@@ -326,7 +335,7 @@ fn Body.hold_idle_triangles(self, edit torques: [F64]) {
 // The iteration that follows from turning each triangle's rotation, and each free grip, by an
 // angle.
 fn Body.turned(self, state: Iterate, turns: [F64]) -> Iterate {
-  claim @pins_stay(state.positions, result.positions)
+  claim @handles_carry_on(state, result)
   claim identical(result.energy, energy_sum(@elements, result.positions))
 
   rotations =
@@ -387,6 +396,8 @@ pub fn Descent.new(
   grip_targets: [GripTarget] = [],
 ) -> Descent {
   claim result.knows_energy(body) and result.positions().size == (old start).size
+  claim body.holds(result.placements(), result.positions())
+    and meet(result.placements(), grip_targets)
   claim if body.pins.size == targets.size and are_distinct(body.pins) {
     every at, pin in body.pins {
       pin < result.positions().size and identical(result.positions()[pin], targets[at])
@@ -404,20 +415,30 @@ pub fn Descent.new(
   latest = body.iterate(start, rotations, placements)
   is_settled = body.is_balanced(latest, tolerance)
   var descent = Descent { latest, history: History.new(), tolerance, tip, is_settled }
-  if are_handles_still {
-    descent.improve_on(body, body.with_grips_at(start, placements))
-  }
-
-  if descent.latest.has_free_grip() {
-    descent.swivel_first(
-      body,
-      start,
-      is_still: are_handles_still and body.are_held_in(start, placements),
-    )
-  }
-
-  if descent.is_settled { descent.leave_balance(body, thorough_steps) }
+  descent.finish_first(body, start, are_handles_still)
   descent
+}
+
+// The rest of a first iteration, once the positions agree with the rotations that fit `start`.
+fn Descent.finish_first(edit self, body: Body, start: [Point], are_handles_still: Bool) {
+  claim if body.pins_stay(start, (old self).positions()) { @carries_on(old self, body) }
+
+  is_still = are_handles_still and body.are_held_in(start, @latest.placements)
+  if are_handles_still {
+    @improve_on(body, body.with_grips_at(start, @latest.placements))
+  }
+
+  if @latest.has_free_grip() {
+    // Fitting the rotations swivels no grip, and a caller may allow just one iteration in each
+    // frame.
+    if not @is_settled { @advance(body) }
+
+    // Putting a free grip back in its place can cost a rounding error, and regaining that is no
+    // gain.
+    if is_still and @latest.energy >= body.energy(start) { @is_settled = true }
+  }
+
+  if @is_settled { @leave_balance(body, thorough_steps) }
 }
 
 // Holds a first iteration to the rule for later ones: it lowers the energy, or the search is over.
@@ -425,7 +446,10 @@ pub fn Descent.new(
 fn Descent.improve_on(edit self, body: Body, start: [Point]) {
   claim is_no_higher(@energy(), energy_sum(body.elements, start))
   claim @is_settled or not (@energy() >= energy_sum(body.elements, start))
-  claim if body.pins_stay(start, (old self).positions()) { @carries_on(old self, body) }
+  claim if body.pins_stay(start, (old self).positions())
+      and body.holds((old self).placements(), start) {
+    @carries_on(old self, body)
+  }
 
   energy = body.energy(start)
   if @latest.energy >= energy {
@@ -433,15 +457,6 @@ fn Descent.improve_on(edit self, body: Body, start: [Point]) {
     @latest.energy = energy
     if not @is_settled { @advance(body) }
   }
-}
-
-// Fitting the rotations swivels no grip, and a caller may allow just one iteration in each frame.
-// So with free grips, a first iteration goes on to take a step.
-fn Descent.swivel_first(edit self, body: Body, start: [Point], is_still: Bool) {
-  if not @is_settled { @advance(body) }
-
-  // Putting a free grip back in its place can cost a rounding error, and regaining that is no gain.
-  if is_still and @latest.energy >= body.energy(start) { @is_settled = true }
 }
 
 pub fn Descent.positions(self) -> [Point] { @latest.positions }
@@ -611,7 +626,7 @@ pub spec fn Descent.knows_energy(self, body: Body) -> Bool {
 
 // What a search keeps from one iteration to the next.
 pub spec fn Descent.carries_on(self, earlier: Descent, body: Body) -> Bool {
-  body.pins_stay(earlier.latest.positions, @latest.positions)
+  body.handles_carry_on(earlier.latest, @latest)
     and (@knows_energy(body) or not earlier.knows_energy(body))
 }
 

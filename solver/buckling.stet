@@ -211,6 +211,6 @@ fn Body.lowest_along(self, state: Iterate, way: [F64]) -> Iterate? {
 
 spec fn Body.leads_down(self, state: Iterate, next: Iterate) -> Bool {
   next.energy < state.energy
-    and @pins_stay(state.positions, next.positions)
+    and @handles_carry_on(state, next)
     and identical(next.energy, energy_sum(@elements, next.positions))
 }

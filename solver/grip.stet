@@ -14,6 +14,8 @@ pub data GripTarget { pivot: Point, angle: F64? }
 pub data Placement { pivot: Point, angle: F64, is_free: Bool = false }
 
 pub fn Placement.at(target: GripTarget, free_angle: F64) -> Placement {
+  claim result.meets(target)
+
   Placement {
     pivot: target.pivot,
     angle: target.angle else wrapped(free_angle),
@@ -23,11 +25,15 @@ pub fn Placement.at(target: GripTarget, free_angle: F64) -> Placement {
 
 // A grip that's set stays as it is.
 pub fn Placement.swiveled(self, turn: F64) -> Placement {
+  claim result.is_swivel_of(self)
+
   if @is_free { Placement { ..self, angle: wrapped(@angle + turn) } } else { self }
 }
 
 // The same direction, as an angle from −π to π.
 fn wrapped(angle: F64) -> F64 {
+  claim not (result.abs() > pi)
+
   // The prover doesn't know the range of atan2.
   if angle.abs() <= pi { angle } else { angle.sin().atan2(angle.cos()).clamp(-pi, pi) }
 }
@@ -80,3 +86,25 @@ pub fn shows_pivot(grip: Grip, rest: [Point]) -> Bool {
 }
 
 fn Grip.held_in(self, shape: [Point]) -> List<Point> { @vertices.map(vertex => shape[vertex]) }
+
+// A free angle that has overflowed is NaN, which isn't beyond π.
+pub spec fn Placement.meets(self, target: GripTarget) -> Bool {
+  identical(@pivot, target.pivot)
+    and @is_free == (target.angle is none)
+    and if target.angle is some(angle) { identical(@angle, angle) } else { not (@angle.abs() > pi) }
+}
+
+pub spec fn Placement.is_swivel_of(self, earlier: Placement) -> Bool {
+  identical(@pivot, earlier.pivot)
+    and @is_free == earlier.is_free
+    and (identical(@angle, earlier.angle) or (@is_free and not (@angle.abs() > pi)))
+}
+
+// Whether no vertex has two handles.
+pub spec fn are_apart(pins: [Int], grips: [Grip]) -> Bool {
+  every at, grip in grips {
+    every vertex in grip.vertices {
+      not pins.has(vertex) and every earlier in 0..at { not grips[earlier].vertices.has(vertex) }
+    }
+  }
+}

@@ -152,6 +152,8 @@ fn Iterate.has_free_grip(self) -> Bool { @placements.any(placement => placement.
 // Finishes a plain iteration, by turning each free grip to agree with the triangles' rotations.
 // Grips that push on each other may overshoot together, so smaller turns are tried too.
 fn Body.swivel_grips(self, take state: Iterate) -> Iterate {
+  claim identical(result, old state) or @leads_down(old state, result)
+
   if not state.has_free_grip() { return state }
   wanted = List.filled_by(state.torques.size, at => {
     if at < @elements.size { 0.0 } else { -state.torques[at] / state.resistances[at] }
@@ -177,6 +179,8 @@ fn Body.first_placements(
   grip_targets: [GripTarget],
   extra: Rotation,
 ) -> List<Placement> {
+  claim result.size == @grips.size and meet(result, grip_targets)
+
   found = @grips_in(start, grip_targets)
   List.filled_by(
     @grips.size,
@@ -216,6 +220,11 @@ fn Body.turn_for_set_grips(
 
 // The vertices that the network doesn't move.
 fn fixed_vertices(pins: [Int], grips: [Grip]) -> List<Int> {
+  claim every pin in pins { result.has(pin) }
+  claim every grip in grips {
+    every vertex in grip.vertices { result.has(vertex) }
+  }
+
   pins + grips.flat_map(grip => grip.vertices)
 }
 
@@ -234,9 +243,23 @@ fn handle_targets(targets: [Point], grip_targets: [GripTarget]) -> List<Point> {
 }
 
 fn Body.with_grips_at(self, take positions: List<Point>, placements: [Placement]) -> List<Point> {
+  require placements.size == @grips.size
+
+  claim @pins_stay(old positions, result) and @holds(placements, result)
+
   for number, grip in @grips {
+    invariant @pins_stay(old positions, positions)
+    invariant every done in 0..number { @holds_grip(done, placements[done], positions) }
+
     turn = placements[number].turn()
-    for vertex in grip.vertices {
+    for at, vertex in grip.vertices {
+      invariant @pins_stay(old positions, positions)
+      invariant every done in 0..number { @holds_grip(done, placements[done], positions) }
+      invariant every done in grip.vertices[..at] {
+        done < positions.size
+          and identical(positions[done], placements[number].carry(grip, @rest[done]))
+      }
+
       positions[vertex] = carried(@rest[vertex], grip.pivot, turn, placements[number].pivot)
     }
   }
@@ -257,4 +280,31 @@ fn Body.turn_held_triangles(self, edit rotations: [Rotation], placements: [Place
     turn = placements[number].turn()
     for at in mount.inside { rotations[at] = turn }
   }
+}
+
+// Whether each held vertex is where its grip's placement puts it.
+pub spec fn Body.holds(self, placements: [Placement], positions: [Point]) -> Bool {
+  placements.size == @grips.size
+    and every number, placement in placements { @holds_grip(number, placement, positions) }
+}
+
+spec fn Body.holds_grip(self, number: Int, placement: Placement, positions: [Point]) -> Bool {
+  0 <= number < @grips.size and every vertex in @grips[number].vertices {
+    vertex < positions.size
+      and identical(positions[vertex], placement.carry(@grips[number], @rest[vertex]))
+  }
+}
+
+pub spec fn meet(placements: [Placement], grip_targets: [GripTarget]) -> Bool {
+  every at, placement in placements { at < grip_targets.size and placement.meets(grip_targets[at]) }
+}
+
+// Whether the pins have stayed, and the grips have done no more than swivel if they're free.
+spec fn Body.handles_carry_on(self, before: Iterate, after: Iterate) -> Bool {
+  @pins_stay(before.positions, after.positions)
+    and if @holds(before.placements, before.positions) {
+      @holds(after.placements, after.positions) and every at, placement in after.placements {
+        placement.is_swivel_of(before.placements[at])
+      }
+    }
 }

@@ -3,6 +3,7 @@
 
 import graph { UnionFind }
 import ./element { Triangle }
+import ./grip { Grip }
 
 // Each list holds positions in the mesh's list of that name, in rising order.
 pub data Piece {
@@ -19,14 +20,14 @@ pub data Place { piece: Int, index: Int }
 
 pub data Partition { pieces: List<Piece>, places: List<Place> }
 
-// `grips` has one vertex of each grip.
+// A grip is listed in the piece of its first vertex.
 pub fn split(
   vertex_count: Size,
   triangles: [Triangle],
   pins: [Int],
-  grips: [Int] = [],
+  grips: [Grip] = [],
 ) -> Partition {
-  claim result.covers(vertex_count) and result.lists_pins(pins)
+  claim result.covers(vertex_count) and result.lists_pins(pins) and result.lists_grips(grips)
   claim result.follows(triangles)
   claim result.lists_vertices() and result.lists_triangles(triangles)
 
@@ -49,7 +50,7 @@ pub fn split(
 
   for at, triangle in triangles { pieces[places[triangle[0]].piece].triangles.push(at) }
   for at, pin in pins { pieces[places[pin].piece].pins.push(at) }
-  for at, held in grips { pieces[places[held].piece].grips.push(at) }
+  for at, grip in grips { pieces[places[grip.vertices[0]].piece].grips.push(at) }
   Partition { pieces, places }
 }
 
@@ -181,4 +182,31 @@ pub spec fn Partition.lists_pins(self, pins: [Int]) -> Bool {
           and (slot == 0 or piece.pins[slot - 1] < at)
       }
     }
+}
+
+// Whether each piece lists all the grips whose first vertex it has, once each, and no others.
+pub spec fn Partition.lists_grips(self, grips: [Grip]) -> Bool {
+  (every at, grip in grips {
+    grip.vertices.size > 0
+      and 0 <= grip.vertices[0] < @places.size
+      and @pieces[@places[grip.vertices[0]].piece].grips.has(at)
+  })
+    and every number, piece in @pieces {
+      every slot, at in piece.grips {
+        0 <= at < grips.size
+          and @places[grips[at].vertices[0]].piece == number
+          and every earlier in 0..slot { piece.grips[earlier] < at }
+      }
+    }
+}
+
+// Whether each grip's vertices are all in one piece.
+pub spec fn Partition.keeps_whole(self, grips: [Grip]) -> Bool {
+  every grip in grips {
+    every vertex in grip.vertices {
+      0 <= vertex < @places.size
+        and 0 <= grip.vertices[0] < @places.size
+        and @places[vertex].piece == @places[grip.vertices[0]].piece
+    }
+  }
 }
