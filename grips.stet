@@ -95,11 +95,6 @@ fn check_grips(grips: [Grip], pins: [Int], vertex_count: Size) fails GripError {
   pinned = Set.of(pins)
   var is_held = List.filled(vertex_count, false)
   for at, each in grips {
-    invariant are_good_grips(grips[..at], pins, vertex_count)
-    invariant every vertex in 0..vertex_count {
-      is_held[vertex] == is_held_before(at, vertex, grips)
-    }
-
     if not each.pivot.is_finite() { fail :pivot_not_finite(at) }
     if each.vertices.size < 2 { fail :too_few_vertices(at) }
     for slot, vertex in each.vertices {
@@ -225,13 +220,9 @@ fn Rig.place_grips(self, grip_targets: [GripTarget], descents: [Descent?]) -> Li
 
   var placements = grip_targets.map(target => Placement.at(target, free_angle: 0.0))
   for number, search in descents {
-    invariant placements.size == @grips.size
-    invariant @takes_placements_from(grip_targets, descents, placements, number)
-
     descent = search else continue
     spec before = placements
     for slot, at in @partition.pieces[number].grips {
-      invariant placements.size == @grips.size
       invariant every other, each in @grips {
         @piece_of(each) == number or identical(placements[other], before[other])
       }

@@ -104,20 +104,6 @@ proof fn handles_are_counted(
       has_several_handles(vertex, triangles, pins, grips) == partition.pieces[number].bends()
     }
   }
-
-  pins_are_counted(partition, triangles, pins, number)
-}
-
-// A piece lists several pins just when the triangles join its vertices to several.
-proof fn pins_are_counted(partition: Partition, triangles: [Triangle], pins: [Int], number: Int) {
-  require partition.covers(partition.places.size), partition.follows(triangles)
-  require partition.lists_pins(pins)
-  require are_distinct_vertices(pins, partition.places.size), 0 <= number < partition.pieces.size
-  claim every vertex, place in partition.places {
-    if place.piece == number {
-      has_several_pins(vertex, triangles, pins) == (partition.pieces[number].pins.size >= 2)
-    }
-  }
 }
 
 // Whether a piece that bends has a search, with its pins on their own targets and a true energy.

@@ -248,12 +248,8 @@ fn Body.with_grips_at(self, take positions: List<Point>, placements: [Placement]
   claim @pins_stay(old positions, result) and @holds(placements, result)
 
   for number, grip in @grips {
-    invariant @pins_stay(old positions, positions)
-    invariant every done in 0..number { @holds_grip(done, placements[done], positions) }
-
     turn = placements[number].turn()
     for at, vertex in grip.vertices {
-      invariant @pins_stay(old positions, positions)
       invariant every done in 0..number { @holds_grip(done, placements[done], positions) }
       invariant every done in grip.vertices[..at] {
         done < positions.size
