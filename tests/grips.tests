@@ -231,3 +231,11 @@ test "a free grip that's balanced on the wrong side of its pivot swings round" {
   expect pose.is_settled and pose.angles[1].abs() > 1.0
   expect last_energy(pose) < last_energy(balanced) / 2.0
 }
+
+test "with two low points to choose from, a free grip carries on from its angle in the start" {
+  // A push tips this grip over to either side, since its pivot is far beyond the patch.
+  rig = grip_rig_of(bar, [], [left, Grip { ..right, pivot: point(15.0, 1.0) }])
+  (held, side) = (set_at(0.5, 1.0, 0.0), each(1.0, -1.0))
+  start = rig.pose([], [held, set_at(13.0, 1.0, 0.2 * side)])
+  expect settled(rig, start.vertices, [held, free_at(13.0, 1.0)]).angles[1] * side > 0.4
+}
