@@ -31,7 +31,8 @@ A *handle* is a pin or a grip.
   the sum of stiffness × rest area × strain².
 - An iteration may look ahead, by trying rotations beyond the best-fitting ones.
 - A stiffness ratio over 1e12 in a piece that bends is refused.
-- 100 quickly turning stiff zones in a piece are enough.
+- 100 quickly turning stiff zones in a piece are enough, with 100 more that turn with free grips.
+  There's no limit on grips, but a piece's free ones past the hundredth may take more iterations.
 - A straight limb that's pushed inward bends, to the side that its start leans to. Where nothing
   favors a side, the same call gives the same one, also if all its targets are moved alike. One
   that's pulled, or pushed too little for bending to gain anything, stays straight. The owner
@@ -50,6 +51,7 @@ A *handle* is a pin or a grip.
 - Setting a settled free grip to its reported angle, and carrying on, makes nothing jump.
 - Programs that use no grips compile unchanged, and get the same answers as fast. So `Pose`,
   `SetupError` and `PoseError` get no new fields or cases, which would break a pattern or a match.
+- A grip's errors name it by its position in the list. If two grips share a vertex, that's the later.
 - With five grips in place of pins, setup and a pose take at most three times as long.
 - Triangles may have either winding, overlap or repeat. A flip is a change from a triangle's own
   winding at rest, and one that's squashed flat, to within rounding, hasn't flipped.
@@ -71,7 +73,8 @@ A *handle* is a pin or a grip.
   value is the caller's bug, which panics.
 - If no piece bends, `energies` is `[0]`.
 - A pose also counts as settled when rounding hides any further gain. If the pins are still and
-  nothing is gained, `pose_from` leaves a piece that bends as it was in the start.
+  nothing is gained, `pose_from` leaves a piece that bends as it was in the start, apart from
+  rounding in a free grip's vertices.
 - The longer and thinner a limb is, the further from its best pose it may be when it settles. For
   one that's 30 times as long as it's wide, that's under about 1% of its length by default.
 - A chain of very stiff hinged bones that's pinned at both ends may need thousands of iterations,

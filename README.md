@@ -1,5 +1,5 @@
 # puppet
-Poses a flat triangle mesh from a few dragged pins, keeping each part as rigid as it can. It's for cutout animation and diagram editing.
+Poses a flat triangle mesh from a few dragged pins and grips, keeping each part as rigid as it can. It's for cutout animation and diagram editing.
 
 Add it to a Stet project with `stet add PATH/TO/THIS/FOLDER local/puppet`.
 
@@ -49,6 +49,46 @@ A *piece* is a set of triangles that are joined by shared vertices. One with no 
 
 A part that hangs by one vertex, and has no pins, turns with the overall turn of its piece's pins, measured from the rest mesh. So it's back where it was when they are. To give it a swing, turn it in the start that you pass to `pose_from`, and it keeps that angle.
 
+## Grips
+A pin is one point, and has no angle. A *grip* holds a patch of two or more vertices rigidly, around a pivot, which may be any point. Use one to keep a foot flat, or to pull on a fine mesh without a spike of strain. A `GripRig` takes any number of grips beside its pins.
+
+```stet
+import local/puppet { Grip, GripRig, GripTarget, point }
+
+fn main() {
+  // A leg of four squares, standing on the x axis.
+  vertices = List.filled_by(10, at => point(F64(at % 2), F64(at / 2)))
+  triangles = [0, 2, 4, 6].flat_map(at => [[at, at + 1, at + 3], [at, at + 3, at + 2]])
+  foot = Grip { pivot: point(0.5, 0.0), vertices: [0, 1, 2, 3] }
+  hip = Grip { pivot: point(0.5, 4.0), vertices: [8, 9] }
+  rig = GripRig.new(vertices, triangles, List.filled(8, 1.0), pins: [], grips: [foot, hip])
+
+  // The foot stays flat, and the hip swivels as it's dragged.
+  flat = GripTarget { pivot: foot.pivot, angle: 0.0 }
+  var pose = rig.pose([], [flat, GripTarget { pivot: hip.pivot, angle: none }])
+  for frame in 1..=5 {
+    place = point(0.5 + 0.3 * F64(frame), 4.0 - 0.1 * F64(frame))
+    pose = rig.pose_from(pose.vertices, [], [flat, GripTarget { pivot: place, angle: none }])
+  }
+
+  Console.print("the hip has turned by {pose.angles[1].round_to(2)} radians")
+}
+```
+
+| Call | What it does |
+|-|-|
+| `GripRig.new(vertices, triangles, stiffness, pins, grips)` | Like `Rig.new`. A bad grip fails with a `GripError`, which names it. `rig.vertices()`, `triangles()`, `pins()` and `grips()` return what it was given. |
+| `rig.pose(targets, grip_targets)` | Like a Rig's, with a `GripTarget` for each grip, in the same order. Bad ones fail with a `GripTargetError`. |
+| `rig.pose_from(start, targets, grip_targets)` | The same, carrying on from an earlier pose's vertices. |
+
+A `GripTarget` says where the pivot goes, and either sets the grip's angle or, with `none`, leaves it free. That can change in each call. An angle is in radians from rest, and turns the x axis toward the y axis. A free grip swivels to a low point of the energy, carrying on from the angle that its vertices have in the start.
+
+Both calls take `Options` last, and return a `GripPose`. That has a Pose's fields, and `angles`: a set one as you gave it, and a free one from −π to π. To lock a free grip where it is, set it to that angle.
+
+A grip counts as one pin, at its pivot, both in whether a piece bends and in the overall turn that a hanging part follows. A piece whose only handle is a grip moves and turns with it as a whole, and if that grip is free, its angle is 0.
+
+The mesh only feels which way a grip points, so to wind one past a half turn, take it there over several frames.
+
 ## Choosing the side that a limb bends to
 A straight limb that's pushed inward bends, and if nothing favors a side, one is picked for you. To choose it yourself, call `pose_from` with a start in which the whole limb leans that way. Moving just the elbow's vertex isn't enough in a fine or irregular mesh. A drag then keeps the side.
 
@@ -63,7 +103,7 @@ for vertex in arm_vertices {
 pose = rig.pose_from(start, targets)
 ```
 
-A lean of under about a ten-thousandth of the limb's length may not count, and a ragged outline can outweigh one of 0.5%. A larger one may be lost too, when several limbs are pushed at once or the same call moves others a long way. Then bend the limb clearly first, for example with a second rig that also pins the elbow, or bring the hand in over several frames.
+A lean of under about a ten-thousandth of the limb's length may not count, and a ragged outline can outweigh one of 0.5%. A larger one may be lost too, when several limbs are pushed at once or the same call moves others a long way. So may one in a limb whose bones are over about 1e7 times as stiff as its joint, or whose two ends are held differently, which favors a side. Then bend the limb clearly first, for example with a second rig that also pins the elbow, or bring the hand in over several frames.
 
 ## Limits
 A settled pose is a low point, but not always the lowest there is. A point of balance can still be called settled if:
@@ -71,14 +111,14 @@ A settled pose is a low point, but not always the lowest there is. A point of ba
 - the piece has stiffness ratios over about 1e10, or rounding in a much greater energy elsewhere in the piece hides the gain.
 - the search for a way down misses it. That search starts from a fixed, random-looking shake and stops after 1,000 steps, so it may miss a very faint one, as in a limb that's many hundreds of times as long as it's wide.
 
-An elbow that's pushed inside out in one call can settle crumpled. That's a real low point, but beside bones of 1e9, even a nudge of a thousandth of a triangle holds enough energy to shake it out.
+An elbow that's pushed inside out in one call can settle crumpled. That's a real low point, but beside bones of 1e9, even a nudge of a thousandth of a triangle holds enough energy to shake it out. A crumpled mesh's low point can also be so narrow that swiveling a grip by a thousandth of a radian leaves it.
 
 The side that's picked for you stays the same when all the targets are moved alike, except where rounding gets to choose it. That can happen if `max_iterations` is 1, or if the stiffness ratio times the distance from the origin, in triangles, is over about 1e12. It also happened in about one in 5,000 generated figures, all of which had several limbs.
 
-Only 100 stiff zones in a piece turn quickly. A spine of 100 bones settles in a few hundred iterations, and one of 120 may not in 1,000. Nor may a pushed limb that's 200 times as long as it's wide. NOTES.md has the other rules.
+Only 100 stiff zones in a piece turn quickly, and 100 more together with free grips. A spine of 100 bones settles in a few hundred iterations, and one of 120 may not in 1,000. Nor may a pushed limb that's 200 times as long as it's wide. NOTES.md has the other rules.
 
 ## How it works
-Each iteration gives every triangle a rotation, and solves for the positions that best agree with those. The system's matrix never changes, so `Rig.new` factors it once. Taking just the best-fitting rotations each time would need thousands of iterations for a long limb or a stiff zone. So an iteration first tries rotations further along their trend (by L-BFGS, with each stiff zone turning as a whole), and falls back on the best-fitting ones unless that lowers the energy. A part that hangs by one vertex has nothing to resist it, so it's given one rotation at the start, and keeps that.
+Each iteration gives every triangle a rotation, and solves for the positions that best agree with those. The system's matrix never changes, so `Rig.new` factors it once. Taking just the best-fitting rotations each time would need thousands of iterations for a long limb or a stiff zone. So an iteration first tries rotations further along their trend (by L-BFGS, with each stiff zone turning as a whole), and falls back on the best-fitting ones unless that lowers the energy. A part that hangs by one vertex has nothing to resist it, so it's given one rotation at the start, and keeps that. A grip's vertices are fixed as pins are, and a free one's angle is searched for along with the rotations.
 
 Iterating stops at any point of balance, such as a straight arm that's being crushed. So before a pose is called settled, a search by conjugate gradients looks for turns along which the energy curves downward, and the pose carries on along any that it finds. Each call also takes one quick look before that, so that a limb bends in a frame that's too short to settle.
 
@@ -91,25 +131,29 @@ These times are for a square sheet with a stiff band, on one core, from test/lar
 | 100,000 | 0.8 s | 4 s | 0.4 s |
 | 1,000,000 (in 2 GB) | 20 s | 60 s | 4.5 s |
 
-## What's proved, and what's tested
-The claims are in puppet.stet, and their terms are defined in rules.stet. They cover calls that return or fail, so they don't rule out a panic. Nor do they say that a piece bends well, since a solver that moved just its pins could meet them. That's only tested.
+With five grips in place of five pins, setup takes up to about 1.6 times as long. Setup and a pose together usually take 0.5 to 1.5 times as long, and a little over twice where the grips crumple the mesh.
 
-Proved, for every rig and pose that's returned:
+## What's proved, and what's tested
+The claims are in puppet.stet and grips.stet, and their terms are defined in rules.stet and grip_rules.stet. They cover calls that return or fail, so they don't rule out a panic. Nor do they say that a piece bends well, since a solver that moved just its handles could meet them. That's only tested.
+
+Proved, for every rig and pose that's returned, with or without grips:
 - Each pin is exactly on its target.
-- A rig holds the vertices, triangles, stiffness and pins that it was given, and a pose has one position for each vertex. Posing can't change a rig.
-- A piece with no pins stays exactly where it was, and each other vertex of a piece with one pin has that pin's movement added to it. Two vertices are in one piece exactly when a chain of your triangles joins them.
-- A piece that bends is solved with its own vertices, triangles, pins and targets. That it's given its own part of `pose_from`'s start is only tested.
+- Each held vertex is at its grip's target plus its rest offset from the pivot, turned by the reported angle, as worked out in F64s. A set angle is reported as it was given, and a free one is from −π to π. That the formula's rounding is small is only tested.
+- Every vertex of a piece whose only handle is a grip is placed in that same way, and if the grip is free, its angle is 0.
+- A rig holds the vertices, triangles, stiffness, pins and grips that it was given, and a pose has one position for each vertex. Posing can't change a rig.
+- A piece with no handles stays exactly where it was, and each other vertex of a piece whose only handle is a pin has that pin's movement added to it. Two vertices are in one piece exactly when a chain of your triangles joins them.
+- A piece that bends is solved with its own vertices, triangles, pins, grips and targets. That it's given its own part of `pose_from`'s start is only tested.
 - Each triangle's strain and flip are worked out from your mesh and the vertices that are returned, and `flipped` is in rising order. The formulas for a strain and a flip are only tested.
 - `energies` is never empty, and its last number is the energy of the vertices that are returned, by that same formula for strain. What the earlier numbers are the energies of is only tested.
 - `energies` has at most `max_iterations` numbers, and has that many if `is_settled` is false. That a pose has really settled when it's true is only tested.
 
 Proved about refusals:
-- A bad mesh, pin, target or start is always refused. That includes the limits on a triangle's size and flatness and on the ratio of stiffnesses, as worked out in F64s.
-- An error is true of the input, and names a vertex, triangle or target that has that fault. The exceptions are `:unsolvable_piece`, which is only proved to name a piece with several pins, and `:overflow`. So good input can only be refused with those two. That they're kept for extreme numbers is only tested.
+- A bad mesh, pin, grip, target, angle or start is always refused. That includes the limits on a triangle's size and flatness and on the ratio of stiffnesses, as worked out in F64s.
+- An error is true of the input, and names a vertex, triangle, grip or target that has that fault. The exceptions are `:unsolvable_piece`, which is only proved to name a piece with several handles, and `:overflow`. So good input can only be refused with those two. That they're kept for extreme numbers is only tested.
 
 Checked on every call, with a proof that the check is enough:
 - No number in `energies` is higher than the one before it. A step is only kept if it lowers the energy.
-- Every position, strain and energy is finite. Otherwise the call fails with `:overflow`.
+- Every position, strain, energy and angle is finite. Otherwise the call fails with `:overflow`.
 
 Only tested:
 - The plain iteration matches a textbook version that shares no code with it, and doesn't raise the energy beyond rounding even without that check. Strains, flips and energies match that version's too.
@@ -122,5 +166,8 @@ Only tested:
 - A settled pose is a low point: a nudge gains at most 1%, for figures of up to three pushed limbs and for folded meshes, in one call or in many frames.
 - A lone limb bends to the side that it leans to, and about as soon in a drag with 5 to 10 iterations in each frame as with many. Limbs bend to the same sides wherever their targets are.
 - A part that hangs by one vertex turns with the overall turn of its piece's pins, and points as it did when they come back. Finding those parts is compared with a slow search.
+- With grips too, the plain iteration matches the textbook version's, no iteration raises its energy, pieces don't affect each other, and handles at rest return the mesh exactly.
+- A settled pose with grips doesn't give way to a nudge, or to a slight swivel of a free grip, and setting that grip's angle moves nothing by over 0.01 of a triangle. An arm between free grips bends to the side that it leans to. While the handles are still, each call lowers the energy or is settled.
+- Hanging parts come back with the handles, however grips were switched between set and free.
 - Good input is accepted. Small meshes and free limbs settle, with stiffness ratios up to a billion, but not every mesh does in 1,000 iterations. Simple poses are right at sizes from 1e-150 to 1e150.
 - No mesh or target causes a panic. Indexes inside the solver are checked at run time.
