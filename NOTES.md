@@ -1,7 +1,15 @@
 # Notes
 
 ## Open questions about the spec
-None.
+- **May what a grip carries leave its straight line in an in-between?** The ticket says that
+  vertices travel in straight lines. But that shrinks a patch whose grip turns, to a point in a half
+  turn, which rules 5 and 10 forbid. So those rules are kept: the pivot goes straight, and the held
+  vertices, or the whole piece if the grip is its only handle, turn around it. If a grip has one
+  angle in both poses, they go straight too.
+- **Should a drag be able to carry on from an in-between?** A hanging part goes in straight lines,
+  as the ticket says, so it can be a little off its handles' overall turn. `pose_from` takes that
+  for a swing that I gave it, and keeps it. Rule 9 is read as being about a drag through solved
+  poses, and README.md says to carry on from one of those.
 
 ## Rules that must always hold
 A *handle* is a pin or a grip.
@@ -12,7 +20,7 @@ A *handle* is a pin or a grip.
 4. A piece with no handles stays where it was.
 5. A piece whose only handle is a pin moves with it, and doesn't turn or stretch. If that handle is
    a grip, the piece moves and turns with it as a whole.
-6. The strains and flips that I'm told about are those of the vertices that I'm given.
+6. The strains, flips and energy that I'm told about are those of the vertices that I'm given.
 7. I get finite numbers or a reason why not. A bad mesh or target never crashes my program.
 8. A settled pose doesn't give way to a clearly better one when I nudge it or swivel a free grip:
    carrying on with the same targets lowers its energy by at most 1%, rounding aside. README.md
@@ -22,6 +30,8 @@ A *handle* is a pin or a grip.
    through a place where they have no overall turn.
 10. What a grip holds never bends or stretches, even in a pose that hasn't settled. Its pivot is on
     its target, and it's at the angle that I'm told, which is mine if I set one.
+11. An in-between's ends are exactly the poses that I gave, so playback never twitches at a solved
+    frame.
 
 ## Other rules
 - Where a piece "was" is the rest mesh, so one with no handles or one handle never depends on
@@ -79,3 +89,16 @@ A *handle* is a pin or a grip.
   one that's 30 times as long as it's wide, that's under about 1% of its length by default.
 - A chain of very stiff hinged bones that's pinned at both ends may need thousands of iterations,
   and a piece with stiffness ratios over 1e10 may reach its pose without ever being called settled.
+- In an in-between, pivots and the vertices that no grip carries go in straight lines, at an even
+  pace. A vertex that's at one place in both poses stays exactly there, unless its grip turns.
+- An in-between's angle is the first one plus that fraction of the shortest turn to the second, and
+  isn't wrapped. At 1 it's the second, which may be whole turns from where it was heading.
+- An exact half turn goes the positive way. Exact means that the angles' difference, as an F64, is
+  `pi` plus a whole number of `tau`s, at most 1,000. One that's a rounding error off goes the
+  shorter way.
+- An in-between has one energy, its own, and is never settled. It reads only the vertices and angles
+  of the two poses, which needn't have settled.
+- An in-between is refused if its fraction is under 0, over 1 or NaN, or if a pose has the wrong
+  count of vertices or angles, or one that isn't finite. The fraction is checked first, then the
+  first pose, and then the second. It's also refused if its own numbers are too large for an F64.
+- On a large mesh, an in-between takes no longer than posing with one iteration.
