@@ -5,11 +5,12 @@
 
 pub module
 
-part grips, rules, grip_rules, proofs/puppet
+part grips, in_betweens, rules, grip_rules, proofs/puppet
 
 import math { pi }
 import vectors { vec2 }
 import ./solver/bending { Body, Descent }
+import ./solver/blend
 import ./solver/element { Element }
 import ./solver/grip { Placement }
 import ./solver/pieces { Partition, Piece, Place }
@@ -287,8 +288,10 @@ pub data Pose {
   // The numbers of the triangles that have turned over, in rising order.
   flipped: List<Int>,
   // The sum of stiffness × rest area × strain² over the pieces that bend, after each iteration.
+  // An in-between has just its own.
   energies: List<F64>,
-  // False if the iterations ran out first. The pins are on their targets either way.
+  // False if the iterations ran out first, and for an in-between. The pins are on their targets
+  // either way.
   is_settled: Bool,
 }
 

@@ -1,0 +1,75 @@
+// An in-between is a pose that's part of the way from one to another. Nothing is solved for it.
+
+part of puppet
+
+// One of the two poses that an in-between is made from.
+pub type WhichPose = first | second
+
+// A number is a vertex.
+pub type InBetweenError =
+  | bad_fraction
+  | wrong_vertex_count(WhichPose)
+  | vertex_not_finite(WhichPose, Int)
+  | overflow
+
+InBetweenError is Shown {
+  fn text(self) -> Text {
+    match self {
+      :bad_fraction => "the fraction has to be from 0 to 1"
+      :wrong_vertex_count(which) => "the {which.name} pose has to have one position for each vertex"
+      :vertex_not_finite(which, vertex) => "vertex {vertex} of the {which.name} pose isn't finite"
+      :overflow => "the in-between has a position, strain or energy that's too large for an F64"
+    }
+  }
+}
+
+// The pose that's `fraction` of the way from `first` to `second`, which are poses of this rig.
+// Vertices go in straight lines, so it's meant for poses that are near each other. It has its own
+// strains, flips and one energy, and is never settled.
+pub fn Rig.in_between(self, first: Pose, second: Pose, fraction: F64) -> Pose fails InBetweenError {
+  check_fraction(fraction)
+  @check_end(:first, first.vertices)
+  @check_end(:second, second.vertices)
+  @measure(straight_between(first.vertices, second.vertices, fraction))
+}
+
+fn check_fraction(fraction: F64) fails InBetweenError {
+  if not (0.0 <= fraction <= 1.0) { fail :bad_fraction }
+}
+
+fn Rig.check_end(self, which: WhichPose, vertices: [Point]) fails InBetweenError {
+  if vertices.size != @vertices.size { fail :wrong_vertex_count(which) }
+  if first_not_finite(vertices) is some(vertex) { fail :vertex_not_finite(which, vertex) }
+}
+
+fn straight_between(first: [Point], second: [Point], fraction: F64) -> List<Point> {
+  List.filled_by(first.size, at => blend.point_between(first[at], second[at], fraction))
+}
+
+// The unsettled pose that has these vertices.
+fn Rig.measure(self, take vertices: List<Point>) -> Pose fails InBetweenError {
+  strain = @elements.map(each => each.strain(vertices))
+  energy = @bending_energy(vertices)
+  if first_not_finite(vertices) is not none { fail :overflow }
+  if not all_finite(strain) or not energy.is_finite() { fail :overflow }
+
+  flipped = @flipped_in(vertices)
+  Pose { vertices, strain, flipped, energies: [energy], is_settled: false }
+}
+
+// This adds up by piece, as posing does, so a pose's vertices give exactly its last energy.
+fn Rig.bending_energy(self, posed: [Point]) -> F64 {
+  var total = 0.0
+  for piece in @partition.pieces {
+    var own = 0.0
+    if piece.bends() {
+      for at in piece.triangles {
+        own += @elements[at].weight() * @elements[at].deformation(posed).strain_squared()
+      }
+    }
+
+    total += own
+  }
+
+  total
+}
