@@ -94,8 +94,8 @@ A *handle* is a pin or a grip.
 - An in-between's angle is the first one plus that fraction of the shortest turn to the second, and
   isn't wrapped. At 1 it's the second, which may be whole turns from where it was heading.
 - An exact half turn goes the positive way. Exact means that the angles' difference, as an F64, is
-  `pi` plus a whole number of `tau`s, at most 1,000. One that's a rounding error off goes the
-  shorter way.
+  an odd multiple of `pi`, of under 1,000 whole turns. One that's a rounding error off goes
+  whichever way is then shorter.
 - An in-between has one energy, its own, and is never settled. It reads only the vertices and angles
   of the two poses, which needn't have settled.
 - An in-between is refused if its fraction is under 0, over 1 or NaN, or if a pose has the wrong

@@ -1,5 +1,6 @@
 // Finds the value that's a fraction of the way from one to another.
 
+import math { pi, tau }
 import vectors { vec2 }
 import ./element { Point }
 
@@ -14,3 +15,24 @@ fn number_between(from: F64, to: F64, fraction: F64) -> F64 {
   gap = to - from
   if gap.is_finite() { from + gap * fraction } else { from * (1.0 - fraction) + to * fraction }
 }
+
+// Takes the shortest turn, and doesn't wrap the angle. It's exact at both ends, and if they're the
+// same.
+pub fn angle_between(from: F64, to: F64, fraction: F64) -> F64 {
+  if fraction == 1.0 { return to }
+  if fraction == 0.0 or from == to { return from }
+  from + shortest_turn(from, to) * fraction
+}
+
+// A half turn goes the positive way.
+fn shortest_turn(from: F64, to: F64) -> F64 {
+  var gap = to - from
+
+  // Each whole turn that's taken off adds tau's rounding error, and a set angle may be huge.
+  if gap.abs() > 1000.0 * tau { gap = direction(to) - direction(from) }
+  if -pi < gap <= pi { return gap }
+  turn = gap.floor_mod(tau)
+  if turn > pi { turn - tau } else { turn }
+}
+
+fn direction(angle: F64) -> F64 { angle.sin_full_range().atan2(angle.cos_full_range()) }
