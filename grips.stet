@@ -128,7 +128,7 @@ pub data GripPose {
   flipped: List<Int>,
   energies: List<F64>,
   is_settled: Bool,
-  // A set angle is as it was given, and a free one is from −π to π.
+  // A set angle is as it was given, and a free one is from −π to π. An in-between's isn't wrapped.
   angles: List<F64>,
 }
 

@@ -5,11 +5,13 @@ part of puppet
 // One of the two poses that an in-between is made from.
 pub type WhichPose = first | second
 
-// A number is a vertex.
+// A number is that of the vertex or grip which the case's message names.
 pub type InBetweenError =
   | bad_fraction
   | wrong_vertex_count(WhichPose)
   | vertex_not_finite(WhichPose, Int)
+  | wrong_angle_count(WhichPose)
+  | angle_not_finite(WhichPose, Int)
   | overflow
 
 InBetweenError is Shown {
@@ -18,6 +20,8 @@ InBetweenError is Shown {
       :bad_fraction => "the fraction has to be from 0 to 1"
       :wrong_vertex_count(which) => "the {which.name} pose has to have one position for each vertex"
       :vertex_not_finite(which, vertex) => "vertex {vertex} of the {which.name} pose isn't finite"
+      :wrong_angle_count(which) => "the {which.name} pose has to have one angle for each grip"
+      :angle_not_finite(which, at) => "the angle of grip {at} in the {which.name} pose isn't finite"
       :overflow => "the in-between has a position, strain or energy that's too large for an F64"
     }
   }
@@ -33,6 +37,24 @@ pub fn Rig.in_between(self, first: Pose, second: Pose, fraction: F64) -> Pose fa
   @measure(straight_between(first.vertices, second.vertices, fraction))
 }
 
+// Like `Rig.in_between`, and each grip takes the shortest turn. Its pivot goes in a straight line,
+// and what it carries turns around that, since straight lines would shrink it.
+pub fn GripRig.in_between(self, first: GripPose, second: GripPose, fraction: F64) -> GripPose
+    fails InBetweenError {
+  check_fraction(fraction)
+  @check_end(:first, first)
+  @check_end(:second, second)
+
+  var placed = straight_between(first.vertices, second.vertices, fraction)
+  @rig.swing_grips(edit placed, first.angles, second.angles, fraction)
+  Pose { vertices, strain, flipped, energies, is_settled } = @rig.measure(placed)
+  angles = List.filled_by(
+    first.angles.size,
+    at => blend.angle_between(first.angles[at], second.angles[at], fraction),
+  )
+  GripPose { vertices, strain, flipped, energies, is_settled, angles }
+}
+
 fn check_fraction(fraction: F64) fails InBetweenError {
   if not (0.0 <= fraction <= 1.0) { fail :bad_fraction }
 }
@@ -42,8 +64,32 @@ fn Rig.check_end(self, which: WhichPose, vertices: [Point]) fails InBetweenError
   if first_not_finite(vertices) is some(vertex) { fail :vertex_not_finite(which, vertex) }
 }
 
+fn GripRig.check_end(self, which: WhichPose, pose: GripPose) fails InBetweenError {
+  @rig.check_end(which, pose.vertices)
+  if pose.angles.size != @rig.grips.size { fail :wrong_angle_count(which) }
+  if pose.angles.find_where(angle => not angle.is_finite()) is some(at) {
+    fail :angle_not_finite(which, at)
+  }
+}
+
 fn straight_between(first: [Point], second: [Point], fraction: F64) -> List<Point> {
   List.filled_by(first.size, at => blend.point_between(first[at], second[at], fraction))
+}
+
+// Moves what each turning grip carries from its straight lines out to its arcs.
+fn Rig.swing_grips(self, edit placed: [Point], from: [F64], to: [F64], fraction: F64) {
+  for at, holder in @grips {
+    bulge = blend.bulge(from[at], to[at], fraction) else continue
+    for vertex in @carried_by(holder) {
+      placed[vertex] += (@vertices[vertex] - holder.pivot).rotate(bulge)
+    }
+  }
+}
+
+// The vertices that a grip holds, or all those of its piece if it's the only handle.
+fn Rig.carried_by(self, holder: Grip) -> [Int] {
+  piece = @partition.pieces[@partition.places[holder.vertices[0]].piece]
+  if piece.bends() { holder.vertices } else { piece.vertices }
 }
 
 // The unsettled pose that has these vertices.

@@ -2,7 +2,8 @@
 
 import math { pi, tau }
 import vectors { vec2 }
-import ./element { Point }
+import ./element { Point, Rotation }
+import ./grip { angle_of }
 
 // Goes in a straight line, at an even pace. It's exact at both ends, and if they're the same.
 pub fn point_between(from: Point, to: Point, fraction: F64) -> Point {
@@ -35,4 +36,17 @@ fn shortest_turn(from: F64, to: F64) -> F64 {
   if turn > pi { turn - tau } else { turn }
 }
 
-fn direction(angle: F64) -> F64 { angle.sin_full_range().atan2(angle.cos_full_range()) }
+fn direction(angle: F64) -> F64 { angle_of(rotation_of(angle)) }
+
+fn rotation_of(angle: F64) -> Rotation { vec2(angle.cos_full_range(), angle.sin_full_range()) }
+
+// How far a point that's 1 along the x axis from a pivot is, as it swings, from where a straight
+// line would have it. That's none at the ends, and if it doesn't swing.
+//
+// For any other point, rotate its offset from the pivot by this. The pivot's own movement is the
+// same either way, so it needn't be known.
+pub fn bulge(from: F64, to: F64, fraction: F64) -> Point? {
+  if fraction == 0.0 or fraction == 1.0 or from == to { return none }
+  on_arc = rotation_of(angle_between(from, to, fraction))
+  on_arc - point_between(rotation_of(from), rotation_of(to), fraction)
+}

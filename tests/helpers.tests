@@ -47,6 +47,11 @@ pub fn grip_between(mesh: Sample, low: F64, high: F64, pivot: Point) -> Grip {
   Grip { pivot, vertices: all.filter(at => low <= mesh.vertices[at].x <= high) }
 }
 
+pub fn without_angles(pose: GripPose) -> Pose {
+  GripPose { vertices, strain, flipped, energies, is_settled, angles: _ } = pose
+  Pose { vertices, strain, flipped, energies, is_settled }
+}
+
 pub fn last_energy(pose: GripPose) -> F64 { pose.energies[pose.energies.size - 1] }
 
 // Each grip is on its target and at its reported angle, which is the one that was set, if any.

@@ -1,10 +1,12 @@
 // Generated meshes with both pins and grips.
 
-import puppet { Grip, GripPose, GripRig, GripTarget, Options, Point, Pose, point }
+import puppet { Grip, GripPose, GripRig, GripTarget, Options, Point, point }
 import random { Rng }
 import ../solver/samples { Sample, distance }
 import ../solver/textbook
-import ./helpers { expect_held, expect_true_report, grip_rig_of, joined, last_energy, rig_of }
+import ./helpers {
+  expect_held, expect_true_report, grip_rig_of, joined, last_energy, rig_of, without_angles,
+}
 
 data Scene {
   mesh: Sample,
@@ -26,11 +28,6 @@ fn Scene.rig(self) -> GripRig { grip_rig_of(@mesh, @pins, @grips) }
 
 fn Scene.pose(self, options: Options = Options {}) -> GripPose {
   @rig().pose(@targets, @grip_targets, options)
-}
-
-fn without_angles(pose: GripPose) -> Pose {
-  GripPose { vertices, strain, flipped, energies, is_settled, angles: _ } = pose
-  Pose { vertices, strain, flipped, energies, is_settled }
 }
 
 test "after each iteration the handles hold, the report is true, and energy hasn't risen" (
