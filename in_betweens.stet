@@ -94,8 +94,10 @@ fn Rig.carried_by(self, holder: Grip) -> [Int] {
 
 // The unsettled pose that has these vertices.
 fn Rig.measure(self, take vertices: List<Point>) -> Pose fails InBetweenError {
-  strain = @elements.map(each => each.strain(vertices))
-  energy = @bending_energy(vertices)
+  // The energy needs the squares, and their roots are quicker to take in a pass of their own.
+  var strain = element.squared_strains(@elements, vertices)
+  energy = @bending_energy(strain)
+  for edit each in strain { each = each.sqrt() }
   if first_not_finite(vertices) is not none { fail :overflow }
   if not all_finite(strain) or not energy.is_finite() { fail :overflow }
 
@@ -104,14 +106,12 @@ fn Rig.measure(self, take vertices: List<Point>) -> Pose fails InBetweenError {
 }
 
 // This adds up by piece, as posing does, so a pose's vertices give exactly its last energy.
-fn Rig.bending_energy(self, posed: [Point]) -> F64 {
+fn Rig.bending_energy(self, strain_squared: [F64]) -> F64 {
   var total = 0.0
   for piece in @partition.pieces {
     var own = 0.0
     if piece.bends() {
-      for at in piece.triangles {
-        own += @elements[at].weight() * @elements[at].deformation(posed).strain_squared()
-      }
+      for at in piece.triangles { own += @elements[at].weight() * strain_squared[at] }
     }
 
     total += own

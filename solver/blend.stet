@@ -2,7 +2,7 @@
 
 import math { pi, tau }
 import vectors { vec2 }
-import ./element { Point, Rotation }
+import ./element { Point, Rotation, rotation_by }
 import ./grip { angle_of }
 
 // Goes in a straight line, at an even pace. It's exact at both ends, and if they're the same.
@@ -38,7 +38,11 @@ fn shortest_turn(from: F64, to: F64) -> F64 {
 
 fn direction(angle: F64) -> F64 { angle_of(rotation_of(angle)) }
 
-fn rotation_of(angle: F64) -> Rotation { vec2(angle.cos_full_range(), angle.sin_full_range()) }
+// A plain `cos` or `sin` is quicker, but loses digits past 2e8, and is NaN for a huge angle.
+fn rotation_of(angle: F64) -> Rotation {
+  if angle.abs() < 1e8 { return rotation_by(angle) }
+  vec2(angle.cos_full_range(), angle.sin_full_range())
+}
 
 // How far a point that's 1 along the x axis from a pivot is, as it swings, from where a straight
 // line would have it. That's none at the ends, and if it doesn't swing.

@@ -118,6 +118,39 @@ pub fn Element.strain(self, posed: [Point]) -> F64 { @deformation(posed).strain_
 
 pub fn Deformation.strain_squared(self) -> F64 { @minus(@best_rotation()).size_squared() }
 
+const batch = 64
+
+// Each element's `strain_squared`, to the last bit, but worked out side by side.
+pub simd fn squared_strains(elements: [Element], posed: [Point]) -> List<F64> {
+  var squares = List.filled(elements.size, 0.0), usual = [0.0; batch]
+  var xx = [0.0; batch], xy = [0.0; batch], yx = [0.0; batch], yy = [0.0; batch]
+  for start in 0..elements.size by batch {
+    count = min(batch, elements.size - start)
+    for at in 0..count {
+      Deformation { x_axis, y_axis } = elements[start + at].deformation(posed)
+      (xx[at], xy[at], yx[at], yy[at]) = (x_axis.x, x_axis.y, y_axis.x, y_axis.y)
+    }
+
+    // This is the usual case of `rotation_toward`, and -1 marks any other.
+    for at in 0..batch {
+      shape = Deformation { x_axis: vec2(xx[at], xy[at]), y_axis: vec2(yx[at], yy[at]) }
+      length = shape.conformal_part().length()
+      square = shape.minus(shape.conformal_part() / length).size_squared()
+      usual[at] = if 1e-150 < length < 1e150 { square } else { -1.0 }
+    }
+
+    for at in 0..count {
+      squares[start + at] = if usual[at] >= 0.0 {
+        usual[at]
+      } else {
+        elements[start + at].deformation(posed).strain_squared()
+      }
+    }
+  }
+
+  squares
+}
+
 // The nearest rotation, which is never a reflection. For a mirror image or a point all rotations
 // are equally near.
 pub fn Deformation.best_rotation(self) -> Rotation { rotation_toward(@conformal_part()) }

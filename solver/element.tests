@@ -92,3 +92,18 @@ test "corners on any line haven't flipped, and just off it their side decides" (
   posed[2] += direction.perpendicular() * (side * 1e-12)
   expect element.is_flipped(posed) == (side * (steps[1] - steps[0]) < 0.0)
 }
+
+test "strains that are worked out side by side are the same, at any count and size" (seed: u32) {
+  var rng = random.new(seed), posed = List<Point>(), elements = List<Element>()
+  for at in 0..each(0, 1, batch, 2 * batch + 3) {
+    size = [1.0, 1.0, 0.0, 1e-160, 1e152, 1e300][rng.below(6)]
+    posed.extend(rest.map(_ => vec2(rng.normal(), rng.normal()) * size))
+    elements.push(Element {
+      ..Element.new(rest, [0, 1, 2], 1.0),
+      corners: [3 * at, 3 * at + 1, 3 * at + 2],
+    })
+  }
+
+  plain = elements.map(element => element.deformation(posed).strain_squared())
+  expect squared_strains(elements, posed) == plain
+}

@@ -132,6 +132,52 @@ fn time_grips(scene: Scene) {
   time_handles("{grid.size} free grips", scene, [], patches(scene, grid, width: 2), angle: none)
 }
 
+data SlowInBetween { scene: Text }
+
+// Compares an in-between with a pose of one iteration, by the best of a few tries at each.
+fn time_in_between(name: Str, scene: Scene, pins: [Int], grips: [Grip] = []) {
+  rig = GripRig.new(scene.vertices, scene.triangles, scene.stiffness, pins, grips)
+  (held, once) = (Scene { ..scene, pins }, Options { max_iterations: 1 })
+  (targets, grip_targets) = (sheared(held, 0.3), turned(grips, 0.3))
+  first = rig.pose(sheared(held, 0.2), turned(grips, 0.2), once)
+  var posing = 24h, blending = 24h
+  for _ in 0..5 {
+    started = Clock.monotonic()
+    second = rig.pose(targets, grip_targets, once)
+    posed = Clock.monotonic()
+    pose = rig.in_between(first, second, 0.4)
+    blending = min(blending, Clock.monotonic() - posed)
+    posing = min(posing, posed - started)
+    if pose.strain.size != scene.triangles.size { fail WrongPose { scene: name } }
+  }
+
+  Console.print("{name}: an in-between in {blending}, and a pose of one iteration in {posing}")
+
+  // Where nothing bends, the two times are too close for a busy machine to judge.
+  if first.energies[0] > 0.0 and blending > posing { fail SlowInBetween { scene: name } }
+}
+
+fn turned(grips: [Grip], angle: F64) -> List<GripTarget> {
+  grips.map(grip => GripTarget { pivot: grip.pivot, angle })
+}
+
+// Posing is cheapest where nothing bends, so those are the hardest times to match.
+fn time_in_betweens(count: Size) {
+  (square, scraps) = (sheet(count), confetti(count))
+  for scene in [square, fan(count), scraps, chain(count)] {
+    time_in_between(scene.name, scene, scene.pins)
+  }
+
+  ends = patches(square, [(0.0, 0.0), (1.0, 1.0)], width: 2)
+  time_in_between("two grips", square, [], ends)
+  time_in_between("a lone grip", square, [], ends[..1])
+  time_in_between("a lone pin", square, [1])
+  time_in_between("no handles", square, [])
+  time_in_between("confetti with no handles", scraps, [])
+  pairs = scraps.triangles.map(([a, b, _]) => Grip { pivot: point(0.0, 0.0), vertices: [a, b] })
+  time_in_between("confetti with lone grips", scraps, [], pairs)
+}
+
 fn main() -> u8 {
   count = if Env.args() is [word] { word.to_int() else 0 } else { default_vertex_count }
   if count < 400 {
@@ -144,5 +190,6 @@ fn main() -> u8 {
   time(confetti(count))
   time(chain(count))
   time_grips(sheet(count))
+  time_in_betweens(count)
   0
 }
