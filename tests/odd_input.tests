@@ -1,6 +1,6 @@
 // Meshes and numbers at the edges of what a caller could pass.
 
-import puppet { Grip, GripTarget, Options, Point, Rig, point }
+import puppet { Grip, GripPose, GripRig, GripTarget, Options, Point, Rig, point }
 import random
 import ../solver/samples { Sample, distance }
 import ../solver/textbook
@@ -207,4 +207,59 @@ test "grips past the hundredth swivel as well as the first" {
   expect pose.is_settled
   expect_held(rig, targets, pose)
   for at, angle in pose.angles { expect (angle - 0.03 * F64(at)).cos() > 0.999 }
+}
+
+test "in-betweens of numbers of any size are finite and have exact ends, or overflow" (seed: u32) {
+  var rng = random.new(seed)
+  for _ in 0..20 {
+    var mesh = samples.ragged_bar(edit rng)
+    (pins, grips) = mesh.random_handles(edit rng)
+    unit = wild(edit rng, 1.0)
+    for edit stiffness in mesh.stiffness { stiffness *= unit }
+    rig = grip_rig_of(mesh, pins, grips) catch _ { continue }
+    first = wild_pose(rig, edit rng) catch _ { continue }
+    second = wild_pose(rig, edit rng) catch _ { continue }
+    for (end, given) in [(0.0, first), (1.0, second)] {
+      own = GripPose { ..given, energies: given.energies.last_items(1), is_settled: false }
+      expect rig.in_between(first, second, end) == own
+    }
+
+    pose = rig.in_between(first, second, rng.float()) catch :overflow { continue }
+    expect pose.vertices.all(vertex => vertex.is_finite())
+    expect (pose.strain + pose.energies + pose.angles).all(number => number.is_finite())
+  }
+}
+
+fn wild_pose(rig: GripRig, edit rng: random.Rng) -> GripPose {
+  targets = rig.pins().map(pin => wild_point(edit rng, rig.vertices()[pin]))
+  grip_targets = rig.grips().map(grip => {
+    GripTarget { pivot: wild_point(edit rng, grip.pivot), angle: wild(edit rng, rng.normal()) }
+  })
+
+  rig.pose(targets, grip_targets, Options { max_iterations: 2 })
+}
+
+test "an in-between's grip is at the angle that's reported, however large its angles are" {
+  (from, to) =
+    each((0.0, 1e300), (1e16, 1.0), (1e9, 1e9 + 1.0), (-F64.max_value(), F64.max_value()))
+  mesh = samples.bar(3, 1)
+  rig = grip_rig_of(mesh, [], [grip_between(mesh, 0.0, 0.0, point(0.0, 0.0))])
+  (first, second) = (rig.pose([], [set_at(0.0, 0.0, from)]), rig.pose([], [set_at(0.0, 0.0, to)]))
+  pose = rig.in_between(first, second, each(0.3, 0.999))
+  turn = point(pose.angles[0].cos_full_range(), pose.angles[0].sin_full_range())
+  expect distance(pose.vertices, mesh.vertices.map(vertex => vertex.rotate(turn))) < 1e-14
+}
+
+test "a pin can cross a gap that's too large for an F64" {
+  rig = Rig.new([point(0.0, 0.0)], [], [], [0])
+  (first, second) = (rig.pose([point(-1e308, 1e308)]), rig.pose([point(1e308, 1e308)]))
+  expect rig.in_between(first, second, 0.5).vertices == [point(0.0, 1e308)]
+}
+
+test "an in-between is refused if a grip swings a vertex beyond an F64" {
+  (rest, pivot) = (samples.bar(1, 1), point(0.0, 5e307))
+  rig = grip_rig_of(rest, [], [grip_between(rest, 0.0, 0.0, pivot)])
+  (first, second) =
+    (rig.pose([], [set_at(1.4e308, 5e307, 0.0)]), rig.pose([], [set_at(1.4e308, 5e307, 3.0)]))
+  expect rig.in_between(first, second, 0.5) fails :overflow
 }
