@@ -5,7 +5,7 @@
 
 pub module
 
-part grips, in_betweens, rules, grip_rules, proofs/puppet
+part grips, in_betweens, rules, grip_rules, in_between_rules, proofs/puppet
 
 import math { pi }
 import vectors { vec2 }

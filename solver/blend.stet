@@ -11,6 +11,13 @@ pub fn point_between(from: Point, to: Point, fraction: F64) -> Point {
 }
 
 fn number_between(from: F64, to: F64, fraction: F64) -> F64 {
+  claim is_part_of_way(result, from, to, fraction)
+
+  // Rounding never takes it past either end.
+  tested claim if from.is_finite() and to.is_finite() and 0.0 <= fraction <= 1.0 {
+    min(from, to) <= result <= max(from, to)
+  }
+
   if fraction == 1.0 { return to }
   if fraction == 0.0 or from == to { return from }
   gap = to - from
@@ -20,6 +27,8 @@ fn number_between(from: F64, to: F64, fraction: F64) -> F64 {
 // Takes the shortest turn, and doesn't wrap the angle. It's exact at both ends, and if they're the
 // same.
 pub fn angle_between(from: F64, to: F64, fraction: F64) -> F64 {
+  claim is_part_of_turn(result, from, to, fraction)
+
   if fraction == 1.0 { return to }
   if fraction == 0.0 or from == to { return from }
   from + shortest_turn(from, to) * fraction
@@ -53,4 +62,21 @@ pub fn bulge(from: F64, to: F64, fraction: F64) -> Point? {
   if fraction == 0.0 or fraction == 1.0 or from == to { return none }
   on_arc = rotation_of(angle_between(from, to, fraction))
   on_arc - point_between(rotation_of(from), rotation_of(to), fraction)
+}
+
+pub spec fn is_part_of_way(number: F64, from: F64, to: F64, fraction: F64) -> Bool {
+  if fraction == 0.0 { return identical(number, from) }
+  if fraction == 1.0 { return identical(number, to) }
+  if from == to { return identical(number, from) }
+  if (to - from).is_finite() { return identical(number, from + (to - from) * fraction) }
+  identical(number, from * (1.0 - fraction) + to * fraction)
+}
+
+// This leaves out angles that are over a half turn apart, except at the ends.
+pub spec fn is_part_of_turn(angle: F64, from: F64, to: F64, fraction: F64) -> Bool {
+  if fraction == 0.0 or fraction == 1.0 or -pi < to - from <= pi {
+    is_part_of_way(angle, from, to, fraction)
+  } else {
+    true
+  }
 }

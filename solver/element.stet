@@ -122,6 +122,11 @@ const batch = 64
 
 // Each element's `strain_squared`, to the last bit, but worked out side by side.
 pub simd fn squared_strains(elements: [Element], posed: [Point]) -> List<F64> {
+  claim result.size == elements.size
+  claim every at, each in elements {
+    identical(result[at], each.deformation(posed).strain_squared())
+  }
+
   var squares = List.filled(elements.size, 0.0), usual = [0.0; batch]
   var xx = [0.0; batch], xy = [0.0; batch], yx = [0.0; batch], yy = [0.0; batch]
   for start in 0..elements.size by batch {
