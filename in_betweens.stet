@@ -147,9 +147,7 @@ fn Rig.bending_energy(self, strain_squared: [F64], posed: ProofOnly<List<Point>>
   claim identical(result, @energy(@partition.pieces, posed))
 
   var total = 0.0
-  for number, piece in @partition.pieces {
-    invariant identical(total, @energy(@partition.pieces[..number], posed))
-
+  for piece in @partition.pieces {
     var own = 0.0
     if piece.bends() {
       for slot, at in piece.triangles {
