@@ -8,8 +8,9 @@
   angle in both poses, they go straight too.
 - **Should a drag be able to carry on from an in-between?** A hanging part goes in straight lines,
   as the ticket says, so it can be a little off its handles' overall turn. `pose_from` takes that
-  for a swing that I gave it, and keeps it. Rule 9 is read as being about a drag through solved
-  poses, and README.md says to carry on from one of those.
+  for a swing that I gave it, and keeps it: 0.005 radians, between poses whose pins turn by 0.2 and
+  spread by 10%. Rule 9 is read as being about a drag through solved poses, and README.md says to
+  carry on from one of those.
 
 ## Rules that must always hold
 A *handle* is a pin or a grip.

@@ -34,6 +34,7 @@ demo/main.stet poses a whole figure, and prints it as an SVG picture. Build it w
 | `Rig.new(vertices, triangles, stiffness, pins)` | Checks the mesh, and does the setup that every pose reuses. Make a new rig when the mesh, the stiffness or the choice of pins changes. |
 | `rig.pose(targets)` | Poses the mesh from rest. There's one target for each pin, in the same order. |
 | `rig.pose_from(start, targets)` | Carries on from an earlier pose's vertices. Use it during a drag, so that a limb keeps bending the same way. |
+| `rig.in_between(first, second, fraction)` | Returns the pose that's part of the way from one to another, without solving anything. See [In-betweens](#in-betweens). |
 
 Both ways of posing take an optional last argument, `Options { max_iterations: 1000, tolerance: 1e-4 }`. For a steady frame rate, lower `max_iterations`, and call `pose_from` in each frame until the pose has settled. Allow 10 or so, since each call starts with a plain iteration, which barely turns a stiff zone. Stop calling once it has settled, since the call that settles a pose also checks that it's a low point, which takes as long as 10 to 20 more iterations, or longer for a long, thin limb. A bad mesh fails with a `SetupError`, and bad targets with a `PoseError`.
 
@@ -43,7 +44,7 @@ Both ways of posing take an optional last argument, `Options { max_iterations: 1
 | `strain` | For each triangle, how far it is from rigid: √((s₁ − 1)² + (s₂ − 1)²), where s₁ and s₂ are its principal stretches, and s₂ is negative if it has flipped. A 10% stretch in one direction is 0.1. |
 | `flipped` | The numbers of the triangles that have turned over. Flips are reported, not prevented. |
 | `energies` | The sum of stiffness × rest area × strain² over the pieces that bend, after each iteration. |
-| `is_settled` | True at a low point of the energy, and false if the iterations ran out first. |
+| `is_settled` | True at a low point of the energy, and false if the iterations ran out first, or it's an in-between. |
 
 A *piece* is a set of triangles that are joined by shared vertices. One with no pins stays where it is in the mesh, one with a single pin moves with it, and one with more bends.
 
@@ -80,14 +81,50 @@ fn main() {
 | `GripRig.new(vertices, triangles, stiffness, pins, grips)` | Like `Rig.new`. A bad grip fails with a `GripError`, which names it. `rig.vertices()`, `triangles()`, `pins()` and `grips()` return what it was given. |
 | `rig.pose(targets, grip_targets)` | Like a Rig's, with a `GripTarget` for each grip, in the same order. Bad ones fail with a `GripTargetError`. |
 | `rig.pose_from(start, targets, grip_targets)` | The same, carrying on from an earlier pose's vertices. |
+| `rig.in_between(first, second, fraction)` | Like a Rig's, from two `GripPose`s to another. |
 
 A `GripTarget` says where the pivot goes, and either sets the grip's angle or, with `none`, leaves it free. That can change in each call. An angle is in radians from rest, and turns the x axis toward the y axis. A free grip swivels to a low point of the energy, carrying on from the angle that its vertices have in the start.
 
-Both calls take `Options` last, and return a `GripPose`. That has a Pose's fields, and `angles`: a set one as you gave it, and a free one from −π to π. To lock a free grip where it is, set it to that angle.
+Both ways of posing take `Options` last, and return a `GripPose`. That has a Pose's fields, and `angles`: a set one as you gave it, and a free one from −π to π. To lock a free grip where it is, set it to that angle.
 
 A grip counts as one pin, at its pivot, both in whether a piece bends and in the overall turn that a hanging part follows. A piece whose only handle is a grip moves and turns with it as a whole, and if that grip is free, its angle is 0.
 
 The mesh only feels which way a grip points, so to wind one past a half turn, take it there over several frames.
+
+## In-betweens
+To draw more often than you pose, or to scrub through poses, use `rig.in_between(first, second, fraction)`. It takes two poses of that rig, which needn't have settled, and a fraction from 0 to 1.
+
+```stet
+import local/puppet { Rig, point }
+
+fn main() {
+  vertices = [point(0.0, 0.0), point(1.0, 0.0), point(1.0, 1.0), point(0.0, 1.0)]
+  rig = Rig.new(vertices, [[0, 1, 2], [0, 2, 3]], stiffness: [1.0, 1.0], pins: [0, 1])
+
+  // Pose twelve times in a second, and draw five frames for each.
+  var pose = rig.pose([vertices[0], vertices[1]])
+  for step in 1..=12 {
+    angle = 0.1 * F64(step)
+    next = rig.pose_from(pose.vertices, [vertices[0], point(angle.cos(), angle.sin())])
+    for frame in 1..=5 {
+      corner = rig.in_between(pose, next, F64(frame) / 5.0).vertices[2]
+      Console.print("the corner is at {corner.x.round_to(3)}, {corner.y.round_to(3)}")
+    }
+
+    pose = next
+  }
+}
+```
+
+**It's meant for poses that are near each other.** Vertices travel in straight lines, at an even pace, so a limb cuts the corner of its swing. Halfway through a quarter turn, it has shrunk by 29%.
+
+- At 0 and at 1, the vertices and angles are exactly those of the first pose and of the second.
+- Its strains, flips and one energy are measured from its own vertices, and it's never settled.
+- A grip's angle is the first one plus that fraction of the shortest turn to the second, and isn't wrapped. An exact half turn goes the positive way.
+- A grip's pivot travels in a straight line, and what it holds turns around that and stays rigid. So does a whole piece whose only handle is a grip.
+- A bad fraction or pose fails with an `InBetweenError`, which says which of the two poses is wrong. Only their counts are checked, and that their vertices and angles are finite, so it's up to you to give poses of the same rig.
+
+Carry a drag on from a solved pose, and not from an in-between. There a hanging part can be a little off its handles' overall turn, and `pose_from` would keep that as a swing.
 
 ## Choosing the side that a limb bends to
 A straight limb that's pushed inward bends, and if nothing favors a side, one is picked for you. To choose it yourself, call `pose_from` with a start in which the whole limb leans that way. Moving just the elbow's vertex isn't enough in a fine or irregular mesh. A drag then keeps the side.
@@ -124,19 +161,21 @@ Iterating stops at any point of balance, such as a straight arm that's being cru
 
 These times are for a square sheet with a stiff band, on one core, from test/large_meshes.stet.
 
-| Vertices | Setup | A pose from rest | A frame of 10 iterations |
-|-:|-:|-:|-:|
-| 1,000 | 3 ms | 7 ms | 2 ms |
-| 10,000 | 50 ms | 120 ms | 30 ms |
-| 100,000 | 0.8 s | 4 s | 0.4 s |
-| 1,000,000 (in 2 GB) | 20 s | 60 s | 4.5 s |
+| Vertices | Setup | A pose from rest | A frame of 10 iterations | An in-between |
+|-:|-:|-:|-:|-:|
+| 1,000 | 3 ms | 7 ms | 2 ms | 0.02 ms |
+| 10,000 | 50 ms | 120 ms | 30 ms | 0.25 ms |
+| 100,000 | 0.8 s | 4 s | 0.4 s | 2.5 ms |
+| 1,000,000 (in 2 GB) | 20 s | 60 s | 4.5 s | 30 ms |
+
+An in-between takes under a quarter as long as a pose of one iteration. If nothing bends, posing is cheap too, and it takes up to about 0.9 times as long.
 
 With five grips in place of five pins, setup takes up to about 1.6 times as long. Setup and a pose together usually take 0.5 to 1.5 times as long, and a little over twice where the grips crumple the mesh.
 
 ## What's proved, and what's tested
-The claims are in puppet.stet and grips.stet, and their terms are defined in rules.stet and grip_rules.stet. They cover calls that return or fail, so they don't rule out a panic. Nor do they say that a piece bends well, since a solver that moved just its handles could meet them. That's only tested.
+The claims are in puppet.stet, grips.stet and in_betweens.stet, and their terms are defined in rules.stet, grip_rules.stet and in_between_rules.stet. They cover calls that return or fail, so they don't rule out a panic. Nor do they say that a piece bends well, since a solver that moved just its handles could meet them. That's only tested.
 
-Proved, for every rig and pose that's returned, with or without grips:
+Proved, for every rig, and every pose that `pose` or `pose_from` returns, with or without grips:
 - Each pin is exactly on its target.
 - Each held vertex is at its grip's target plus its rest offset from the pivot, turned by the reported angle, as worked out in F64s. A set angle is reported as it was given, and a free one is from −π to π. That the formula's rounding is small is only tested.
 - Every vertex of a piece whose only handle is a grip is placed in that same way, and if the grip is free, its angle is 0.
@@ -147,13 +186,19 @@ Proved, for every rig and pose that's returned, with or without grips:
 - `energies` is never empty, and its last number is the energy of the vertices that are returned, by that same formula for strain. What the earlier numbers are the energies of is only tested.
 - `energies` has at most `max_iterations` numbers, and has that many if `is_settled` is false. That a pose has really settled when it's true is only tested.
 
+Proved, for every in-between that's returned, with or without grips:
+- At 0 its vertices and angles are exactly the first pose's, and at 1 exactly the second's.
+- Its strains, flips and one energy are worked out from its own vertices, by the same formulas as in any pose. It's never settled.
+- Each vertex that no turning grip carries is that fraction of the way along its straight line, as worked out in F64s. If it's at one place in both poses, it stays exactly there. Where a turning grip puts its vertices is only tested.
+- A grip whose two angles are under a half turn apart, or whose second is just a half turn more, is that fraction of the way between them. The shortest turn between other angles is only tested.
+
 Proved about refusals:
-- A bad mesh, pin, grip, target, angle or start is always refused. That includes the limits on a triangle's size and flatness and on the ratio of stiffnesses, as worked out in F64s.
-- An error is true of the input, and names a vertex, triangle, grip or target that has that fault. The exceptions are `:unsolvable_piece`, which is only proved to name a piece with several handles, and `:overflow`. So good input can only be refused with those two. That they're kept for extreme numbers is only tested.
+- A bad mesh, pin, grip, target, angle or start is always refused, and so is a bad fraction or pose for an in-between. That includes the limits on a triangle's size and flatness and on the ratio of stiffnesses, as worked out in F64s.
+- An error is true of the input, and names a vertex, triangle, grip, target or pose that has that fault. The exceptions are `:unsolvable_piece`, which is only proved to name a piece with several handles, and `:overflow`. So good input can only be refused with those two. That they're kept for extreme numbers is only tested.
 
 Checked on every call, with a proof that the check is enough:
 - No number in `energies` is higher than the one before it. A step is only kept if it lowers the energy.
-- Every position, strain, energy and angle is finite. Otherwise the call fails with `:overflow`.
+- Every position, strain, energy and angle is finite. Otherwise the call fails with `:overflow`. That an in-between's angles are finite is only tested.
 
 Only tested:
 - The plain iteration matches a textbook version that shares no code with it, and doesn't raise the energy beyond rounding even without that check. Strains, flips and energies match that version's too.
@@ -169,5 +214,6 @@ Only tested:
 - With grips too, the plain iteration matches the textbook version's, no iteration raises its energy, pieces don't affect each other, and handles at rest return the mesh exactly.
 - A settled pose with grips doesn't give way to a nudge, or to a slight swivel of a free grip, and setting that grip's angle moves nothing by over 0.01 of a triangle. An arm between free grips bends to the side that it leans to. While the handles are still, each call lowers the energy or is settled.
 - Hanging parts come back with the handles, however grips were switched between set and free.
+- In an in-between, what a grip carries is rigid, at the reported angle, and around a pivot that goes straight. Rounding never takes a vertex past either end of its straight line.
 - Good input is accepted. Small meshes and free limbs settle, with stiffness ratios up to a billion, but not every mesh does in 1,000 iterations. Simple poses are right at sizes from 1e-150 to 1e150.
 - No mesh or target causes a panic. Indexes inside the solver are checked at run time.
