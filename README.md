@@ -173,31 +173,39 @@ An in-between takes under a quarter as long as a pose of one iteration. If nothi
 With five grips in place of five pins, setup takes up to about 1.6 times as long. Setup and a pose together usually take 0.5 to 1.5 times as long, and a little over twice where the grips crumple the mesh.
 
 ## What's proved, and what's tested
-The claims are in puppet.stet, grips.stet and in_betweens.stet, and their terms are defined in rules.stet, grip_rules.stet and in_between_rules.stet. They cover calls that return or fail, so they don't rule out a panic. Nor do they say that a piece bends well, since a solver that moved just its handles could meet them. That's only tested.
+The claims are in puppet.stet, grips.stet and in_betweens.stet, and their terms are defined in rules.stet, grip_rules.stet and in_between_rules.stet. Below, a *handle* is a pin or a grip.
+
+The proofs leave out these things, which are only tested:
+- That a piece bends well. A solver that moved just its handles could meet every claim.
+- That no call panics. The claims cover calls that return or fail.
+- That rounding errors are small. Where a rule gives a formula, what's proved is that it's followed in F64s.
+- That the formulas for a triangle's strain, flip and energy are the right ones.
 
 Proved, for every rig, and every pose that `pose` or `pose_from` returns, with or without grips:
 - Each pin is exactly on its target.
-- Each held vertex is at its grip's target plus its rest offset from the pivot, turned by the reported angle, as worked out in F64s. A set angle is reported as it was given, and a free one is from −π to π. That the formula's rounding is small is only tested.
-- Every vertex of a piece whose only handle is a grip is placed in that same way, and if the grip is free, its angle is 0.
+- Each vertex that a grip holds is at the grip's target, plus its rest offset from the pivot turned by the reported angle. A set angle is reported as it was given, and a free one is from −π to π.
+- If a piece's only handle is a grip, all its vertices are placed in that same way. If that grip is free, its angle is 0.
+- If a piece's only handle is a pin, all its vertices move as that pin does. A piece with no handles stays exactly where it is in the mesh.
+- Two vertices are in one piece exactly when a chain of your triangles joins them.
 - A rig holds the vertices, triangles, stiffness, pins and grips that it was given, and a pose has one position for each vertex. Posing can't change a rig.
-- A piece with no handles stays exactly where it was, and each other vertex of a piece whose only handle is a pin has that pin's movement added to it. Two vertices are in one piece exactly when a chain of your triangles joins them.
-- A piece that bends is solved with its own vertices, triangles, pins, grips and targets. That it's given its own part of `pose_from`'s start is only tested.
-- Each triangle's strain and flip are worked out from your mesh and the vertices that are returned, and `flipped` is in rising order. The formulas for a strain and a flip are only tested.
-- `energies` is never empty, and its last number is the energy of the vertices that are returned, by that same formula for strain. What the earlier numbers are the energies of is only tested.
+- For a piece that bends, the solver is given that piece's own vertices, triangles, handles and targets. That it's given the right part of `pose_from`'s start is only tested.
+- Each triangle's strain and flip are worked out from your mesh and the vertices that are returned, and `flipped` is in rising order.
+- `energies` is never empty, and its last number is the energy of the vertices that are returned. That the earlier numbers are those of the earlier iterations is only tested.
 - `energies` has at most `max_iterations` numbers, and has that many if `is_settled` is false. That a pose has really settled when it's true is only tested.
 
 Proved, for every in-between that's returned, with or without grips:
 - At 0 its vertices and angles are exactly the first pose's, and at 1 exactly the second's.
-- Its strains, flips and one energy are worked out from its own vertices, by the same formulas as in any pose. It's never settled.
-- Each vertex that no turning grip carries is that fraction of the way along its straight line, as worked out in F64s. If it's at one place in both poses, it stays exactly there. Where a turning grip puts its vertices is only tested.
-- A grip whose two angles are under a half turn apart, or whose second is just a half turn more, is that fraction of the way between them. The shortest turn between other angles is only tested.
+- Its strains, flips and one energy are worked out from its own vertices, as in any pose. It's never settled.
+- Each vertex is that fraction of the way along a straight line, and stays exactly still if it's at one place in both poses. That leaves out what a grip holds, or a whole piece whose only handle is that grip, if its angle differs at all between the poses. Where those vertices go is only tested.
+- If a grip's two angles differ by less than π, or the second minus the first is exactly `pi`, its reported angle is that fraction of the way between them. For other angles, the shortest turn is only tested. Rounding can send a half turn the negative way, as it does from 30° to 210°.
 
 Proved about refusals:
-- A bad mesh, pin, grip, target, angle or start is always refused, and so is a bad fraction or pose for an in-between. That includes the limits on a triangle's size and flatness and on the ratio of stiffnesses, as worked out in F64s.
-- An error is true of the input, and names a vertex, triangle, grip, target or pose that has that fault. The exceptions are `:unsolvable_piece`, which is only proved to name a piece with several handles, and `:overflow`. So good input can only be refused with those two. That they're kept for extreme numbers is only tested.
+- A bad mesh, pin, grip, target, angle or start is always refused, and so is a bad fraction or pose for an in-between. That includes the limits on a triangle's size and flatness and on the ratio of stiffnesses.
+- Good input can only be refused with `:overflow` or `:unsolvable_piece`. That those two are kept for extreme numbers is only tested.
+- Every other error is true of the input, and any vertex, triangle, grip, target or pose that it names has that fault. `:unsolvable_piece` names a piece that bends.
 
 Checked on every call, with a proof that the check is enough:
-- No number in `energies` is higher than the one before it. A step is only kept if it lowers the energy.
+- No number in `energies` is higher than the one before it. After a call's first iteration, a step is only kept if it lowers the energy.
 - Every position, strain, energy and angle is finite. Otherwise the call fails with `:overflow`. That an in-between's angles are finite is only tested.
 
 Only tested:
@@ -217,3 +225,5 @@ Only tested:
 - In an in-between, what a grip carries is rigid, at the reported angle, and around a pivot that goes straight. Rounding never takes a vertex past either end of its straight line.
 - Good input is accepted. Small meshes and free limbs settle, with stiffness ratios up to a billion, but not every mesh does in 1,000 iterations. Simple poses are right at sizes from 1e-150 to 1e150.
 - No mesh or target causes a panic. Indexes inside the solver are checked at run time.
+
+The tests miss two known bugs with grips, which REVIEWS.md describes. A pose can be called settled and then give way, and a part that hangs from a held vertex can creep round.
