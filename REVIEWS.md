@@ -60,3 +60,66 @@ NOTES.md names each of these, so they aren't counted as bugs.
 - Five grips took under three times as long as five pins, in 40 scenes.
 - An in-between is far quicker than a pose of one iteration if anything bends. If nothing does, at a
   million vertices, it took 0.8 to 1.04 times as long on a noisy machine. README.md says about 0.9.
+
+## 2027-01-09: pins, stiff zones and flips
+The review above was about grips, so this one is about a plain `Rig`. It found two more bugs. Squares
+and vertices are named as above, and the options are the defaults.
+
+### Bugs
+**3. Beside 100 stiff zones, an arm ignores its shoulder, and the pose is called settled.**
+- Input: a body is the squares from (0, 0) to (100, 100). It has 100 studs, which are the squares
+  whose x and y both end in 3, 4, 5 or 6. An arm is the squares from (100, 0) to (110, 1). The studs,
+  and all of the arm but its first square, have stiffness 1e6. Call `pose` with the pin (100, 0)
+  staying there, the pin (100, 1) at (99.72, 0.96), and the pin (0, 100) at (−20, 120).
+- Right: the arm meets the body only at its two pins, so it turns with them, by 16°, with no strain.
+  The vertex (110, 0) is at (109.6, 2.8), or else the pose isn't settled. README.md and NOTES.md let
+  a 101st zone be slow, but have a settled limb within 1% or 2% of its length of its place.
+- Seen: it's settled after 21 iterations, with that vertex at (109.848, 0.101). That's 27% of the
+  arm's length away, and the arm's first square has a strain of 0.17. `pose_from` with the same
+  targets leaves it there. The answer is right without the stud at (3, 3), or with a `tolerance` of
+  1e-5.
+- In a drag, the arm freezes and then jumps. Start with the pin (100, 1) at rest, and turn it about
+  (100, 0) by 0.02 radians in each call of `pose_from`. The tip should move by 0.2 each time. It moves
+  by 0.01 for 14 frames, and then by 2.86, and every frame is settled. With a stiffness of 1e5 it
+  jumps about every seventh frame, and with 1e4 every second one.
+- With 144 studs in a stretched body of larger triangles, a stiffness of 1,000 was enough for an arm
+  to be settled 11% of its length away.
+
+**4. Triangles that are squashed flat, to within rounding, are reported as flipped.**
+- Input: the squares from (0, 0) to (3, 3), with all 12 border vertices pinned. Call `pose` with each
+  pin (x, y) at (x, 0), as when an eye blinks shut.
+- Right: every vertex is on the x axis, and `flipped` is empty. NOTES.md says that a triangle "that's
+  squashed flat, to within rounding, hasn't flipped".
+- Seen: two triangles have flipped, though no vertex is over 1.2e-16 from the axis. With 30 by 30
+  squares, 606 of the 1,800 have, and no vertex is over 1e-14 from it. The demo draws flips in black.
+- An in-between does it too, in a larger form of the ticket's case 2. Pin every vertex of the squares
+  from (0, 0) to (10, 10), at (x + 0.1, y) in the first pose and (−x, y) in the second. At 0.5, every
+  vertex is within 1.1e-15 of x = 0.05, and 40 triangles have flipped. Without the 0.1, none has.
+
+### For the owner to decide
+- **Taking away all but one pin throws a piece's pose away.** Pin the squares from (0, 0) to (10, 2)
+  at (0, 0) and (10, 0), and pose them with the second at (0, 10). Give that pose to `pose_from` of a
+  rig that has only the first pin, and the bar snaps back a quarter turn, to rest. NOTES.md says that
+  where a piece "was" is the rest mesh. But someone who lets go of a pin in an editor may expect the
+  shape to stay, as SPEC.md's "stays where it was" and "simply moves with it" can also be read.
+- **A settled limb can be a little further off than the 1% in NOTES.md and the 2% in README.md.** A
+  limb is the squares from (0, 0) to (30, 1), with stiffness 9 from x = 15 on. A torso is one square
+  of stiffness 1,000, from (−1000, −1000) to (0, 0), and its far corner is pinned at (−1200, −1200).
+  Turn the pins (0, 0) and (0, 1) by −67° about the first, and the tip settles 2.4% of the limb's
+  length from its place. That was the only one over 2% of 30,000, and another search's worst was 3.1%.
+
+### Also tried, with nothing wrong
+- 290,000 generated figures of bones, hinges and irregular triangles, with two to four pins. Each was
+  moved rigidly, whose answer is known, and then bent, and carried on from with a tighter tolerance.
+  Four of the bent ones didn't settle, and said so.
+- Such figures up to 1e8 from the origin, beside a large torso, and with slivers near the limit of
+  flatness at stiffness ratios up to 1e12, each compared with the same figure without that.
+- 12,000 looped drags with parts that hang from pins and from each other, at 1 to 1,000 iterations in
+  a frame. Every part came back, so bug 1 wasn't seen without a grip.
+- 9,000 slow drags, with no large jump that finer steps avoid, and 4,900 poses that were only slid
+  along for 60 frames, with no jump.
+- Sheets that were mirrored, shrunk to a point or folded through themselves came back to rest. One
+  whose whole border is pinned doesn't settle if it's mirrored or shrunk to 40%, and says so.
+- Strips, rings, fans, hinged chains, shuffled numbering and random stiffness, at 160,000 to 480,000
+  vertices. No setup took over 4.1 s. No frame of a pushed bar took much longer than the others.
+- README.md's three programs run in a project that adds the package, and the demo's SVG is well formed.
