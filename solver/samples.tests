@@ -55,6 +55,32 @@ pub fn limb(bones: [Bone]) -> Sample {
   }
 }
 
+// The unit squares between two opposite corners.
+pub data Block { low: (Int, Int), high: (Int, Int), stiffness: F64 = 1.0 }
+
+// Blocks that touch share their vertices. A triangle's first corner is its square's lower left one.
+pub fn blocks(all: [Block]) -> Sample {
+  var numbers = Map<(Int, Int), Int>(), triangles = List<Triangle>(), stiffness = List<F64>()
+  for block in all {
+    for x in block.low.0..block.high.0 {
+      for y in block.low.1..block.high.1 {
+        corners = [(x, y), (x + 1, y), (x + 1, y + 1), (x, y + 1)].map(
+          corner => copy numbers.get_or_insert(corner, numbers.size)
+        )
+        triangles.push([corners[0], corners[1], corners[2]])
+        triangles.push([corners[0], corners[2], corners[3]])
+        stiffness.grow_by(2, block.stiffness)
+      }
+    }
+  }
+
+  Sample { vertices: numbers.keys().map(((x, y)) => vec2(F64(x), F64(y))), triangles, stiffness }
+}
+
+pub fn Sample.vertex_at(self, x: Int, y: Int) -> Int {
+  @vertices.find(vec2(F64(x), F64(y))) else panic("the sample has that vertex")
+}
+
 // From two to four different vertices.
 pub fn Sample.random_pins(self, edit rng: Rng) -> List<Int> {
   rng.sample(List.filled_by(@vertices.size, at => at), 2 + rng.below(3))

@@ -4,8 +4,8 @@
 import math { tau }
 import puppet { Grip, GripRig, GripTarget, Options, Point, Rig, point }
 import random { Rng }
-import ../solver/samples { Sample, distance }
-import ./helpers { free_at, grip_rig_of, rig_of, set_at }
+import ../solver/samples { Block, Sample, distance }
+import ./helpers { free_at, grip_rig_of, last_energy, rig_of, set_at }
 
 // Three squares in a row, with a fourth that hangs from (3, 1). Its far corner is at (4, 2).
 fn bar_with_flap() -> Rig {
@@ -207,4 +207,46 @@ test "such a grip carries on from the side of its pivot that it's on" {
   start = rig.pose(rig.vertices()[..2], [set_at(3.0, 0.0, each(-0.8, 2.4))]).vertices
   pose = rig.pose_from(start, rig.vertices()[..2], [free_at(3.0, 0.0)])
   expect pose.is_settled and pose.vertices[6].y * start[6].y > 1.0
+}
+
+// A bar with a stiff half, and a flap that hangs from (4, 2), which a grip on the other half holds.
+// The flap has the last two triangles and the last three vertices.
+fn wrist(stiffness: F64) -> (Sample, GripRig) {
+  mesh = samples.blocks([
+    Block { low: (0, 0), high: (2, 2), stiffness },
+    Block { low: (2, 0), high: (4, 2) },
+    Block { low: (4, 2), high: (5, 3) },
+  ])
+
+  held = [3, 4].flat_map(x => [0, 1, 2].map(y => mesh.vertex_at(x, y)))
+  pins = [mesh.vertex_at(0, 0), mesh.vertex_at(0, 2)]
+  (mesh, grip_rig_of(mesh, pins, [Grip { pivot: point(3.5, 1.0), vertices: held }]))
+}
+
+const wrist_targets: List<Point> = [point(0.0, 0.0), point(0.0, 2.0)]
+
+test "twisting a grip in place doesn't bend a flap that hangs from it" {
+  (mesh, rig) = wrist(1e4)
+  pose = rig.pose(wrist_targets, [set_at(3.5, 1.0, 0.5)])
+  expect pose.is_settled and last_energy(pose).is_near(0.5155, 0.001)
+  expect (pose.vertices[mesh.vertex_at(5, 3)] - point(4.459, 3.117)).length() < 0.001
+  expect pose.strain.last_items(2).all(strain => strain < 1e-6)
+}
+
+test "such a flap comes back after each twist, and keeps a swing that it was given" {
+  (mesh, rig) = wrist(each(1e4, 1e12))
+  lap: List<F64> = each([0.5, 0.0], [0.1, 0.2, 0.3, 0.4, 0.5, 0.4, 0.3, 0.2, 0.1, 0.0])
+  (swing, home) = each((point(1.0, 0.0), point(5.0, 3.0)), (point(0.0, 1.0), point(3.0, 3.0)))
+  var posed = copy mesh.vertices
+  for edit vertex in posed[posed.size - 3..] {
+    vertex = point(4.0, 2.0) + (vertex - point(4.0, 2.0)).rotate(swing)
+  }
+
+  for _ in 0..50 {
+    for angle in lap {
+      posed = rig.pose_from(posed, wrist_targets, [set_at(3.5, 1.0, angle)]).vertices
+    }
+
+    expect (posed[mesh.vertex_at(5, 3)] - home).length() < 1e-6
+  }
 }
