@@ -5,7 +5,7 @@ import math { tau }
 import puppet { Grip, GripRig, GripTarget, Options, Point, Rig, point }
 import random { Rng }
 import ../solver/samples { Block, Sample, distance }
-import ./helpers { free_at, grip_rig_of, last_energy, rig_of, set_at }
+import ./helpers { free_at, grip_between, grip_rig_of, last_energy, rig_of, set_at }
 
 // Three squares in a row, with a fourth that hangs from (3, 1). Its far corner is at (4, 2).
 fn bar_with_flap() -> Rig {
@@ -249,4 +249,44 @@ test "such a flap comes back after each twist, and keeps a swing that it was giv
 
     expect (posed[mesh.vertex_at(5, 3)] - home).length() < 1e-6
   }
+}
+
+// A frame may move any of the handles or none, and may twist, set or free any grip.
+test "in every frame hanging parts are unstrained, and point as they did if the handles are back" (
+  seed: u32,
+) {
+  var rng = random.new(seed)
+  var mesh = samples.ragged_bar(edit rng)
+  (first_flap, bone) = (mesh.triangles.size, 1e6.pow(rng.float()))
+  for edit stiffness in mesh.stiffness[..first_flap / 2] { stiffness *= bone }
+
+  // The handles are anywhere, or else pin the stiff end and grip the other.
+  far_end =
+    grip_between(mesh, mesh.vertices[mesh.vertices.size - 1].x.floor(), 9.0, point(3.0, 1.0))
+  ends: (List<Int>, List<Grip>) = ([0, 1], [far_end])
+  (pins, grips) = each(ends, mesh.random_handles(edit rng))
+  var posed = hang_flaps(edit mesh, edit rng)
+  (rig, flaps) = (grip_rig_of(mesh, pins, grips), mesh.triangles[first_flap..])
+  (home, grip_home) = (pins.map(pin => mesh.vertices[pin]), grips.map(grip => grip.pivot))
+  before = flaps.map(([a, b, _]) => posed[b] - posed[a])
+  for _ in 0..12 {
+    chance_to_move = if rng.chance(0.7) { 0.0 } else { 0.5 }
+    targets = home.map(place => maybe_moved(place, chance_to_move, edit rng))
+    pivots = grip_home.map(place => maybe_moved(place, chance_to_move, edit rng))
+    grip_targets = pivots.map(pivot => {
+      GripTarget { pivot, angle: if rng.chance(0.8) { 0.5 * rng.normal() } else { none } }
+    })
+
+    options = Options { max_iterations: 1 + rng.below(30) }
+    pose = rig.pose_from(posed, targets, grip_targets, options)
+    posed = pose.vertices
+    expect pose.strain[first_flap..].all(strain => strain < 1e-6)
+    if targets == home and pivots == grip_home {
+      expect distance(flaps.map(([a, b, _]) => posed[b] - posed[a]), before) < 1e-6
+    }
+  }
+}
+
+fn maybe_moved(place: Point, chance: F64, edit rng: Rng) -> Point {
+  if rng.chance(chance) { place + point(rng.normal(), rng.normal()) } else { place }
 }
