@@ -27,8 +27,9 @@ A *handle* is a pin or a grip.
    carrying on with the same targets lowers its energy by at most 1%, rounding aside. README.md
    gives the limits.
 9. When the handles come back to where they were, a part that hangs by one vertex points as it did,
-   whatever path they took and however I switched grips between set and free, unless that path led
-   through a place where they have no overall turn.
+   also if a grip holds that vertex. That's so whatever path they took, and however I twisted grips
+   or switched them between set and free, unless that path led through a place where they have no
+   overall turn.
 10. What a grip holds never bends or stretches, even in a pose that hasn't settled. Its pivot is on
     its target, and it's at the angle that I'm told, which is mine if I set one.
 11. An in-between's ends are exactly the poses that I gave, so playback never twitches at a solved

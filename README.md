@@ -221,7 +221,7 @@ Only tested:
 - A part that hangs by one vertex turns with the overall turn of its piece's pins, and points as it did when they come back. Finding those parts is compared with a slow search.
 - With grips too, the plain iteration matches the textbook version's, no iteration raises its energy, pieces don't affect each other, and handles at rest return the mesh exactly.
 - A settled pose with grips doesn't give way to a nudge, or to a slight swivel of a free grip, and setting that grip's angle moves nothing by over 0.01 of a triangle. An arm between free grips bends to the side that it leans to. While the handles are still, each call lowers the energy or is settled.
-- Hanging parts come back with the handles, however grips were switched between set and free.
+- Hanging parts are unstrained in every frame, and come back with the handles, however grips were twisted or switched between set and free.
 - In an in-between, what a grip carries is rigid, at the reported angle, and around a pivot that goes straight. Rounding never takes a vertex past either end of its straight line.
 - Good input is accepted. Small meshes and free limbs settle, with stiffness ratios up to a billion, but not every mesh does in 1,000 iterations. Simple poses are right at sizes from 1e-150 to 1e150.
 - No mesh or target causes a panic. Indexes inside the solver are checked at run time.

@@ -245,6 +245,16 @@ fn Body.first_rotations(self, start: [Point], sources: [Point], goals: [Point]) 
   rotations
 }
 
+// The best rotations, except that each hanging part keeps the one that it was given.
+fn Body.next_rotations(self, state: Iterate) -> List<Rotation> {
+  var rotations = @best_rotations(state.positions)
+  for part in @hanging_parts {
+    for at in part { rotations[at] = state.rotations[at] }
+  }
+
+  rotations
+}
+
 fn Body.turn_all_but_idle(self, edit rotations: [Rotation], turn: Rotation) {
   idle = Set.of(@idle_triangles())
   for at, edit rotation in rotations {
@@ -423,8 +433,10 @@ pub fn Descent.new(
 fn Descent.finish_first(edit self, body: Body, start: [Point], are_handles_still: Bool) {
   claim if body.pins_stay(start, (old self).positions()) { @carries_on(old self, body) }
 
+  // A grip that's twisted in place isn't still. Turning it would tear the start, which is then no
+  // pose to fall back on.
   is_still = are_handles_still and body.are_held_in(start, @latest.placements)
-  if are_handles_still {
+  if is_still {
     @improve_on(body, body.with_grips_at(start, @latest.placements))
   }
 
@@ -502,7 +514,7 @@ fn Descent.advance(edit self, body: Body) {
 
   if @look_ahead(body) { return }
   @history = History.new()
-  rotations = body.best_rotations(@latest.positions)
+  rotations = body.next_rotations(@latest)
   next = body.swivel_grips(body.iterate(@latest.positions, rotations, @latest.placements))
 
   // Only rounding can stop this step from lowering the energy, so there's no more to gain.
