@@ -23,9 +23,9 @@ A *handle* is a pin or a grip.
    a grip, the piece moves and turns with it as a whole.
 6. The strains, flips and energy that I'm told about are those of the vertices that I'm given.
 7. I get finite numbers or a reason why not. A bad mesh or target never crashes my program.
-8. A settled pose doesn't give way to a clearly better one when I nudge it or swivel a free grip:
-   carrying on with the same targets lowers its energy by at most 1%, rounding aside. README.md
-   gives the limits.
+8. A settled pose doesn't give way to a clearly better one when I carry on with the same targets,
+   even if I first nudge it or swivel a free grip. That lowers its energy by at most 1%, however
+   small the energy is, rounding aside. README.md gives the limits.
 9. When the handles come back to where they were, a part that hangs by one vertex points as it did,
    also if a grip holds that vertex. That's so whatever path they took, and however I twisted grips
    or switched them between set and free, unless that path led through a place where they have no

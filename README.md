@@ -148,6 +148,8 @@ A settled pose is a low point, but not always the lowest there is. A point of ba
 - the piece has stiffness ratios over about 1e10, or rounding in a much greater energy elsewhere in the piece hides the gain.
 - the search for a way down misses it. That search starts from a fixed, random-looking shake and stops after 1,000 steps, so it may miss a very faint one, as in a limb that's many hundreds of times as long as it's wide.
 
+A part that can swing almost freely, such as a forearm whose grip pivots on the elbow, goes to its low point however little it's strained, so a tiny move from rest can swing it a long way. It may stay where it is if that would gain under about 0.25% of the energy (25 times a looser `tolerance`), or under about 1e-13 of the piece's total stiffness × area, which counts as rounding. Rarely, a nudge or a tighter `tolerance` still gains a few percent in a chain of hinged parts whose handles are within about a thousandth of a triangle of rest.
+
 An elbow that's pushed inside out in one call can settle crumpled. That's a real low point, but beside bones of 1e9, even a nudge of a thousandth of a triangle holds enough energy to shake it out. A crumpled mesh's low point can also be so narrow that swiveling a grip by a thousandth of a radian leaves it.
 
 The side that's picked for you stays the same when all the targets are moved alike, except where rounding gets to choose it. That can happen if `max_iterations` is 1, or if the stiffness ratio times the distance from the origin, in triangles, is over about 1e12. It also happened in about one in 5,000 generated figures, all of which had several limbs.
@@ -157,7 +159,7 @@ Only 100 stiff zones in a piece turn quickly, and 100 more together with free gr
 ## How it works
 Each iteration gives every triangle a rotation, and solves for the positions that best agree with those. The system's matrix never changes, so `Rig.new` factors it once. Taking just the best-fitting rotations each time would need thousands of iterations for a long limb or a stiff zone. So an iteration first tries rotations further along their trend (by L-BFGS, with each stiff zone turning as a whole), and falls back on the best-fitting ones unless that lowers the energy. A part that hangs by one vertex has nothing to resist it, so it's given one rotation at the start, and keeps that. A grip's vertices are fixed as pins are, and a free one's angle is searched for along with the rotations.
 
-Iterating stops at any point of balance, such as a straight arm that's being crushed. So before a pose is called settled, a search by conjugate gradients looks for turns along which the energy curves downward, and the pose carries on along any that it finds. Each call also takes one quick look before that, so that a limb bends in a frame that's too short to settle.
+Iterating stops at any point of balance, such as a straight arm that's being crushed. So before a pose is called settled, a search by conjugate gradients looks for turns along which the energy curves downward, and the pose carries on along any that it finds. Each call also takes one quick look before that, so that a limb bends in a frame that's too short to settle. In a barely strained pose, torques that pass the tolerance can still swing a linkage a long way, so the same search also follows those, and the pose carries on if that clearly gains.
 
 These times are for a square sheet with a stiff band, on one core, from test/large_meshes.stet.
 
@@ -221,6 +223,7 @@ Only tested:
 - A part that hangs by one vertex turns with the overall turn of its piece's pins, and points as it did when they come back. Finding those parts is compared with a slow search.
 - With grips too, the plain iteration matches the textbook version's, no iteration raises its energy, pieces don't affect each other, and handles at rest return the mesh exactly.
 - A settled pose with grips doesn't give way to a nudge, or to a slight swivel of a free grip, and setting that grip's angle moves nothing by over 0.01 of a triangle. An arm between free grips bends to the side that it leans to. While the handles are still, each call lowers the energy or is settled.
+- A settled chain of hinged parts gains at most 1% from carrying on, when its handles were moved by as little as 1e-4 of a triangle. A free grip that pivots on a hinge is within 1% of its best set angle.
 - Hanging parts are unstrained in every frame, and come back with the handles, however grips were twisted or switched between set and free.
 - In an in-between, what a grip carries is rigid, at the reported angle, and around a pivot that goes straight. Rounding never takes a vertex past either end of its straight line.
 - Good input is accepted. Small meshes and free limbs settle, with stiffness ratios up to a billion, but not every mesh does in 1,000 iterations. Simple poses are right at sizes from 1e-150 to 1e150.

@@ -4,14 +4,15 @@
 //
 // By itself that takes thousands of iterations to bend a long limb. So an iteration first tries
 // rotations that look ahead along the trend of the last few, and keeps them if the energy falls.
-// Either kind stops at any point of balance, so buckling.stet checks that it's a low point.
+// Either kind stops at any point of balance, so buckling.stet and swinging.stet check that it's a
+// low point.
 
-part buckling, gripping
+part buckling, gripping, swinging
 
 import math
 import random
 import vectors { vec2 }
-import ./curvature
+import ./curvature { Outcome }
 import ./element {
   Deformation, Element, Point, Rotation, Triangle, energy_sum, no_rotation, rotation_by,
   rotation_toward,
@@ -450,7 +451,7 @@ fn Descent.finish_first(edit self, body: Body, start: [Point], are_handles_still
     if is_still and @latest.energy >= body.energy(start) { @is_settled = true }
   }
 
-  if @is_settled { @leave_balance(body, thorough_steps) }
+  if @is_settled { @leave_balance(body) }
 }
 
 // Holds a first iteration to the rule for later ones: it lowers the energy, or the search is over.
@@ -485,22 +486,28 @@ pub fn Descent.step(edit self, body: Body) {
 
   @advance(body)
   if @is_settled {
-    @leave_balance(body, thorough_steps)
+    @leave_balance(body)
   } else if not @has_glanced and body.is_balanced(@latest, glance_tolerance) {
     // A frame may end before it settles, and a limb would then stay straight until it jumped. So
     // the first pose that's roughly balanced gets a quick look.
     @has_glanced = true
-    @leave_balance(body, body.glance_steps())
+    @leave_balance(body)
   }
 }
 
 // Starts the search again from a lower pose, if this one is only balanced. That's part of the
 // iteration that reached it, since a caller may allow just one.
-fn Descent.leave_balance(edit self, body: Body, steps: Int) {
+fn Descent.leave_balance(edit self, body: Body) {
   claim @energy() < (old self).energy() or identical(self, old self)
   claim @carries_on(old self, body)
 
-  @latest = body.buckle(@latest, @tolerance, steps) else return
+  lower = if @is_settled {
+    body.give_way(@latest, @tolerance)
+  } else {
+    body.buckle(@latest, @latest.margin(@tolerance), body.glance_steps())
+  }
+
+  @latest = lower else return
   @history = History.new()
   @is_settled = false
 }

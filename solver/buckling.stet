@@ -20,11 +20,19 @@ fn Body.glance_steps(self) -> Int { 8 + 1000 / @elements.size }
 // reaching the default tolerance.
 const greatest_tip = 1e-4
 
+fn Iterate.margin(self, tolerance: F64) -> F64 {
+  max(tolerance, least_margin) * min(@mean_strain, max_counted_strain)
+}
+
 // Returns a lower pose, if it finds that this one is only balanced.
-fn Body.buckle(self, state: Iterate, tolerance: F64, steps: Int) -> Iterate? {
+fn Body.buckle(self, state: Iterate, margin: F64, steps: Int) -> Iterate? {
   claim if result is some(next) { @leads_down(state, next) }
 
-  margin = max(tolerance, least_margin) * min(state.mean_strain, max_counted_strain)
+  @lowest_along(state, try @way_down(state, margin, steps))
+}
+
+// Finds turns of the triangles and grips along which the energy curves downward.
+fn Body.way_down(self, state: Iterate, margin: F64, steps: Int) -> List<F64>? {
   squeezes = @squeezes(state, margin)
   if not squeezes.any(squeeze => squeeze > 0.0) { return none }
   levers = @levers(state, squeezes)
@@ -33,12 +41,15 @@ fn Body.buckle(self, state: Iterate, tolerance: F64, steps: Int) -> Iterate? {
   // steeper than the margin then takes up far more of the shake than the search may leave.
   var rng = random.new(1)
   shake = squeezes.map(squeeze => max(squeeze, 0.0).sqrt() * (rng.float() - 0.5))
-  any_way = try @way_down(state, levers, shake, negligible: 1e-5 * margin, steps)
+  :downward(any_way) =
+    @follow(state, levers, shake, negligible: 1e-5 * margin, steps) else return none
 
   // That way leads to any side. This one takes each limb to the side that it leans to.
   lean = @tipped_torques(state, @least_tip()).map(torque => -torque)
-  leaning_way = @way_down(state, levers, lean, negligible: 0.0, thorough_steps)
-  @lowest_along(state, leaning_way else any_way)
+  match take @follow(state, levers, lean, negligible: 0.0, thorough_steps) {
+    :downward(leaning_way) => leaning_way
+    :balanced(_) => any_way
+  }
 }
 
 // For each triangle and grip, how hard it's compressed beyond a margin of strain in the softest
@@ -104,16 +115,16 @@ fn Body.levers(self, state: Iterate, squeezes: [F64]) -> Levers {
   Levers { triangles, grip_squeezes: squeezes[@elements.size..] }
 }
 
-// Finds turns of the triangles and grips along which the energy curves downward.
-fn Body.way_down(
+// The turns of the triangles and grips that some torques lead to.
+fn Body.follow(
   self,
   state: Iterate,
   levers: Levers,
   push: [F64],
   negligible: F64,
   steps: Int,
-) -> List<F64>? {
-  curvature.find_downward(
+) -> Outcome {
+  curvature.follow(
     push,
     negligible,
     steps,

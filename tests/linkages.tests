@@ -98,7 +98,7 @@ test "a free grip on a hinge is as good as at any set angle, even if it starts a
     angle = pi * F64(step) / 12.0
     start = upper + mesh.vertices[3..].map(at => textbook.fastened(at, upper[2], pivot, angle))
     set = rig.pose_from(start, targets, [set_at(pivot.x, pivot.y, angle)])
-    expect last_energy(set) >= 0.99 * last_energy(pose)
+    expect last_energy(set) >= 0.99 * last_energy(pose) - 1e-12
   }
 }
 
