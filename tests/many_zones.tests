@@ -1,8 +1,9 @@
 // A piece with more stiff zones than are measured one by one.
 
-import puppet { Point, Pose, Rig, point }
-import ../solver/samples { Block }
-import ./helpers { rig_of }
+import puppet { Grip, GripTarget, Point, Pose, Rig, point }
+import random { Rng }
+import ../solver/samples { Block, Bone, Sample, distance }
+import ./helpers { grip_rig_of, rig_of }
 
 // A body with 100 studs, and an arm that meets it only at two pins. The arm is the lightest zone.
 data Studded { rig: Rig, tip: Int }
@@ -49,4 +50,60 @@ test "it keeps up with its shoulder in each frame of a drag" {
     expect pose.is_settled and (pose.vertices[body.tip] - (shoulder + turn * 10.0)).length() < 0.1
     posed = pose.vertices
   }
+}
+
+// Turns a limb's root, beside a large, stretched triangle and some stiff ones that are heavier than
+// any of its bones. It meets those only at a pin, so its place is known.
+//
+// Returns the farthest that a vertex settles from its place, as a share of the limb's length.
+fn error_beside(zones: Size, limb: Sample, angle: F64, has_grips: Bool) -> F64 {
+  (count, turn) = (limb.vertices.size, point(angle.cos(), angle.sin()))
+  turned = limb.vertices.map(vertex => vertex.rotate(turn))
+  var mesh = Sample {
+    vertices: limb.vertices + [point(-1000.0, 0.0), point(0.0, -1000.0)],
+    triangles: limb.triangles + [[0, count, count + 1]],
+    stiffness: limb.stiffness + [1.0],
+  }
+
+  var pins: List<Int> = [0, 1, count, count + 1], grips = List<Grip>()
+  var targets = turned[..2] + mesh.vertices[count..].map(corner => corner * 1.2)
+  for _ in 0..zones {
+    first = mesh.vertices.size
+    mesh.vertices.extend([point(-10.0, 0.0), point(0.0, -10.0)])
+    mesh.triangles.push([0, first, first + 1])
+    mesh.stiffness.push(limb.stiffness.max_by(each => each) else 1.0)
+    if has_grips {
+      grips.push(Grip { pivot: mesh.vertices[first], vertices: [first, first + 1] })
+    } else {
+      pins.push(first)
+      targets.push(mesh.vertices[first])
+    }
+  }
+
+  var grip_targets = grips.map(grip => GripTarget { pivot: grip.pivot, angle: none })
+  if has_grips {
+    // One more holds the end of the last bone, and pivots on the root, so it pulls on nothing.
+    grips.push(Grip { pivot: point(0.0, 0.0), vertices: [count - 4, count - 3] })
+    grip_targets.push(GripTarget { pivot: point(0.0, 0.0), angle: none })
+  }
+
+  pose = grip_rig_of(mesh, pins, grips).pose(targets, grip_targets)
+  expect pose.is_settled
+  distance(pose.vertices[..count], turned) / turned[count - 1].length()
+}
+
+fn stiff_limb(edit rng: Rng) -> Sample {
+  stiffness = 100.0 * 1e7.pow(rng.float())
+  samples.limb(List.filled_by(1 + rng.below(3), _ => {
+    Bone { length: 1 + rng.below(5), stiffness, is_hinged: rng.chance(0.5) }
+  }))
+}
+
+test "a limb settles about as near its place, however many zones and free grips come before it" (
+  seed: u32,
+) {
+  var rng = random.new(seed)
+  (limb, angle, has_grips) = (stiff_limb(edit rng), rng.float() - 0.5, each(false, true))
+  alone = error_beside(0, limb, angle, has_grips)
+  expect error_beside(100 + rng.below(50), limb, angle, has_grips) < alone + 0.01
 }
