@@ -43,8 +43,9 @@ A *handle* is a pin or a grip.
   the sum of stiffness × rest area × strain².
 - An iteration may look ahead, by trying rotations beyond the best-fitting ones.
 - A stiffness ratio over 1e12 in a piece that bends is refused.
-- 100 quickly turning stiff zones in a piece are enough, with 100 more that turn with free grips.
-  There's no limit on grips, but a piece's free ones past the hundredth may take more iterations.
+- There's no limit on stiff zones or grips. A piece's zones and free grips past the hundredth may
+  take more iterations, or leave a pose unsettled. But a limb that's called settled is about as near
+  its place as it would be with fewer.
 - A straight limb that's pushed inward bends, to the side that its start leans to. Where nothing
   favors a side, the same call gives the same one, also if all its targets are moved alike. One
   that's pulled, or pushed too little for bending to gain anything, stays straight. The owner

@@ -154,7 +154,7 @@ An elbow that's pushed inside out in one call can settle crumpled. That's a real
 
 The side that's picked for you stays the same when all the targets are moved alike, except where rounding gets to choose it. That can happen if `max_iterations` is 1, or if the stiffness ratio times the distance from the origin, in triangles, is over about 1e12. It also happened in about one in 5,000 generated figures, all of which had several limbs.
 
-Only 100 stiff zones in a piece turn quickly, and 100 more together with free grips. A spine of 100 bones settles in a few hundred iterations, and one of 120 may not in 1,000. Nor may a pushed limb that's 200 times as long as it's wide. NOTES.md has the other rules.
+A piece may have any number of stiff zones. Those past the hundredth may take more iterations, but a limb that's settled is about as near its place as it would be with fewer. A spine of 100 bones settles in a few hundred iterations, and one of 300 may not in 1,000. Nor may a pushed limb that's 200 times as long as it's wide. NOTES.md has the other rules.
 
 ## How it works
 Each iteration gives every triangle a rotation, and solves for the positions that best agree with those. The system's matrix never changes, so `Rig.new` factors it once. Taking just the best-fitting rotations each time would need thousands of iterations for a long limb or a stiff zone. So an iteration first tries rotations further along their trend (by L-BFGS, with each stiff zone turning as a whole), and falls back on the best-fitting ones unless that lowers the energy. A part that hangs by one vertex has nothing to resist it, so it's given one rotation at the start, and keeps that. A grip's vertices are fixed as pins are, and a free one's angle is searched for along with the rotations.
@@ -214,6 +214,7 @@ Only tested:
 - The plain iteration matches a textbook version that shares no code with it, and doesn't raise the energy beyond rounding even without that check. Strains, flips and energies match that version's too.
 - Each number in `energies` is the last one of a pose that's stopped at that iteration.
 - A free limb of up to 36 squares, with any bones and hinges, ends within 2% of its length of its exact place, even beside a large, stretched torso.
+- A limb of stiff bones settles about as near its place beside 100 to 149 heavier zones as without them.
 - While the pins are still, each call of `pose_from` lowers the energy, or else keeps it and is settled.
 - Moving all the targets by the same amount just moves the pose, within the limits above, even if some of them coincide.
 - A settled pose is one that the textbook version barely moves, a search that's cut short isn't called settled, and `tolerance` decides when it stops.

@@ -24,9 +24,11 @@ import ./rigid { carried, centroid, overall_turn }
 import ./springs { Network, Spring }
 import ./zones { Zone }
 
-// Each zone adds about one iteration's work to the setup. Those past this count get the same
-// treatment as any other triangles, which takes more iterations.
-const max_turning_zones = 100
+// Measuring a zone's resistance adds about one iteration's work to the setup. Those past this count
+// share a few trials, which give each an estimate. None can be left out, since a zone that doesn't
+// turn as a whole seems balanced wherever it is.
+const max_measured_zones = 100
+const shared_trials = 16
 
 // About how far rounding turns a triangle. A stiff one's torque then turns a soft one much further.
 const rounding_angle = 1e-14
@@ -63,6 +65,12 @@ pub type Body {
 // A grip that touches a zone can only swivel easily if the zone turns too. So such a zone is listed
 // again with its grips, for when they're all free.
 type TurningZone { triangles: List<Int>, grips: List<Int>, resistance: F64 }
+
+// It starts with the least resistance that it may have. Almost nothing resists a zone with a tiny
+// joint, so without a floor rounding would spin it.
+fn TurningZone.new(zone: Zone, grips: [Int] = []) -> TurningZone {
+  TurningZone { triangles: zone.triangles, grips, resistance: zone.soft_weight / 1000.0 }
+}
 
 // Returns none if the piece can't be solved within an F64's precision.
 pub fn Body.new(
@@ -118,8 +126,8 @@ pub fn Body.new(
   }
 
   for number in 0..body.mounts.size { body.mounts[number].resistance = body.measure_grip(number) }
-  stiff = body.stiff_zones(body.elements, fixed).first_items(max_turning_zones)
-  body.turning_zones = stiff.map(zone => body.try_turning(zone, grips: [])) + body.gripped_zones()
+  stiff = body.stiff_zones(body.elements, fixed).map(zone => TurningZone.new(zone))
+  body.turning_zones = body.measure_zones(stiff) + body.measure_zones(body.gripped_zones())
   body
 }
 
@@ -137,13 +145,41 @@ fn Body.stiff_zones(self, elements: [Element], fixed: [Int]) -> List<Zone> {
     .map(zone => Zone { ..zone, triangles: zone.triangles.map(at => active[at]) })
 }
 
-fn Body.try_turning(self, zone: Zone, grips: [Int]) -> TurningZone {
-  // Almost nothing resists a zone with a tiny joint, so without a floor rounding would spin it.
-  TurningZone {
-    triangles: zone.triangles,
-    grips,
-    resistance: max(@resistance_to(zone.triangles, grips), zone.soft_weight / 1000.0),
+fn Body.measure_zones(self, take found: List<TurningZone>) -> List<TurningZone> {
+  first = found.first_items(max_measured_zones)
+  resistances = first.map(zone => @resistance_to(zone.triangles, zone.grips))
+    + @estimate_resistances(found[first.size..])
+  for at, edit zone in found { zone.resistance = max(resistances[at], zone.resistance) }
+  found
+}
+
+// Turns all the zones at once, by random angles, and compares each one's torques with its turns.
+// That gives its resistance, or somewhat more if the others push on it.
+fn Body.estimate_resistances(self, found: [TurningZone]) -> List<F64> {
+  if found.is_empty() { return [] }
+  placements = @grips.map(grip => Placement { pivot: grip.pivot, angle: 0.0, is_free: true })
+  at_rest = @iterate(@rest, List.filled(@elements.size, no_rotation), placements)
+  levers = @levers(at_rest, squeezes: at_rest.torques.map(_ => 0.0))
+  slots = found.map(zone => zone.triangles + zone.grips.map(number => @elements.size + number))
+
+  // For each zone, these add up over the trials as the root of a sum of squares.
+  var all_turns = List.filled(found.size, 0.0), all_torques = List.filled(found.size, 0.0)
+  var rng = random.new(0)
+  for _ in 0..shared_trials {
+    var turns = List.filled(at_rest.torques.size, 0.0)
+    for number, own in slots {
+      turn = rng.normal()
+      all_turns[number] = all_turns[number].hypot(turn)
+      for at in own { turns[at] += turn }
+    }
+
+    torques = @torques_against(at_rest, turns, levers)
+    for number, own in slots {
+      all_torques[number] = all_torques[number].hypot(math.sum_of(own, at => torques[at]))
+    }
   }
+
+  List.filled_by(found.size, number => all_torques[number] / all_turns[number])
 }
 
 // Gives some triangles and grips a quarter turn, while all others are held, and measures how hard

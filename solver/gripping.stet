@@ -99,8 +99,7 @@ fn Body.gripped_zones(self) -> List<TurningZone> {
   for zone in @stiff_zones(joined, @pins) {
     touched =
       zone.triangles.flat_map(at => joined[at].corners.filter_map(corner => holders[corner]))
-    if not touched.is_empty() { found.push(@try_turning(zone, Set.of(touched).keys())) }
-    if found.size == max_turning_zones { break }
+    if not touched.is_empty() { found.push(TurningZone.new(zone, Set.of(touched).keys())) }
   }
 
   found

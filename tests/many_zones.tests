@@ -39,9 +39,8 @@ test "beside 100 stiff zones, an arm turns with its shoulder" {
   expect pose.is_settled and (pose.vertices[body.tip] - point(109.6, 2.8)).length() < 0.1
 }
 
-test "it keeps up with its shoulder in each frame of a drag" {
-  set_time_limit(120s)
-  body = studded_body(each(1e6, 1e4))
+fn expect_arm_to_keep_up(stiffness: F64) {
+  body = studded_body(stiffness)
   var posed = copy body.rig.vertices
   for frame in 0..=20 {
     angle = 0.02 * F64(frame)
@@ -50,6 +49,16 @@ test "it keeps up with its shoulder in each frame of a drag" {
     expect pose.is_settled and (pose.vertices[body.tip] - (shoulder + turn * 10.0)).length() < 0.1
     posed = pose.vertices
   }
+}
+
+test "it keeps up with its shoulder in each frame of a drag" {
+  set_time_limit(120s)
+  expect_arm_to_keep_up(1e6)
+}
+
+test "so does one that's less stiff" {
+  set_time_limit(120s)
+  expect_arm_to_keep_up(1e4)
 }
 
 // Turns a limb's root, beside a large, stretched triangle and some stiff ones that are heavier than
@@ -92,10 +101,10 @@ fn error_beside(zones: Size, limb: Sample, angle: F64, has_grips: Bool) -> F64 {
   distance(pose.vertices[..count], turned) / turned[count - 1].length()
 }
 
-fn stiff_limb(edit rng: Rng) -> Sample {
+fn stiff_limb(edit rng: Rng, has_hinges: Bool) -> Sample {
   stiffness = 100.0 * 1e7.pow(rng.float())
   samples.limb(List.filled_by(1 + rng.below(3), _ => {
-    Bone { length: 1 + rng.below(5), stiffness, is_hinged: rng.chance(0.5) }
+    Bone { length: 1 + rng.below(5), stiffness, is_hinged: has_hinges and rng.chance(0.5) }
   }))
 }
 
@@ -103,7 +112,10 @@ test "a limb settles about as near its place, however many zones and free grips 
   seed: u32,
 ) {
   var rng = random.new(seed)
-  (limb, angle, has_grips) = (stiff_limb(edit rng), rng.float() - 0.5, each(false, true))
+  (angle, has_grips) = (rng.float() - 0.5, each(false, true))
+
+  // A grip would close hinged bones into a ring, which has other low points than the known place.
+  limb = stiff_limb(edit rng, has_hinges: not has_grips)
   alone = error_beside(0, limb, angle, has_grips)
   expect error_beside(100 + rng.below(50), limb, angle, has_grips) < alone + 0.01
 }

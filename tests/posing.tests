@@ -293,13 +293,12 @@ fn square_with_bones(count: Size) -> (Rig, List<Point>) {
   (rig_of(mesh, [0, 1, 2, 3, mesh.vertices.size - 1]), mesh.vertices[..4] + [point(2.9, 0.5)])
 }
 
-// These take from 6 to 11 iterations, and one more bone would take 47.
-test "the hundredth bone turns about as quickly as the first" {
-  (rig, targets) = square_with_bones(each(1, 2, 100))
+test "the hundredth bone, or a later one, turns about as quickly as the first" {
+  (rig, targets) = square_with_bones(each(1, 2, 100, 101, 300))
   expect rig.pose(targets, Options { max_iterations: 15 }).is_settled
 }
 
-test "bones past the hundredth, which turn slowly, aren't mistaken for settled" {
+test "bones past the hundredth aren't mistaken for settled" {
   (rig, targets) = square_with_bones(101)
   pose = rig.pose(targets, Options { max_iterations: 50 })
   finished = rig.pose_from(pose.vertices, targets, Options { tolerance: 0.0, max_iterations: 200 })
