@@ -1,6 +1,8 @@
 // Triangles that are squashed flat haven't flipped, and those that are past flat have.
 
+import math { tau }
 import puppet { Point, Pose, point }
+import random
 import ../solver/samples { Sample }
 import ./helpers { rig_of }
 
@@ -27,4 +29,30 @@ test "a sheet that turns over in an in-between has no flips until it's past flat
   second = rig.pose(sheet.vertices.map(at => point(-at.x, at.y)))
   (fraction, flips) = each((0.5, 0), (0.499999, 0), (0.500001, 200))
   expect rig.in_between(first, second, fraction).flipped.size == flips
+}
+
+test "a sheet that's squashed onto any line has flipped only if it's past flat" (seed: u32) {
+  var rng = random.new(seed)
+  (side, size) = (2 + rng.below(8), 1e100.pow(2.0 * rng.float() - 1.0))
+  var sheet = samples.bar(side, side)
+  for edit vertex in sheet.vertices {
+    vertex = (vertex + point(rng.float(), rng.float()) * 0.3) * size
+  }
+
+  for edit triangle in sheet.triangles { rng.shuffle(edit triangle) }
+
+  // The line passes through the origin, or up to about 100,000 triangles from it.
+  angle = tau * rng.float()
+  turn = point(angle.cos(), angle.sin())
+  place = point(rng.normal(), rng.normal()) * (size * each(0.0, 1e5.pow(rng.float())))
+  squash = each(0.0, 1e-6, -1e-6)
+  flips = if squash < 0.0 { sheet.triangles.size } else { 0 }
+  pose = with_border_moved(sheet, side, at => place + point(at.x, squash * at.y).rotate(turn))
+  expect pose.flipped.size == flips
+
+  // An in-between passes through the same shape, on its way to a mirror image.
+  rig = rig_of(sheet, List.filled_by(sheet.vertices.size, at => at))
+  first = rig.pose(sheet.vertices.map(at => place + at.rotate(turn)))
+  second = rig.pose(sheet.vertices.map(at => place + point(at.x, -at.y).rotate(turn)))
+  expect rig.in_between(first, second, (1.0 - squash) / 2.0).flipped.size == flips
 }
