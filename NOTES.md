@@ -34,6 +34,8 @@ A *handle* is a pin or a grip.
     its target, and it's at the angle that I'm told, which is mine if I set one.
 11. An in-between's ends are exactly the poses that I gave, so playback never twitches at a solved
     frame.
+12. A triangle that's reported as flipped has really turned over, and one that has clearly turned
+    over is reported. One that's flat to within rounding, as README.md defines it, isn't.
 
 ## Other rules
 - Where a piece "was" is the rest mesh, so one with no handles or one handle never depends on
@@ -67,7 +69,7 @@ A *handle* is a pin or a grip.
 - A grip's errors name it by its position in the list. If two grips share a vertex, that's the later.
 - With five grips in place of pins, setup and a pose take at most three times as long.
 - Triangles may have either winding, overlap or repeat. A flip is a change from a triangle's own
-  winding at rest, and one that's squashed flat, to within rounding, hasn't flipped.
+  winding at rest.
 - A vertex that no triangle uses is a piece by itself.
 - One piece's handles never affect another piece.
 - If no handle has moved, and every set angle is 0, posing from rest returns the mesh exactly, with

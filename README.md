@@ -42,9 +42,11 @@ Both ways of posing take an optional last argument, `Options { max_iterations: 1
 |-|-|
 | `vertices` | The posed positions. Draw them with the triangle list that you gave, which is also `rig.triangles`. |
 | `strain` | For each triangle, how far it is from rigid: √((s₁ − 1)² + (s₂ − 1)²), where s₁ and s₂ are its principal stretches, and s₂ is negative if it has flipped. A 10% stretch in one direction is 0.1. |
-| `flipped` | The numbers of the triangles that have turned over. Flips are reported, not prevented. |
+| `flipped` | The numbers of the triangles that have turned over. One that's flat, to within rounding, hasn't. Flips are reported, not prevented. |
 | `energies` | The sum of stiffness × rest area × strain² over the pieces that bend, after each iteration. |
 | `is_settled` | True at a low point of the energy, and false if the iterations ran out first, or it's an in-between. |
+
+In any pose or in-between, a triangle is *flat to within rounding* if its height over its longest side is at most 1e-10 of that side, or 1e-13 of its corners' largest coordinate. That goes by the returned vertices alone, so a shape that has shrunk to a speck at the origin is judged at the speck's size.
 
 A *piece* is a set of triangles that are joined by shared vertices. One with no pins stays where it is in the mesh, one with a single pin moves with it, and one with more bends.
 
@@ -212,6 +214,7 @@ Checked on every call, with a proof that the check is enough:
 
 Only tested:
 - The plain iteration matches a textbook version that shares no code with it, and doesn't raise the energy beyond rounding even without that check. Strains, flips and energies match that version's too.
+- A sheet that's squashed onto a line has no flips, posed or in an in-between, and has nothing but flips a millionth past it.
 - Each number in `energies` is the last one of a pose that's stopped at that iteration.
 - A free limb of up to 36 squares, with any bones and hinges, ends within 2% of its length of its exact place, even beside a large, stretched torso.
 - A limb of stiff bones settles about as near its place beside 100 to 149 heavier zones as without them.

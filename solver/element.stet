@@ -66,11 +66,10 @@ pub fn Element.is_beyond_measuring(self) -> Bool {
   not (is_point or 1e-300 <= @longest_side_squared() <= F64.max_value())
 }
 
-fn Element.longest_side_squared(self) -> F64 {
-  max(
-    max(@first_edge.length_squared(), @second_edge.length_squared()),
-    (@second_edge - @first_edge).length_squared(),
-  )
+fn Element.longest_side_squared(self) -> F64 { longest_side_squared(@first_edge, @second_edge) }
+
+fn longest_side_squared(first: Point, second: Point) -> F64 {
+  max(max(first.length_squared(), second.length_squared()), (second - first).length_squared())
 }
 
 // How the deformation changes as each corner moves: the gradients of the barycentric coordinates.
@@ -95,23 +94,29 @@ fn Element.deformation_to(self, first: Point, second: Point) -> Deformation {
   }
 }
 
+// A posed triangle is flat to within rounding if its height is at most one of these shares of its
+// longest side or of its largest coordinate. The first covers the errors of solving a large mesh.
+const flat_share_of_side = 1e-10
+const flat_share_of_coordinate = 1e-13
+
 // Whether the corners now wind the other way. A triangle that's squashed flat hasn't flipped.
 pub fn Element.is_flipped(self, posed: [Point]) -> Bool {
   (first, second) = edges(posed, @corners)
+  winding = if @determinant() > 0.0 { 1.0 } else { -1.0 }
+  if winding * first.cross(second) > 0.0 { return false }
 
-  // The products may both have underflowed, or both overflowed.
-  winding = sure_cross(first, second)
-    else sure_cross(with_unit_size(first), with_unit_size(second))
-    else 0.0
-  if @determinant() > 0.0 { winding < 0.0 } else { winding > 0.0 }
+  // With the largest coordinate as the unit, no product that matters underflows or overflows.
+  [a, b, c] = @corners
+  unit = largest_coordinate([posed[a], posed[b], posed[c]])
+  longest = longest_side_squared(first / unit, second / unit).sqrt()
+  height = -winding * (first / unit).cross(second / unit) / longest
+  height > flat_share_of_side * longest and height > flat_share_of_coordinate
 }
 
-// The cross product, or none if its sign could be due to rounding, here or in working out the
-// edges.
-fn sure_cross(first: Point, second: Point) -> F64? {
-  error = 4.0 * F64.epsilon() * (first.x * second.y).abs() + F64.smallest_normal()
-  cross = first.cross(second)
-  if cross.abs() > error { cross } else { none }
+pub fn largest_coordinate(points: [Point]) -> F64 {
+  var largest = 0.0
+  for point in points { largest = max(largest, point.max_abs_component()) }
+  largest
 }
 
 pub fn Element.strain(self, posed: [Point]) -> F64 { @deformation(posed).strain_squared().sqrt() }

@@ -87,10 +87,24 @@ test "corners on any line haven't flipped, and just off it their side decides" (
   element = Element.new(rest, [0, 1, 2], 1.0)
   expect not element.is_flipped(posed)
 
-  // The corners at rest run counterclockwise.
+  // The corners at rest run counterclockwise. This gives them twice the height that counts as flat,
+  // when they're as far apart as they can be.
   side = each(1.0, -1.0)
-  posed[2] += direction.perpendicular() * (side * 1e-12)
+  posed[2] += direction.perpendicular() * (side * 2e-10 * 32.0 * 32.0 / (steps[1] - steps[0]).abs())
   expect element.is_flipped(posed) == (side * (steps[1] - steps[0]) < 0.0)
+}
+
+// A triangle whose longest side runs from x to x + 1, and whose last corner is past that side.
+fn is_flipped_by(height: F64, x: F64) -> Bool {
+  posed = [vec2(x, 0.0), vec2(x + 1.0, 0.0), vec2(x + 0.5, -height)]
+  Element.new(rest, [0, 1, 2], 1.0).is_flipped(posed)
+}
+
+test is_flipped_by {
+  0.9e-10, 0.0 => false
+  1.1e-10, 0.0 => true
+  0.9e-4, -1e9 => false
+  1.1e-4, -1e9 => true
 }
 
 test "strains that are worked out side by side are the same, at any count and size" (seed: u32) {
