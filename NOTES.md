@@ -86,6 +86,7 @@ A *handle* is a pin or a grip.
   parts keep no swing from the start.
 - `max_iterations` has to be at least 1, and `tolerance` at least 0. Their types say so, and another
   value is the caller's bug, which panics.
+- A start may be any distance from its pose, which is no less precise for that.
 - If no piece bends, `energies` is `[0]`.
 - A pose also counts as settled when rounding hides any further gain. If the pins are still and
   nothing is gained, `pose_from` leaves a piece that bends as it was in the start, apart from

@@ -230,6 +230,7 @@ Only tested:
 - A settled chain of hinged parts gains at most 1% from carrying on, when its handles were moved by as little as 1e-4 of a triangle. A free grip that pivots on a hinge is within 1% of its best set angle.
 - Hanging parts are unstrained in every frame, and come back with the handles, however grips were twisted or switched between set and free.
 - In an in-between, what a grip carries is rigid, at the reported angle, and around a pivot that goes straight. Rounding never takes a vertex past either end of its straight line.
+- A start that's enlarged by up to 1e140 springs back to rest, and a pose that settles from a far-off start doesn't give way.
 - Good input is accepted. Small meshes and free limbs settle, with stiffness ratios up to a billion, but not every mesh does in 1,000 iterations. Simple poses are right at sizes from 1e-150 to 1e150.
 - No mesh or target causes a panic. Indexes inside the solver are checked at run time.
 

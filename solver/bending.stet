@@ -14,8 +14,8 @@ import random
 import vectors { vec2 }
 import ./curvature { Outcome }
 import ./element {
-  Deformation, Element, Point, Rotation, Triangle, energy_sum, no_rotation, rotation_by,
-  rotation_toward,
+  Deformation, Element, Point, Rotation, Triangle, energy_sum, largest_coordinate, no_rotation,
+  rotation_by, rotation_toward,
 }
 import ./grip { Grip, GripTarget, Placement, angle_of, are_apart, shows_pivot }
 import ./hanging
@@ -35,6 +35,10 @@ const rounding_angle = 1e-14
 
 // More strain than this doesn't loosen the tolerance, since it may all be in another limb.
 const max_counted_strain = 0.1
+
+// A start is far off if its coordinates are over this many times those of the pose that it leads
+// to.
+const far_off = 100.0
 
 // A connected piece, and all that can be worked out before its targets are known.
 pub type Body {
@@ -369,6 +373,30 @@ fn Body.iterate(
   next
 }
 
+// An iteration adds a correction to the positions that it's given, and so keeps their rounding
+// errors, which no torque shows. If the start is far off, it's made again from the rest mesh.
+fn Body.first_iterate(
+  self,
+  start: [Point],
+  take rotations: List<Rotation>,
+  take placements: List<Placement>,
+  targets: [Point],
+  grip_targets: [GripTarget],
+) -> Iterate {
+  require start.size == @rest.size
+
+  claim @pins_stay(start, result.positions)
+  claim identical(result.placements, old placements) and @holds(result.placements, result.positions)
+  claim identical(result.energy, energy_sum(@elements, result.positions))
+
+  first = @iterate(start, rotations, placements)
+  is_near = largest_coordinate(start) <= far_off * largest_coordinate(first.positions)
+  if is_near and first.energy.is_finite() { return first }
+  var near = @rigid_fit(@rest, targets, grip_targets)
+  for pin in @pins { near[pin] = start[pin] }
+  @iterate(near, first.rotations, first.placements)
+}
+
 fn Body.hold_idle_triangles(self, edit torques: [F64]) {
   for part in @hanging_parts {
     for at in part { torques[at] = 0.0 }
@@ -459,7 +487,7 @@ pub fn Descent.new(
   placements = body.first_placements(start, grip_targets, extra else no_rotation)
   tip = body.first_tip(rotations)
   for at, pin in body.pins { start[pin] = targets[at] }
-  latest = body.iterate(start, rotations, placements)
+  latest = body.first_iterate(start, rotations, placements, targets, grip_targets)
   is_settled = body.is_balanced(latest, tolerance)
   var descent = Descent { latest, history: History.new(), tolerance, tip, is_settled }
   descent.finish_first(body, start, are_handles_still)

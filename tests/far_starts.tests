@@ -2,13 +2,14 @@
 
 import puppet { Grip, GripTarget, Rig, point }
 import random
+import ../solver/rigid { centroid }
 import ../solver/samples { distance }
 import ./helpers { grip_rig_of, last_energy }
 
 test "a vertex that starts far off springs back to rest" {
   rest = [point(0.0, 0.0), point(1.0, 0.0), point(0.0, 1.0)]
-  rig = Rig.new(rest, [[0, 1, 2]], [1.0], [0, 1])
-  pose = rig.pose_from([rest[0], rest[1], point(0.0, each(1e15, 1e16, 1e100))], rest[..2])
+  rig = Rig.new(rest, [[0, 1, 2]], [each(1.0, 1e9)], [0, 1])
+  pose = rig.pose_from([rest[0], rest[1], point(0.0, each(1e15, 1e16, 1e100, 1e300))], rest[..2])
   expect pose.is_settled and (pose.vertices[2] - rest[2]).length() < 1e-6
 }
 
@@ -16,7 +17,11 @@ test "a start that's enlarged by any amount springs back to rest" (seed: u32) {
   var rng = random.new(seed)
   var mesh = samples.ragged_bar(edit rng)
   for edit stiffness in mesh.stiffness { stiffness *= 1e3.pow(rng.float()) }
-  (pins, grips) = each((mesh.random_pins(edit rng), List<Grip>()), mesh.random_handles(edit rng))
+  (pins, drawn) = each((mesh.random_pins(edit rng), List<Grip>()), mesh.random_handles(edit rng))
+
+  // Any other pivot isn't enlarged with its vertices, and so would make the start seem turned.
+  grips =
+    drawn.map(grip => Grip { ..grip, pivot: centroid(grip.vertices.map(at => mesh.vertices[at])) })
   targets = pins.map(pin => mesh.vertices[pin])
   grip_targets = grips.map(grip => GripTarget { pivot: grip.pivot, angle: 0.0 })
   scale = 10.0.pow(each(20.0, 140.0) * rng.float())
