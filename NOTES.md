@@ -1,16 +1,10 @@
 # Notes
 
 ## Open questions about the spec
-- **May what a grip carries leave its straight line in an in-between?** The ticket says that
-  vertices travel in straight lines. But that shrinks a patch whose grip turns, to a point in a half
-  turn, which rules 5 and 10 forbid. So those rules are kept: the pivot goes straight, and the held
-  vertices, or the whole piece if the grip is its only handle, turn around it. If a grip has one
-  angle in both poses, they go straight too.
-- **Should a drag be able to carry on from an in-between?** A hanging part goes in straight lines,
-  as the ticket says, so it can be a little off its handles' overall turn. `pose_from` takes that
-  for a swing that I gave it, and keeps it: 0.005 radians, between poses whose pins turn by 0.2 and
-  spread by 10%. Rule 9 is read as being about a drag through solved poses, and README.md says to
-  carry on from one of those.
+- **Has a mirror image flipped, if it has shrunk to a speck at the origin?** Today it has, however
+  small it is, since flatness goes by the posed vertices alone (rules 6 and 12). The price is that a
+  shape which shrinks to the origin itself, as in the middle of a half turn about it, may have flips
+  among its rounding errors. Counting a triangle's size at rest would hide both.
 
 ## Rules that must always hold
 A *handle* is a pin or a grip.
@@ -39,7 +33,7 @@ A *handle* is a pin or a grip.
 
 ## Other rules
 - Where a piece "was" is the rest mesh, so one with no handles or one handle never depends on
-  earlier poses.
+  earlier poses. One that's left with one pin has its rest shape and angle, whatever the start.
 - One shared vertex joins two parts into a piece, which swings there like a paper fastener.
 - Strain is the distance from a triangle's deformation to its nearest rotation, and the energy is
   the sum of stiffness × rest area × strain².
@@ -91,17 +85,23 @@ A *handle* is a pin or a grip.
 - A pose also counts as settled when rounding hides any further gain. If the pins are still and
   nothing is gained, `pose_from` leaves a piece that bends as it was in the start, apart from
   rounding in a free grip's vertices.
-- The longer and thinner a limb is, the further from its best pose it may be when it settles. For
-  one that's 30 times as long as it's wide, that's under about 1% of its length by default.
+- The longer and thinner a limb is, the further from its best pose it may be when it settles. By
+  default it's usually within 1% of its length of its place, but may be about 3% off beside a much
+  larger, strained part.
 - A chain of very stiff hinged bones that's pinned at both ends may need thousands of iterations,
   and a piece with stiffness ratios over 1e10 may reach its pose without ever being called settled.
 - In an in-between, pivots and the vertices that no grip carries go in straight lines, at an even
   pace. A vertex that's at one place in both poses stays exactly there, unless its grip turns.
+- What a turning grip carries stays rigid in an in-between, and leaves its straight line to turn
+  around the pivot. That's the whole piece if the grip is its only handle. The owner accepts the
+  seam of strain beside it, which can flip triangles in a large turn of a fine mesh.
+- A drag carries on from solved poses, and rule 9 is about those. One that carries on from
+  in-betweens may leave a hanging part with a swing, which adds up.
 - An in-between's angle is the first one plus that fraction of the shortest turn to the second, and
   isn't wrapped. At 1 it's the second, which may be whole turns from where it was heading.
 - An exact half turn goes the positive way. Exact means that the angles' difference, as an F64, is
-  an odd multiple of `pi`, of under 1,000 whole turns. One that's a rounding error off goes
-  whichever way is then shorter.
+  an odd multiple of `pi`, of under 1,000 whole turns. One that's a rounding error off may go either
+  way.
 - An in-between has one energy, its own, and is never settled. It reads only the vertices and angles
   of the two poses, which needn't have settled.
 - An in-between is refused if its fraction is under 0, over 1 or NaN, or if a pose has the wrong

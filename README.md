@@ -36,7 +36,7 @@ demo/main.stet poses a whole figure, and prints it as an SVG picture. Build it w
 | `rig.pose_from(start, targets)` | Carries on from an earlier pose's vertices. Use it during a drag, so that a limb keeps bending the same way. |
 | `rig.in_between(first, second, fraction)` | Returns the pose that's part of the way from one to another, without solving anything. See [In-betweens](#in-betweens). |
 
-Both ways of posing take an optional last argument, `Options { max_iterations: 1000, tolerance: 1e-4 }`. For a steady frame rate, lower `max_iterations`, and call `pose_from` in each frame until the pose has settled. Allow 10 or so, since each call starts with a plain iteration, which barely turns a stiff zone. Stop calling once it has settled, since the call that settles a pose also checks that it's a low point, which takes as long as 10 to 20 more iterations, or longer for a long, thin limb. A bad mesh fails with a `SetupError`, and bad targets with a `PoseError`.
+Both ways of posing take an optional last argument, `Options { max_iterations: 1000, tolerance: 1e-4 }`. For a steady frame rate, lower `max_iterations`, and call `pose_from` in each frame until the pose has settled. Allow 10 or so, since each call starts with a plain iteration, which barely turns a stiff zone. Stop calling once it has settled, since the call that settles a pose also checks that it's a low point, which takes as long as 10 to 20 more iterations, or longer for a long, thin limb or a barely strained linkage. A bad mesh fails with a `SetupError`, and bad targets with a `PoseError`.
 
 | A `Pose` has | Which is |
 |-|-|
@@ -48,7 +48,7 @@ Both ways of posing take an optional last argument, `Options { max_iterations: 1
 
 In any pose or in-between, a triangle is *flat to within rounding* if its height over its longest side is at most 1e-10 of that side, or 1e-13 of its corners' largest coordinate. That goes by the returned vertices alone, so a shape that has shrunk to a speck at the origin is judged at the speck's size.
 
-A *piece* is a set of triangles that are joined by shared vertices. One with no pins stays where it is in the mesh, one with a single pin moves with it, and one with more bends.
+A *piece* is a set of triangles that are joined by shared vertices. One with no pins stays where it is in the mesh, one with a single pin moves with it, and one with more bends. A piece with a single pin has its rest shape and angle whatever the start, so taking away its other pins snaps it back.
 
 A part that hangs by one vertex, and has no pins, turns with the overall turn of its piece's pins, measured from the rest mesh. So it's back where it was when they are. To give it a swing, turn it in the start that you pass to `pose_from`, and it keeps that angle.
 
@@ -122,11 +122,11 @@ fn main() {
 
 - At 0 and at 1, the vertices and angles are exactly those of the first pose and of the second.
 - Its strains, flips and one energy are measured from its own vertices, and it's never settled.
-- A grip's angle is the first one plus that fraction of the shortest turn to the second, and isn't wrapped. An exact half turn goes the positive way.
-- A grip's pivot travels in a straight line, and what it holds turns around that and stays rigid. So does a whole piece whose only handle is a grip.
+- A grip's angle is the first one plus that fraction of the shortest turn to the second, and isn't wrapped. An exact half turn goes the positive way, but one that's a rounding error off, as from 30° to 210°, may go either way.
+- A grip's pivot travels in a straight line, and what it holds turns around that and stays rigid. So does a whole piece whose only handle is a grip. The vertices beside a grip still go straight, which leaves a seam of strain there, and can flip triangles in a large turn of a fine mesh.
 - A bad fraction or pose fails with an `InBetweenError`, which says which of the two poses is wrong. Only their counts are checked, and that their vertices and angles are finite, so it's up to you to give poses of the same rig.
 
-Carry a drag on from a solved pose, and not from an in-between. There a hanging part can be a little off its handles' overall turn, and `pose_from` would keep that as a swing.
+Carry a drag on from a solved pose, and not from an in-between. There a hanging part can be a little off its handles' overall turn, and `pose_from` would keep that as a swing, which adds up each time.
 
 ## Choosing the side that a limb bends to
 A straight limb that's pushed inward bends, and if nothing favors a side, one is picked for you. To choose it yourself, call `pose_from` with a start in which the whole limb leans that way. Moving just the elbow's vertex isn't enough in a fine or irregular mesh. A drag then keeps the side.
@@ -156,6 +156,8 @@ An elbow that's pushed inside out in one call can settle crumpled. That's a real
 
 The side that's picked for you stays the same when all the targets are moved alike, except where rounding gets to choose it. That can happen if `max_iterations` is 1, or if the stiffness ratio times the distance from the origin, in triangles, is over about 1e12. It also happened in about one in 5,000 generated figures, all of which had several limbs.
 
+By default, a long, thin limb usually settles within 1% of its length of its place, but may be about 3% off beside a much larger, strained part. A smaller `tolerance` brings it nearer.
+
 A piece may have any number of stiff zones. Those past the hundredth may take more iterations, but a limb that's settled is about as near its place as it would be with fewer. A spine of 100 bones settles in a few hundred iterations, and one of 300 may not in 1,000. Nor may a pushed limb that's 200 times as long as it's wide. NOTES.md has the other rules.
 
 ## How it works
@@ -183,7 +185,7 @@ The proofs leave out these things, which are only tested:
 - That a piece bends well. A solver that moved just its handles could meet every claim.
 - That no call panics. The claims cover calls that return or fail.
 - That rounding errors are small. Where a rule gives a formula, what's proved is that it's followed in F64s.
-- That the formulas for a triangle's strain, flip and energy are the right ones.
+- That the formulas for a triangle's strain, flip and energy are the right ones, including the rule for a flat one.
 
 Proved, for every rig, and every pose that `pose` or `pose_from` returns, with or without grips:
 - Each pin is exactly on its target.
@@ -216,7 +218,7 @@ Only tested:
 - The plain iteration matches a textbook version that shares no code with it, and doesn't raise the energy beyond rounding even without that check. Strains, flips and energies match that version's too.
 - A sheet that's squashed onto a line has no flips, posed or in an in-between, and has nothing but flips a millionth past it.
 - Each number in `energies` is the last one of a pose that's stopped at that iteration.
-- A free limb of up to 36 squares, with any bones and hinges, ends within 2% of its length of its exact place, even beside a large, stretched torso.
+- Generated free limbs of up to 36 squares, with any bones and hinges, end within 2% of their length of their exact place, even beside a large, stretched torso. A rare one that the tests don't draw is about 3% off.
 - A limb of stiff bones settles about as near its place beside 100 to 149 heavier zones as without them.
 - While the pins are still, each call of `pose_from` lowers the energy, or else keeps it and is settled.
 - Moving all the targets by the same amount just moves the pose, within the limits above, even if some of them coincide.
@@ -233,5 +235,3 @@ Only tested:
 - A start that's enlarged by up to 1e140 springs back to rest, and a pose that settles from a far-off start doesn't give way.
 - Good input is accepted. Small meshes and free limbs settle, with stiffness ratios up to a billion, but not every mesh does in 1,000 iterations. Simple poses are right at sizes from 1e-150 to 1e150.
 - No mesh or target causes a panic. Indexes inside the solver are checked at run time.
-
-The tests miss two known bugs with grips, which REVIEWS.md describes. A pose can be called settled and then give way, and a part that hangs from a held vertex can creep round.

@@ -193,7 +193,7 @@ test "two arms on one shoulder each bend to their own side" {
 fn expect_lean_to_be_kept(seed: u32) {
   var rng = random.new(seed)
 
-  // With several limbs a lean is sometimes lost, which is an open question in NOTES.md.
+  // With several limbs a lean is sometimes lost, which README.md gives as a limit.
   push = random_push(edit rng, stiffest: 1e6, depth: 0.5, most: 1)
   sides = push.limbs.map(_ => if rng.chance(0.5) { 1.0 } else { -1.0 })
   start = push.bowed(sides.map(side => side * 0.1 * 0.01.pow(rng.float())))
