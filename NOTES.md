@@ -1,11 +1,5 @@
 # Notes
 
-## Open questions about the spec
-- **Has a mirror image flipped, if it has shrunk to a speck at the origin?** Today it has, however
-  small it is, since flatness goes by the posed vertices alone (rules 6 and 12). The price is that a
-  shape which shrinks to the origin itself, as in the middle of a half turn about it, may have flips
-  among its rounding errors. Counting a triangle's size at rest would hide both.
-
 ## Rules that must always hold
 A *handle* is a pin or a grip.
 
@@ -29,7 +23,9 @@ A *handle* is a pin or a grip.
 11. An in-between's ends are exactly the poses that I gave, so playback never twitches at a solved
     frame.
 12. A triangle that's reported as flipped has really turned over, and one that has clearly turned
-    over is reported. One that's flat to within rounding, as README.md defines it, isn't.
+    over is reported. One that's flat to within rounding, as README.md defines it, isn't. A mirror
+    image that has shrunk to a speck at the origin has flipped, and the owner accepts that rounding
+    may show flips in such a speck.
 
 ## Other rules
 - Where a piece "was" is the rest mesh, so one with no handles or one handle never depends on
