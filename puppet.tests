@@ -23,6 +23,15 @@ test "a bad mesh is refused, with the number of what's wrong" {
   expect Rig.new(corners + [point(0.3, 0.7)], [[1, 3, 2]], [1.0], []) fails :flat_triangle(0)
 }
 
+test "a mesh with several faults is refused for its counts, then vertices, pins and triangles" {
+  (broken, flat) = (corners + [point(F64.nan(), 0.0)], [[0, 1, 1]])
+  expect Rig.new(broken, flat, [], [9]) fails :wrong_stiffness_count
+  expect Rig.new(broken, flat, [0.0], [9]) fails :vertex_not_finite(3)
+  expect Rig.new(corners, flat, [0.0], [9]) fails :unknown_pin(9)
+  expect Rig.new(corners, flat, [0.0], [0]) fails :bad_stiffness(0)
+  expect Rig.new(corners, flat, [1.0], [0]) fails :flat_triangle(0)
+}
+
 test "a stiffness has to be finite and over 0" {
   expect wedge(stiffness: each(0.0, -1.0, F64.nan(), F64.infinity())) fails :bad_stiffness(0)
 }

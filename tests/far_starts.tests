@@ -13,6 +13,13 @@ test "a vertex that starts far off springs back to rest" {
   expect pose.is_settled and (pose.vertices[2] - rest[2]).length() < 1e-6
 }
 
+test "a start that's from 1e9 to 1e13 off leaves no rounding error in the pose" {
+  rest = [point(0.0, 0.0), point(1.0, 0.0), point(0.3, 0.7)]
+  rig = Rig.new(rest, [[0, 1, 2]], [1.0], [0, 1])
+  pose = rig.pose_from([rest[0], rest[1], point(0.3, each(1e9, 1e11, 1e13))], rest[..2])
+  expect pose.is_settled and (pose.vertices[2] - rest[2]).length() < 1e-9
+}
+
 test "a start that's enlarged by any amount springs back to rest" (seed: u32) {
   var rng = random.new(seed)
   var mesh = samples.ragged_bar(edit rng)

@@ -1,7 +1,7 @@
 // Triangles that are squashed flat haven't flipped, and those that are past flat have.
 
 import math { tau }
-import puppet { Point, Pose, point }
+import puppet { Point, Pose, Rig, point }
 import random
 import ../solver/samples { Sample }
 import ./helpers { rig_of }
@@ -29,6 +29,14 @@ test "a sheet that turns over in an in-between has no flips until it's past flat
   second = rig.pose(sheet.vertices.map(at => point(-at.x, at.y)))
   (fraction, flips) = each((0.5, 0), (0.499999, 0), (0.500001, 200))
   expect rig.in_between(first, second, fraction).flipped.size == flips
+}
+
+test "a tiny mirror image has flipped, unless it's lost in the rounding of its place" {
+  (size, place, has_flipped) =
+    each((1e-12, 0.0, true), (1e-14, 0.0, true), (1e-12, 1.0, true), (1e-14, 1.0, false))
+  rest = [point(0.0, 0.0), point(1.0, 0.0), point(0.0, 1.0)]
+  targets = rest.map(at => point(place + size * at.x, place - size * at.y))
+  expect Rig.new(rest, [[0, 1, 2]], [1.0], [0, 1, 2]).pose(targets).flipped.has(0) == has_flipped
 }
 
 test "a sheet that's squashed onto any line has flipped only if it's past flat" (seed: u32) {

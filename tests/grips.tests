@@ -74,6 +74,15 @@ test "bad targets for grips are refused, and so are bad pin targets and starts" 
   expect "{GripTargetError.angle_not_finite(7)}" == "the angle of grip 7 isn't finite"
 }
 
+test "a call with several faults is refused for its start, then its grips and then its pins" {
+  mesh = samples.bar(3, 1)
+  rig = grip_rig_of(mesh, [0], [Grip { pivot: point(3.0, 0.5), vertices: [6, 7] }])
+  (bad, good) = (set_at(3.0, 0.5, F64.nan()), set_at(3.0, 0.5, 0.0))
+  expect rig.pose_from(mesh.vertices[1..], [], [bad]) fails PoseError.wrong_start_count
+  expect rig.pose_from(mesh.vertices, [], [bad]) fails GripTargetError.angle_not_finite(0)
+  expect rig.pose_from(mesh.vertices, [], [good]) fails PoseError.wrong_target_count
+}
+
 // Poses a rig that has no pins, and expects it to settle without flips.
 fn settled(rig: GripRig, start: [Point]?, grip_targets: [GripTarget]) -> GripPose {
   pose = if start is some(earlier) {

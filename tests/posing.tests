@@ -82,6 +82,29 @@ test "a stiff zone leaves the stretching to a soft one" {
   expect pose.strain.map(strain => strain.round_to(9)) == [0.1, 0.1, 0.3, 0.3]
 }
 
+test "a triangle that's listed three times is three times as stiff" {
+  var mesh = samples.bar(2, 1)
+  mesh.triangles = mesh.triangles[..2] + mesh.triangles[..2] + mesh.triangles
+  mesh.stiffness = List.filled(8, 1.0)
+  targets = [point(0.0, 0.0), point(0.0, 1.0), point(2.4, 0.0), point(2.4, 1.0)]
+  pose = rig_of(mesh, [0, 1, 4, 5]).pose(targets)
+  expect pose.is_settled and (pose.vertices[2] - point(1.1, 0.0)).length() < 1e-9
+  expect pose.strain[..6].all(strain => strain.is_near(0.1, 1e-9))
+  expect pose.strain[6..].all(strain => strain.is_near(0.3, 1e-9))
+  expect pose.energies[pose.energies.size - 1].is_near(0.12, 1e-9)
+}
+
+test "a bar bends alike whether y points up or down, and from rest or from the rest mesh" {
+  var mesh = samples.bar(8, 1)
+  up = each(1.0, -1.0)
+  for edit vertex in mesh.vertices { vertex.y *= up }
+  (rig, targets) = (rig_of(mesh, [0, 1, 16]), mesh.vertices[..2] + [point(6.0, 4.0 * up)])
+  pose = rig.pose(targets)
+  expect pose.is_settled and (pose.vertices[8] - point(3.889, 0.711 * up)).length() < 0.001
+  expect pose.flipped.is_empty() and pose.energies[pose.energies.size - 1].is_near(0.1242, 1e-4)
+  expect rig.pose_from(mesh.vertices, targets) == pose
+}
+
 test "a corner that's dragged across the opposite edge flips its triangle" {
   mesh = samples.bar(1, 1)
   targets = [point(0.0, 0.0), point(0.9, 0.1), point(1.0, 0.0), point(1.0, 1.0)]
