@@ -7,7 +7,8 @@
 // Either kind stops at any point of balance, so buckling.stet and swinging.stet check that it's a
 // low point.
 
-part buckling, gripping, swinging
+part bending/body, bending/turning_zones, bending/gripping
+part bending/buckling, bending/swinging
 
 import math
 import random
@@ -24,12 +25,6 @@ import ./rigid { carried, centroid, overall_turn }
 import ./springs { Network, Spring }
 import ./zones { Zone }
 
-// Measuring a zone's resistance adds about one iteration's work to the setup. Those past this count
-// share a few trials, which give each an estimate. None can be left out, since a zone that doesn't
-// turn as a whole seems balanced wherever it is.
-const max_measured_zones = 100
-const shared_trials = 16
-
 // About how far rounding turns a triangle. A stiff one's torque then turns a soft one much further.
 const rounding_angle = 1e-14
 
@@ -39,168 +34,6 @@ const max_counted_strain = 0.1
 // A start is far off if its coordinates are over this many times those of the pose that it leads
 // to.
 const far_off = 100.0
-
-// A connected piece, and all that can be worked out before its targets are known.
-pub type Body {
-  pub readonly rest: List<Point>,
-  pub readonly elements: List<Element>,
-  pub readonly pins: List<Int>,
-  pub readonly grips: List<Grip>,
-  mounts: List<Mount>,
-  network: Network,
-  area: F64,
-  // The least and greatest stiffness of its triangles.
-  softest: F64,
-  stiffest: F64,
-  // The triangles of each part that hangs by one vertex. Such a part is given one rotation at the
-  // start, and keeps it. Otherwise looking ahead would magnify its rounding errors, and spin it.
-  hanging_parts: List<List<Int>>,
-  turning_zones: List<TurningZone> = [],
-}
-  claim every pin in @pins { 0 <= pin < @rest.size and not @network.moves(pin) }
-  claim every grip in @grips {
-    every vertex in grip.vertices { 0 <= vertex < @rest.size and not @network.moves(vertex) }
-  }
-  claim are_apart(@pins, @grips)
-
-// A stiff triangle resists turning by itself with all its stiffness, but a whole zone is only held
-// back by what's around it. Without this, a zone that's twice as stiff would turn half as fast.
-//
-// A grip that touches a zone can only swivel easily if the zone turns too. So such a zone is listed
-// again with its grips, for when they're all free.
-type TurningZone { triangles: List<Int>, grips: List<Int>, resistance: F64 }
-
-// It starts with the least resistance that it may have. Almost nothing resists a zone with a tiny
-// joint, so without a floor rounding would spin it.
-fn TurningZone.new(zone: Zone, grips: [Int] = []) -> TurningZone {
-  TurningZone { triangles: zone.triangles, grips, resistance: zone.soft_weight / 1000.0 }
-}
-
-// Returns none if the piece can't be solved within an F64's precision.
-pub fn Body.new(
-  take rest: List<Point>,
-  take elements: List<Element>,
-  take pins: List<Int>,
-  take grips: List<Grip> = [],
-) -> Body? {
-  proved require are_apart(pins, grips)
-
-  claim if result is some(body) {
-    identical(body.rest, old rest)
-      and identical(body.elements, old elements)
-      and body.pins == old pins
-      and identical(body.grips, old grips)
-  }
-
-  fixed = fixed_vertices(pins, grips)
-  var is_fixed = List.filled(rest.size, false)
-  for vertex in fixed { is_fixed[vertex] = true }
-
-  // These are the cotangent weights, times each triangle's stiffness.
-  var edges = List<Spring>()
-  for element in elements {
-    gradients = element.gradients()
-    for (a, b) in [(0, 1), (1, 2), (2, 0)] {
-      strength = -element.weight() * gradients[a].dot(gradients[b])
-      edges.push(Spring { from: element.corners[a], to: element.corners[b], strength })
-    }
-  }
-
-  var area = 0.0, softest = F64.infinity(), stiffest = 0.0
-  for element in elements {
-    area += element.area()
-    softest = min(softest, element.stiffness)
-    stiffest = max(stiffest, element.stiffness)
-  }
-
-  network = try Network.factor(is_fixed, edges)
-  hanging_parts = hanging.find(rest.size, elements, fixed)
-  mounts = find_mounts(rest, elements, grips)
-  var body = Body {
-    rest,
-    elements,
-    pins,
-    grips,
-    mounts,
-    network,
-    area,
-    softest,
-    stiffest,
-    hanging_parts,
-  }
-
-  for number in 0..body.mounts.size { body.mounts[number].resistance = body.measure_grip(number) }
-  stiff = body.stiff_zones(body.elements, fixed).map(zone => TurningZone.new(zone))
-  body.turning_zones = body.measure_zones(stiff) + body.measure_zones(body.gripped_zones())
-  body
-}
-
-// The triangles whose rotations aren't searched for, since they hang or a grip holds them.
-fn Body.idle_triangles(self) -> List<Int> {
-  @hanging_parts.flat_map(part => part) + @mounts.flat_map(mount => mount.inside)
-}
-
-// Idle triangles are left out, so that they don't turn with a zone that they touch.
-fn Body.stiff_zones(self, elements: [Element], fixed: [Int]) -> List<Zone> {
-  idle = Set.of(@idle_triangles())
-  if idle.is_empty() { return zones.find(@rest.size, elements, fixed) }
-  active = List.filled_by(elements.size, at => at).filter(at => not idle.has(at))
-  zones.find(@rest.size, active.map(at => elements[at]), fixed)
-    .map(zone => Zone { ..zone, triangles: zone.triangles.map(at => active[at]) })
-}
-
-fn Body.measure_zones(self, take found: List<TurningZone>) -> List<TurningZone> {
-  first = found.first_items(max_measured_zones)
-  resistances = first.map(zone => @resistance_to(zone.triangles, zone.grips))
-    + @estimate_resistances(found[first.size..])
-  for at, edit zone in found { zone.resistance = max(resistances[at], zone.resistance) }
-  found
-}
-
-// Turns all the zones at once, by random angles, and compares each one's torques with its turns.
-// That gives its resistance, or somewhat more if the others push on it.
-fn Body.estimate_resistances(self, found: [TurningZone]) -> List<F64> {
-  if found.is_empty() { return [] }
-  placements = @grips.map(grip => Placement { pivot: grip.pivot, angle: 0.0, is_free: true })
-  at_rest = @iterate(@rest, List.filled(@elements.size, no_rotation), placements)
-  levers = @levers(at_rest, squeezes: at_rest.torques.map(_ => 0.0))
-  slots = found.map(zone => zone.triangles + zone.grips.map(number => @elements.size + number))
-
-  // For each zone, these add up over the trials as the root of a sum of squares.
-  var all_turns = List.filled(found.size, 0.0), all_torques = List.filled(found.size, 0.0)
-  var rng = random.new(0)
-  for _ in 0..shared_trials {
-    var turns = List.filled(at_rest.torques.size, 0.0)
-    for number, own in slots {
-      turn = rng.normal()
-      all_turns[number] = all_turns[number].hypot(turn)
-      for at in own { turns[at] += turn }
-    }
-
-    torques = @torques_against(at_rest, turns, levers)
-    for number, own in slots {
-      all_torques[number] = all_torques[number].hypot(math.sum_of(own, at => torques[at]))
-    }
-  }
-
-  List.filled_by(found.size, number => all_torques[number] / all_turns[number])
-}
-
-// Gives some triangles and grips a quarter turn, while all others are held, and measures how hard
-// that is.
-fn Body.resistance_to(self, triangles: [Int], grips: [Int]) -> F64 {
-  var rotations = List.filled(@elements.size, no_rotation)
-  var placements = @grips.map(grip => Placement { pivot: grip.pivot, angle: 0.0 })
-  for at in triangles { rotations[at] = no_rotation.perpendicular() }
-  for number in grips { placements[number].angle = math.pi / 2.0 }
-  @turn_held_triangles(edit rotations, placements)
-  positions = @best_fit(@with_grips_at(@rest, placements), rotations, placements).positions
-  energy = math.sum_of_pairs(@elements, rotations, (element, rotation) => {
-    element.weight() * element.deformation(positions).minus(rotation).size_squared()
-  })
-
-  energy / 2.0
-}
 
 // A shape of the piece, turned and moved as a whole to bring its handles nearest to their targets.
 pub fn Body.rigid_fit(
@@ -294,13 +127,6 @@ fn Body.next_rotations(self, state: Iterate) -> List<Rotation> {
   }
 
   rotations
-}
-
-fn Body.turn_all_but_idle(self, edit rotations: [Rotation], turn: Rotation) {
-  idle = Set.of(@idle_triangles())
-  for at, edit rotation in rotations {
-    if not idle.has(at) { rotation = rotation.rotate(turn) }
-  }
 }
 
 // How much the handles' overall turn from the rest mesh has changed. Turns that were measured from
@@ -397,16 +223,6 @@ fn Body.first_iterate(
   @iterate(near, first.rotations, first.placements)
 }
 
-fn Body.hold_idle_triangles(self, edit torques: [F64]) {
-  for part in @hanging_parts {
-    for at in part { torques[at] = 0.0 }
-  }
-
-  for mount in @mounts {
-    for at in mount.inside { torques[at] = 0.0 }
-  }
-}
-
 // The iteration that follows from turning each triangle's rotation, and each free grip, by an
 // angle.
 fn Body.turned(self, state: Iterate, turns: [F64]) -> Iterate {
@@ -434,21 +250,6 @@ fn Body.is_balanced(self, state: Iterate, tolerance: F64) -> Bool {
   math.sum_of(state.torques, torque => torque.abs()) / (2.0 * @softest * @area) <= allowed
     and @turns_under(state.torques, state).all(turn => turn.abs() <= allowed)
     and not state.has_backward_rotation
-}
-
-// Estimates the angles that the torques would turn the triangles and grips by.
-fn Body.turns_under(self, torques: [F64], state: Iterate) -> List<F64> {
-  var turns = List.filled_by(torques.size, at => torques[at] / state.resistances[at])
-  for zone in @turning_zones {
-    if not zone.grips.all(number => state.placements[number].is_free) { continue }
-    var torque = math.sum_of(zone.triangles, at => torques[at])
-    for number in zone.grips { torque += torques[@elements.size + number] }
-    turn = torque / zone.resistance
-    for at in zone.triangles { turns[at] += turn }
-    for number in zone.grips { turns[@elements.size + number] += turn }
-  }
-
-  turns
 }
 
 // A search for a body's pose, which has always had at least one iteration.

@@ -82,29 +82,6 @@ fn Body.measure_grip(self, number: Int) -> F64 {
   max(measured, @softest * mount.area / 1000.0)
 }
 
-// The stiff zones that grips touch, each with those grips.
-fn Body.gripped_zones(self) -> List<TurningZone> {
-  if @grips.is_empty() { return [] }
-
-  // A grip joins all that it touches, as if its vertices were one.
-  holders = find_holders(@rest.size, @grips)
-  var joined = copy @elements
-  for edit element in joined {
-    for edit corner in element.corners {
-      if holders[corner] is some(number) { corner = @grips[number].vertices[0] }
-    }
-  }
-
-  var found = List<TurningZone>()
-  for zone in @stiff_zones(joined, @pins) {
-    touched =
-      zone.triangles.flat_map(at => joined[at].corners.filter_map(corner => holders[corner]))
-    if not touched.is_empty() { found.push(TurningZone.new(zone, Set.of(touched).keys())) }
-  }
-
-  found
-}
-
 // How hard the triangles push a grip's vertices toward its pivot, as x, and the torque that they
 // put on it, as y. `misfit` gives a triangle's deformation, less its rotation.
 fn Mount.reaction(self, turn: Rotation, misfit: fn(Int) -> Deformation) -> Point {
@@ -215,16 +192,6 @@ fn Body.turn_for_set_grips(
   }
 
   overall_turn(sources, goals)
-}
-
-// The vertices that the network doesn't move.
-fn fixed_vertices(pins: [Int], grips: [Grip]) -> List<Int> {
-  claim every pin in pins { result.has(pin) }
-  claim every grip in grips {
-    every vertex in grip.vertices { result.has(vertex) }
-  }
-
-  pins + grips.flat_map(grip => grip.vertices)
 }
 
 // Where a shape has each pin, and then each grip's pivot.
