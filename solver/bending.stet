@@ -7,7 +7,8 @@
 // Either kind stops at any point of balance, so buckling.stet and swinging.stet check that it's a
 // low point.
 
-part bending/body, bending/turning_zones, bending/gripping
+part bending/body, bending/turning_zones, bending/gripping, bending/hanging_parts
+part bending/iteration, bending/first_iteration
 part bending/buckling, bending/swinging
 
 import math
@@ -30,211 +31,6 @@ const rounding_angle = 1e-14
 
 // More strain than this doesn't loosen the tolerance, since it may all be in another limb.
 const max_counted_strain = 0.1
-
-// A start is far off if its coordinates are over this many times those of the pose that it leads
-// to.
-const far_off = 100.0
-
-// A shape of the piece, turned and moved as a whole to bring its handles nearest to their targets.
-pub fn Body.rigid_fit(
-  self,
-  shape: [Point],
-  targets: [Point],
-  grip_targets: [GripTarget] = [],
-) -> List<Point> {
-  claim result.size == shape.size
-
-  (sources, goals) = (@handles_in(shape, grip_targets), handle_targets(targets, grip_targets))
-  (from, to) = (centroid(sources), centroid(goals))
-  turn = overall_turn(sources, goals) else no_rotation
-  shape.map(point => carried(point, from, turn, to))
-}
-
-// A misfit is the conformal part of a triangle's deformation, less the rotation that it was given.
-type Fit { positions: List<Point>, misfits: List<Point>, reactions: List<Point> }
-
-// Finds the positions that best agree with the rotations, leaving pinned and held vertices alone.
-//
-// It solves for a correction, so rounding errors shrink with the forces and don't build up. The
-// misfits follow from that correction too. Measured from the rounded positions, they'd give a stiff
-// zone a torque that depends on how far it is from the origin.
-fn Body.best_fit(
-  self,
-  take positions: List<Point>,
-  rotations: [Rotation],
-  placements: [Placement],
-) -> Fit {
-  claim @pins_stay(old positions, result.positions)
-  claim if @holds(placements, old positions) { @holds(placements, result.positions) }
-
-  still = vec2(0.0, 0.0)
-  var forces = List.filled(positions.size, still), misfits = List.filled(@elements.size, still)
-  for at, element in @elements {
-    misfit = element.deformation(positions).minus(rotations[at])
-    misfits[at] = misfit.conformal_part()
-    for corner, gradient in element.gradients() {
-      forces[element.corners[corner]] -= misfit.apply(gradient) * element.weight()
-    }
-  }
-
-  var movements = List.filled(positions.size, still)
-  @network.displace(edit movements, forces)
-  for at, element in @elements {
-    misfits[at] += element.deformation(movements).conformal_part()
-  }
-
-  reactions = @reactions(positions, movements, rotations, placements)
-
-  // Even adding 0 would change a pin that's at -0.
-  for at, movement in movements {
-    if movement != still { positions[at] += movement }
-  }
-
-  Fit { positions, misfits, reactions }
-}
-
-fn Body.best_rotations(self, positions: [Point]) -> List<Rotation> {
-  @elements.map(element => element.deformation(positions).best_rotation())
-}
-
-// The best rotations, except that each hanging part has one throughout, which leaves it unstrained.
-fn Body.first_rotations(self, start: [Point], sources: [Point], goals: [Point]) -> List<Rotation> {
-  var rotations = @best_rotations(start)
-  if @hanging_parts.is_empty() { return rotations }
-
-  // Without its pivots, a start doesn't show what angle a part had to their overall turn.
-  if not @grips.all(grip => shows_pivot(grip, @rest)) {
-    turn = overall_turn(@handles_at_rest(), goals) else no_rotation
-    for at in @hanging_parts.flat_map(part => part) { rotations[at] = turn }
-    return rotations
-  }
-
-  swing = @turn_since(sources, goals) else no_rotation
-  for part in @hanging_parts {
-    var sum = vec2(0.0, 0.0)
-    for at in part { sum += rotations[at] * @elements[at].weight() }
-    for at in part { rotations[at] = rotation_toward(sum.rotate(swing)) }
-  }
-
-  rotations
-}
-
-// The best rotations, except that each hanging part keeps the one that it was given.
-fn Body.next_rotations(self, state: Iterate) -> List<Rotation> {
-  var rotations = @best_rotations(state.positions)
-  for part in @hanging_parts {
-    for at in part { rotations[at] = state.rotations[at] }
-  }
-
-  rotations
-}
-
-// How much the handles' overall turn from the rest mesh has changed. Turns that were measured from
-// one pose to the next wouldn't add up to nothing when the handles came back.
-fn Body.turn_since(self, sources: [Point], goals: [Point]) -> Rotation? {
-  rest = @handles_at_rest()
-  before = try overall_turn(rest, sources)
-  after = try overall_turn(rest, goals)
-  vec2(before.dot(after), before.cross(after))
-}
-
-fn Body.energy(self, positions: [Point]) -> F64 {
-  claim identical(result, energy_sum(@elements, positions))
-
-  var total = 0.0
-  for element in @elements {
-    total += element.weight() * element.deformation(positions).strain_squared()
-  }
-
-  total
-}
-
-// The outcome of one iteration.
-type Iterate {
-  rotations: List<Rotation>,
-  placements: List<Placement>,
-  positions: List<Point>,
-  // The energy of those positions, with each triangle given its best rotation.
-  energy: F64 = 0.0,
-  mean_strain: F64 = 0.0,
-  reactions: List<Point>,
-  // For each triangle and grip, half the first and second derivatives of the energy by its angle.
-  torques: List<F64> = [],
-  resistances: List<F64> = [],
-  // A rotation that's opposite to its best one has no torque either, so that's noted separately.
-  has_backward_rotation: Bool = false,
-}
-
-fn Body.iterate(
-  self,
-  from: [Point],
-  take rotations: List<Rotation>,
-  take placements: List<Placement> = [],
-) -> Iterate {
-  claim @pins_stay(from, result.positions)
-  claim identical(result.placements, old placements) and @holds(result.placements, result.positions)
-  claim identical(result.energy, energy_sum(@elements, result.positions))
-
-  @turn_held_triangles(edit rotations, placements)
-  Fit { positions, misfits, reactions } =
-    @best_fit(@with_grips_at(from, placements), rotations, placements)
-  var next = Iterate { positions, rotations, placements, reactions }
-  for at, element in @elements {
-    invariant identical(next.energy, energy_sum(@elements[..at], next.positions))
-
-    deformation = element.deformation(next.positions)
-    strain_squared = deformation.strain_squared()
-    next.energy += element.weight() * strain_squared
-    next.mean_strain += element.area() / @area * strain_squared.sqrt()
-
-    // A crushed triangle turns freely, so without a floor it would be sent spinning.
-    conformal = deformation.conformal_part()
-    next.torques.push(2.0 * element.weight() * misfits[at].cross(next.rotations[at]))
-    next.resistances.push(2.0 * element.weight() * max(conformal.length(), 0.25))
-    if conformal.dot(next.rotations[at]) < 0.0 { next.has_backward_rotation = true }
-  }
-
-  @hold_idle_triangles(edit next.torques)
-  @add_grip_slots(edit next)
-  next
-}
-
-// An iteration adds a correction to the positions that it's given, and so keeps their rounding
-// errors, which no torque shows. If the start is far off, it's made again from the rest mesh.
-fn Body.first_iterate(
-  self,
-  start: [Point],
-  take rotations: List<Rotation>,
-  take placements: List<Placement>,
-  targets: [Point],
-  grip_targets: [GripTarget],
-) -> Iterate {
-  require start.size == @rest.size
-
-  claim @pins_stay(start, result.positions)
-  claim identical(result.placements, old placements) and @holds(result.placements, result.positions)
-  claim identical(result.energy, energy_sum(@elements, result.positions))
-
-  first = @iterate(start, rotations, placements)
-  is_near = largest_coordinate(start) <= far_off * largest_coordinate(first.positions)
-  if is_near and first.energy.is_finite() { return first }
-  var near = @rigid_fit(@rest, targets, grip_targets)
-  for pin in @pins { near[pin] = start[pin] }
-  @iterate(near, first.rotations, first.placements)
-}
-
-// The iteration that follows from turning each triangle's rotation, and each free grip, by an
-// angle.
-fn Body.turned(self, state: Iterate, turns: [F64]) -> Iterate {
-  claim @handles_carry_on(state, result)
-  claim identical(result.energy, energy_sum(@elements, result.positions))
-
-  rotations =
-    List.filled_by(@elements.size, at => state.rotations[at].rotate(rotation_by(turns[at])))
-  placements =
-    List.filled_by(@grips.size, at => state.placements[at].swiveled(turns[@elements.size + at]))
-  @iterate(state.positions, rotations, placements)
-}
 
 // Whether the angles that the triangles still want to turn by are small beside the mean strain.
 //
@@ -261,80 +57,6 @@ pub type Descent {
   tip: F64,
   has_glanced: Bool = false,
   pub readonly is_settled: Bool,
-}
-
-// The first rotations are those that fit `start`.
-pub fn Descent.new(
-  body: Body,
-  take start: List<Point>,
-  targets: [Point],
-  tolerance: F64,
-  grip_targets: [GripTarget] = [],
-) -> Descent {
-  claim result.knows_energy(body) and result.positions().size == (old start).size
-  claim body.holds(result.placements(), result.positions())
-    and meet(result.placements(), grip_targets)
-  claim if body.pins.size == targets.size and are_distinct(body.pins) {
-    every at, pin in body.pins {
-      pin < result.positions().size and identical(result.positions()[pin], targets[at])
-    }
-  }
-
-  (sources, goals) = (body.handles_in(start, grip_targets), handle_targets(targets, grip_targets))
-  are_handles_still = sources == goals
-  var rotations = body.first_rotations(start, sources, goals)
-  extra = body.turn_for_set_grips(start, targets, grip_targets)
-  if extra is some(turn) { body.turn_all_but_idle(edit rotations, turn) }
-  placements = body.first_placements(start, grip_targets, extra else no_rotation)
-  tip = body.first_tip(rotations)
-  for at, pin in body.pins { start[pin] = targets[at] }
-  latest = body.first_iterate(start, rotations, placements, targets, grip_targets)
-  is_settled = body.is_balanced(latest, tolerance)
-  var descent = Descent { latest, history: History.new(), tolerance, tip, is_settled }
-  descent.finish_first(body, start, are_handles_still)
-  descent
-}
-
-// The rest of a first iteration, once the positions agree with the rotations that fit `start`.
-fn Descent.finish_first(edit self, body: Body, start: [Point], are_handles_still: Bool) {
-  claim if body.pins_stay(start, (old self).positions()) { @carries_on(old self, body) }
-
-  // A grip that's twisted in place isn't still. Turning it would tear the start, which is then no
-  // pose to fall back on.
-  is_still = are_handles_still and body.are_held_in(start, @latest.placements)
-  if is_still {
-    @improve_on(body, body.with_grips_at(start, @latest.placements))
-  }
-
-  if @latest.has_free_grip() {
-    // Fitting the rotations swivels no grip, and a caller may allow just one iteration in each
-    // frame.
-    if not @is_settled { @advance(body) }
-
-    // Putting a free grip back in its place can cost a rounding error, and regaining that is no
-    // gain.
-    if is_still and @latest.energy >= body.energy(start) { @is_settled = true }
-  }
-
-  if @is_settled { @leave_balance(body) }
-}
-
-// Holds a first iteration to the rule for later ones: it lowers the energy, or the search is over.
-// Otherwise a caller who takes a few iterations in each frame could chase rounding errors forever.
-fn Descent.improve_on(edit self, body: Body, start: [Point]) {
-  claim is_no_higher(@energy(), energy_sum(body.elements, start))
-  claim @is_settled or not (@energy() >= energy_sum(body.elements, start))
-  claim if body.pins_stay(start, (old self).positions())
-      and body.holds((old self).placements(), start) {
-    @carries_on(old self, body)
-  }
-
-  energy = body.energy(start)
-  if @latest.energy >= energy {
-    @latest.positions = start
-    @latest.energy = energy
-    if not @is_settled { @advance(body) }
-  }
 }
 
 pub fn Descent.positions(self) -> [Point] { @latest.positions }

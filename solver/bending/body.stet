@@ -14,8 +14,7 @@ pub type Body {
   // The least and greatest stiffness of its triangles.
   softest: F64,
   stiffest: F64,
-  // The triangles of each part that hangs by one vertex. Such a part is given one rotation at the
-  // start, and keeps it. Otherwise looking ahead would magnify its rounding errors, and spin it.
+  // The triangles of each part that hangs by one vertex.
   hanging_parts: List<List<Int>>,
   turning_zones: List<TurningZone> = [],
 }

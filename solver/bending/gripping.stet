@@ -148,52 +148,6 @@ fn Body.grips_in(self, shape: [Point], grip_targets: [GripTarget]) -> List<Place
   List.filled_by(@grips.size, at => Placement.of(@grips[at], @rest, shape, grip_targets[at].pivot))
 }
 
-// Each grip on its target. A free one has the angle that it has in the start, after an extra turn.
-fn Body.first_placements(
-  self,
-  start: [Point],
-  grip_targets: [GripTarget],
-  extra: Rotation,
-) -> List<Placement> {
-  claim result.size == @grips.size and meet(result, grip_targets)
-
-  found = @grips_in(start, grip_targets)
-  List.filled_by(
-    @grips.size,
-    at => Placement.at(grip_targets[at], free_angle: found[at].angle + angle_of(extra)),
-  )
-}
-
-// How much further a fitted start should turn, to agree with the grips that are set. That's little,
-// unless the handles are close together. Then they alone could turn it right round, as when the
-// ends of a curling strip pass each other.
-fn Body.turn_for_set_grips(
-  self,
-  start: [Point],
-  targets: [Point],
-  grip_targets: [GripTarget],
-) -> Rotation? {
-  if grip_targets.all(target => target.angle is none) { return none }
-  var sources = @handles_in(start, grip_targets), goals = handle_targets(targets, grip_targets)
-  (from, to) = (centroid(sources), centroid(goals))
-
-  // A set grip counts as two more pins, on a spoke that's a small share of the piece's size.
-  middle = centroid(@rest)
-  spoke = math.sum_of(@rest, vertex => (vertex - middle).length()) / F64(@rest.size) / 4.0
-  for at, found in @grips_in(start, grip_targets) {
-    angle = grip_targets[at].angle else continue
-    wanted = Placement { ..found, angle }
-
-    // Rounding mustn't seem to turn a grip that's still.
-    current = if wanted.fits(@grips[at], @rest, start) { wanted } else { found }
-    (before, after) = (current.turn() * spoke, wanted.turn() * spoke)
-    sources.extend([from + before, from - before])
-    goals.extend([to + after, to - after])
-  }
-
-  overall_turn(sources, goals)
-}
-
 // Where a shape has each pin, and then each grip's pivot.
 fn Body.handles_in(self, shape: [Point], grip_targets: [GripTarget]) -> List<Point> {
   @pins.map(pin => shape[pin]) + @grips_in(shape, grip_targets).map(found => found.pivot)

@@ -1,0 +1,166 @@
+// Begins a search from a start, which is the rest mesh or any shape that the caller gave.
+
+part of bending
+
+// A start is far off if its coordinates are over this many times those of the pose that it leads
+// to.
+const far_off = 100.0
+
+// A shape of the piece, turned and moved as a whole to bring its handles nearest to their targets.
+pub fn Body.rigid_fit(
+  self,
+  shape: [Point],
+  targets: [Point],
+  grip_targets: [GripTarget] = [],
+) -> List<Point> {
+  claim result.size == shape.size
+
+  (sources, goals) = (@handles_in(shape, grip_targets), handle_targets(targets, grip_targets))
+  (from, to) = (centroid(sources), centroid(goals))
+  turn = overall_turn(sources, goals) else no_rotation
+  shape.map(point => carried(point, from, turn, to))
+}
+
+// The first rotations are those that fit `start`.
+pub fn Descent.new(
+  body: Body,
+  take start: List<Point>,
+  targets: [Point],
+  tolerance: F64,
+  grip_targets: [GripTarget] = [],
+) -> Descent {
+  claim result.knows_energy(body) and result.positions().size == (old start).size
+  claim body.holds(result.placements(), result.positions())
+    and meet(result.placements(), grip_targets)
+  claim if body.pins.size == targets.size and are_distinct(body.pins) {
+    every at, pin in body.pins {
+      pin < result.positions().size and identical(result.positions()[pin], targets[at])
+    }
+  }
+
+  (sources, goals) = (body.handles_in(start, grip_targets), handle_targets(targets, grip_targets))
+  are_handles_still = sources == goals
+  var rotations = body.first_rotations(start, sources, goals)
+  extra = body.turn_for_set_grips(start, targets, grip_targets)
+  if extra is some(turn) { body.turn_all_but_idle(edit rotations, turn) }
+  placements = body.first_placements(start, grip_targets, extra else no_rotation)
+  tip = body.first_tip(rotations)
+  for at, pin in body.pins { start[pin] = targets[at] }
+  latest = body.first_iterate(start, rotations, placements, targets, grip_targets)
+  is_settled = body.is_balanced(latest, tolerance)
+  var descent = Descent { latest, history: History.new(), tolerance, tip, is_settled }
+  descent.finish_first(body, start, are_handles_still)
+  descent
+}
+
+// An iteration adds a correction to the positions that it's given, and so keeps their rounding
+// errors, which no torque shows. If the start is far off, it's made again from the rest mesh.
+fn Body.first_iterate(
+  self,
+  start: [Point],
+  take rotations: List<Rotation>,
+  take placements: List<Placement>,
+  targets: [Point],
+  grip_targets: [GripTarget],
+) -> Iterate {
+  require start.size == @rest.size
+
+  claim @pins_stay(start, result.positions)
+  claim identical(result.placements, old placements) and @holds(result.placements, result.positions)
+  claim identical(result.energy, energy_sum(@elements, result.positions))
+
+  first = @iterate(start, rotations, placements)
+  is_near = largest_coordinate(start) <= far_off * largest_coordinate(first.positions)
+  if is_near and first.energy.is_finite() { return first }
+  var near = @rigid_fit(@rest, targets, grip_targets)
+  for pin in @pins { near[pin] = start[pin] }
+  @iterate(near, first.rotations, first.placements)
+}
+
+// The rest of a first iteration, once the positions agree with the rotations that fit `start`.
+fn Descent.finish_first(edit self, body: Body, start: [Point], are_handles_still: Bool) {
+  claim if body.pins_stay(start, (old self).positions()) { @carries_on(old self, body) }
+
+  // A grip that's twisted in place isn't still. Turning it would tear the start, which is then no
+  // pose to fall back on.
+  is_still = are_handles_still and body.are_held_in(start, @latest.placements)
+  if is_still {
+    @improve_on(body, body.with_grips_at(start, @latest.placements))
+  }
+
+  if @latest.has_free_grip() {
+    // Fitting the rotations swivels no grip, and a caller may allow just one iteration in each
+    // frame.
+    if not @is_settled { @advance(body) }
+
+    // Putting a free grip back in its place can cost a rounding error, and regaining that is no
+    // gain.
+    if is_still and @latest.energy >= body.energy(start) { @is_settled = true }
+  }
+
+  if @is_settled { @leave_balance(body) }
+}
+
+// Holds a first iteration to the rule for later ones: it lowers the energy, or the search is over.
+// Otherwise a caller who takes a few iterations in each frame could chase rounding errors forever.
+fn Descent.improve_on(edit self, body: Body, start: [Point]) {
+  claim is_no_higher(@energy(), energy_sum(body.elements, start))
+  claim @is_settled or not (@energy() >= energy_sum(body.elements, start))
+  claim if body.pins_stay(start, (old self).positions())
+      and body.holds((old self).placements(), start) {
+    @carries_on(old self, body)
+  }
+
+  energy = body.energy(start)
+  if @latest.energy >= energy {
+    @latest.positions = start
+    @latest.energy = energy
+    if not @is_settled { @advance(body) }
+  }
+}
+
+// Each grip on its target. A free one has the angle that it has in the start, after an extra turn.
+fn Body.first_placements(
+  self,
+  start: [Point],
+  grip_targets: [GripTarget],
+  extra: Rotation,
+) -> List<Placement> {
+  claim result.size == @grips.size and meet(result, grip_targets)
+
+  found = @grips_in(start, grip_targets)
+  List.filled_by(
+    @grips.size,
+    at => Placement.at(grip_targets[at], free_angle: found[at].angle + angle_of(extra)),
+  )
+}
+
+// How much further a fitted start should turn, to agree with the grips that are set. That's little,
+// unless the handles are close together. Then they alone could turn it right round, as when the
+// ends of a curling strip pass each other.
+fn Body.turn_for_set_grips(
+  self,
+  start: [Point],
+  targets: [Point],
+  grip_targets: [GripTarget],
+) -> Rotation? {
+  if grip_targets.all(target => target.angle is none) { return none }
+  var sources = @handles_in(start, grip_targets), goals = handle_targets(targets, grip_targets)
+  (from, to) = (centroid(sources), centroid(goals))
+
+  // A set grip counts as two more pins, on a spoke that's a small share of the piece's size.
+  middle = centroid(@rest)
+  spoke = math.sum_of(@rest, vertex => (vertex - middle).length()) / F64(@rest.size) / 4.0
+  for at, found in @grips_in(start, grip_targets) {
+    angle = grip_targets[at].angle else continue
+    wanted = Placement { ..found, angle }
+
+    // Rounding mustn't seem to turn a grip that's still.
+    current = if wanted.fits(@grips[at], @rest, start) { wanted } else { found }
+    (before, after) = (current.turn() * spoke, wanted.turn() * spoke)
+    sources.extend([from + before, from - before])
+    goals.extend([to + after, to - after])
+  }
+
+  overall_turn(sources, goals)
+}
