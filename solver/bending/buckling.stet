@@ -219,9 +219,3 @@ fn Body.lowest_along(self, state: Iterate, way: [F64]) -> Iterate? {
 
   lowest
 }
-
-spec fn Body.leads_down(self, state: Iterate, next: Iterate) -> Bool {
-  next.energy < state.energy
-    and @handles_carry_on(state, next)
-    and identical(next.energy, energy_sum(@elements, next.positions))
-}

@@ -125,24 +125,6 @@ fn Body.add_grip_slots(self, edit state: Iterate) {
 
 fn Iterate.has_free_grip(self) -> Bool { @placements.any(placement => placement.is_free) }
 
-// Finishes a plain iteration, by turning each free grip to agree with the triangles' rotations.
-// Grips that push on each other may overshoot together, so smaller turns are tried too.
-fn Body.swivel_grips(self, take state: Iterate) -> Iterate {
-  claim identical(result, old state) or @leads_down(old state, result)
-
-  if not state.has_free_grip() { return state }
-  wanted = List.filled_by(state.torques.size, at => {
-    if at < @elements.size { 0.0 } else { -state.torques[at] / state.resistances[at] }
-  })
-
-  for fraction in [1.0, 0.25, 0.0625] {
-    next = @turned(state, wanted.map(turn => turn.clamp(-1.0, 1.0) * fraction))
-    if next.energy < state.energy { return next }
-  }
-
-  state
-}
-
 // Where a shape has each grip.
 fn Body.grips_in(self, shape: [Point], grip_targets: [GripTarget]) -> List<Placement> {
   List.filled_by(@grips.size, at => Placement.of(@grips[at], @rest, shape, grip_targets[at].pivot))
@@ -196,31 +178,4 @@ fn Body.turn_held_triangles(self, edit rotations: [Rotation], placements: [Place
     turn = placements[number].turn()
     for at in mount.inside { rotations[at] = turn }
   }
-}
-
-// Whether each held vertex is where its grip's placement puts it.
-pub spec fn Body.holds(self, placements: [Placement], positions: [Point]) -> Bool {
-  placements.size == @grips.size
-    and every number, placement in placements { @holds_grip(number, placement, positions) }
-}
-
-spec fn Body.holds_grip(self, number: Int, placement: Placement, positions: [Point]) -> Bool {
-  0 <= number < @grips.size and every vertex in @grips[number].vertices {
-    vertex < positions.size
-      and identical(positions[vertex], placement.carry(@grips[number], @rest[vertex]))
-  }
-}
-
-pub spec fn meet(placements: [Placement], grip_targets: [GripTarget]) -> Bool {
-  every at, placement in placements { at < grip_targets.size and placement.meets(grip_targets[at]) }
-}
-
-// Whether the pins have stayed, and the grips have done no more than swivel if they're free.
-spec fn Body.handles_carry_on(self, before: Iterate, after: Iterate) -> Bool {
-  @pins_stay(before.positions, after.positions)
-    and if @holds(before.placements, before.positions) {
-      @holds(after.placements, after.positions) and every at, placement in after.placements {
-        placement.is_swivel_of(before.placements[at])
-      }
-    }
 }
