@@ -16,6 +16,8 @@ pub type Body {
   stiffest: F64,
   // The triangles of each part that hangs by one vertex.
   hanging_parts: List<List<Int>>,
+  // The triangles whose rotations aren't searched for, since they hang or a grip holds them.
+  idle_triangles: List<Int>,
   turning_zones: List<TurningZone> = [],
 }
   claim every pin in @pins { 0 <= pin < @rest.size and not @network.moves(pin) }
@@ -64,6 +66,7 @@ pub fn Body.new(
   network = try Network.factor(is_fixed, edges)
   hanging_parts = hanging.find(rest.size, elements, fixed)
   mounts = find_mounts(rest, elements, grips)
+  idle_triangles = hanging_parts.flat_map(part => part) + mounts.flat_map(mount => mount.inside)
   var body = Body {
     rest,
     elements,
@@ -75,6 +78,7 @@ pub fn Body.new(
     softest,
     stiffest,
     hanging_parts,
+    idle_triangles,
   }
 
   for number in 0..body.mounts.size { body.mounts[number].resistance = body.measure_grip(number) }
@@ -93,23 +97,16 @@ fn fixed_vertices(pins: [Int], grips: [Grip]) -> List<Int> {
   pins + grips.flat_map(grip => grip.vertices)
 }
 
-// The triangles whose rotations aren't searched for, since they hang or a grip holds them.
-fn Body.idle_triangles(self) -> List<Int> {
-  @hanging_parts.flat_map(part => part) + @mounts.flat_map(mount => mount.inside)
-}
+// A free grip's angle is searched for together with the triangles' rotations. So each list of
+// turns, torques, resistances or squeezes has a slot for each triangle, and then one for each grip.
+fn Body.grip_slot(self, number: Int) -> Int { @elements.size + number }
 
 fn Body.hold_idle_triangles(self, edit torques: [F64]) {
-  for part in @hanging_parts {
-    for at in part { torques[at] = 0.0 }
-  }
-
-  for mount in @mounts {
-    for at in mount.inside { torques[at] = 0.0 }
-  }
+  for at in @idle_triangles { torques[at] = 0.0 }
 }
 
 fn Body.turn_all_but_idle(self, edit rotations: [Rotation], turn: Rotation) {
-  idle = Set.of(@idle_triangles())
+  idle = Set.of(@idle_triangles)
   for at, edit rotation in rotations {
     if not idle.has(at) { rotation = rotation.rotate(turn) }
   }

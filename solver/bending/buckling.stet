@@ -112,7 +112,8 @@ fn Body.levers(self, state: Iterate, squeezes: [F64]) -> Levers {
     Lever.new(@elements[at], state.rotations[at], squeezes[at])
   })
 
-  Levers { triangles, grip_squeezes: squeezes[@elements.size..] }
+  grip_squeezes = List.filled_by(@grips.size, number => squeezes[@grip_slot(number)])
+  Levers { triangles, grip_squeezes }
 }
 
 // The turns of the triangles and grips that some torques lead to.
@@ -173,7 +174,7 @@ fn Body.swivel_slightly(
 ) {
   for number, placement in state.placements {
     if not placement.is_free { continue }
-    change = placement.turn().perpendicular() * turns[@elements.size + number]
+    change = placement.turn().perpendicular() * turns[@grip_slot(number)]
     for contact in @mounts[number].contacts {
       (element, movement) = (@elements[contact.triangle], contact.arm.rotate(change))
       movements[contact.vertex] = movement
@@ -198,7 +199,7 @@ fn Body.torque_against_grip(
     @elements[at].deformation(movements).minus(state.rotations[at].perpendicular() * turns[at])
   })
 
-  reaction.y - squeeze * turns[@elements.size + number]
+  reaction.y - squeeze * turns[@grip_slot(number)]
 }
 
 // Tries ever smaller steps along a way down, from a radian, for as long as they get better.

@@ -131,9 +131,11 @@ fn Body.swivel_grips(self, take state: Iterate) -> Iterate {
   claim identical(result, old state) or @leads_down(old state, result)
 
   if not state.has_free_grip() { return state }
-  wanted = List.filled_by(state.torques.size, at => {
-    if at < @elements.size { 0.0 } else { -state.torques[at] / state.resistances[at] }
-  })
+  var wanted = List.filled(state.torques.size, 0.0)
+  for number in 0..@grips.size {
+    slot = @grip_slot(number)
+    wanted[slot] = -state.torques[slot] / state.resistances[slot]
+  }
 
   for fraction in [1.0, 0.25, 0.0625] {
     next = @turned(state, wanted.map(turn => turn.clamp(-1.0, 1.0) * fraction))

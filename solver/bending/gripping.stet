@@ -1,8 +1,5 @@
 // How grips hold a piece that bends. Their vertices are fixed in the network, as pins are, and are
 // put in place before each solve.
-//
-// A free grip's angle is searched for together with the triangles' rotations. So each list of
-// turns, torques, resistances or squeezes has a slot for each grip, after those of the triangles.
 
 part of bending
 

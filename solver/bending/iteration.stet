@@ -62,7 +62,7 @@ fn Body.turned(self, state: Iterate, turns: [F64]) -> Iterate {
   rotations =
     List.filled_by(@elements.size, at => state.rotations[at].rotate(rotation_by(turns[at])))
   placements =
-    List.filled_by(@grips.size, at => state.placements[at].swiveled(turns[@elements.size + at]))
+    List.filled_by(@grips.size, at => state.placements[at].swiveled(turns[@grip_slot(at)]))
   @iterate(state.positions, rotations, placements)
 }
 

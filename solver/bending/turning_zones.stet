@@ -23,7 +23,7 @@ fn TurningZone.new(zone: Zone, grips: [Int] = []) -> TurningZone {
 
 // Idle triangles are left out, so that they don't turn with a zone that they touch.
 fn Body.stiff_zones(self, elements: [Element], fixed: [Int]) -> List<Zone> {
-  idle = Set.of(@idle_triangles())
+  idle = Set.of(@idle_triangles)
   if idle.is_empty() { return zones.find(@rest.size, elements, fixed) }
   active = List.filled_by(elements.size, at => at).filter(at => not idle.has(at))
   zones.find(@rest.size, active.map(at => elements[at]), fixed)
@@ -68,7 +68,7 @@ fn Body.estimate_resistances(self, found: [TurningZone]) -> List<F64> {
   placements = @grips.map(grip => Placement { pivot: grip.pivot, angle: 0.0, is_free: true })
   at_rest = @iterate(@rest, List.filled(@elements.size, no_rotation), placements)
   levers = @levers(at_rest, squeezes: at_rest.torques.map(_ => 0.0))
-  slots = found.map(zone => zone.triangles + zone.grips.map(number => @elements.size + number))
+  slots = found.map(zone => zone.triangles + zone.grips.map(number => @grip_slot(number)))
 
   // For each zone, these add up over the trials as the root of a sum of squares.
   var all_turns = List.filled(found.size, 0.0), all_torques = List.filled(found.size, 0.0)
@@ -112,10 +112,10 @@ fn Body.turns_under(self, torques: [F64], state: Iterate) -> List<F64> {
   for zone in @turning_zones {
     if not zone.grips.all(number => state.placements[number].is_free) { continue }
     var torque = math.sum_of(zone.triangles, at => torques[at])
-    for number in zone.grips { torque += torques[@elements.size + number] }
+    for number in zone.grips { torque += torques[@grip_slot(number)] }
     turn = torque / zone.resistance
     for at in zone.triangles { turns[at] += turn }
-    for number in zone.grips { turns[@elements.size + number] += turn }
+    for number in zone.grips { turns[@grip_slot(number)] += turn }
   }
 
   turns
