@@ -104,10 +104,3 @@ fn Body.grip_slot(self, number: Int) -> Int { @elements.size + number }
 fn Body.hold_idle_triangles(self, edit torques: [F64]) {
   for at in @idle_triangles { torques[at] = 0.0 }
 }
-
-fn Body.turn_all_but_idle(self, edit rotations: [Rotation], turn: Rotation) {
-  idle = Set.of(@idle_triangles)
-  for at, edit rotation in rotations {
-    if not idle.has(at) { rotation = rotation.rotate(turn) }
-  }
-}

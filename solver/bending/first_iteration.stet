@@ -1,4 +1,7 @@
 // Begins a search from a start, which is the rest mesh or any shape that the caller gave.
+//
+// `rigid_fit` first brings the start near to the targets. `Descent.new` then reads an opening from
+// it, solves for the positions that agree with that, and ends the iteration as any other ends.
 
 part of bending
 
@@ -21,7 +24,7 @@ pub fn Body.rigid_fit(
   shape.map(point => carried(point, from, turn, to))
 }
 
-// The first rotations are those that fit `start`.
+// Runs a search's first iteration.
 pub fn Descent.new(
   body: Body,
   take start: List<Point>,
@@ -38,19 +41,106 @@ pub fn Descent.new(
     }
   }
 
-  (sources, goals) = (body.handles_in(start, grip_targets), handle_targets(targets, grip_targets))
-  are_handles_still = sources == goals
-  var rotations = body.first_rotations(start, sources, goals)
-  extra = body.turn_for_set_grips(start, targets, grip_targets)
-  if extra is some(turn) { body.turn_all_but_idle(edit rotations, turn) }
-  placements = body.first_placements(start, grip_targets, extra else no_rotation)
+  Opening { positions, rotations, placements, is_still } =
+    body.opening(start, targets, grip_targets)
   tip = body.first_tip(rotations)
-  for at, pin in body.pins { start[pin] = targets[at] }
-  latest = body.first_iterate(start, rotations, placements, targets, grip_targets)
+  latest = body.first_iterate(positions, rotations, placements, targets, grip_targets)
   is_settled = body.is_balanced(latest, tolerance)
   var descent = Descent { latest, history: History.new(), tolerance, tip, is_settled }
-  descent.finish_first(body, start, are_handles_still)
+  if is_still { descent.resume(body, positions) } else { descent.move_free_grips(body) }
+  if descent.is_settled { descent.leave_balance(body) }
   descent
+}
+
+// What a search takes from its start.
+type Opening {
+  // The start, with its pins put on their targets.
+  positions: List<Point>,
+  rotations: List<Rotation>,
+  placements: List<Placement>,
+  // Whether no handle has moved or turned since the start, which is then a pose to fall back on.
+  is_still: Bool,
+}
+
+fn Body.opening(
+  self,
+  take start: List<Point>,
+  targets: [Point],
+  grip_targets: [GripTarget],
+) -> Opening {
+  claim result.positions.size == (old start).size
+  claim result.placements.size == @grips.size and meet(result.placements, grip_targets)
+  claim if @pins.size == targets.size and are_distinct(@pins) {
+    every at, pin in @pins {
+      pin < result.positions.size and identical(result.positions[pin], targets[at])
+    }
+  }
+
+  (sources, goals) = (@handles_in(start, grip_targets), handle_targets(targets, grip_targets))
+  var rotations = @best_rotations(start)
+  @aim_hanging_parts(edit rotations, sources, goals)
+  extra = @turn_for_set_grips(start, grip_targets, sources, goals)
+  if extra is some(turn) { @turn_all_but_idle(edit rotations, turn) }
+  placements = @first_placements(start, grip_targets, extra else no_rotation)
+
+  // A grip that's twisted in place has its pivot where it was, but turning it would tear the start.
+  is_still = sources == goals and @are_held_in(start, placements)
+  for at, pin in @pins { start[pin] = targets[at] }
+  Opening { positions: start, rotations, placements, is_still }
+}
+
+// How much further a fitted start should turn, to agree with the grips that are set. That's little,
+// unless the handles are close together. Then they alone could turn it right round, as when the
+// ends of a curling strip pass each other.
+fn Body.turn_for_set_grips(
+  self,
+  start: [Point],
+  grip_targets: [GripTarget],
+  sources: [Point],
+  goals: [Point],
+) -> Rotation? {
+  if grip_targets.all(target => target.angle is none) { return none }
+  (from, to) = (centroid(sources), centroid(goals))
+
+  // A set grip counts as two more pins, on a spoke that's a small share of the piece's size.
+  middle = centroid(@rest)
+  spoke = math.sum_of(@rest, vertex => (vertex - middle).length()) / F64(@rest.size) / 4.0
+  var all_sources = copy sources, all_goals = copy goals
+  for at, found in @grips_in(start, grip_targets) {
+    angle = grip_targets[at].angle else continue
+    wanted = Placement { ..found, angle }
+
+    // Rounding mustn't seem to turn a grip that's still.
+    current = if wanted.fits(@grips[at], @rest, start) { wanted } else { found }
+    (before, after) = (current.turn() * spoke, wanted.turn() * spoke)
+    all_sources.extend([from + before, from - before])
+    all_goals.extend([to + after, to - after])
+  }
+
+  overall_turn(all_sources, all_goals)
+}
+
+fn Body.turn_all_but_idle(self, edit rotations: [Rotation], turn: Rotation) {
+  idle = Set.of(@idle_triangles)
+  for at, edit rotation in rotations {
+    if not idle.has(at) { rotation = rotation.rotate(turn) }
+  }
+}
+
+// Each grip on its target. A free one has the angle that it has in the start, after an extra turn.
+fn Body.first_placements(
+  self,
+  start: [Point],
+  grip_targets: [GripTarget],
+  extra: Rotation,
+) -> List<Placement> {
+  claim result.size == @grips.size and meet(result, grip_targets)
+
+  found = @grips_in(start, grip_targets)
+  List.filled_by(
+    @grips.size,
+    at => Placement.at(grip_targets[at], free_angle: found[at].angle + angle_of(extra)),
+  )
 }
 
 // An iteration adds a correction to the positions that it's given, and so keeps their rounding
@@ -77,33 +167,29 @@ fn Body.first_iterate(
   @iterate(near, first.rotations, first.placements)
 }
 
-// The rest of a first iteration, once the positions agree with the rotations that fit `start`.
-fn Descent.finish_first(edit self, body: Body, start: [Point], are_handles_still: Bool) {
-  claim if body.pins_stay(start, (old self).positions()) { @carries_on(old self, body) }
+// Fitting the rotations swivels no grip, and a caller may allow just one iteration in each frame.
+// So a piece with a free grip takes one more step in its first.
+fn Descent.move_free_grips(edit self, body: Body) {
+  claim @carries_on(old self, body)
 
-  // A grip that's twisted in place isn't still. Turning it would tear the start, which is then no
-  // pose to fall back on.
-  is_still = are_handles_still and body.are_held_in(start, @latest.placements)
-  if is_still {
-    @improve_on(body, body.with_grips_at(start, @latest.placements))
-  }
-
-  if @latest.has_free_grip() {
-    // Fitting the rotations swivels no grip, and a caller may allow just one iteration in each
-    // frame.
-    if not @is_settled { @advance(body) }
-
-    // Putting a free grip back in its place can cost a rounding error, and regaining that is no
-    // gain.
-    if is_still and @latest.energy >= body.energy(start) { @is_settled = true }
-  }
-
-  if @is_settled { @leave_balance(body) }
+  if @latest.has_free_grip() and not @is_settled { @advance(body) }
 }
 
-// Holds a first iteration to the rule for later ones: it lowers the energy, or the search is over.
-// Otherwise a caller who takes a few iterations in each frame could chase rounding errors forever.
-fn Descent.improve_on(edit self, body: Body, start: [Point]) {
+// With still handles, a first iteration is held to the rule for later ones: it lowers the energy,
+// or the search is over. Otherwise a caller who takes a few iterations in each frame could chase
+// rounding errors forever.
+fn Descent.resume(edit self, body: Body, start: [Point]) {
+  claim if body.pins_stay(start, (old self).positions()) { @carries_on(old self, body) }
+
+  @fall_back_on(body, body.with_grips_at(start, @latest.placements))
+  @move_free_grips(body)
+
+  // Putting a free grip back in its place can cost a rounding error, and regaining that is no gain.
+  if @latest.has_free_grip() and @latest.energy >= body.energy(start) { @is_settled = true }
+}
+
+// If the latest positions are no better than the start, this steps from the start instead.
+fn Descent.fall_back_on(edit self, body: Body, start: [Point]) {
   claim is_no_higher(@energy(), energy_sum(body.elements, start))
   claim @is_settled or not (@energy() >= energy_sum(body.elements, start))
   claim if body.pins_stay(start, (old self).positions())
@@ -117,50 +203,4 @@ fn Descent.improve_on(edit self, body: Body, start: [Point]) {
     @latest.energy = energy
     if not @is_settled { @advance(body) }
   }
-}
-
-// Each grip on its target. A free one has the angle that it has in the start, after an extra turn.
-fn Body.first_placements(
-  self,
-  start: [Point],
-  grip_targets: [GripTarget],
-  extra: Rotation,
-) -> List<Placement> {
-  claim result.size == @grips.size and meet(result, grip_targets)
-
-  found = @grips_in(start, grip_targets)
-  List.filled_by(
-    @grips.size,
-    at => Placement.at(grip_targets[at], free_angle: found[at].angle + angle_of(extra)),
-  )
-}
-
-// How much further a fitted start should turn, to agree with the grips that are set. That's little,
-// unless the handles are close together. Then they alone could turn it right round, as when the
-// ends of a curling strip pass each other.
-fn Body.turn_for_set_grips(
-  self,
-  start: [Point],
-  targets: [Point],
-  grip_targets: [GripTarget],
-) -> Rotation? {
-  if grip_targets.all(target => target.angle is none) { return none }
-  var sources = @handles_in(start, grip_targets), goals = handle_targets(targets, grip_targets)
-  (from, to) = (centroid(sources), centroid(goals))
-
-  // A set grip counts as two more pins, on a spoke that's a small share of the piece's size.
-  middle = centroid(@rest)
-  spoke = math.sum_of(@rest, vertex => (vertex - middle).length()) / F64(@rest.size) / 4.0
-  for at, found in @grips_in(start, grip_targets) {
-    angle = grip_targets[at].angle else continue
-    wanted = Placement { ..found, angle }
-
-    // Rounding mustn't seem to turn a grip that's still.
-    current = if wanted.fits(@grips[at], @rest, start) { wanted } else { found }
-    (before, after) = (current.turn() * spoke, wanted.turn() * spoke)
-    sources.extend([from + before, from - before])
-    goals.extend([to + after, to - after])
-  }
-
-  overall_turn(sources, goals)
 }

@@ -3,26 +3,24 @@
 
 part of bending
 
-// The best rotations, except that each hanging part has one throughout, which leaves it unstrained.
-fn Body.first_rotations(self, start: [Point], sources: [Point], goals: [Point]) -> List<Rotation> {
-  var rotations = @best_rotations(start)
-  if @hanging_parts.is_empty() { return rotations }
+// Gives each hanging part one rotation throughout, which leaves it unstrained. It keeps its swing,
+// which is the angle that it has in the start to the handles' overall turn.
+fn Body.aim_hanging_parts(self, edit rotations: [Rotation], sources: [Point], goals: [Point]) {
+  if @hanging_parts.is_empty() { return }
 
-  // Without its pivots, a start doesn't show what angle a part had to their overall turn.
+  // A start that doesn't show where the pivots are shows no overall turn, and so no swing.
   if not @grips.all(grip => shows_pivot(grip, @rest)) {
     turn = overall_turn(@handles_at_rest(), goals) else no_rotation
     for at in @hanging_parts.flat_map(part => part) { rotations[at] = turn }
-    return rotations
+    return
   }
 
-  swing = @turn_since(sources, goals) else no_rotation
+  change = @turn_since(sources, goals) else no_rotation
   for part in @hanging_parts {
     var sum = vec2(0.0, 0.0)
     for at in part { sum += rotations[at] * @elements[at].weight() }
-    for at in part { rotations[at] = rotation_toward(sum.rotate(swing)) }
+    for at in part { rotations[at] = rotation_toward(sum.rotate(change)) }
   }
-
-  rotations
 }
 
 // How much the handles' overall turn from the rest mesh has changed. Turns that were measured from
