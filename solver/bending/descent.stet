@@ -95,7 +95,7 @@ fn Descent.look_ahead(edit self, body: Body) -> Bool {
   claim @carries_on(old self, body)
 
   proposal = @propose(body)
-  for fraction in [1.0, 0.25, 0.0625] {
+  for fraction in step_fractions {
     // The estimate means little beyond a radian. Each turn is limited by itself, so that one wild
     // triangle doesn't hold back the rest.
     turns = proposal.map(turn => turn.clamp(-1.0, 1.0) * fraction)
@@ -137,7 +137,7 @@ fn Body.swivel_grips(self, take state: Iterate) -> Iterate {
     wanted[slot] = -state.torques[slot] / state.resistances[slot]
   }
 
-  for fraction in [1.0, 0.25, 0.0625] {
+  for fraction in step_fractions {
     next = @turned(state, wanted.map(turn => turn.clamp(-1.0, 1.0) * fraction))
     if next.energy < state.energy { return next }
   }

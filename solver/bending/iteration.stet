@@ -53,6 +53,9 @@ fn Body.iterate(
   next
 }
 
+// A step that doesn't help is tried again at a smaller size. These are the shares of it, in order.
+const step_fractions = [1.0, 0.25, 0.0625]
+
 // The iteration that follows from turning each triangle's rotation, and each free grip, by an
 // angle.
 fn Body.turned(self, state: Iterate, turns: [F64]) -> Iterate {

@@ -70,7 +70,7 @@ fn Body.swing(self, state: Iterate, way: Outcome, gain: F64) -> Iterate? {
   }
 
   largest = try turns.map(turn => turn.abs()).max_by(turn => turn)
-  for fraction in [1.0, 0.25, 0.0625] {
+  for fraction in step_fractions {
     scale = fraction * min(0.5 / largest, longest)
     next = @corrected(@turned(state, turns.map(turn => turn * scale)), gain)
     if next.energy < state.energy and state.energy - next.energy > gain / 2.0 { return next }
