@@ -7,7 +7,7 @@
 
 part bending/body, bending/turning_zones, bending/gripping, bending/hanging_parts
 part bending/iteration, bending/first_iteration, bending/descent
-part bending/levers, bending/tipping, bending/buckling, bending/swinging, bending/rules
+part bending/levers, bending/tipping, bending/low_point, bending/rules
 
 import math
 import random

@@ -1,7 +1,8 @@
 // The search for one piece's pose.
 //
 // Plain iterations would take thousands to bend a long limb. So an iteration first tries rotations
-// that look ahead along the trend of the last few, and keeps them if the energy falls.
+// that look ahead along the trend of the last few, and keeps them if the energy falls. Either kind
+// stops at any point of balance, so low_point.stet checks a pose before it's called settled.
 
 part of bending
 
@@ -10,6 +11,9 @@ const rounding_angle = 1e-14
 
 // More strain than this doesn't loosen the tolerance, since it may all be in another limb.
 const max_counted_strain = 0.1
+
+// Further from balance than this, the torques don't yet show which side a limb leans to.
+const glance_tolerance = 0.03
 
 // A search for a body's pose, which has always had at least one iteration.
 pub type Descent {
@@ -36,25 +40,25 @@ pub fn Descent.step(edit self, body: Body) {
 
   @advance(body)
   if @is_settled {
-    @leave_balance(body)
+    @check_low_point(body)
   } else if not @has_glanced and body.is_balanced(@latest, glance_tolerance) {
     // A frame may end before it settles, and a limb would then stay straight until it jumped. So
     // the first pose that's roughly balanced gets a quick look.
     @has_glanced = true
-    @leave_balance(body)
+    @check_low_point(body)
   }
 }
 
 // Starts the search again from a lower pose, if this one is only balanced. That's part of the
 // iteration that reached it, since a caller may allow just one.
-fn Descent.leave_balance(edit self, body: Body) {
+fn Descent.check_low_point(edit self, body: Body) {
   claim @energy() < (old self).energy() or identical(self, old self)
   claim @carries_on(old self, body)
 
   lower = if @is_settled {
-    body.give_way(@latest, @tolerance)
+    body.lower_pose(@latest, @tolerance)
   } else {
-    body.buckle(@latest, @latest.margin(@tolerance), body.glance_steps())
+    body.lower_at_a_glance(@latest, @tolerance)
   }
 
   @latest = lower else return

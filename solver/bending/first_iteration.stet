@@ -48,7 +48,7 @@ pub fn Descent.new(
   is_settled = body.is_balanced(latest, tolerance)
   var descent = Descent { latest, history: History.new(), tolerance, tip, is_settled }
   if is_still { descent.resume(body, positions) } else { descent.move_free_grips(body) }
-  if descent.is_settled { descent.leave_balance(body) }
+  if descent.is_settled { descent.check_low_point(body) }
   descent
 }
 

@@ -114,3 +114,21 @@ fn Body.torque_against_grip(
 
   reaction.y - squeeze * turns[@grip_slot(number)]
 }
+
+// The turns of the triangles and grips that some torques lead to.
+fn Body.follow(
+  self,
+  state: Iterate,
+  levers: Levers,
+  push: [F64],
+  negligible: F64,
+  steps: Int,
+) -> Outcome {
+  curvature.follow(
+    push,
+    negligible,
+    steps,
+    turns => @torques_against(state, turns, levers),
+    torques => @turns_under(torques, state),
+  )
+}
