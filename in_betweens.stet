@@ -52,7 +52,7 @@ pub fn GripRig.in_between(self, first: GripPose, second: GripPose, fraction: F64
   @check_end(:second, second)
 
   var placed = straight_between(first.vertices, second.vertices, fraction)
-  @rig.swing_grips(edit placed, first.angles, second.angles, fraction)
+  @rig.move_onto_arcs(edit placed, first.angles, second.angles, fraction)
   Pose { vertices, strain, flipped, energies, is_settled } = @rig.measure(placed)
   angles = List.filled_by(
     first.angles.size,
@@ -88,7 +88,7 @@ fn straight_between(first: [Point], second: [Point], fraction: F64) -> List<Poin
 }
 
 // Moves what each turning grip carries from its straight lines out to its arcs.
-fn Rig.swing_grips(self, edit placed: [Point], from: [F64], to: [F64], fraction: F64) {
+fn Rig.move_onto_arcs(self, edit placed: [Point], from: [F64], to: [F64], fraction: F64) {
   require placed.size == @vertices.size, from.size == @grips.size, to.size == @grips.size
 
   claim placed.size == @vertices.size

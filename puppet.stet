@@ -378,7 +378,7 @@ fn Rig.solve(
   var descents =
     List.filled_by(@bodies.size, piece => @begin(piece, start, targets, grip_targets, options))
   energies = bending.descend(@bodies, edit descents, options.max_iterations)
-  prove @have_pins_on(targets, descents) and @have_grips_on(grip_targets, descents)
+  prove @have_true_pins_and_energies(targets, descents) and @have_grips_on(grip_targets, descents)
   placements = @place_grips(grip_targets, descents)
   vertices = @place_vertices(targets, placements, descents)
   proof grips_hold(self, targets, grip_targets, descents, placements, vertices)
@@ -406,7 +406,8 @@ fn Rig.begin(
 ) -> Descent? {
   require 0 <= piece < @bodies.size, targets.size == @pins.size, grip_targets.size == @grips.size
 
-  claim @has_pins_on(piece, targets, result) and @has_grips_on(piece, grip_targets, result)
+  claim @has_true_pins_and_energy(piece, targets, result)
+    and @has_grips_on(piece, grip_targets, result)
 
   body = try @bodies[piece]
   own_targets = @partition.pieces[piece].pins.map(at => targets[at])
@@ -431,10 +432,12 @@ fn Rig.place_vertices(
 
   claim result.size == @vertices.size
   claim @pins_land(targets, result)
-  claim @unpinned_pieces_stay(result)
+  claim @pieces_without_handles_stay(result)
   claim @lone_pins_carry(targets, result)
   claim @lone_grips_carry(placements, result)
-  claim if @have_pins_on(targets, descents) { @takes_positions_from(descents, result) }
+  claim if @have_true_pins_and_energies(targets, descents) {
+    @takes_positions_from(descents, result)
+  }
 
   var placed =
     List.filled_by(@vertices.size, vertex => @place(vertex, targets, placements, descents))

@@ -11,7 +11,7 @@ spec fn Rig.keeps_the_shared_rules(self, targets: [Point], pose: Pose) -> Bool {
   targets.size == @pins.size
     and pose.vertices.size == @vertices.size
     and @pins_land(targets, pose.vertices)
-    and @unpinned_pieces_stay(pose.vertices)
+    and @pieces_without_handles_stay(pose.vertices)
     and @lone_pins_carry(targets, pose.vertices)
     and @reports_truly(pose)
     and bending.never_rise(pose.energies)
@@ -24,7 +24,7 @@ spec fn Rig.pins_land(self, targets: [Point], posed: [Point]) -> Bool {
   every at, pin in @pins { identical(posed[pin], targets[at]) }
 }
 
-spec fn Rig.unpinned_pieces_stay(self, posed: [Point]) -> Bool {
+spec fn Rig.pieces_without_handles_stay(self, posed: [Point]) -> Bool {
   every vertex, rest in @vertices {
     if @has_no_pin(vertex) and @has_no_grip(vertex) { identical(posed[vertex], rest) }
   }

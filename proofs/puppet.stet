@@ -107,7 +107,12 @@ proof fn handles_are_counted(
 }
 
 // Whether a piece that bends has a search, with its pins on their own targets and a true energy.
-spec fn Rig.has_pins_on(self, number: Int, targets: [Point], search: Descent?) -> Bool {
+spec fn Rig.has_true_pins_and_energy(
+  self,
+  number: Int,
+  targets: [Point],
+  search: Descent?,
+) -> Bool {
   if not (0 <= number < @bodies.size and targets.size == @pins.size) { return false }
   body = @bodies[number] else return search is none
   descent = search else return false
@@ -118,9 +123,9 @@ spec fn Rig.has_pins_on(self, number: Int, targets: [Point], search: Descent?) -
     }
 }
 
-spec fn Rig.have_pins_on(self, targets: [Point], descents: [Descent?]) -> Bool {
+spec fn Rig.have_true_pins_and_energies(self, targets: [Point], descents: [Descent?]) -> Bool {
   descents.size == @bodies.size
-    and every number, search in descents { @has_pins_on(number, targets, search) }
+    and every number, search in descents { @has_true_pins_and_energy(number, targets, search) }
 }
 
 // Whether a piece's search, if it has one, has each grip holding its vertices at its own target.
@@ -187,7 +192,8 @@ proof fn grips_hold(
   placements: [Placement],
   posed: [Point],
 ) {
-  require rig.have_pins_on(targets, descents), rig.have_grips_on(grip_targets, descents)
+  require rig.have_true_pins_and_energies(targets, descents),
+    rig.have_grips_on(grip_targets, descents)
   require rig.takes_placements_from(grip_targets, descents, placements, descents.size)
   require rig.takes_positions_from(descents, posed), rig.lone_grips_carry(placements, posed)
   claim every at, placement in placements { placement.meets(grip_targets[at]) }
@@ -252,7 +258,8 @@ proof fn energies_agree(
   posed: [Point],
   count: Int,
 ) {
-  require rig.have_pins_on(targets, descents), rig.takes_positions_from(descents, posed)
+  require rig.have_true_pins_and_energies(targets, descents),
+    rig.takes_positions_from(descents, posed)
   require 0 <= count <= descents.size
   claim identical(
     bending.sum_of_energies(descents[..count]),

@@ -53,8 +53,8 @@ fn rotation_of(angle: F64) -> Rotation {
   vec2(angle.cos_full_range(), angle.sin_full_range())
 }
 
-// How far a point that's 1 along the x axis from a pivot is, as it swings, from where a straight
-// line would have it. That's none at the ends, and if it doesn't swing.
+// How far a point that's 1 along the x axis from a pivot is, as it turns, from where a straight
+// line would have it. That's none at the ends, and if it doesn't turn.
 //
 // For any other point, rotate its offset from the pivot by this. The pivot's own movement is the
 // same either way, so it needn't be known.

@@ -1,17 +1,18 @@
-// Finds the parts of a piece that hang from the rest by one vertex, and have no pin but that one.
-// Nothing strains such a part, and nothing resists its turning.
+// Finds the parts of a piece that hang from the rest by one vertex, and have no fixed vertex but
+// that one. A vertex is fixed if it's pinned or a grip holds it. Nothing strains such a part, and
+// nothing resists its turning.
 
 import graph { Graph }
 import ./element { Element, Triangle }
 import ./pieces
 
 // Returns each part's triangles. A part that hangs from another hanging one is listed by itself.
-pub fn find(vertex_count: Size, elements: [Element], pins: [Int]) -> List<List<Int>> {
-  // One more node leads to every pin. A vertex hangs if every way to it from there passes through
-  // some other vertex, and the last of those is its hinge.
+pub fn find(vertex_count: Size, elements: [Element], fixed: [Int]) -> List<List<Int>> {
+  // One more node leads to every fixed vertex. A vertex hangs if every way to it from there passes
+  // through some other vertex, and the last of those is its hinge.
   ground = vertex_count
   var links = List<(Int, Int)>()
-  for pin in pins { links.push((ground, pin)) }
+  for vertex in fixed { links.push((ground, vertex)) }
   for element in elements {
     [a, b, c] = element.corners
     links.extend([(a, b), (a, c), (b, a), (b, c), (c, a), (c, b)])

@@ -16,14 +16,14 @@ pub data Zone {
 }
 
 // Returns the whole patches and then their hinged parts, each heaviest first.
-pub fn find(vertex_count: Size, elements: [Element], pins: [Int] = []) -> List<Zone> {
-  // A pin passes no force on. If it joined two limbs into a zone, each would turn with the other.
-  // So a pinned corner gets a joint that only its own triangle has.
-  pinned = Set.of(pins)
+pub fn find(vertex_count: Size, elements: [Element], fixed: [Int] = []) -> List<Zone> {
+  // A vertex that's pinned or held passes no force on. If it joined two limbs into a zone, each
+  // would turn with the other. So a fixed corner gets a joint that only its own triangle has.
+  anchors = Set.of(fixed)
   var joints = elements.map(element => element.corners)
   for at, edit corners in joints {
     for edit corner in corners {
-      if pinned.has(corner) { corner = vertex_count + at }
+      if anchors.has(corner) { corner = vertex_count + at }
     }
   }
 

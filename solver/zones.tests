@@ -1,12 +1,12 @@
 import ./samples { Bone, Sample }
 
-fn zones_in(mesh: Sample, pins: [Int] = []) -> List<List<Int>> {
+fn zones_in(mesh: Sample, fixed: [Int] = []) -> List<List<Int>> {
   elements = List.filled_by(
     mesh.triangles.size,
     at => Element.new(mesh.vertices, mesh.triangles[at], mesh.stiffness[at]),
   )
 
-  find(mesh.vertices.size, elements, pins).map(zone => zone.triangles)
+  find(mesh.vertices.size, elements, fixed).map(zone => zone.triangles)
 }
 
 // Each square of the bar has one stiffness, and two triangles.
@@ -32,12 +32,12 @@ test "bones that share just a vertex are a zone each, which come after all the w
   expect zones_in(mesh) == [[0, 1, 4, 5], [8, 9], [4, 5], [0, 1]]
 }
 
-test "bones that share just a pin aren't one zone, but a pin doesn't split a bone" {
+test "bones that share just a fixed vertex aren't one zone, but it doesn't split a bone" {
   mesh = samples.limb([
     Bone { length: 1, stiffness: 30.0 },
     Bone { length: 1, stiffness: 40.0, is_hinged: true },
   ])
 
   hinge = mesh.triangles[0][2]
-  expect zones_in(mesh, pins: [hinge]) == [[4, 5], [0, 1]]
+  expect zones_in(mesh, fixed: [hinge]) == [[4, 5], [0, 1]]
 }

@@ -232,7 +232,7 @@ test "a free grip's angle wraps round as it's dragged in circles" {
   }
 }
 
-test "a free grip that's balanced on the wrong side of its pivot swings round" {
+test "a free grip that's balanced on the wrong side of its pivot swivels round" {
   // The pivot is nearer to the bar's other end than the patch is, so a pull tips the grip over.
   rig = grip_rig_of(bar, [], [left, Grip { ..right, pivot: point(6.0, 1.0) }])
   pose = rig.pose([], [set_at(0.5, 1.0, 0.0), free_at(12.0, 1.0)])

@@ -33,7 +33,7 @@ test "a square that's turned over flips only once it's past flat" {
   expect_report(stretched_toward(-1.0, 0.75), strain: 1.5, energy: 2.25, flipped: [0, 1])
 }
 
-test "a square that swings cuts the corner, and is strained though neither pose is" {
+test "a square that turns cuts the corner, and is strained though neither pose is" {
   rig = rig_of(square, [0, 2])
   first = rig.pose([point(0.0, 0.0), point(1.0, 0.0)])
   second = rig.pose([point(0.0, 0.0), point(0.0, 1.0)])

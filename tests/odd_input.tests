@@ -256,7 +256,7 @@ test "a pin can cross a gap that's too large for an F64" {
   expect rig.in_between(first, second, 0.5).vertices == [point(0.0, 1e308)]
 }
 
-test "an in-between is refused if a grip swings a vertex beyond an F64" {
+test "an in-between is refused if a grip's arc takes a vertex beyond an F64" {
   (rest, pivot) = (samples.bar(1, 1), point(0.0, 5e307))
   rig = grip_rig_of(rest, [], [grip_between(rest, 0.0, 0.0, pivot)])
   (first, second) =

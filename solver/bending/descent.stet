@@ -120,7 +120,7 @@ fn Descent.propose(edit self, body: Body) -> List<F64> {
   if not @history.is_empty() {
     turns = @history.propose(@latest.torques, torques => body.turns_under(torques, @latest))
 
-    // A trend that calls for over a radian has gone wrong, and could swing a limb to its other
+    // A trend that calls for over a radian has gone wrong, and could throw a limb to its other
     // side. But a fine mesh always has a few such triangles, which are crushed beside its pins.
     if turns.count(turn => turn.abs() > 1.0) <= turns.size / 1000 { return turns }
     @history = History.new()
