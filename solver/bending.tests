@@ -3,12 +3,7 @@ import ./samples { Sample, distance }
 import ./textbook
 
 fn body_of(mesh: Sample, pins: [Int], grips: [Grip] = []) -> Body {
-  elements = List.filled_by(
-    mesh.triangles.size,
-    at => Element.new(mesh.vertices, mesh.triangles[at], mesh.stiffness[at]),
-  )
-
-  Body.new(mesh.vertices, elements, pins, grips) else panic("the sample can be solved")
+  Body.new(mesh.vertices, mesh.elements(), pins, grips) else panic("the sample can be solved")
 }
 
 // This goes around Descent, which would hide a rise by dropping that iteration.

@@ -1,4 +1,5 @@
 import random
+import ./samples { turn_by }
 
 const rest: List<Point> = [vec2(1.0, 1.0), vec2(4.0, 2.0), vec2(0.0, 3.0)]
 
@@ -13,8 +14,7 @@ test "a triangle at rest has no strain at all" {
 }
 
 test "turning and moving a triangle doesn't strain it" (degrees: i16) {
-  angle = F64(degrees).to_radians()
-  turn = vec2(angle.cos(), angle.sin())
+  turn = turn_by(F64(degrees).to_radians())
   posed = rest.map(point => point.rotate(turn) + vec2(5.0, -7.0))
   element = either_winding()
   expect (element.deformation(posed).best_rotation() - turn).length() < 1e-14

@@ -1,66 +1,21 @@
-// Meshes for the tests.
+// Meshes and geometry for the tests.
 
+import math { tau }
 import random { Rng }
 import vectors { vec2 }
-import ./element { Point, Triangle }
+import ./element { Element, Point, Triangle }
 import ./grip { Grip, GripTarget }
 
 pub data Sample { vertices: List<Point>, triangles: List<Triangle>, stiffness: List<F64> }
-
-// A bar of unit squares. The vertex at (x, y) has the number x * (height + 1) + y.
-pub fn bar(length: Size, height: Size) -> Sample {
-  rows = height + 1
-  vertices = List.filled_by((length + 1) * rows, at => vec2(F64(at / rows), F64(at % rows)))
-  var triangles = List<Triangle>()
-  for at in 0..length * rows {
-    if at % rows == height { continue }
-    triangles.extend([[at, at + rows, at + rows + 1], [at, at + rows + 1, at + 1]])
-  }
-
-  Sample { vertices, stiffness: List.filled(triangles.size, 1.0), triangles }
-}
-
-// A small bar with obtuse triangles, both windings, and stiffnesses from 0.1 to 100.
-pub fn ragged_bar(edit rng: Rng) -> Sample {
-  var sample = bar(1 + rng.below(5), 1 + rng.below(3))
-  for edit vertex in sample.vertices { vertex += vec2(rng.float(), rng.float()) * 0.45 }
-  for edit triangle in sample.triangles { rng.shuffle(edit triangle) }
-  for edit stiffness in sample.stiffness { stiffness = 10.0.pow(3.0 * rng.float() - 1.0) }
-  sample
-}
-
-pub data Bone { length: Size, stiffness: F64, is_hinged: Bool = false }
-
-// Bones of unit squares in a row, from the vertices 0 and 1 at (0, 0) and (0, 1). Each ends in a
-// square of stiffness 1. A hinged bone lies on top of that square, and meets the last by a corner.
-pub fn limb(bones: [Bone]) -> Sample {
-  var numbers = Map.of_pairs([((0, 0), 0), ((0, 1), 1)]), x = 0, y = 0
-  var triangles = List<Triangle>(), stiffness = List<F64>()
-  for bone in bones {
-    if bone.is_hinged and x > 0 { (x, y) = (x - 1, y + 1) }
-    for square in 0..=bone.length {
-      corners = [(x, y), (x + 1, y), (x + 1, y + 1), (x, y + 1)].map(
-        corner => copy numbers.get_or_insert(corner, numbers.size)
-      )
-      triangles.extend([[corners[0], corners[1], corners[2]], [corners[0], corners[2], corners[3]]])
-      stiffness.grow_by(2, if square < bone.length { bone.stiffness } else { 1.0 })
-      x += 1
-    }
-  }
-
-  Sample {
-    vertices: numbers.keys().map(((across, up)) => vec2(F64(across), F64(up))),
-    triangles,
-    stiffness,
-  }
-}
 
 // The unit squares between two opposite corners.
 pub data Block { low: (Int, Int), high: (Int, Int), stiffness: F64 = 1.0 }
 
 // Blocks that touch share their vertices. A triangle's first corner is its square's lower left one.
-pub fn blocks(all: [Block]) -> Sample {
+// Vertices are numbered as they're met, after those in `numbered_first`.
+pub fn blocks(all: [Block], numbered_first: [(Int, Int)] = []) -> Sample {
   var numbers = Map<(Int, Int), Int>(), triangles = List<Triangle>(), stiffness = List<F64>()
+  for number, corner in numbered_first { numbers[corner] = number }
   for block in all {
     for x in block.low.0..block.high.0 {
       for y in block.low.1..block.high.1 {
@@ -77,8 +32,45 @@ pub fn blocks(all: [Block]) -> Sample {
   Sample { vertices: numbers.keys().map(((x, y)) => vec2(F64(x), F64(y))), triangles, stiffness }
 }
 
+// A bar of unit squares. The vertex at (x, y) has the number x * (height + 1) + y.
+pub fn bar(length: Size, height: Size) -> Sample {
+  rows = height + 1
+  corners = List.filled_by((length + 1) * rows, at => (at / rows, at % rows))
+  blocks([Block { low: (0, 0), high: (length, height) }], numbered_first: corners)
+}
+
+// A small bar with obtuse triangles, both windings, and stiffnesses from 0.1 to 100.
+pub fn ragged_bar(edit rng: Rng) -> Sample {
+  var sample = bar(1 + rng.below(5), 1 + rng.below(3))
+  for edit vertex in sample.vertices { vertex += vec2(rng.float(), rng.float()) * 0.45 }
+  for edit triangle in sample.triangles { rng.shuffle(edit triangle) }
+  for edit stiffness in sample.stiffness { stiffness = 10.0.pow(3.0 * rng.float() - 1.0) }
+  sample
+}
+
+pub data Bone { length: Size, stiffness: F64, is_hinged: Bool = false }
+
+// Bones of unit squares in a row, from the vertices 0 and 1 at (0, 0) and (0, 1). Each ends in a
+// square of stiffness 1. A hinged bone lies on top of that square, and meets the last by a corner.
+pub fn limb(bones: [Bone]) -> Sample {
+  var all = List<Block>(), x = 0, y = 0
+  for bone in bones {
+    if bone.is_hinged and x > 0 { (x, y) = (x - 1, y + 1) }
+    end = x + bone.length
+    all.push(Block { low: (x, y), high: (end, y + 1), stiffness: bone.stiffness })
+    all.push(Block { low: (end, y), high: (end + 1, y + 1) })
+    x = end + 1
+  }
+
+  blocks(all, numbered_first: [(0, 0), (0, 1)])
+}
+
 pub fn Sample.vertex_at(self, x: Int, y: Int) -> Int {
   @vertices.find(vec2(F64(x), F64(y))) else panic("the sample has that vertex")
+}
+
+pub fn Sample.elements(self) -> List<Element> {
+  List.filled_by(@triangles.size, at => Element.new(@vertices, @triangles[at], @stiffness[at]))
 }
 
 // From two to four different vertices.
@@ -118,6 +110,11 @@ pub fn random_grip_target(grip: Grip, edit rng: Rng) -> GripTarget {
     angle: if rng.chance(0.5) { 2.0 * rng.normal() } else { none },
   }
 }
+
+// The turn that `rotate` takes. The tests don't use `element.rotation_by`, since they check it.
+pub fn turn_by(angle: F64) -> Point { vec2(angle.cos(), angle.sin()) }
+
+pub fn random_turn(edit rng: Rng) -> Point { turn_by(tau * rng.float()) }
 
 // The greatest distance between two matching points.
 pub fn distance(a: [Point], b: [Point]) -> F64 {

@@ -1,12 +1,7 @@
 import ./samples { Bone, Sample }
 
 fn zones_in(mesh: Sample, fixed: [Int] = []) -> List<List<Int>> {
-  elements = List.filled_by(
-    mesh.triangles.size,
-    at => Element.new(mesh.vertices, mesh.triangles[at], mesh.stiffness[at]),
-  )
-
-  find(mesh.vertices.size, elements, fixed).map(zone => zone.triangles)
+  find(mesh.vertices.size, mesh.elements(), fixed).map(zone => zone.triangles)
 }
 
 // Each square of the bar has one stiffness, and two triangles.

@@ -1,9 +1,8 @@
 // Triangles that are squashed flat haven't flipped, and those that are past flat have.
 
-import math { tau }
 import puppet { Point, Pose, Rig, point }
 import random
-import ../solver/samples { Sample }
+import ../solver/samples { Sample, random_turn }
 import ./helpers { rig_of }
 
 // Poses a square sheet from rest, with each vertex of its border moved in the same way.
@@ -50,8 +49,7 @@ test "a sheet that's squashed onto any line has flipped only if it's past flat" 
   for edit triangle in sheet.triangles { rng.shuffle(edit triangle) }
 
   // The line passes through the origin, or up to about 100,000 triangles from it.
-  angle = tau * rng.float()
-  turn = point(angle.cos(), angle.sin())
+  turn = random_turn(edit rng)
   place = point(rng.normal(), rng.normal()) * (size * each(0.0, 1e5.pow(rng.float())))
   squash = each(0.0, 1e-6, -1e-6)
   flips = if squash < 0.0 { sheet.triangles.size } else { 0 }

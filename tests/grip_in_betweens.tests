@@ -1,7 +1,7 @@
 // In-betweens of a rig that has grips.
 
 import math { pi }
-import puppet { Grip, GripPose, GripRig, GripTarget, InBetweenError, Options, Point, point }
+import puppet { Grip, GripPose, GripRig, InBetweenError, Options, Point, point }
 import random
 import ../solver/samples { distance }
 import ../solver/textbook

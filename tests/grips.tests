@@ -2,16 +2,11 @@
 
 import math { pi }
 import puppet {
-  Grip, GripError, GripPose, GripRig, GripTarget, GripTargetError, Options, Point, Pose, PoseError,
+  Grip, GripError, GripPose, GripRig, GripTarget, GripTargetError, Options, Point, PoseError,
   SetupError, point,
 }
-import random
-import ../solver/samples { Sample, distance }
-import ../solver/textbook
-import ./helpers {
-  free_at, expect_held, expect_true_report, grip_between, grip_rig_of, joined, last_energy, rig_of,
-  set_at,
-}
+import ../solver/samples { Sample, distance, turn_by }
+import ./helpers { expect_held, free_at, grip_between, grip_rig_of, joined, last_energy, set_at }
 
 // The unit squares from (0, 0) to (10, 2), with a grip on the six vertices at each end.
 const bar = samples.bar(10, 2)
@@ -226,7 +221,8 @@ test "a free grip's angle wraps round as it's dragged in circles" {
   var posed = copy bar.vertices
   for frame in 1..=40 {
     angle = 0.3 * F64(frame)
-    pose = settled(rig, posed, [free_at(0.0, 0.0), free_at(10.0 * angle.cos(), 10.0 * angle.sin())])
+    place = turn_by(angle) * 10.0
+    pose = settled(rig, posed, [free_at(0.0, 0.0), free_at(place.x, place.y)])
     expect pose.angles.all(found => (found - angle).cos() > 0.9999)
     posed = pose.vertices
   }

@@ -3,7 +3,7 @@
 
 import puppet { Options, Point, SetupError, point }
 import random { Rng }
-import ../solver/samples { Bone, Sample, distance }
+import ../solver/samples { Bone, Sample, distance, turn_by }
 import ./helpers { rig_of }
 
 // A triangle that's pinned at every corner, so that it has no say in where the limb goes.
@@ -21,7 +21,7 @@ fn turn_root(limb: Sample, angle: F64, torso: Torso, options: Options = Options 
     stiffness: limb.stiffness + [torso.stiffness],
   }
 
-  turned = limb.vertices.map(vertex => vertex.rotate(point(angle.cos(), angle.sin())))
+  turned = limb.vertices.map(vertex => vertex.rotate(turn_by(angle)))
   targets = turned[..2] + corners.map(corner => corner * torso.stretch)
   pose = rig_of(mesh, [0, 1, count, count + 1]).pose(targets, options)
   error = distance(pose.vertices[..count], turned) / turned[count - 1].length()

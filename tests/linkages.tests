@@ -1,9 +1,9 @@
 // Hinged parts that can swing with next to no resistance, and are barely strained.
 
-import math { pi, tau }
+import math { pi }
 import puppet { Grip, GripPose, GripRig, GripTarget, Options, Point, point }
 import random { Rng }
-import ../solver/samples { Block, Sample }
+import ../solver/samples { Block, Sample, random_turn, turn_by }
 import ../solver/textbook
 import ./helpers { free_at, grip_rig_of, last_energy, set_at }
 
@@ -29,16 +29,13 @@ fn expect_to_stay(rig: GripRig, pose: GripPose, targets: [Point], grip_targets: 
 
 test "it doesn't give way in later frames, whichever way it was moved" {
   (rig, angle) = (elbow_rig(), F64(5 * each(0..72)).to_radians())
-  grip_targets = [free_at(6.0 + 0.001 * angle.cos(), 1.0 + 0.001 * angle.sin())]
+  grip_targets = [GripTarget { pivot: point(6.0, 1.0) + turn_by(angle) * 0.001, angle: none }]
   pose = rig.pose(shoulder, grip_targets)
   expect pose.is_settled
   expect_to_stay(rig, pose, shoulder, grip_targets)
 }
 
-fn moved(place: Point, by: F64, edit rng: Rng) -> Point {
-  angle = tau * rng.float()
-  place + point(angle.cos(), angle.sin()) * by
-}
+fn moved(place: Point, by: F64, edit rng: Rng) -> Point { place + random_turn(edit rng) * by }
 
 test "no chain of hinged parts gives way once it's settled, however little it was moved" (
   seed: u32,

@@ -1,10 +1,9 @@
 // A part that hangs by one vertex has to point as it did when the pins come back to where they
 // were.
 
-import math { tau }
 import puppet { Grip, GripRig, GripTarget, Options, Point, Rig, point }
 import random { Rng }
-import ../solver/samples { Block, Sample, distance }
+import ../solver/samples { Block, Sample, distance, random_turn }
 import ./helpers { free_at, grip_between, grip_rig_of, last_energy, rig_of, set_at }
 
 // Three squares in a row, with a fourth that hangs from (3, 1). Its far corner is at (4, 2).
@@ -43,11 +42,6 @@ test "a swing that a hanging part was given is kept" {
   }
 
   expect (after_laps(rig, start, 1)[far_corner] - point(2.0, 2.0)).length() < 1e-6
-}
-
-fn random_turn(edit rng: Rng) -> Point {
-  angle = tau * rng.float()
-  point(angle.cos(), angle.sin())
 }
 
 // Hangs up to three triangles from a mesh or from each other, and returns a start that swings them.

@@ -2,7 +2,7 @@
 
 import puppet { Grip, GripTarget, Point, Pose, Rig, point }
 import random { Rng }
-import ../solver/samples { Block, Bone, Sample, distance }
+import ../solver/samples { Block, Bone, Sample, distance, turn_by }
 import ./helpers { grip_rig_of, rig_of }
 
 // A body with 100 studs, and an arm that meets it only at two pins. The arm is the lightest zone.
@@ -43,8 +43,7 @@ fn expect_arm_to_keep_up(stiffness: F64) {
   body = studded_body(stiffness)
   var posed = copy body.rig.vertices
   for frame in 0..=20 {
-    angle = 0.02 * F64(frame)
-    turn = point(angle.cos(), angle.sin())
+    turn = turn_by(0.02 * F64(frame))
     pose = body.turned(posed, turn)
     expect pose.is_settled and (pose.vertices[body.tip] - (shoulder + turn * 10.0)).length() < 0.1
     posed = pose.vertices
@@ -66,7 +65,7 @@ test "so does one that's less stiff" {
 //
 // Returns the farthest that a vertex settles from its place, as a share of the limb's length.
 fn error_beside(zones: Size, limb: Sample, angle: F64, has_grips: Bool) -> F64 {
-  (count, turn) = (limb.vertices.size, point(angle.cos(), angle.sin()))
+  (count, turn) = (limb.vertices.size, turn_by(angle))
   turned = limb.vertices.map(vertex => vertex.rotate(turn))
   var mesh = Sample {
     vertices: limb.vertices + [point(-1000.0, 0.0), point(0.0, -1000.0)],

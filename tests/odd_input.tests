@@ -4,7 +4,7 @@ import puppet { Grip, GripPose, GripRig, GripTarget, Options, Point, Rig, point 
 import random
 import ../solver/samples { Sample, distance }
 import ../solver/textbook
-import ./helpers { expect_held, free_at, grip_between, grip_rig_of, last_energy, set_at }
+import ./helpers { expect_held, free_at, grip_between, grip_rig_of, set_at }
 
 test "the unit of length, the place and the unit of stiffness don't change a pose" {
   (scale, shift) = each((1e-50, 0.0), (1e50, 0.0), (1.0, 1e7))

@@ -2,7 +2,7 @@
 
 import puppet { Options, Point, Rig, point }
 import random
-import ../solver/samples { Sample, distance }
+import ../solver/samples { Sample, distance, turn_by }
 import ../solver/textbook
 import ./helpers { expect_true_report, joined, rig_of }
 
@@ -12,15 +12,15 @@ fn expect_sound_iterations(seed: u32) {
   pins = mesh.random_pins(edit rng)
   targets = mesh.random_targets(pins, edit rng)
   rig = rig_of(mesh, pins)
-  var last_energy = F64.infinity()
+  var earlier = F64.infinity()
   for limit in 1..=12 {
     pose = rig.pose(targets, Options { max_iterations: limit })
     expect pins.map(pin => pose.vertices[pin]) == targets
     expect pose.energies.size == limit or (pose.is_settled and pose.energies.size < limit)
     expect_true_report(mesh, pose)
     energy = textbook.energy(mesh, pose.vertices)
-    expect energy <= last_energy + textbook.rounding(last_energy)
-    last_energy = energy
+    expect energy <= earlier + textbook.rounding(earlier)
+    earlier = energy
   }
 }
 
@@ -249,7 +249,7 @@ fn expect_hanging_part_to_follow(seed: u32) {
     pose = if frame == 0 { rig.pose(targets) } else { rig.pose_from(before, targets) }
     after = pose.vertices
     angle = overall_turn(pins.map(pin => mesh.vertices[pin]), targets)
-    turned = (mesh.vertices[tip] - mesh.vertices[hinge]).rotate(point(angle.cos(), angle.sin()))
+    turned = (mesh.vertices[tip] - mesh.vertices[hinge]).rotate(turn_by(angle))
     expect (after[tip] - after[hinge] - turned).length() < 1e-9
     before = after
   }

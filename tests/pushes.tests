@@ -1,9 +1,9 @@
 // Generated figures whose limbs are straight, and are pushed or pulled exactly along their length.
 
-import math { tau }
+import math
 import puppet { Point, Triangle, point }
 import random { Rng }
-import ../solver/samples { Sample }
+import ../solver/samples { Sample, random_turn, turn_by }
 
 // A limb from its shoulder at (0, 0) to its hand on the x axis. Nothing in it favors a side.
 data Straight { mesh: Sample, shoulder: Int, hand: Int }
@@ -64,13 +64,11 @@ pub fn random_push(edit rng: Rng, stiffest: F64, depth: F64, most: Size = 3) -> 
       straight_hinge(edit rng, bone)
     }
 
-    angle = if rng.chance(0.5) { 0.0 } else { tau * rng.float() }
+    turn = if rng.chance(0.5) { turn_by(0.0) } else { random_turn(edit rng) }
     var numbers = List<Int>()
     for at, vertex in limb.mesh.vertices {
       numbers.push(if at == limb.shoulder { 0 } else { mesh.vertices.size })
-      if at != limb.shoulder {
-        mesh.vertices.push(vertex.rotate(point(angle.cos(), angle.sin())))
-      }
+      if at != limb.shoulder { mesh.vertices.push(vertex.rotate(turn)) }
     }
 
     triangles: List<Triangle> =

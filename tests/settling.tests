@@ -2,7 +2,7 @@
 
 import puppet { Iterations, Options, Point, Tolerance, point }
 import random
-import ../solver/samples { Sample, distance }
+import ../solver/samples { Sample, distance, turn_by }
 import ../solver/textbook
 import ./helpers { rig_of }
 
@@ -97,7 +97,7 @@ test "the options have the documented defaults and ranges" {
 test "one iteration in each frame settles, if the pins were only turned and moved" {
   place = point(640.0, 480.0)
   angle = F64(each(1..=6))
-  targets = limb_pins.map(pin => place + limb.vertices[pin].rotate(point(angle.cos(), angle.sin())))
+  targets = limb_pins.map(pin => place + limb.vertices[pin].rotate(turn_by(angle)))
   (rig, options) =
     (rig_of(limb, limb_pins), Options { max_iterations: 1, tolerance: each(1e-4, 0.0) })
   var pose = rig.pose(targets, options)

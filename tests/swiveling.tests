@@ -2,7 +2,7 @@
 
 import puppet { Grip, GripPose, GripRig, GripTarget, Options, Point, point }
 import random { Rng }
-import ../solver/samples { Sample, distance }
+import ../solver/samples { Sample }
 import ./helpers { expect_held, free_at, grip_between, grip_rig_of, last_energy, set_at }
 import ./pushes { Push, random_push }
 
