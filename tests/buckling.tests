@@ -4,27 +4,14 @@ import puppet { Options, Point, Pose, Rig, point }
 import random { Rng }
 import ../solver/samples { Sample }
 import ../solver/textbook
+import ./figures { arm, elbow, hand, hand_at, random_push, shoulder }
 import ./helpers { joined, rig_of }
-import ./pushes { random_push }
-
-// An arm from (0, 0) to (21, 2), with a soft elbow between two bones.
-fn arm(bone: F64 = 100.0) -> Sample {
-  stiffness = List.filled_by(84, at => if 9 <= at / 4 < 12 { 1.0 } else { bone })
-  Sample { ..samples.bar(21, 2), stiffness }
-}
-
-// The vertices at (0, 1), (10, 1) and (21, 1).
-const shoulder = 1
-const elbow = 31
-const hand = 64
 
 // Where the elbow can go with the hand at (15, 1).
 const elbow_up = point(7.01, 8.03)
 const elbow_down = point(7.02, -6.02)
 
 fn arm_rig() -> Rig { rig_of(arm(), [shoulder, hand]) }
-
-fn hand_at(x: F64) -> List<Point> { [point(0.0, 1.0), point(x, 1.0)] }
 
 fn energy_of(pose: Pose) -> F64 { pose.energies[pose.energies.size - 1] }
 

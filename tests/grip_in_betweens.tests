@@ -5,13 +5,8 @@ import puppet { Grip, GripPose, GripRig, InBetweenError, Options, Point, point }
 import random
 import ../solver/samples { distance }
 import ../solver/textbook
+import ./figures { bar, left, right }
 import ./helpers { expect_true_report, grip_rig_of, joined, set_at, without_angles }
-
-// The unit squares from (0, 0) to (10, 2), with a grip on the six vertices at each end. The vertex
-// at (x, y) has the number 3x + y.
-const bar = samples.bar(10, 2)
-const left = Grip { pivot: point(0.5, 1.0), vertices: [0, 1, 2, 3, 4, 5] }
-const right = Grip { pivot: point(9.5, 1.0), vertices: [27, 28, 29, 30, 31, 32] }
 
 // The bar with both grips, at rest and then with the right one raised.
 fn raised(angle: F64 = 0.0) -> (GripRig, GripPose, GripPose) {

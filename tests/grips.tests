@@ -5,13 +5,9 @@ import puppet {
   Grip, GripError, GripPose, GripRig, GripTarget, GripTargetError, Options, Point, PoseError,
   SetupError, point,
 }
-import ../solver/samples { Sample, distance, turn_by }
+import ../solver/samples { distance, turn_by }
+import ./figures { arm, bar, elbow, left, right }
 import ./helpers { expect_held, free_at, grip_between, grip_rig_of, joined, last_energy, set_at }
-
-// The unit squares from (0, 0) to (10, 2), with a grip on the six vertices at each end.
-const bar = samples.bar(10, 2)
-const left = Grip { pivot: point(0.5, 1.0), vertices: [0, 1, 2, 3, 4, 5] }
-const right = Grip { pivot: point(9.5, 1.0), vertices: [27, 28, 29, 30, 31, 32] }
 
 test "a rig keeps its grips as they were given" {
   rig = grip_rig_of(bar, [16], [right, left])
@@ -195,25 +191,23 @@ test "a fine bar that's stretched by free grips has no spike of strain" {
 }
 
 test "an arm that's pushed between free grips bends, in one call or in many" {
-  stiffness = List.filled_by(84, at => if 9 <= at / 4 < 12 { 1.0 } else { 100.0 })
-  arm = Sample { ..samples.bar(21, 2), stiffness }
-  rig = grip_rig_of(arm, [], [left, grip_between(arm, 20.0, 21.0, pivot: point(20.5, 1.0))])
+  rig = grip_rig_of(arm(), [], [left, grip_between(arm(), 20.0, 21.0, pivot: point(20.5, 1.0))])
   (targets, frame) = ([free_at(0.5, 1.0), free_at(14.5, 1.0)], Options { max_iterations: 10 })
-  var pose = each(rig.pose([], targets), rig.pose_from(arm.vertices, [], targets, frame))
+  var pose = each(rig.pose([], targets), rig.pose_from(arm().vertices, [], targets, frame))
   for _ in 0..100 {
     if not pose.is_settled { pose = rig.pose_from(pose.vertices, [], targets, frame) }
   }
 
   expect_held(rig, targets, pose)
   expect pose.is_settled and pose.flipped.is_empty() and (last_energy(pose) - 1.0126).abs() < 0.001
-  (first, second, elbow) = if pose.angles[0] > 0.0 {
+  (first, second, place) = if pose.angles[0] > 0.0 {
     (0.832, -0.828, point(7.01, 7.82))
   } else {
     (-0.828, 0.832, point(7.02, -5.81))
   }
 
   expect (pose.angles[0] - first).abs() < 0.01 and (pose.angles[1] - second).abs() < 0.01
-  expect (pose.vertices[31] - elbow).length() < 0.05
+  expect (pose.vertices[elbow] - place).length() < 0.05
 }
 
 test "a free grip's angle wraps round as it's dragged in circles" {

@@ -7,12 +7,12 @@ import ../solver/samples { Block, Sample, distance, random_turn }
 import ./helpers { free_at, grip_between, grip_rig_of, last_energy, rig_of, set_at }
 
 // Three squares in a row, with a fourth that hangs from (3, 1). Its far corner is at (4, 2).
-fn bar_with_flap() -> Rig {
+fn bar_with_flap() -> Sample {
   var mesh = samples.bar(3, 1)
   mesh.vertices.extend([point(4.0, 1.0), point(4.0, 2.0), point(3.0, 2.0)])
   mesh.triangles.extend([[7, 8, 9], [7, 9, 10]])
   mesh.stiffness.grow_by(2, 1.0)
-  rig_of(mesh, [0, 1, 6])
+  mesh
 }
 
 const hinge = 7
@@ -30,12 +30,12 @@ fn after_laps(rig: Rig, start: [Point], laps: Size) -> List<Point> {
 }
 
 test "a hanging part is back at rest after a pin has gone round a loop" {
-  rig = bar_with_flap()
+  rig = rig_of(bar_with_flap(), [0, 1, 6])
   expect (after_laps(rig, rig.vertices, each(1, 50))[far_corner] - point(4.0, 2.0)).length() < 1e-6
 }
 
 test "a swing that a hanging part was given is kept" {
-  rig = bar_with_flap()
+  rig = rig_of(bar_with_flap(), [0, 1, 6])
   var start = copy rig.vertices
   for at in 8..11 {
     start[at] = start[hinge] + (start[at] - start[hinge]).perpendicular()
@@ -119,13 +119,7 @@ test "pins that have no overall turn don't spin a hanging part when they're drag
 }
 
 test "a grip counts as a pin at its pivot, whether it's set or free" {
-  flap = bar_with_flap()
-  mesh = Sample {
-    vertices: flap.vertices,
-    triangles: flap.triangles,
-    stiffness: List.filled(8, 1.0),
-  }
-
+  mesh = bar_with_flap()
   rig = grip_rig_of(mesh, [0, 1], [Grip { pivot: point(2.5, 0.0), vertices: [4, 6] }])
   lap = [set_at(2.5, 1.0, 0.5), free_at(2.0, 1.0), free_at(2.2, 0.3), set_at(2.5, 0.0, 0.0)]
   var posed = copy mesh.vertices
@@ -171,13 +165,10 @@ test "hanging parts come back with the handles, however grips switched between s
 
 // The bar with its flap, and a grip on two vertices that are both at (3, 0).
 fn bar_with_seam() -> GripRig {
-  flap = bar_with_flap()
-  mesh = Sample {
-    vertices: flap.vertices + [point(3.0, 0.0)],
-    triangles: flap.triangles + [[4, 11, 7]],
-    stiffness: List.filled(9, 1.0),
-  }
-
+  var mesh = bar_with_flap()
+  mesh.vertices.push(point(3.0, 0.0))
+  mesh.triangles.push([4, 11, 7])
+  mesh.stiffness.push(1.0)
   grip_rig_of(mesh, [0, 1], [Grip { pivot: point(4.0, -1.0), vertices: [6, 11] }])
 }
 

@@ -4,6 +4,7 @@ import puppet { Grip, GripPose, GripRig, GripTarget, Options, Point, Rig, point 
 import random
 import ../solver/samples { Sample, distance }
 import ../solver/textbook
+import ./figures { bar, left, right }
 import ./helpers { expect_held, free_at, grip_between, grip_rig_of, set_at }
 
 test "the unit of length, the place and the unit of stiffness don't change a pose" {
@@ -147,15 +148,15 @@ test "the units and the place don't change the angle that a free grip swivels to
     (1.0, 0.0, 1e-290),
     (1.0, 0.0, 1e290),
   )
-  (plain, offset) = (samples.bar(10, 2), point(shift, -shift))
+  offset = point(shift, -shift)
   mesh = Sample {
-    ..plain,
-    vertices: plain.vertices.map(vertex => vertex * scale + offset),
-    stiffness: plain.stiffness.map(_ => unit),
+    ..bar,
+    vertices: bar.vertices.map(vertex => vertex * scale + offset),
+    stiffness: bar.stiffness.map(_ => unit),
   }
 
-  places = [point(0.5, 1.0), point(9.5, 1.0), point(7.0, 6.0)].map(place => place * scale + offset)
-  grips = [grip_between(plain, 0.0, 1.0, places[0]), grip_between(plain, 9.0, 10.0, places[1])]
+  places = [left.pivot, right.pivot, point(7.0, 6.0)].map(place => place * scale + offset)
+  grips = [Grip { ..left, pivot: places[0] }, Grip { ..right, pivot: places[1] }]
   targets = [
     GripTarget { pivot: places[0], angle: 0.0 },
     GripTarget { pivot: places[2], angle: none },
@@ -165,12 +166,9 @@ test "the units and the place don't change the angle that a free grip swivels to
 }
 
 test "a free grip with a distant pivot slides its patch sideways, as on a rail" {
-  (mesh, far) = (samples.bar(10, 2), each(1e3, 1e6))
-  grips = [
-    grip_between(mesh, 0.0, 1.0, point(0.5, 1.0)),
-    grip_between(mesh, 9.0, 10.0, point(far, 1.0)),
-  ]
-  pose = grip_rig_of(mesh, [], grips).pose([], [set_at(0.5, 4.0, 0.0), free_at(far, 1.0)])
+  far = each(1e3, 1e6)
+  grips = [left, Grip { ..right, pivot: point(far, 1.0) }]
+  pose = grip_rig_of(bar, [], grips).pose([], [set_at(0.5, 4.0, 0.0), free_at(far, 1.0)])
   expect pose.is_settled and (pose.vertices[31] - point(10.0, 4.0)).length() < 0.05
 }
 

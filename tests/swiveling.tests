@@ -2,21 +2,17 @@
 
 import puppet { Grip, GripPose, GripRig, GripTarget, Options, Point, point }
 import random { Rng }
-import ../solver/samples { Sample }
+import ./figures { Push, arm, random_push }
 import ./helpers { expect_held, free_at, grip_between, grip_rig_of, last_energy, set_at }
-import ./pushes { Push, random_push }
 
-// An arm from (0, 0) to (21, 2), with a soft elbow between two bones, and a grip on each.
+// The arm, with a grip on each bone. The second grip parts its bone in two.
 fn arm_rig(bone: F64) -> GripRig {
-  stiffness = List.filled_by(84, at => if 9 <= at / 4 < 12 { 1.0 } else { bone })
-  arm = Sample { ..samples.bar(21, 2), stiffness }
-
-  // The second grip parts its bone in two.
+  mesh = arm(bone)
   grips = [
-    grip_between(arm, 0.0, 1.0, point(0.5, 1.0)),
-    grip_between(arm, 17.0, 18.0, point(20.5, 1.0)),
+    grip_between(mesh, 0.0, 1.0, point(0.5, 1.0)),
+    grip_between(mesh, 17.0, 18.0, point(20.5, 1.0)),
   ]
-  grip_rig_of(arm, [], grips)
+  grip_rig_of(mesh, [], grips)
 }
 
 test "a free grip turns with its bone, and settles as soon however stiff that is" {
@@ -64,23 +60,19 @@ test "no limb with a free grip gives way to a clearly better pose when it's nudg
 fn bend_of_leaning_arm(seed: u32, side: F64) -> F64 {
   var rng = random.new(seed)
   (upper, bone) = (2 + rng.below(6), 1e6.pow(rng.float()))
-  var arm = samples.bar(2 * upper + 2, 2)
-  for at, edit stiffness in arm.stiffness {
-    if not (upper <= at / 4 < upper + 2) { stiffness = bone }
-  }
-
+  mesh = arm(bone, upper, middle: 2)
   (length, inset) = (F64(2 * upper + 2), rng.float())
   grips = [
-    grip_between(arm, 0.0, 1.0, point(inset, 1.0)),
-    grip_between(arm, length - 1.0, length, point(length - inset, 1.0)),
+    grip_between(mesh, 0.0, 1.0, point(inset, 1.0)),
+    grip_between(mesh, length - 1.0, length, point(length - inset, 1.0)),
   ]
 
-  start = arm.vertices.map(vertex => {
+  start = mesh.vertices.map(vertex => {
     vertex + point(0.0, side * 0.02 * 4.0 * vertex.x * (1.0 - vertex.x / length))
   })
 
   targets = [free_at(inset, 1.0), free_at(length * (1.0 - 0.4 * rng.float()) - inset, 1.0)]
-  grip_rig_of(arm, [], grips).pose_from(start, [], targets).vertices[3 * upper + 4].y - 1.0
+  grip_rig_of(mesh, [], grips).pose_from(start, [], targets).vertices[3 * upper + 4].y - 1.0
 }
 
 test "an arm between free grips bends to the side that it leans to" (seed: u32) {

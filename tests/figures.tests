@@ -1,23 +1,44 @@
-// Generated figures whose limbs are straight, and are pushed or pulled exactly along their length.
+// The meshes that several of this folder's files pose. There are no tests here.
 
 import math
-import puppet { Point, Triangle, point }
+import puppet { Grip, Point, Triangle, point }
 import random { Rng }
 import ../solver/samples { Sample, random_turn, turn_by }
 
-// A limb from its shoulder at (0, 0) to its hand on the x axis. Nothing in it favors a side.
-data Straight { mesh: Sample, shoulder: Int, hand: Int }
+// The unit squares from (0, 0) to (10, 2), with a grip on the six vertices at each end. The vertex
+// at (x, y) has the number 3x + y.
+pub const bar = samples.bar(10, 2)
+pub const left = Grip { pivot: point(0.5, 1.0), vertices: [0, 1, 2, 3, 4, 5] }
+pub const right = Grip { pivot: point(9.5, 1.0), vertices: [27, 28, 29, 30, 31, 32] }
 
-// A bar with a soft middle. Its halves are mirror images, or else match after a half turn.
-fn straight_bar(edit rng: Rng, bone: F64) -> Straight {
-  (upper, middle) = (1 + rng.below(6), 2 + rng.below(2))
-  length = 2 * upper + middle
-  var mesh = samples.bar(length, 2)
-  for edit vertex in mesh.vertices { vertex.y -= 1.0 }
+// A bar that's two squares high, with a soft elbow between two bones that are `upper` long. By
+// default it runs from (0, 0) to (21, 2).
+pub fn arm(bone: F64 = 100.0, upper: Size = 9, middle: Size = 3) -> Sample {
+  var mesh = samples.bar(2 * upper + middle, 2)
   for at, edit stiffness in mesh.stiffness {
     if not (upper <= at / 4 < upper + middle) { stiffness = bone }
   }
 
+  mesh
+}
+
+// The default arm's vertices at (0, 1), (10, 1) and (21, 1).
+pub const shoulder = 1
+pub const elbow = 31
+pub const hand = 64
+
+// The targets that keep that shoulder still, and move the hand along the arm.
+pub fn hand_at(x: F64) -> List<Point> { [point(0.0, 1.0), point(x, 1.0)] }
+
+// A limb from its shoulder at (0, 0) to its hand on the x axis. Nothing in it favors a side.
+data Straight { mesh: Sample, shoulder: Int, hand: Int }
+
+// An arm whose halves are mirror images, or else match after a half turn.
+fn straight_bar(edit rng: Rng, bone: F64) -> Straight {
+  (upper, middle) = (1 + rng.below(6), 2 + rng.below(2))
+  length = 2 * upper + middle
+  var mesh = arm(bone, upper, middle)
+  for edit vertex in mesh.vertices { vertex.y -= 1.0 }
   if rng.chance(0.5) {
     for x in 0..length {
       mesh.triangles[4 * x] = [3 * x, 3 * x + 3, 3 * x + 1]
@@ -41,7 +62,8 @@ fn straight_hinge(edit rng: Rng, bone: F64) -> Straight {
   Straight { mesh, shoulder: 0, hand: 2 }
 }
 
-// The limbs share a shoulder, which is vertex 0 and stays at (0, 0). Each hand has the next pin.
+// A figure whose limbs are straight, and are pushed or pulled exactly along their length. They
+// share a shoulder, which is vertex 0 and stays at (0, 0). Each hand has the next pin.
 pub data Push {
   mesh: Sample,
   pins: List<Int>,
