@@ -5,7 +5,9 @@ import random { Rng }
 import ../solver/samples { Sample }
 import ../solver/textbook
 import ./figures { arm, elbow, hand, hand_at, random_push, shoulder }
-import ./helpers { joined, rig_of }
+import ./helpers {
+  closer_look, expect_not_to_give_way, joined, last_energy, least_after_settling, nudged, rig_of,
+}
 
 // Where the elbow can go with the hand at (15, 1).
 const elbow_up = point(7.01, 8.03)
@@ -13,10 +15,10 @@ const elbow_down = point(7.02, -6.02)
 
 fn arm_rig() -> Rig { rig_of(arm(), [shoulder, hand]) }
 
-fn energy_of(pose: Pose) -> F64 { pose.energies[pose.energies.size - 1] }
-
 fn expect_bent_arm(pose: Pose) {
-  expect pose.is_settled and pose.flipped.is_empty() and (energy_of(pose) - 0.9637).abs() < 0.001
+  expect pose.is_settled
+    and pose.flipped.is_empty()
+    and (last_energy(pose.energies) - 0.9637).abs() < 0.001
   expect [elbow_up, elbow_down].any(place => (pose.vertices[elbow] - place).length() < 0.05)
 }
 
@@ -84,14 +86,14 @@ test "two pairs of hinged triangles that are pushed both fold, and aren't strain
 
 // Each part is also measured by itself, so that a strained one can't hide another. The tolerance is
 // a share of the whole piece's strain, so a part may keep a sliver of the whole energy.
-fn expect_low_point(rig: Rig, pose: Pose, parts: [Sample], edit rng: Rng) {
-  nudged = pose.vertices.map(vertex => vertex + point(rng.normal(), rng.normal()) * 1e-3)
+fn expect_nudge_to_gain_little(rig: Rig, pose: Pose, parts: [Sample], edit rng: Rng) {
   targets = rig.pins.map(pin => pose.vertices[pin])
-  after = rig.pose_from(nudged, targets, Options { max_iterations: 200, tolerance: 1e-6 })
-  expect energy_of(after) >= 0.99 * energy_of(pose) - 1e-12
+  after = rig.pose_from(nudged(pose.vertices, edit rng), targets, closer_look)
+  expect_not_to_give_way(pose.energies, after.energies)
+  sliver = 1e-3 * last_energy(pose.energies)
   for part in parts {
     before = textbook.energy(part, pose.vertices)
-    expect textbook.energy(part, after.vertices) >= 0.99 * before - 1e-3 * energy_of(pose) - 1e-12
+    expect textbook.energy(part, after.vertices) >= least_after_settling(before) - sliver
   }
 }
 
@@ -101,7 +103,7 @@ test "no limb of a settled pose gives way to a clearly better one when it's nudg
   rig = rig_of(push.mesh, push.pins)
   pose = rig.pose(push.targets)
   expect pose.is_settled
-  expect_low_point(rig, pose, push.limbs, edit rng)
+  expect_nudge_to_gain_little(rig, pose, push.limbs, edit rng)
 }
 
 test "nor does one that took many frames to settle" (seed: u32) {
@@ -112,7 +114,7 @@ test "nor does one that took many frames to settle" (seed: u32) {
   push = random_push(edit rng, stiffest: if per_frame >= 5 { 100.0 } else { 1.0 }, depth: 0.9)
   rig = rig_of(push.mesh, push.pins)
   pose = settle(rig, push.mesh.vertices, push.targets, per_frame)
-  if pose.is_settled { expect_low_point(rig, pose, push.limbs, edit rng) }
+  if pose.is_settled { expect_nudge_to_gain_little(rig, pose, push.limbs, edit rng) }
 }
 
 test "nor does a ragged mesh that's folded over" (seed: u32) {
@@ -120,7 +122,7 @@ test "nor does a ragged mesh that's folded over" (seed: u32) {
   mesh = samples.ragged_bar(edit rng)
   pins = mesh.random_pins(edit rng)
   rig = rig_of(mesh, pins)
-  expect_low_point(rig, rig.pose(mesh.random_targets(pins, edit rng)), [mesh], edit rng)
+  expect_nudge_to_gain_little(rig, rig.pose(mesh.random_targets(pins, edit rng)), [mesh], edit rng)
 }
 
 // The farthest that a vertex is from where it would be if the pose had just moved with its targets.

@@ -4,7 +4,7 @@ import puppet { Grip, GripTarget, Rig, point }
 import random
 import ../solver/rigid { centroid }
 import ../solver/samples { distance }
-import ./helpers { grip_rig_of, last_energy }
+import ./helpers { expect_not_to_give_way, grip_rig_of }
 
 test "a vertex that starts far off springs back to rest" {
   rest = [point(0.0, 0.0), point(1.0, 0.0), point(0.0, 1.0)]
@@ -55,5 +55,5 @@ test "a pose that has settled from any start doesn't give way when it's carried 
   rig = grip_rig_of(mesh, pins, grips)
   pose = rig.pose_from(start, targets, grip_targets)
   after = rig.pose_from(pose.vertices, targets, grip_targets)
-  expect not pose.is_settled or last_energy(after) >= 0.99 * last_energy(pose) - 1e-12
+  if pose.is_settled { expect_not_to_give_way(pose.energies, after.energies) }
 }

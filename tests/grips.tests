@@ -112,7 +112,8 @@ test "a bar bends to meet the angles of its grips" {
   expect is_near(turned.vertices[corner], 8.0, 6.5)
     and is_near(turned.vertices[middle], 4.881, 2.178)
   expect is_near(level.vertices[corner], 7.5, 5.0) and is_near(level.vertices[middle], 3.75, 3.5)
-  expect (last_energy(turned) - 0.4201).abs() < 0.001 and (last_energy(level) - 0.815).abs() < 0.001
+  expect (last_energy(turned.energies) - 0.4201).abs() < 0.001
+    and (last_energy(level.energies) - 0.815).abs() < 0.001
 }
 
 test "a set angle may be any finite number" {
@@ -142,7 +143,7 @@ fn curled_strip(frames: Int, per_half_turn: F64 = 20.0) -> GripPose {
 test "a strip curls up as a grip turns past a half turn" {
   pose = curled_strip(frames: 30)
   expect pose.angles[1] == 1.5 * pi and is_near(pose.vertices[20], 3.355, 8.088)
-  expect (last_energy(pose) - 0.4095).abs() < 0.001
+  expect (last_energy(pose.energies) - 0.4095).abs() < 0.001
 }
 
 test "it curls on past a whole turn, although the line between its pivots reverses" {
@@ -166,7 +167,7 @@ test "a free grip swivels to the same low point from any of its angles, and can 
     each(none, lifted_bar(none, pi / 2.0).vertices, lifted_bar(none, 0.0).vertices)
   pose = lifted_bar(start, none)
   expect (pose.angles[1] - 1.055).abs() < 0.01 and is_near(pose.vertices[middle], 4.535, 2.372)
-  expect (last_energy(pose) - 0.217).abs() < 0.001
+  expect (last_energy(pose.energies) - 0.217).abs() < 0.001
   expect distance(lifted_bar(pose.vertices, pose.angles[1]).vertices, pose.vertices) < 0.01
 }
 
@@ -186,7 +187,8 @@ test "a fine bar that's stretched by free grips has no spike of strain" {
   for edit vertex in mesh.vertices { vertex /= 16.0 }
   ends = [grip_between(mesh, 0.0, 1.0, left.pivot), grip_between(mesh, 9.0, 10.0, right.pivot)]
   pose = settled(grip_rig_of(mesh, [], ends), none, [free_at(0.5, 1.0), free_at(12.5, 1.0)])
-  expect pose.angles.all(angle => angle.abs() < 0.01) and (last_energy(pose) - 2.25).abs() < 0.001
+  expect pose.angles.all(angle => angle.abs() < 0.01)
+    and (last_energy(pose.energies) - 2.25).abs() < 0.001
   expect pose.strain.all(strain => strain <= 0.38)
 }
 
@@ -199,7 +201,9 @@ test "an arm that's pushed between free grips bends, in one call or in many" {
   }
 
   expect_held(rig, targets, pose)
-  expect pose.is_settled and pose.flipped.is_empty() and (last_energy(pose) - 1.0126).abs() < 0.001
+  expect pose.is_settled
+    and pose.flipped.is_empty()
+    and (last_energy(pose.energies) - 1.0126).abs() < 0.001
   (first, second, place) = if pose.angles[0] > 0.0 {
     (0.832, -0.828, point(7.01, 7.82))
   } else {
@@ -228,7 +232,7 @@ test "a free grip that's balanced on the wrong side of its pivot swivels round" 
   pose = rig.pose([], [set_at(0.5, 1.0, 0.0), free_at(12.0, 1.0)])
   balanced = rig.pose([], [set_at(0.5, 1.0, 0.0), set_at(12.0, 1.0, 0.0)])
   expect pose.is_settled and pose.angles[1].abs() > 1.0
-  expect last_energy(pose) < last_energy(balanced) / 2.0
+  expect last_energy(pose.energies) < last_energy(balanced.energies) / 2.0
 }
 
 test "with two low points to choose from, a free grip carries on from its angle in the start" {

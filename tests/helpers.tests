@@ -1,7 +1,8 @@
-// What the tests in this folder share.
+// The calls and checks that this folder's tests share. The meshes are in figures.tests.
 
 import math { pi }
-import puppet { Grip, GripPose, GripRig, GripTarget, Point, Pose, Rig, point }
+import puppet { Grip, GripPose, GripRig, GripTarget, Options, Point, Pose, Rig, point }
+import random { Rng }
 import ../solver/samples { Sample }
 import ../solver/textbook
 
@@ -34,7 +35,7 @@ pub fn expect_true_report(mesh: Sample, pose: Pose) {
 
   expect pose.strain.size == mesh.triangles.size and pose.flipped == flipped
   energy = textbook.energy(mesh, pose.vertices)
-  expect (pose.energies[pose.energies.size - 1] - energy).abs() <= textbook.rounding(energy)
+  expect (last_energy(pose.energies) - energy).abs() <= textbook.rounding(energy)
 }
 
 pub fn set_at(x: F64, y: F64, angle: F64) -> GripTarget { GripTarget { pivot: point(x, y), angle } }
@@ -52,7 +53,22 @@ pub fn without_angles(pose: GripPose) -> Pose {
   Pose { vertices, strain, flipped, energies, is_settled }
 }
 
-pub fn last_energy(pose: GripPose) -> F64 { pose.energies[pose.energies.size - 1] }
+// It takes the list, so that it serves both a Pose and a GripPose.
+pub fn last_energy(energies: [F64]) -> F64 { energies[energies.size - 1] }
+
+// The least that a settled pose's energy may fall to, by rule 8 in NOTES.md.
+pub fn least_after_settling(energy: F64) -> F64 { 0.99 * energy - 1e-12 }
+
+pub fn expect_not_to_give_way(settled_energies: [F64], later_energies: [F64]) {
+  expect last_energy(later_energies) >= least_after_settling(last_energy(settled_energies))
+}
+
+pub fn nudged(vertices: [Point], edit rng: Rng) -> List<Point> {
+  vertices.map(vertex => vertex + point(rng.normal(), rng.normal()) * 1e-3)
+}
+
+// For carrying on from a nudge, far enough to find any gain that the defaults left.
+pub const closer_look = Options { max_iterations: 200, tolerance: 1e-6 }
 
 // Each grip is on its target and at its reported angle, which is the one that was set, if any.
 pub fn expect_held(rig: GripRig, grip_targets: [GripTarget], pose: GripPose) {

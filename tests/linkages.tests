@@ -5,7 +5,7 @@ import puppet { Grip, GripPose, GripRig, GripTarget, Options, Point, point }
 import random { Rng }
 import ../solver/samples { Block, Sample, random_turn, turn_by }
 import ../solver/textbook
-import ./helpers { free_at, grip_rig_of, last_energy, set_at }
+import ./helpers { expect_not_to_give_way, free_at, grip_rig_of, last_energy, set_at }
 
 // An upper arm that's pinned at (0, 0), and a forearm whose grip pivots on the elbow, at (6, 1).
 fn elbow_rig() -> GripRig {
@@ -18,13 +18,15 @@ const shoulder: List<Point> = [point(0.0, 0.0)]
 
 test "a free grip that pivots on a hinge reaches its low point in one call" {
   pose = elbow_rig().pose(shoulder, [free_at(5.999, 1.0)])
-  expect pose.is_settled and pose.angles[0].is_near(1.512, 0.12) and last_energy(pose) <= 2.543e-8
+  expect pose.is_settled
+    and pose.angles[0].is_near(1.512, 0.12)
+    and last_energy(pose.energies) <= 2.543e-8
 }
 
 fn expect_to_stay(rig: GripRig, pose: GripPose, targets: [Point], grip_targets: [GripTarget]) {
   var after = copy pose
   for _ in 0..3 { after = rig.pose_from(after.vertices, targets, grip_targets) }
-  expect last_energy(after) >= 0.99 * last_energy(pose) - 1e-12
+  expect_not_to_give_way(pose.energies, after.energies)
 }
 
 test "it doesn't give way in later frames, whichever way it was moved" {
@@ -95,7 +97,7 @@ test "a free grip on a hinge is as good as at any set angle, even if it starts a
     angle = pi * F64(step) / 12.0
     start = upper + mesh.vertices[3..].map(at => textbook.fastened(at, upper[2], pivot, angle))
     set = rig.pose_from(start, targets, [set_at(pivot.x, pivot.y, angle)])
-    expect last_energy(set) >= 0.99 * last_energy(pose) - 1e-12
+    expect_not_to_give_way(pose.energies, set.energies)
   }
 }
 
@@ -116,5 +118,5 @@ test "a linkage that has only pins isn't settled while swinging it would gain" (
   pose = rig.pose(targets, [])
   expect pose.is_settled
   finished = rig.pose_from(pose.vertices, targets, [], Options { tolerance: 0.0 })
-  expect last_energy(finished) >= 0.99 * last_energy(pose) - 1e-12
+  expect_not_to_give_way(pose.energies, finished.energies)
 }

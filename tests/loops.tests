@@ -213,7 +213,7 @@ const wrist_targets: List<Point> = [point(0.0, 0.0), point(0.0, 2.0)]
 test "twisting a grip in place doesn't bend a flap that hangs from it" {
   (mesh, rig) = wrist(1e4)
   pose = rig.pose(wrist_targets, [set_at(3.5, 1.0, 0.5)])
-  expect pose.is_settled and last_energy(pose).is_near(0.5155, 0.001)
+  expect pose.is_settled and last_energy(pose.energies).is_near(0.5155, 0.001)
   expect (pose.vertices[mesh.vertex_at(5, 3)] - point(4.459, 3.117)).length() < 0.001
   expect pose.strain.last_items(2).all(strain => strain < 1e-6)
 }

@@ -5,7 +5,8 @@ import random { Rng }
 import ../solver/samples { Sample, distance }
 import ../solver/textbook
 import ./helpers {
-  expect_held, expect_true_report, grip_rig_of, joined, last_energy, rig_of, without_angles,
+  closer_look, expect_held, expect_not_to_give_way, expect_true_report, grip_rig_of, joined,
+  last_energy, nudged, rig_of, without_angles,
 }
 
 data Scene {
@@ -104,15 +105,14 @@ test "a GripRig that has no grips poses as a Rig does" (seed: u32) {
   expect without_angles(Scene { mesh, pins, targets }.pose()) == rig_of(mesh, pins).pose(targets)
 }
 
-fn expect_low_point(seed: u32) {
+fn expect_grips_at_low_point(seed: u32) {
   var rng = random.new(seed)
   scene = random_scene(edit rng)
   (rig, pose) = (scene.rig(), scene.pose())
   expect pose.is_settled
-  (floor, options) =
-    (0.99 * last_energy(pose) - 1e-12, Options { max_iterations: 200, tolerance: 1e-6 })
-  nudged = pose.vertices.map(vertex => vertex + point(rng.normal(), rng.normal()) * 1e-3)
-  expect last_energy(rig.pose_from(nudged, scene.targets, scene.grip_targets, options)) >= floor
+  shaken = nudged(pose.vertices, edit rng)
+  later = rig.pose_from(shaken, scene.targets, scene.grip_targets, closer_look)
+  expect_not_to_give_way(pose.energies, later.energies)
 
   // Setting a free grip's angle doesn't rely on the torque that the search finds for it. The swivel
   // is small, since a crumpled mesh has real low points that are under 0.001 wide.
@@ -122,7 +122,7 @@ fn expect_low_point(seed: u32) {
       var swiveled = copy scene.grip_targets
       swiveled[at].angle = pose.angles[at] + swivel
       after = rig.pose_from(pose.vertices, scene.targets, swiveled)
-      expect last_energy(after) >= 0.999999 * last_energy(pose) - 1e-12
+      expect last_energy(after.energies) >= 0.999999 * last_energy(pose.energies) - 1e-12
       if swivel == 0.0 { expect distance(after.vertices, pose.vertices) < 0.01 }
     }
   }
@@ -131,10 +131,10 @@ fn expect_low_point(seed: u32) {
 test "a settled pose doesn't give way to a nudge or a swivel, or jump when a free grip is set" (
   seed: u32,
 ) {
-  expect_low_point(seed)
+  expect_grips_at_low_point(seed)
 }
 
-test "a free grip swivels even if every vertex is held or pinned" { expect_low_point(11) }
+test "a free grip swivels even if every vertex is held or pinned" { expect_grips_at_low_point(11) }
 
 // There are only so many F64s, so this is why calling `pose_from` until it settles comes to an end.
 test "while the handles are still, each frame lowers the energy or is settled" (seed: u32) {
@@ -152,9 +152,9 @@ test "while the handles are still, each frame lowers the energy or is settled" (
     (scene.rig(), Options { max_iterations: 1 + rng.below(3), tolerance: each(0.0, 1e-4) })
   var pose = scene.pose(options)
   for _ in 0..10 {
-    before = last_energy(pose)
+    before = last_energy(pose.energies)
     pose = rig.pose_from(pose.vertices, scene.targets, scene.grip_targets, options)
-    expect last_energy(pose) < before or pose.is_settled
-    expect last_energy(pose) <= before + 1e-11 * before + 1e-20
+    expect last_energy(pose.energies) < before or pose.is_settled
+    expect last_energy(pose.energies) <= before + 1e-11 * before + 1e-20
   }
 }

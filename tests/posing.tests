@@ -4,7 +4,7 @@ import puppet { Options, Point, Rig, point }
 import random
 import ../solver/samples { Sample, distance, turn_by }
 import ../solver/textbook
-import ./helpers { expect_true_report, joined, rig_of }
+import ./helpers { expect_true_report, joined, last_energy, rig_of }
 
 fn expect_sound_iterations(seed: u32) {
   var rng = random.new(seed)
@@ -91,7 +91,7 @@ test "a triangle that's listed three times is three times as stiff" {
   expect pose.is_settled and (pose.vertices[2] - point(1.1, 0.0)).length() < 1e-9
   expect pose.strain[..6].all(strain => strain.is_near(0.1, 1e-9))
   expect pose.strain[6..].all(strain => strain.is_near(0.3, 1e-9))
-  expect pose.energies[pose.energies.size - 1].is_near(0.12, 1e-9)
+  expect last_energy(pose.energies).is_near(0.12, 1e-9)
 }
 
 test "a bar bends alike whether y points up or down, and from rest or from the rest mesh" {
@@ -101,7 +101,7 @@ test "a bar bends alike whether y points up or down, and from rest or from the r
   (rig, targets) = (rig_of(mesh, [0, 1, 16]), mesh.vertices[..2] + [point(6.0, 4.0 * up)])
   pose = rig.pose(targets)
   expect pose.is_settled and (pose.vertices[8] - point(3.889, 0.711 * up)).length() < 0.001
-  expect pose.flipped.is_empty() and pose.energies[pose.energies.size - 1].is_near(0.1242, 1e-4)
+  expect pose.flipped.is_empty() and last_energy(pose.energies).is_near(0.1242, 1e-4)
   expect rig.pose_from(mesh.vertices, targets) == pose
 }
 

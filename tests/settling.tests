@@ -4,7 +4,7 @@ import puppet { Iterations, Options, Point, Tolerance, point }
 import random
 import ../solver/samples { Sample, distance, turn_by }
 import ../solver/textbook
-import ./helpers { rig_of }
+import ./helpers { last_energy, rig_of }
 
 // A bar that's held at one end, and has its other end pulled up.
 const limb = samples.bar(8, 1)
@@ -120,7 +120,7 @@ test "while the pins are still, each frame lowers the energy, or else keeps it a
   options = Options { max_iterations: 1 + rng.below(3), tolerance: each(0.0, 1e-4) }
   var pose = rig.pose(targets, Options { ..options, max_iterations: each(1, 1000) })
   for _ in 0..10 {
-    before = pose.energies[pose.energies.size - 1]
+    before = last_energy(pose.energies)
     pose = rig.pose_from(pose.vertices, targets, options)
     expect pose.energies[0] < before or (pose.energies == [before] and pose.is_settled)
   }

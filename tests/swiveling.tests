@@ -3,7 +3,10 @@
 import puppet { Grip, GripPose, GripRig, GripTarget, Options, Point, point }
 import random { Rng }
 import ./figures { Push, arm, random_push }
-import ./helpers { expect_held, free_at, grip_between, grip_rig_of, last_energy, set_at }
+import ./helpers {
+  closer_look, expect_held, expect_not_to_give_way, free_at, grip_between, grip_rig_of, last_energy,
+  nudged, set_at,
+}
 
 // The arm, with a grip on each bone. The second grip parts its bone in two.
 fn arm_rig(bone: F64) -> GripRig {
@@ -21,7 +24,8 @@ test "a free grip turns with its bone, and settles as soon however stiff that is
   expect pose.is_settled and pose.flipped.is_empty()
 
   // Bones this stiff all hold nearly the same pose, so one that had stopped early would stand out.
-  expect (last_energy(pose) / last_energy(arm_rig(1e3).pose([], targets)) - 1.0).abs() < 0.01
+  softer = arm_rig(1e3).pose([], targets)
+  expect (last_energy(pose.energies) / last_energy(softer.energies) - 1.0).abs() < 0.01
 }
 
 // Pushed limbs, each with a free grip in place of the pin at its hand.
@@ -51,9 +55,8 @@ test "no limb with a free grip gives way to a clearly better pose when it's nudg
   pose = figure.pose_from(figure.rig.vertices())
   expect pose.is_settled
   expect_held(figure.rig, figure.grip_targets, pose)
-  nudged = pose.vertices.map(vertex => vertex + point(rng.normal(), rng.normal()) * 1e-3)
-  after = figure.pose_from(nudged, Options { max_iterations: 200, tolerance: 1e-6 })
-  expect last_energy(after) >= 0.99 * last_energy(pose) - 1e-12
+  after = figure.pose_from(nudged(pose.vertices, edit rng), closer_look)
+  expect_not_to_give_way(pose.energies, after.energies)
 }
 
 // The arm and its grips match after a half turn, so they favor neither side.
