@@ -6,21 +6,11 @@ import ../solver/samples { Sample }
 import ../solver/textbook
 import ./figures { arm, elbow, hand, hand_at, random_push, shoulder }
 import ./helpers {
-  closer_look, expect_not_to_give_way, joined, last_energy, least_after_settling, nudged, rig_of,
+  closer_look, elbow_down, elbow_up, expect_bent_arm, expect_not_to_give_way, joined, last_energy,
+  least_after_settling, nudged, rig_of,
 }
-
-// Where the elbow can go with the hand at (15, 1).
-const elbow_up = point(7.01, 8.03)
-const elbow_down = point(7.02, -6.02)
 
 fn arm_rig() -> Rig { rig_of(arm(), [shoulder, hand]) }
-
-fn expect_bent_arm(pose: Pose) {
-  expect pose.is_settled
-    and pose.flipped.is_empty()
-    and (last_energy(pose.energies) - 0.9637).abs() < 0.001
-  expect [elbow_up, elbow_down].any(place => (pose.vertices[elbow] - place).length() < 0.05)
-}
 
 // Calls `pose_from` until the pose has settled, or has had 10,000 iterations.
 fn settle(rig: Rig, start: [Point], targets: [Point], per_frame: Int) -> Pose {
@@ -66,6 +56,15 @@ test "an arm bends to the side that its start leans to" {
   var start = arm().vertices
   start[elbow].y += lean
   expect (arm_rig().pose_from(start, hand_at(15.0)).vertices[elbow] - place).length() < 0.05
+}
+
+test "a bar that's pushed together keeps bowing the way that it started" {
+  mesh = samples.bar(12, 1)
+  side = each(1.0, -1.0)
+  bowed =
+    rig_of(mesh, [0, 12, 24]).pose([point(0.0, 0.0), point(5.0, 3.0 * side), point(10.0, 0.0)])
+  pose = rig_of(mesh, [0, 24]).pose_from(bowed.vertices, [point(0.0, 0.0), point(8.0, 0.0)])
+  expect pose.vertices[12].y * side > 3.0
 }
 
 test "an arm stays straight if it's pulled, or pushed too little for bending to gain anything" {
@@ -237,16 +236,6 @@ test "a long, thin bar bows when it's pushed by a thousandth of its length" {
   mesh = samples.bar(120, 2)
   pose = rig_of(mesh, [1, 361]).pose(hand_at(119.88))
   expect pose.is_settled and (pose.vertices[181].y - 1.0).abs() > 1.0
-}
-
-test "a part that hangs from an arm isn't turned when the arm bends" {
-  var mesh = arm()
-  mesh.vertices.extend([point(6.0, 3.0), point(5.0, 3.0)])
-  mesh.triangles.push([17, 66, 67])
-  mesh.stiffness.push(1.0)
-  pose = rig_of(mesh, [shoulder, hand]).pose(hand_at(15.0))
-  expect_bent_arm(pose)
-  expect (pose.vertices[66] - pose.vertices[17] - point(1.0, 1.0)).length() < 1e-9
 }
 
 test "README's lean of a whole limb chooses the side of a fine, irregular arm" {

@@ -5,6 +5,12 @@ import random
 import ../solver/samples { Sample, random_turn }
 import ./helpers { rig_of }
 
+test "a corner that's dragged across the opposite edge flips its triangle" {
+  mesh = samples.bar(1, 1)
+  targets = [point(0.0, 0.0), point(0.9, 0.1), point(1.0, 0.0), point(1.0, 1.0)]
+  expect rig_of(mesh, [0, 1, 2, 3]).pose(targets).flipped == [1]
+}
+
 // Poses a square sheet from rest, with each vertex of its border moved in the same way.
 fn with_border_moved(sheet: Sample, side: Int, move: fn(Point) -> Point) -> Pose {
   pins = List
@@ -36,6 +42,18 @@ test "a tiny mirror image has flipped, unless it's lost in the rounding of its p
   rest = [point(0.0, 0.0), point(1.0, 0.0), point(0.0, 1.0)]
   targets = rest.map(at => point(place + size * at.x, place - size * at.y))
   expect Rig.new(rest, [[0, 1, 2]], [1.0], [0, 1, 2]).pose(targets).flipped.has(0) == has_flipped
+}
+
+test "a flip is reported even if the posed area is too small or too large for an F64" {
+  (size, posed_size) = each((1.0, 1e-170), (1e-150, 1e-165), (1e150, 1e155))
+  triangle = each([0, 1, 2], [0, 2, 1])
+  [a, b, c] = [point(0.0, 0.0), point(2.0, 1.0), point(1.0, 2.0)]
+  rig = Rig.new([a, b, c].map(corner => corner * size), [triangle], [1.0 / size], [0, 1, 2])
+  expect rig.pose([a, c, b].map(corner => corner * posed_size)).flipped == [0]
+
+  // The same winding, a line and a point aren't flips.
+  unflipped = each([a, b, c], [a, b, b * 2.0], [a, b, -b], [a, a, c], [a, a, a])
+  expect rig.pose(unflipped.map(corner => corner * posed_size)).flipped.is_empty()
 }
 
 test "a sheet that's squashed onto any line has flipped only if it's past flat" (seed: u32) {

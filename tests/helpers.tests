@@ -5,6 +5,7 @@ import puppet { Grip, GripPose, GripRig, GripTarget, Options, Point, Pose, Rig, 
 import random { Rng }
 import ../solver/samples { Sample }
 import ../solver/textbook
+import ./figures { elbow }
 
 pub fn rig_of(mesh: Sample, pins: [Int]) -> Rig {
   Rig.new(mesh.vertices, mesh.triangles, mesh.stiffness, pins)
@@ -81,4 +82,15 @@ pub fn expect_held(rig: GripRig, grip_targets: [GripTarget], pose: GripPose) {
       expect (pose.vertices[vertex] - place).length() < 1e-9
     }
   }
+}
+
+// Where the elbow of the default `figures.arm` can go, with its hand pinned at (15, 1).
+pub const elbow_up = point(7.01, 8.03)
+pub const elbow_down = point(7.02, -6.02)
+
+pub fn expect_bent_arm(pose: Pose) {
+  expect pose.is_settled
+    and pose.flipped.is_empty()
+    and (last_energy(pose.energies) - 0.9637).abs() < 0.001
+  expect [elbow_up, elbow_down].any(place => (pose.vertices[elbow] - place).length() < 0.05)
 }

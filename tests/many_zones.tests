@@ -1,9 +1,55 @@
-// A piece with more stiff zones than are measured one by one.
+// A piece with more stiff zones or grips than are measured one by one.
 
-import puppet { Grip, GripTarget, Point, Pose, Rig, point }
+import puppet { Grip, GripTarget, Options, Point, Pose, Rig, point }
 import random { Rng }
 import ../solver/samples { Block, Bone, Sample, distance, turn_by }
-import ./helpers { grip_rig_of, rig_of }
+import ./helpers { expect_held, free_at, grip_between, grip_rig_of, rig_of }
+
+// A pinned square with bones around it, and targets that turn the lightest bone.
+fn square_with_bones(count: Size) -> (Rig, List<Point>) {
+  var mesh = samples.bar(1, 1)
+  for at in 0..count {
+    // A soft triangle holds each bone to the square, and the last bone is the lightest.
+    first = mesh.vertices.size
+    mesh.vertices.extend([point(2.0, 0.0), point(2.0, 1.0), point(3.0, 0.0)])
+    mesh.triangles.extend([[2, first, first + 1], [2, first + 1, 3], [first, first + 2, first + 1]])
+    mesh.stiffness.extend([1.0, 1.0, 2e9 - F64(at)])
+  }
+
+  (rig_of(mesh, [0, 1, 2, 3, mesh.vertices.size - 1]), mesh.vertices[..4] + [point(2.9, 0.5)])
+}
+
+test "the hundredth bone, or a later one, turns about as quickly as the first" {
+  (rig, targets) = square_with_bones(each(1, 2, 100, 101, 300))
+  expect rig.pose(targets, Options { max_iterations: 15 }).is_settled
+}
+
+test "bones past the hundredth aren't mistaken for settled" {
+  (rig, targets) = square_with_bones(101)
+  pose = rig.pose(targets, Options { max_iterations: 50 })
+  finished = rig.pose_from(pose.vertices, targets, Options { tolerance: 0.0, max_iterations: 200 })
+  expect not pose.is_settled or distance(pose.vertices, finished.vertices) < 0.01
+}
+
+test "grips past the hundredth swivel as well as the first" {
+  mesh = samples.bar(450, 1)
+  grips = List.filled_by(151, at => {
+    x = 3.0 * F64(at)
+    grip_between(mesh, x, x, point(x, 0.5))
+  })
+
+  // The targets are round a circle, so each grip should lie along a radius.
+  targets = grips.map(grip => {
+    angle = grip.pivot.x / 100.0
+    free_at(100.0 * angle.sin(), -100.0 * angle.cos())
+  })
+
+  rig = grip_rig_of(mesh, [], grips)
+  pose = rig.pose([], targets, Options { max_iterations: 100 })
+  expect pose.is_settled
+  expect_held(rig, targets, pose)
+  for at, angle in pose.angles { expect (angle - 0.03 * F64(at)).cos() > 0.999 }
+}
 
 // A body with 100 studs, and an arm that meets it only at two pins. The arm is the lightest zone.
 data Studded { rig: Rig, tip: Int }

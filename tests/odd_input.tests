@@ -5,7 +5,7 @@ import random
 import ../solver/samples { Sample, distance }
 import ../solver/textbook
 import ./figures { bar, left, right }
-import ./helpers { expect_held, free_at, grip_between, grip_rig_of, set_at }
+import ./helpers { free_at, grip_between, grip_rig_of, set_at }
 
 test "the unit of length, the place and the unit of stiffness don't change a pose" {
   (scale, shift) = each((1e-50, 0.0), (1e50, 0.0), (1.0, 1e7))
@@ -33,18 +33,6 @@ test "at any size, unmoved pins leave a mesh as it was, and turned ones turn it 
   turned = vertices.map(vertex => vertex.perpendicular())
   pose = rig.pose([turned[0], turned[7]], Options { max_iterations: 1 })
   expect pose.strain.all(strain => strain < 1e-14)
-}
-
-test "a flip is reported even if the posed area is too small or too large for an F64" {
-  (size, posed_size) = each((1.0, 1e-170), (1e-150, 1e-165), (1e150, 1e155))
-  triangle = each([0, 1, 2], [0, 2, 1])
-  [a, b, c] = [point(0.0, 0.0), point(2.0, 1.0), point(1.0, 2.0)]
-  rig = Rig.new([a, b, c].map(corner => corner * size), [triangle], [1.0 / size], [0, 1, 2])
-  expect rig.pose([a, c, b].map(corner => corner * posed_size)).flipped == [0]
-
-  // The same winding, a line and a point aren't flips.
-  unflipped = each([a, b, c], [a, b, b * 2.0], [a, b, -b], [a, a, c], [a, a, a])
-  expect rig.pose(unflipped.map(corner => corner * posed_size)).flipped.is_empty()
 }
 
 test "the thinnest triangle that's allowed doesn't spoil a pose" {
@@ -185,26 +173,6 @@ test "a free grip that nothing resists, since its pivot is on a hinge, isn't spu
     rig.pose(targets, grip_targets),
   )
   expect last.is_settled and (last.angles[0] - first.angles[0]).abs() < 1e-6
-}
-
-test "grips past the hundredth swivel as well as the first" {
-  mesh = samples.bar(450, 1)
-  grips = List.filled_by(151, at => {
-    x = 3.0 * F64(at)
-    grip_between(mesh, x, x, point(x, 0.5))
-  })
-
-  // The targets are round a circle, so each grip should lie along a radius.
-  targets = grips.map(grip => {
-    angle = grip.pivot.x / 100.0
-    free_at(100.0 * angle.sin(), -100.0 * angle.cos())
-  })
-
-  rig = grip_rig_of(mesh, [], grips)
-  pose = rig.pose([], targets, Options { max_iterations: 100 })
-  expect pose.is_settled
-  expect_held(rig, targets, pose)
-  for at, angle in pose.angles { expect (angle - 0.03 * F64(at)).cos() > 0.999 }
 }
 
 test "in-betweens of numbers of any size are finite and have exact ends, or overflow" (seed: u32) {

@@ -2,7 +2,7 @@
 
 import puppet { Options, Point, Rig, point }
 import random
-import ../solver/samples { Sample, distance, turn_by }
+import ../solver/samples { Sample, distance }
 import ../solver/textbook
 import ./helpers { expect_true_report, joined, last_energy, rig_of }
 
@@ -105,12 +105,6 @@ test "a bar bends alike whether y points up or down, and from rest or from the r
   expect rig.pose_from(mesh.vertices, targets) == pose
 }
 
-test "a corner that's dragged across the opposite edge flips its triangle" {
-  mesh = samples.bar(1, 1)
-  targets = [point(0.0, 0.0), point(0.9, 0.1), point(1.0, 0.0), point(1.0, 1.0)]
-  expect rig_of(mesh, [0, 1, 2, 3]).pose(targets).flipped == [1]
-}
-
 test "pins can all be dragged to one point" {
   mesh = samples.bar(4, 1)
   pose = rig_of(mesh, [0, 4, 9]).pose(List.filled(3, point(2.0, 2.0)))
@@ -142,15 +136,6 @@ test "carrying on from a pose never raises its energy" (seed: u32) {
   expect pins.map(pin => later[pin]) == targets
   energy = textbook.energy(mesh, earlier)
   expect textbook.energy(mesh, later) <= energy + textbook.rounding(energy)
-}
-
-test "a bar that's pushed together keeps bowing the way that it started" {
-  mesh = samples.bar(12, 1)
-  side = each(1.0, -1.0)
-  bowed =
-    rig_of(mesh, [0, 12, 24]).pose([point(0.0, 0.0), point(5.0, 3.0 * side), point(10.0, 0.0)])
-  pose = rig_of(mesh, [0, 24]).pose_from(bowed.vertices, [point(0.0, 0.0), point(8.0, 0.0)])
-  expect pose.vertices[12].y * side > 3.0
 }
 
 test "a piece with one pin or none ignores the start" {
@@ -206,92 +191,6 @@ test "a limb with several bones bends at its joints, and settles as soon however
   expect distance(pose.vertices, rig_of(mesh, [0, 2, 60]).pose(targets).vertices) < 0.1
 }
 
-test "a stiff part that hangs by one vertex isn't spun around" {
-  var mesh = samples.bar(4, 1)
-  mesh.vertices.extend([point(5.1, 1.3), point(4.7, 2.2)])
-  mesh.triangles.push([9, 10, 11])
-  mesh.stiffness.push(1e6)
-  pins = [0, 1, 8]
-  rig = rig_of(mesh, pins)
-  targets = [point(0.0, 0.0), point(0.0, 1.0), point(3.5, 1.5)]
-  (first, last) =
-    (rig.pose(targets, Options { max_iterations: 1 }).vertices, rig.pose(targets).vertices)
-  expect ((last[10] - last[9]) - (first[10] - first[9])).length() < 1e-4
-}
-
-// The angle of the turn that best fits the points to their targets, by least squares.
-fn overall_turn(points: [Point], targets: [Point]) -> F64 {
-  var along = 0.0, across = 0.0
-  for a in 0..points.size {
-    for b in 0..a {
-      along += (points[a] - points[b]).dot(targets[a] - targets[b])
-      across += (points[a] - points[b]).cross(targets[a] - targets[b])
-    }
-  }
-
-  across.atan2(along)
-}
-
-fn expect_hanging_part_to_follow(seed: u32) {
-  var rng = random.new(seed)
-  var mesh = samples.ragged_bar(edit rng)
-  pins = mesh.random_pins(edit rng)
-  (hinge, tip) = (rng.below(mesh.vertices.size), mesh.vertices.size)
-  mesh.vertices.extend([point(1.0, 0.0), point(0.0, 1.0)].map(edge => mesh.vertices[hinge] + edge))
-  mesh.triangles.push([hinge, tip, tip + 1])
-  mesh.stiffness.push(each(1.0, 1e3, 1e8))
-  rig = rig_of(mesh, pins)
-
-  // In each frame of a drag, the turn is measured from the rest mesh.
-  var before = copy mesh.vertices
-  for frame in 0..3 {
-    targets = mesh.random_targets(pins, edit rng)
-    pose = if frame == 0 { rig.pose(targets) } else { rig.pose_from(before, targets) }
-    after = pose.vertices
-    angle = overall_turn(pins.map(pin => mesh.vertices[pin]), targets)
-    turned = (mesh.vertices[tip] - mesh.vertices[hinge]).rotate(turn_by(angle))
-    expect (after[tip] - after[hinge] - turned).length() < 1e-9
-    before = after
-  }
-}
-
-test "a part that hangs by one vertex turns with the overall turn of the pins" (seed: u32) {
-  expect_hanging_part_to_follow(seed)
-}
-
-test "a hanging part isn't turned by rounding, or by a stiff zone that it hangs from" {
-  expect_hanging_part_to_follow(each(81_452, 1_757_215_902, 2925))
-}
-
-test "a hanging limb that was bent springs back at once when its pins are taken away" {
-  // The limb hangs from a triangle by its vertex 0.
-  var mesh = samples.bar(4, 1)
-  mesh.vertices.extend([point(-1.0, 0.0), point(-1.0, 1.0)])
-  mesh.triangles.push([0, 10, 11])
-  mesh.stiffness.push(1.0)
-  held = copy mesh.vertices[10..]
-  bent = rig_of(mesh, [10, 11, 1, 8]).pose(held + [point(0.0, 1.0), point(3.0, 2.0)])
-  freed = rig_of(mesh, [10, 11]).pose_from(bent.vertices, held, Options { max_iterations: 1 })
-  expect bent.strain[..8].any(strain => strain > 0.01)
-  expect freed.strain[..8].all(strain => strain < 1e-13)
-
-  // It goes on pointing about where it did.
-  expect (freed.vertices[8] - bent.vertices[8]).length() < 1.0
-}
-
-test "bones turn as quickly beside a hanging part as without it" {
-  var mesh = samples.bar(20, 2)
-  mesh.stiffness = List.filled_by(80, at => if at / 4 % 4 == 0 { 1.0 } else { 1e6 })
-  targets = [point(0.0, 0.0), point(0.0, 2.0), point(16.0, 8.0)]
-  plain = rig_of(mesh, [0, 2, 60]).pose(targets)
-
-  mesh.vertices.extend([point(10.0, 3.0), point(11.0, 3.0)])
-  mesh.triangles.insert(0, [32, 63, 64])
-  mesh.stiffness.insert(0, 1e6)
-  pose = rig_of(mesh, [0, 2, 60]).pose(targets, Options { max_iterations: 100 })
-  expect pose.is_settled and distance(pose.vertices[..63], plain.vertices) < 0.01
-}
-
 test "a soft limb finishes bending, even if a stretched stiff zone holds nearly all the energy" {
   var mesh = samples.bar(30, 1)
   for at in 0..4 { mesh.stiffness[at] = 1e6 }
@@ -300,32 +199,6 @@ test "a soft limb finishes bending, even if a stretched stiff zone holds nearly 
   pose = rig.pose(targets)
   finished = rig.pose_from(pose.vertices, targets, Options { tolerance: 0.0 })
   expect pose.is_settled and distance(pose.vertices, finished.vertices) < 0.01
-}
-
-// A pinned square with bones around it, and targets that turn the lightest bone.
-fn square_with_bones(count: Size) -> (Rig, List<Point>) {
-  var mesh = samples.bar(1, 1)
-  for at in 0..count {
-    // A soft triangle holds each bone to the square, and the last bone is the lightest.
-    first = mesh.vertices.size
-    mesh.vertices.extend([point(2.0, 0.0), point(2.0, 1.0), point(3.0, 0.0)])
-    mesh.triangles.extend([[2, first, first + 1], [2, first + 1, 3], [first, first + 2, first + 1]])
-    mesh.stiffness.extend([1.0, 1.0, 2e9 - F64(at)])
-  }
-
-  (rig_of(mesh, [0, 1, 2, 3, mesh.vertices.size - 1]), mesh.vertices[..4] + [point(2.9, 0.5)])
-}
-
-test "the hundredth bone, or a later one, turns about as quickly as the first" {
-  (rig, targets) = square_with_bones(each(1, 2, 100, 101, 300))
-  expect rig.pose(targets, Options { max_iterations: 15 }).is_settled
-}
-
-test "bones past the hundredth aren't mistaken for settled" {
-  (rig, targets) = square_with_bones(101)
-  pose = rig.pose(targets, Options { max_iterations: 50 })
-  finished = rig.pose_from(pose.vertices, targets, Options { tolerance: 0.0, max_iterations: 200 })
-  expect not pose.is_settled or distance(pose.vertices, finished.vertices) < 0.01
 }
 
 test "triangles that are dragged exactly backward aren't mistaken for settled" {

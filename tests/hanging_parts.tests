@@ -1,10 +1,109 @@
-// A part that hangs by one vertex has to point as it did when the pins come back to where they
-// were.
+// A part that hangs by one vertex is unstrained, and turns with the handles' overall turn. So it
+// points as it did when they come back to where they were.
 
 import puppet { Grip, GripRig, GripTarget, Options, Point, Rig, point }
 import random { Rng }
-import ../solver/samples { Block, Sample, distance, random_turn }
-import ./helpers { free_at, grip_between, grip_rig_of, last_energy, rig_of, set_at }
+import ../solver/samples { Block, Sample, distance, random_turn, turn_by }
+import ./figures { arm, hand, hand_at, shoulder }
+import ./helpers {
+  expect_bent_arm, free_at, grip_between, grip_rig_of, last_energy, rig_of, set_at,
+}
+
+test "a stiff part that hangs by one vertex isn't spun around" {
+  var mesh = samples.bar(4, 1)
+  mesh.vertices.extend([point(5.1, 1.3), point(4.7, 2.2)])
+  mesh.triangles.push([9, 10, 11])
+  mesh.stiffness.push(1e6)
+  pins = [0, 1, 8]
+  rig = rig_of(mesh, pins)
+  targets = [point(0.0, 0.0), point(0.0, 1.0), point(3.5, 1.5)]
+  (first, last) =
+    (rig.pose(targets, Options { max_iterations: 1 }).vertices, rig.pose(targets).vertices)
+  expect ((last[10] - last[9]) - (first[10] - first[9])).length() < 1e-4
+}
+
+// The angle of the turn that best fits the points to their targets, by least squares.
+fn overall_turn(points: [Point], targets: [Point]) -> F64 {
+  var along = 0.0, across = 0.0
+  for a in 0..points.size {
+    for b in 0..a {
+      along += (points[a] - points[b]).dot(targets[a] - targets[b])
+      across += (points[a] - points[b]).cross(targets[a] - targets[b])
+    }
+  }
+
+  across.atan2(along)
+}
+
+fn expect_hanging_part_to_follow(seed: u32) {
+  var rng = random.new(seed)
+  var mesh = samples.ragged_bar(edit rng)
+  pins = mesh.random_pins(edit rng)
+  (hinge, tip) = (rng.below(mesh.vertices.size), mesh.vertices.size)
+  mesh.vertices.extend([point(1.0, 0.0), point(0.0, 1.0)].map(edge => mesh.vertices[hinge] + edge))
+  mesh.triangles.push([hinge, tip, tip + 1])
+  mesh.stiffness.push(each(1.0, 1e3, 1e8))
+  rig = rig_of(mesh, pins)
+
+  // In each frame of a drag, the turn is measured from the rest mesh.
+  var before = copy mesh.vertices
+  for frame in 0..3 {
+    targets = mesh.random_targets(pins, edit rng)
+    pose = if frame == 0 { rig.pose(targets) } else { rig.pose_from(before, targets) }
+    after = pose.vertices
+    angle = overall_turn(pins.map(pin => mesh.vertices[pin]), targets)
+    turned = (mesh.vertices[tip] - mesh.vertices[hinge]).rotate(turn_by(angle))
+    expect (after[tip] - after[hinge] - turned).length() < 1e-9
+    before = after
+  }
+}
+
+test "a part that hangs by one vertex turns with the overall turn of the pins" (seed: u32) {
+  expect_hanging_part_to_follow(seed)
+}
+
+test "a hanging part isn't turned by rounding, or by a stiff zone that it hangs from" {
+  expect_hanging_part_to_follow(each(81_452, 1_757_215_902, 2925))
+}
+
+test "a hanging limb that was bent springs back at once when its pins are taken away" {
+  // The limb hangs from a triangle by its vertex 0.
+  var mesh = samples.bar(4, 1)
+  mesh.vertices.extend([point(-1.0, 0.0), point(-1.0, 1.0)])
+  mesh.triangles.push([0, 10, 11])
+  mesh.stiffness.push(1.0)
+  held = copy mesh.vertices[10..]
+  bent = rig_of(mesh, [10, 11, 1, 8]).pose(held + [point(0.0, 1.0), point(3.0, 2.0)])
+  freed = rig_of(mesh, [10, 11]).pose_from(bent.vertices, held, Options { max_iterations: 1 })
+  expect bent.strain[..8].any(strain => strain > 0.01)
+  expect freed.strain[..8].all(strain => strain < 1e-13)
+
+  // It goes on pointing about where it did.
+  expect (freed.vertices[8] - bent.vertices[8]).length() < 1.0
+}
+
+test "bones turn as quickly beside a hanging part as without it" {
+  var mesh = samples.bar(20, 2)
+  mesh.stiffness = List.filled_by(80, at => if at / 4 % 4 == 0 { 1.0 } else { 1e6 })
+  targets = [point(0.0, 0.0), point(0.0, 2.0), point(16.0, 8.0)]
+  plain = rig_of(mesh, [0, 2, 60]).pose(targets)
+
+  mesh.vertices.extend([point(10.0, 3.0), point(11.0, 3.0)])
+  mesh.triangles.insert(0, [32, 63, 64])
+  mesh.stiffness.insert(0, 1e6)
+  pose = rig_of(mesh, [0, 2, 60]).pose(targets, Options { max_iterations: 100 })
+  expect pose.is_settled and distance(pose.vertices[..63], plain.vertices) < 0.01
+}
+
+test "a part that hangs from an arm isn't turned when the arm bends" {
+  var mesh = arm()
+  mesh.vertices.extend([point(6.0, 3.0), point(5.0, 3.0)])
+  mesh.triangles.push([17, 66, 67])
+  mesh.stiffness.push(1.0)
+  pose = rig_of(mesh, [shoulder, hand]).pose(hand_at(15.0))
+  expect_bent_arm(pose)
+  expect (pose.vertices[66] - pose.vertices[17] - point(1.0, 1.0)).length() < 1e-9
+}
 
 // Three squares in a row, with a fourth that hangs from (3, 1). Its far corner is at (4, 2).
 fn bar_with_flap() -> Sample {
@@ -15,7 +114,7 @@ fn bar_with_flap() -> Sample {
   mesh
 }
 
-const hinge = 7
+const flap_hinge = 7
 const far_corner = 9
 
 fn after_laps(rig: Rig, start: [Point], laps: Size) -> List<Point> {
@@ -38,7 +137,7 @@ test "a swing that a hanging part was given is kept" {
   rig = rig_of(bar_with_flap(), [0, 1, 6])
   var start = copy rig.vertices
   for at in 8..11 {
-    start[at] = start[hinge] + (start[at] - start[hinge]).perpendicular()
+    start[at] = start[flap_hinge] + (start[at] - start[flap_hinge]).perpendicular()
   }
 
   expect (after_laps(rig, start, 1)[far_corner] - point(2.0, 2.0)).length() < 1e-6
@@ -125,7 +224,7 @@ test "a grip counts as a pin at its pivot, whether it's set or free" {
   var posed = copy mesh.vertices
   for call in 0..4 * each(1, 50) {
     posed = rig.pose_from(posed, mesh.vertices[..2], [lap[call % 4]]).vertices
-    side = posed[8] - posed[hinge]
+    side = posed[8] - posed[flap_hinge]
     if call == 0 { expect (side.y.atan2(side.x) - 0.3547).abs() < 1e-4 }
   }
 
