@@ -25,7 +25,9 @@ test "plain iterations match the textbook's, and never raise the energy" (seed: 
   }
 }
 
-test "with set grips they match the textbook's with a pin at each held vertex" (seed: u32) {
+test "plain iterations with set grips match the textbook's with a pin at each held vertex" (
+  seed: u32,
+) {
   var rng = random.new(seed)
   mesh = samples.ragged_bar(edit rng)
   (pins, grips) = mesh.random_handles(edit rng)

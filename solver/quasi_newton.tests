@@ -1,6 +1,6 @@
 fn gradient_at(point: [F64]) -> List<F64> { [point[0] - 3.0, 0.001 * (point[1] + 5.0)] }
 
-test "it crosses a long, shallow valley in a few steps" {
+test "a history's proposals cross a long, shallow valley in a few steps" {
   var history = History.new(), point: List<F64> = [0.0, 0.0]
   for _ in 0..12 {
     before = gradient_at(point)

@@ -28,7 +28,7 @@ test "a straight arm that's pushed inward bends at its elbow" {
   expect_bent_arm(arm_rig().pose(hand_at(15.0)))
 }
 
-test "it bends as well with a few iterations in each frame" {
+test "a pushed arm bends at its elbow with only a few iterations in each frame" {
   expect_bent_arm(settle(arm_rig(), arm().vertices, hand_at(15.0), per_frame: each(2, 3, 10)))
 }
 
@@ -47,7 +47,7 @@ fn expect_smooth_drag(options: Options) -> Pose {
   pose
 }
 
-test "in a drag it bends from the first frame, keeps its side and never jumps" {
+test "in a drag, a pushed arm bends from the first frame, keeps its side and never jumps" {
   expect_bent_arm(expect_smooth_drag(Options {}))
 }
 
@@ -105,7 +105,7 @@ test "no limb of a settled pose gives way to a clearly better one when it's nudg
   expect_nudge_to_gain_little(rig, pose, push.limbs, edit rng)
 }
 
-test "nor does one that took many frames to settle" (seed: u32) {
+test "no limb of a pose that took many frames to settle gives way when it's nudged" (seed: u32) {
   var rng = random.new(seed)
   per_frame = 1 + rng.below(10)
 
@@ -116,7 +116,7 @@ test "nor does one that took many frames to settle" (seed: u32) {
   if pose.is_settled { expect_nudge_to_gain_little(rig, pose, push.limbs, edit rng) }
 }
 
-test "nor does a ragged mesh that's folded over" (seed: u32) {
+test "a ragged mesh that's folded over doesn't give way when it's nudged" (seed: u32) {
   var rng = random.new(seed)
   mesh = samples.ragged_bar(edit rng)
   pins = mesh.random_pins(edit rng)
@@ -149,7 +149,7 @@ test "every limb bends to the same side wherever the targets are" (seed: u32) {
   expect_same_sides_when_moved(seed)
 }
 
-test "so does a limb that's slow to bend beside others" {
+test "a limb that's slow to bend beside others takes the same side wherever the targets are" {
   expect_same_sides_when_moved(each(380_277_485, 2_652_334_153))
 }
 
@@ -193,11 +193,11 @@ test "no limb bends away from the side that it leans to" (seed: u32) {
   expect_lean_to_be_kept(seed)
 }
 
-test "nor does one that's barely pushed enough to bend" {
+test "a limb that's barely pushed enough to bend doesn't bend away from its lean" {
   expect_lean_to_be_kept(each(4_213_800_613, 15_487, 71_763))
 }
 
-test "a drag is as smooth with 10 iterations in each frame, which are too few to settle" {
+test "a pushed arm's drag is smooth with 10 iterations in each frame, too few to settle" {
   _ = expect_smooth_drag(Options { max_iterations: 10 })
 }
 

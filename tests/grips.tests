@@ -146,7 +146,7 @@ test "a strip curls up as a grip turns past a half turn" {
   expect (last_energy(pose.energies) - 0.4095).abs() < 0.001
 }
 
-test "it curls on past a whole turn, although the line between its pivots reverses" {
+test "a strip curls on past a whole turn, although the line between its pivots reverses" {
   (frames, per_half_turn) = each((51, 20.4), (18, 7.2))
   pose = curled_strip(frames, per_half_turn)
   radius = 20.0 / (2.5 * pi)
@@ -171,7 +171,7 @@ test "a free grip swivels to the same low point from any of its angles, and can 
   expect distance(lifted_bar(pose.vertices, pose.angles[1]).vertices, pose.vertices) < 0.01
 }
 
-test "it gets there with one iteration in each frame" {
+test "a free grip reaches its low point with one iteration in each frame" {
   rig = grip_rig_of(bar, [], [left, right])
   var pose = lifted_bar(none, 0.0)
   targets = [set_at(0.5, 1.0, 0.0), free_at(7.0, 6.0)]

@@ -217,7 +217,7 @@ test "pins that have no overall turn don't spin a hanging part when they're drag
   }
 }
 
-test "a grip counts as a pin at its pivot, whether it's set or free" {
+test "in a hanging part's turn, a grip counts as a pin at its pivot, whether it's set or free" {
   mesh = bar_with_flap()
   rig = grip_rig_of(mesh, [0, 1], [Grip { pivot: point(2.5, 0.0), vertices: [4, 6] }])
   lap = [set_at(2.5, 1.0, 0.5), free_at(2.0, 1.0), free_at(2.2, 0.3), set_at(2.5, 0.0, 0.0)]
@@ -286,7 +286,7 @@ test "a hanging part comes back even if a grip's vertices are too close to show 
   expect (posed[far_corner] - point(4.0, 2.0)).length() < 1e-6
 }
 
-test "such a grip carries on from the side of its pivot that it's on" {
+test "a grip whose vertices are at one point carries on from the side of its pivot they're on" {
   rig = bar_with_seam()
   start = rig.pose(rig.vertices()[..2], [set_at(3.0, 0.0, each(-0.8, 2.4))]).vertices
   pose = rig.pose_from(start, rig.vertices()[..2], [free_at(3.0, 0.0)])
@@ -317,7 +317,7 @@ test "twisting a grip in place doesn't bend a flap that hangs from it" {
   expect pose.strain.last_items(2).all(strain => strain < 1e-6)
 }
 
-test "such a flap comes back after each twist, and keeps a swing that it was given" {
+test "a flap that hangs from a grip comes back after each twist, and keeps its swing" {
   (mesh, rig) = wrist(each(1e4, 1e12))
   lap: List<F64> = each([0.5, 0.0], [0.1, 0.2, 0.3, 0.4, 0.5, 0.4, 0.3, 0.2, 0.1, 0.0])
   (swing, home) = each((point(1.0, 0.0), point(5.0, 3.0)), (point(0.0, 1.0), point(3.0, 3.0)))

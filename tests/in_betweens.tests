@@ -89,12 +89,12 @@ fn with_vertices(vertices: [Point]) -> Pose {
   Pose { vertices, strain: [], flipped: [], energies: [], is_settled: true }
 }
 
-test "only the two poses' vertices are read" {
+test "an in-between reads only the two poses' vertices" {
   bare = with_vertices(square.vertices)
   expect_report(rig_of(square, [0, 3]).in_between(bare, bare, 0.5), strain: 0.0, energy: 0.0)
 }
 
-test "a fraction has to be from 0 to 1" {
+test "an in-between's fraction has to be from 0 to 1" {
   fraction = each(-0.01, 1.01, -1e-320, 1.0.nextafter(2.0), F64.nan(), F64.infinity())
   expect stretched_toward(2.0, fraction) fails InBetweenError.bad_fraction
   expect stretched_toward(2.0, -0.0).vertices == square.vertices
@@ -116,7 +116,7 @@ test "a bad pose is refused and named, even at the other's end" {
   expect rig.in_between(broken, miscounted, 2.0) fails :bad_fraction
 }
 
-test "an error says which pose is wrong" {
+test "an in-between's error says which pose is wrong" {
   expect "{InBetweenError.wrong_vertex_count(:first)}".starts_with("the first pose ")
   expect "{InBetweenError.vertex_not_finite(:second, 7)}"
     == "vertex 7 of the second pose isn't finite"

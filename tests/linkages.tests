@@ -29,7 +29,7 @@ fn expect_to_stay(rig: GripRig, pose: GripPose, targets: [Point], grip_targets: 
   expect_not_to_give_way(pose.energies, after.energies)
 }
 
-test "it doesn't give way in later frames, whichever way it was moved" {
+test "a free grip on a hinge doesn't give way in later frames, whichever way it was moved" {
   (rig, angle) = (elbow_rig(), F64(5 * each(0..72)).to_radians())
   grip_targets = [GripTarget { pivot: point(6.0, 1.0) + turn_by(angle) * 0.001, angle: none }]
   pose = rig.pose(shoulder, grip_targets)

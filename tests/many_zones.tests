@@ -96,12 +96,12 @@ fn expect_arm_to_keep_up(stiffness: F64) {
   }
 }
 
-test "it keeps up with its shoulder in each frame of a drag" {
+test "beside 100 zones of stiffness 1e6, an arm keeps up with its shoulder in a drag" {
   set_time_limit(120s)
   expect_arm_to_keep_up(1e6)
 }
 
-test "so does one that's less stiff" {
+test "beside 100 zones of stiffness 1e4, an arm keeps up with its shoulder in a drag" {
   set_time_limit(120s)
   expect_arm_to_keep_up(1e4)
 }

@@ -98,7 +98,7 @@ test "numbers of any size give a finite pose or an error" (seed: u32) {
   }
 }
 
-test "so do they with grips" (seed: u32) {
+test "with grips, numbers of any size give a finite pose or an error" (seed: u32) {
   var rng = random.new(seed)
   for _ in 0..20 {
     var mesh = samples.ragged_bar(edit rng)

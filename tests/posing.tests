@@ -1,4 +1,4 @@
-// The package's rules, as a caller sees them.
+// The everyday rules of posing with pins, as a caller sees them.
 
 import puppet { Options, Point, Rig, point }
 import random
@@ -30,7 +30,9 @@ test "after each iteration the pins are on target, the report is true, and energ
   expect_sound_iterations(seed)
 }
 
-test "the same holds for a pose that's nearly rigid" { expect_sound_iterations(4196) }
+test "each iteration of a nearly rigid pose has a true report, and doesn't raise the energy" {
+  expect_sound_iterations(4196)
+}
 
 test "pieces stay, follow or bend, each as if it were alone" (seed: u32) {
   var rng = random.new(seed)
