@@ -32,8 +32,8 @@ chains of hinged parts, on the side that a limb bends to, and on the seam beside
   nothing is gained, `pose_from` leaves a piece that bends as it was in the start, apart from
   rounding in a free grip's vertices.
 - Input with several faults is refused for the first that's checked:
-  - Setup checks the count of stiffnesses, the vertices, the pins, each triangle's stiffness and
-    then its shape, and then the grips.
+  - Setup checks the count of stiffnesses, the vertices, the pins, each triangle's corners,
+    stiffness and shape, the grips, and then each piece that bends.
   - Posing checks the start, the grips' targets, and then the pins' targets.
   - An in-between checks the fraction, the first pose, and then the second.
 - An error names a grip by its position in the list. If two grips share a vertex, that's the later.

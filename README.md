@@ -170,11 +170,11 @@ To choose the side yourself, call `pose_from` with a start in which the whole li
 import local/puppet { Rig, point }
 
 fn main() {
-  // An arm of twelve squares along the x axis, which is pinned at both ends.
-  vertices = List.filled_by(26, at => point(F64(at / 2), F64(at % 2)))
-  triangles = List.filled_by(12, square => 2 * square)
-    .flat_map(at => [[at, at + 2, at + 3], [at, at + 3, at + 1]])
-  rig = Rig.new(vertices, triangles, List.filled(24, 1.0), pins: [0, 24])
+  // An arm of 12 by 2 squares along the x axis, which is pinned at the middle of each end.
+  vertices = List.filled_by(39, at => point(F64(at / 3), F64(at % 3 - 1)))
+  corners = List.filled_by(36, at => at).filter(at => at % 3 < 2)
+  triangles = corners.flat_map(at => [[at, at + 3, at + 4], [at, at + 4, at + 1]])
+  rig = Rig.new(vertices, triangles, List.filled(48, 1.0), pins: [1, 37])
 
   // Bow it to each side by 2% of its length, and then push its ends together.
   for side in [1.0, -1.0] {
@@ -184,7 +184,7 @@ fn main() {
     })
 
     pose = rig.pose_from(start, [point(0.0, 0.0), point(8.0, 0.0)])
-    Console.print("its middle is at y = {pose.vertices[12].y.to_fixed(1)}")
+    Console.print("its middle is at y = {pose.vertices[19].y.to_fixed(1)}")
   }
 }
 ```
@@ -192,8 +192,8 @@ fn main() {
 It prints:
 
 ```text
-its middle is at y = 3.2
-its middle is at y = 3.2
+its middle is at y = 3.7
+its middle is at y = -3.7
 ```
 
 ## What's refused
@@ -236,7 +236,7 @@ A point of balance, such as a straight limb that's being crushed, can still be c
 A part that can swing almost freely, such as a forearm whose grip pivots on the elbow, goes to its low point however little it's strained, so a tiny move from rest can swing it a long way. It may stay where it is if that would gain under about 0.25% of the energy (25 times a looser `tolerance`), or under about 1e-13 of the piece's total stiffness × area, which counts as rounding. Rarely, a nudge or a tighter `tolerance` still gains a few percent in a chain of hinged parts whose handles are within about a thousandth of a triangle of rest.
 
 ### The side that a limb bends to
-A lean in the start of under about a ten-thousandth of the limb's length may not count, and a ragged outline can outweigh one of 0.5%. A larger one may be lost too, when several limbs are pushed at once or the same call moves others a long way. So may one in a limb whose bones are over about 1e7 times as stiff as its joint, or whose two ends are held differently, which favors a side. Then bend the limb clearly first, for example with a second rig that also pins the elbow, or bring the hand in over several frames.
+A lean in the start of under about a ten-thousandth of the limb's length may not count, and a ragged outline can outweigh one of 0.5%. A larger one may be lost too, when several limbs are pushed at once or the same call moves others a long way. So may one in a limb whose bones are over about 1e7 times as stiff as its joint, or whose ends are held differently or off its middle line, which favors a side. Then bend the limb clearly first, for example with a second rig that also pins the elbow, or bring the hand in over several frames.
 
 The side that's picked for you stays the same when all the targets are moved alike, except where rounding gets to choose it. That can happen if `max_iterations` is 1, or if the stiffness ratio times the distance from the origin, in triangles, is over about 1e12. It also happened in about one in 5,000 generated figures, all of which had several limbs.
 
